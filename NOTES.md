@@ -1,0 +1,43 @@
+# Notes
+
+## Open questions about the spec
+The brief is silent on these, so each has the answer that the app gives today.
+- **Can someone sign up late?** Yes, until the first barista is knocked out. A latecomer has three lives and no pours, so is drawn until they've caught up.
+- **What if only one barista has poured least?** They're drawn, against one of those who have poured next least.
+- **What has a pair "attempted least"?** The pattern for which the two baristas' own attempts add up to the least, whoever they poured against.
+- **What if a barista doesn't show up, or spills?** The host records a forfeit before the vote opens. It costs that barista one life, and counts as a pour for both. A duel can't be called off or drawn again.
+- **What if a barista goes home?** The host withdraws them. They keep their lives but aren't drawn, and can be brought back until there's a champion.
+- **Can a barista be a judge?** Baristas are names on a list, and have no accounts, so the app can't tell. That's up to the host.
+
+## Rules that must always hold
+
+### Who may see and do what
+- **Anyone,** signed in or not, can watch: the lives remaining, who is at the machine, the pattern, which judges have voted, and every result.
+- **A judge** is someone with an account whom a host has put on a throwdown's panel. They vote once in each of its duels, as themselves.
+- **A host** can start a throwdown, or join the hosts of one that they aren't judging. Only its hosts can change its line-up, draw its duels and see whose cup goes where.
+- **An admin** is a host who can also give out roles.
+
+### The contest
+1. Judges aren't shown whose cup is on which side until all three have voted. Nor is anyone else but the throwdown's hosts.
+2. Nobody who has hosted a throwdown can ever judge it.
+3. Nobody, not even a host, sees how a judge voted until all three have.
+4. A duel is decided by three votes from three different judges. The cup with fewer votes loses. A vote can't be changed.
+5. Each duel costs exactly one life, even when votes arrive together.
+6. Every barista starts with three lives, and nobody loses a fourth.
+7. Nobody with no lives left is drawn, and nobody is drawn against themselves.
+8. Nobody is drawn while someone who has poured less is left waiting.
+9. A duel's pattern is one that the pair has attempted least.
+10. Only one duel of a throwdown is on at a time, and a result is never changed.
+
+## Other rules
+- Ties in the draw go first to opponents who have met least, and then to chance. The sides are a separate coin toss.
+- Judges can vote only once the host has said that the cups are down.
+- A draw needs two baristas who are still in, a pattern and three judges.
+- A judge can be replaced at any time, unless they've voted in the duel that's on.
+- The last barista standing after at least one duel is the champion. The line-up is then final.
+- A barista who has been drawn can be renamed or withdrawn, but not removed. One who is at the machine can't be withdrawn.
+- Two baristas, or two patterns, can't have the same name, whatever its case.
+- A pattern that's taken off the list and put back keeps its count of attempts.
+- A new throwdown starts with a heart, a tulip and a rosetta.
+- A throwdown's date is only a label, so it can be run on any day.
+- A host can delete a whole throwdown, such as a practice run.
