@@ -1,0 +1,60 @@
+// The first screen says how the contest works, and lists the throwdowns.
+import icons { Icon }
+import locale
+import widgets/dialog
+import ../../src/account
+import ../../src/throwdowns { Listing }
+import ./layout { Field, Shell }
+
+view HomeScreen() at "/" in Shell {
+  live me = await Server.account.me()
+  live listings = await Server.throwdowns.list()
+  var is_creating = false
+
+  <main class="flow">
+    <header>
+      <h2>"Throwdowns"</h2>
+      if @me?.is_host == true {
+        <button class="primary" on.click={@is_creating = true}>
+          <Icon name={icons.plus}/>"New throwdown"
+        </button>
+      }
+    </header>
+    if @listings.is_empty() {
+      <p class="empty">"No throwdowns yet. When a host starts one, you can watch it here."</p>
+    }
+    <ul class="listings">
+      for listing in @listings { <ListingCard listing={listing}/> }
+    </ul>
+    if @is_creating { <NewThrowdown on.close={@is_creating = false}/> }
+  </main>
+}
+
+view ListingCard(listing: Listing) {
+  <li class="card listing">
+    <h3>{listing.details.title}</h3>
+    <p class="muted">{locale.date(listing.details.date)}</p>
+  </li>
+}
+
+view NewThrowdown(on.close) {
+  var today = locale.local_date(Clock.now())
+
+  <dialog.Dialog aria-label="New throwdown" on.close={on.close()}>
+    <h2>"New throwdown"</h2>
+    <form
+      on.submit={
+        _ = await Server.throwdowns.create(form)
+        form.reset()
+        on.close()
+      }
+    >
+      <Field label="Name" name="title" placeholder="Thursday Night Throwdown" required autofocus/>
+      <Field label="Date" name="date" type="date" value={@today} required/>
+      <footer>
+        <button type="button" on.click={on.close()}>"Cancel"</button>
+        <button class="primary">"Create"</button>
+      </footer>
+    </form>
+  </dialog.Dialog>
+}

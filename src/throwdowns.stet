@@ -1,0 +1,20 @@
+// Listing throwdowns and starting one.
+import server/backend { Staff, Tx, User }
+import ./access
+import ./state { State }
+import ./throwdown { Details, Throwdown }
+
+pub data Listing { key id: Text, details: Details }
+
+// The latest date comes first.
+export query list(_: User?, db: State) -> List<Listing> by anyone {
+  listings =
+    access.all_to_watch(db).map(((id, throwdown)) => Listing { id, details: throwdown.details })
+  listings.sorted_by(listing => listing.details.date).reversed()
+}
+
+export mutation create(_: Staff, edit db: State, edit tx: Tx, details: Details) -> Text {
+  id = tx.new_id()
+  db.throwdowns.insert(id, Throwdown { details, hosts: [tx.user_id] })
+  id
+}
