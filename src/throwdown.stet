@@ -1,13 +1,69 @@
-// One evening's contest, as it's saved.
+// One evening's contest, as it's saved. Lives, pours and attempts aren't saved, but are counted
+// from the results, so they can't drift apart.
 import time
+import ../share/contest { starting_lives }
 
 // A form shows the message that follows each `where`.
 pub type Title = Text
   where not it.is_blank() and it.char_count() <= 60, "Enter a name of up to 60 characters."
 
+pub type BaristaName = Text
+  where not it.is_blank() and it.char_count() <= 40, "Enter a name of up to 40 characters."
+
+pub type Cafe = Text where it.char_count() <= 40, "Keep the café's name to 40 characters."
+
+pub type Pattern = Text
+  where not it.is_blank() and it.char_count() <= 30, "Enter a pattern of up to 30 characters."
+
 pub data Details { title: Title, date: time.Date }
+pub data Profile { name: BaristaName, cafe: Cafe = "" }
+pub data Barista { profile: Profile, is_withdrawn: Bool = false }
+
+// The duel that's on. `first` and `second` are baristas' ids, and say nothing about the sides.
+pub data Duel { first: Text, second: Text, pattern: Pattern } where first != second
+
+// A duel that's over. It has one loser, and so has cost exactly one life.
+pub data Result { winner: Text, loser: Text, pattern: Pattern } where winner != loser
 
 pub data Throwdown {
   details: Details,
-  hosts: List<Text>,  // the account ids of everyone who has ever hosted it
+  hosts: List<Text>,                     // the account ids of everyone who has ever hosted it
+  baristas: Map<Text, Barista> = Map(),  // by id, in the order that they signed up
+  patterns: List<Pattern> = ["Heart", "Tulip", "Rosetta"],
+  duel: Duel? = none,
+  results: List<Result> = [],  // oldest first
+}
+
+pub fn Duel.has(self, barista: Str) -> Bool { @first == barista or @second == barista }
+pub fn Result.has(self, barista: Str) -> Bool { @winner == barista or @loser == barista }
+
+pub fn Throwdown.lives(self, barista: Str) -> Int {
+  starting_lives - @results.count(past => past.loser == barista)
+}
+
+pub fn Throwdown.pours(self, barista: Str) -> Int { @results.count(past => past.has(barista)) }
+
+pub fn Throwdown.attempts(self, barista: Str, pattern: Str) -> Int {
+  @results.count(past => past.has(barista) and past.pattern == pattern)
+}
+
+pub fn Throwdown.meetings(self, barista: Str, opponent: Str) -> Int {
+  @results.count(past => past.has(barista) and past.has(opponent))
+}
+
+pub fn Throwdown.is_standing(self, id: Str) -> Bool {
+  @baristas.get(id) is some(barista) and not barista.is_withdrawn and @lives(id) > 0
+}
+
+// The ids of the baristas who can still be drawn.
+pub fn Throwdown.standing(self) -> List<Text> {
+  claim every id: Text { result.has(id) == @is_standing(id) }
+
+  @baristas.keys().filter(id => @is_standing(id))
+}
+
+pub fn Throwdown.champion(self) -> Text? {
+  if @results.is_empty() { return none }
+  [last_one] = @standing() else return none
+  last_one
 }

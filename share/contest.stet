@@ -1,0 +1,11 @@
+// What the server and the page both know about the contest.
+pub const starting_lives = 3
+pub const panel_size = 3
+
+// Where a cup stands on the judges' table.
+pub type Side = left | right
+
+pub table Side.other(self) -> Side {
+  :left  => :right
+  :right => :left
+}
