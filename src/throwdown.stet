@@ -1,7 +1,7 @@
 // One evening's contest, as it's saved. Lives, pours and attempts aren't saved, but are counted
 // from the results, so they can't drift apart.
 import time
-import ../share/contest { starting_lives }
+import ../share/contest { Side, panel_size, starting_lives }
 
 // A form shows the message that follows each `where`.
 pub type Title = Text
@@ -19,21 +19,48 @@ pub data Details { title: Title, date: time.Date }
 pub data Profile { name: BaristaName, cafe: Cafe = "" }
 pub data Barista { profile: Profile, is_withdrawn: Bool = false }
 
+pub data Vote { judge: Text, cup: Side }
+
 // The duel that's on. `first` and `second` are baristas' ids, and say nothing about the sides.
-pub data Duel { first: Text, second: Text, pattern: Pattern } where first != second
+pub data Duel {
+  first: Text,
+  second: Text,
+  pattern: Pattern,
+  is_voting_open: Bool = false,
+  votes: List<Vote> = [],
+} where first != second and votes.size < panel_size and are_by_different_judges(votes)
+
+// How the judges decided a duel.
+pub data Scorecard { winning_cup: Side, votes: List<Vote> }
+  where votes.size == panel_size
+    and are_by_different_judges(votes)
+    and votes_for(votes, winning_cup) > votes_for(votes, winning_cup.other())
 
 // A duel that's over. It has one loser, and so has cost exactly one life.
-pub data Result { winner: Text, loser: Text, pattern: Pattern } where winner != loser
+pub data Result {
+  winner: Text,
+  loser: Text,
+  pattern: Pattern,
+  scorecard: Scorecard? = none,  // none if the loser forfeited
+} where winner != loser
 
 pub data Throwdown {
   details: Details,
   hosts: List<Text>,                     // the account ids of everyone who has ever hosted it
+  judges: List<Text> = [],               // account ids
   baristas: Map<Text, Barista> = Map(),  // by id, in the order that they signed up
   patterns: List<Pattern> = ["Heart", "Tulip", "Rosetta"],
   duel: Duel? = none,
   results: List<Result> = [],  // oldest first
 }
 
+pub fn votes_for(votes: [Vote], cup: Side) -> Int { votes.count(vote => vote.cup == cup) }
+
+fn are_by_different_judges(votes: [Vote]) -> Bool {
+  votes.all(vote => votes.count(other => other.judge == vote.judge) == 1)
+}
+
+pub fn Duel.has_vote_by(self, judge: Str) -> Bool { @votes.any(vote => vote.judge == judge) }
 pub fn Duel.has(self, barista: Str) -> Bool { @first == barista or @second == barista }
 pub fn Result.has(self, barista: Str) -> Bool { @winner == barista or @loser == barista }
 
@@ -67,3 +94,6 @@ pub fn Throwdown.champion(self) -> Text? {
   [last_one] = @standing() else return none
   last_one
 }
+
+// The number of the duel that's on, or else of the next one.
+pub fn Throwdown.duel_number(self) -> Int { @results.size + 1 }

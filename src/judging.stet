@@ -1,0 +1,83 @@
+// How a duel gets from the draw to its result. Each function is given the number of the duel that
+// the person was looking at, so a late request can never land on the next one.
+import calls
+import ../share/contest { Side, panel_size }
+import ./throwdown { Duel, Result, Scorecard, Throwdown, Vote, votes_for }
+
+fn duel_numbered(throwdown: Throwdown, number: Int) -> Duel {
+  if number < throwdown.duel_number() { fail calls.invalid("That duel is already over.") }
+  if number == throwdown.duel_number() and throwdown.duel is some(duel) { return duel }
+  fail calls.invalid("That duel hasn't been drawn yet.")
+}
+
+pub fn open_voting(edit throwdown: Throwdown, number: Int) {
+  throwdown.duel = Duel { ..duel_numbered(throwdown, number), is_voting_open: true }
+}
+
+// `first_cup` is the side that the duel's first barista's cup is on.
+pub fn cast_vote(edit throwdown: Throwdown, number: Int, vote: Vote, first_cup: Side) {
+  // A judge can vote just once, and is never turned away while the vote is open.
+  claim succeeds
+    == (old throwdown.duel is some(duel)
+      and number == old throwdown.duel_number()
+      and duel.is_voting_open
+      and not duel.has_vote_by(vote.judge))
+
+  // The first two votes cost nobody anything. The third takes one life, from the barista whose cup
+  // got fewer than two, and none from anyone else.
+  claim if succeeds and old throwdown.duel is some(duel) {
+    votes_for_first = duel.votes.count(earlier => earlier.cup == first_cup)
+      + if vote.cup == first_cup { 1 } else { 0 }
+    loser = if votes_for_first >= 2 { duel.second } else { duel.first }
+    every id: Text {
+      throwdown.lives(id)
+        == (old throwdown).lives(id) - if duel.votes.size == 2 and id == loser { 1 } else { 0 }
+    }
+  }
+
+  duel = duel_numbered(throwdown, number)
+  if not duel.is_voting_open { fail calls.invalid("The cups aren't on the table yet.") }
+  if duel.has_vote_by(vote.judge) { fail calls.invalid("You've already voted in this duel.") }
+
+  var votes = copy duel.votes
+  votes.push(vote)
+  if votes.size < panel_size {
+    // allow(slow-guard): there are at most three votes.
+    throwdown.duel = Duel { ..duel, votes }
+    return
+  }
+
+  winning_cup: Side = if votes_for(votes, :left) > votes_for(votes, :right) {
+    :left
+  } else {
+    :right
+  }
+
+  loser = if winning_cup == first_cup { duel.second } else { duel.first }
+
+  // allow(slow-guard): there are just three votes.
+  finish(edit throwdown, duel, loser, Scorecard { winning_cup, votes })
+}
+
+// For a barista who has no cup to put down. Once the judges are voting, it's up to them.
+pub fn forfeit(edit throwdown: Throwdown, number: Int, barista: Str) {
+  claim if succeeds {
+    every id: Text {
+      throwdown.lives(id) == (old throwdown).lives(id) - if id == barista { 1 } else { 0 }
+    }
+  }
+
+  duel = duel_numbered(throwdown, number)
+  if not duel.has(barista) { fail calls.invalid("That barista isn't in this duel.") }
+  if duel.is_voting_open {
+    fail calls.invalid("The judges are already voting, so it's up to them.")
+  }
+
+  finish(edit throwdown, duel, barista, none)
+}
+
+fn finish(edit throwdown: Throwdown, duel: Duel, loser: Str, scorecard: Scorecard?) {
+  winner = if loser == duel.first { duel.second } else { duel.first }
+  throwdown.duel = none
+  throwdown.results.push(Result { winner, loser, pattern: duel.pattern, scorecard })
+}
