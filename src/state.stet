@@ -4,6 +4,7 @@ import server/members
 import server/saved_state
 import server/store
 import ./roles { Role }
+import ./rules
 import ./throwdown { Throwdown }
 
 // A form shows the message that follows each `where`.
@@ -44,10 +45,10 @@ pub State is saved_state.Stored {
     only_own_name = names.all_changes(before.names, (member_id, _, _) => member_id == tx.user_id)
     tx.guard_rule("only a host can set someone else's name", only_own_name or is_host)
 
-    by_its_host = throwdowns.all_changes(before.throwdowns, (_, was, now) => {
-      was is not none or (is_host and now?.hosts.has(tx.user_id) == true)
+    by_its_hosts = throwdowns.all_changes(before.throwdowns, (_, was, now) => {
+      rules.is_by_its_host(was, now, tx.user_id, is_host)
     })
 
-    tx.guard_rule("only a host can start a throwdown", by_its_host)
+    tx.guard_rule("only its hosts can run a throwdown", by_its_hosts)
   }
 }

@@ -1,9 +1,10 @@
 // These tests break each rule in `State.rules` on purpose. The mutations never do, so nothing else
 // would notice if a rule were weakened or removed.
-import ./throwdowns { details_of }
+import ./throwdown { contest_of }
 
 fn is_allowed(user_id: Str, role: Role, make_edit: fn(edit State)) -> Bool {
-  before = State {}
+  var before = State {}
+  before.throwdowns.insert("march", contest_of(["ada", "ben", "cy"]))
   var after = copy before, tx = saved_state.fake_tx(user_id, Moment.epoch(), role.rank())
   make_edit(edit after)
   saved_state.run_rules(before, after, edit tx)
@@ -17,8 +18,14 @@ test "only a host can set someone else's name" {
 }
 
 test "only a host can start a throwdown" {
-  anns = Throwdown { details: details_of("Ann's"), hosts: ["ann"] }
-  expect is_allowed("ann", :host, db => db.throwdowns.put("1", anns))
-  expect not is_allowed("ann", :member, db => db.throwdowns.put("1", anns))
-  expect not is_allowed("bo", :host, db => db.throwdowns.put("1", anns))
+  expect is_allowed("hana", :host, db => db.throwdowns.put("april", contest_of([])))
+  expect not is_allowed("hana", :member, db => db.throwdowns.put("april", contest_of([])))
+  expect not is_allowed("bo", :host, db => db.throwdowns.put("april", contest_of([])))
+}
+
+test "only its hosts can change a throwdown's line-up, or delete it" {
+  (user_id, role) = each(("hana", Role.host), ("hana", Role.member), ("bo", Role.admin))
+  may_run = user_id == "hana" and role is :host
+  expect is_allowed(user_id, role, db => db.throwdowns.put("march", contest_of(["ada"]))) == may_run
+  expect is_allowed(user_id, role, db => db.throwdowns.remove("march")) == may_run
 }

@@ -82,6 +82,8 @@ pub fn Throwdown.is_standing(self, id: Str) -> Bool {
   @baristas.get(id) is some(barista) and not barista.is_withdrawn and @lives(id) > 0
 }
 
+pub fn Throwdown.is_at_machine(self, id: Str) -> Bool { @duel is some(duel) and duel.has(id) }
+
 // The ids of the baristas who can still be drawn.
 pub fn Throwdown.standing(self) -> List<Text> {
   claim every id: Text { result.has(id) == @is_standing(id) }

@@ -1,6 +1,6 @@
-// Listing throwdowns and starting one.
+// Listing throwdowns, and starting one.
 import server/backend { Staff, Tx, User }
-import ./access
+import ./access { Part }
 import ./state { State }
 import ./throwdown { Details, Throwdown }
 
@@ -11,6 +11,14 @@ export query list(_: User?, db: State) -> List<Listing> by anyone {
   listings =
     access.all_to_watch(db).map(((id, throwdown)) => Listing { id, details: throwdown.details })
   listings.sorted_by(listing => listing.details.date).reversed()
+}
+
+// What goes above each of a throwdown's screens.
+pub data Heading { details: Details, part: Part }
+
+export query heading(user: User?, db: State, id: Text) -> Heading by anyone {
+  throwdown = access.to_watch(db, id)
+  Heading { details: throwdown.details, part: access.part_in(throwdown, user) }
 }
 
 export mutation create(_: Staff, edit db: State, edit tx: Tx, details: Details) -> Text {

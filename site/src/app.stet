@@ -6,6 +6,7 @@ import ../../src/account
 import ./layout { Brand, Layout }
 import ./account_screen
 import ./home_screen
+import ./lineup_screen
 import ./people_screen
 import ./reset_screens
 import ./sign_in { SignInForm }

@@ -1,6 +1,7 @@
 // The first screen says how the contest works, and lists the throwdowns.
 import icons { Icon }
 import locale
+import router
 import widgets/dialog
 import ../../src/account
 import ../../src/throwdowns { Listing }
@@ -44,9 +45,9 @@ view NewThrowdown(on.close) {
     <h2>"New throwdown"</h2>
     <form
       on.submit={
-        _ = await Server.throwdowns.create(form)
+        id = await Server.throwdowns.create(form)
         form.reset()
-        on.close()
+        router.push("/throwdowns/{id}/lineup")
       }
     >
       <Field label="Name" name="title" placeholder="Thursday Night Throwdown" required autofocus/>

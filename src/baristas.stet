@@ -1,0 +1,132 @@
+// Signing baristas up, and what a host can do to one afterward.
+import calls { Edit }
+import unicode
+import server/backend { Staff, Tx }
+import ./access
+import ./state { State }
+import ./throwdown { Barista, Profile, Throwdown }
+
+pub data Entrant {
+  key id: Text,
+  profile: Profile,
+  is_withdrawn: Bool,
+  may_remove: Bool,
+  may_withdraw: Bool,  // or be brought back
+}
+
+pub data Entrants {
+  all: List<Entrant>,          // in the order that they signed up
+  why_closed: Text?,           // none while sign-up is open
+  would_leave_champion: Bool,  // whether one more withdrawal would end the contest
+}
+
+export query list(staff: Staff, db: State, id: Text) -> Entrants {
+  throwdown = access.to_host(db, staff, id)
+  Entrants {
+    all: throwdown.baristas.map((barista_id, barista) => Entrant {
+      id: barista_id,
+      profile: barista.profile,
+      is_withdrawn: barista.is_withdrawn,
+      may_remove: removal_refusal(throwdown, barista_id) is none,
+      may_withdraw: withdrawal_refusal(throwdown, barista_id) is none,
+    }),
+    why_closed: sign_up_refusal(throwdown),
+    would_leave_champion: throwdown.standing().size == 2 and not throwdown.results.is_empty(),
+  }
+}
+
+export mutation sign_up(staff: Staff, edit db: State, edit tx: Tx, id: Text, profile: Profile) {
+  barista_id = tx.new_id()
+  access.change_as_host(edit db, staff, tx, id, throwdown => {
+    if sign_up_refusal(throwdown) is some(reason) { fail calls.invalid(reason) }
+    check_name_is_free(throwdown, barista_id, profile.name)
+    throwdown.baristas[barista_id] = Barista { profile }
+  })
+}
+
+export mutation rename(
+  staff: Staff,
+  edit db: State,
+  edit tx: Tx,
+  id: Text,
+  barista_id: Text,
+  change: Edit<Profile>,
+) -> Profile {
+  barista = signed_up(access.to_host(db, staff, id), barista_id)
+  profile = change.over(barista.profile)
+  access.change_as_host(edit db, staff, tx, id, throwdown => {
+    check_name_is_free(throwdown, barista_id, profile.name)
+    throwdown.baristas[barista_id] = Barista { ..barista, profile }
+  })
+
+  profile
+}
+
+export mutation remove(staff: Staff, edit db: State, edit tx: Tx, id: Text, barista_id: Text) {
+  access.change_as_host(edit db, staff, tx, id, throwdown => {
+    if removal_refusal(throwdown, barista_id) is some(reason) { fail calls.invalid(reason) }
+    throwdown.baristas.retain((other_id, _) => other_id != barista_id)
+  })
+}
+
+export mutation set_withdrawn(
+  staff: Staff,
+  edit db: State,
+  edit tx: Tx,
+  id: Text,
+  barista_id: Text,
+  is_withdrawn: Bool,
+) {
+  access.change_as_host(edit db, staff, tx, id, throwdown => {
+    barista = signed_up(throwdown, barista_id)
+    if withdrawal_refusal(throwdown, barista_id) is some(reason) { fail calls.invalid(reason) }
+    throwdown.baristas[barista_id] = Barista { ..barista, is_withdrawn }
+  })
+}
+
+fn signed_up(throwdown: Throwdown, barista_id: Str) -> Barista {
+  throwdown.baristas.get(barista_id) else fail calls.not_found("That barista has been removed.")
+}
+
+fn check_name_is_free(throwdown: Throwdown, barista_id: Str, name: Str) {
+  is_taken = throwdown.baristas.any((other_id, other) => {
+    other_id != barista_id and unicode.name_key(other.profile.name) == unicode.name_key(name)
+  })
+
+  if is_taken {
+    fail calls.invalid("Someone has that name already. Add an initial.", field: "name")
+  }
+}
+
+// ## Refusals
+// The list asks these too, so the page offers only what the server would allow.
+
+const is_final = "There's a champion, so the line-up is final."
+
+fn sign_up_refusal(throwdown: Throwdown) -> Text? {
+  if throwdown.champion() is not none { return is_final }
+  if throwdown.baristas.any((id, _) => throwdown.lives(id) <= 0) {
+    return "Sign-up closed when the first barista was knocked out."
+  }
+
+  none
+}
+
+fn removal_refusal(throwdown: Throwdown, barista_id: Str) -> Text? {
+  if throwdown.champion() is not none { return is_final }
+  if throwdown.pours(barista_id) > 0 or throwdown.is_at_machine(barista_id) {
+    return "They've already been drawn. You can withdraw them instead."
+  }
+
+  none
+}
+
+fn withdrawal_refusal(throwdown: Throwdown, barista_id: Str) -> Text? {
+  if throwdown.champion() is not none { return is_final }
+  if throwdown.lives(barista_id) <= 0 { return "They're already out." }
+  if throwdown.is_at_machine(barista_id) {
+    return "They're at the machine. Finish that duel first."
+  }
+
+  none
+}

@@ -1,0 +1,68 @@
+import test_tabs { BrowserTab, css }
+import server/scenarios
+import ./account { joined, signed_in }
+import ./main { play }
+import ./people { invited }
+import ./throwdown { beat, contest_of }
+import ./throwdowns { details_of }
+
+fn sign_up_by_form(tab: BrowserTab, name: Str, cafe: Str = "") {
+  tab.type("Barista's name", name)
+  tab.type("Barista's café", cafe)
+  tab.click("Sign up")
+}
+
+test "a host signs baristas up, and renames, withdraws and removes them" with scenarios, test_tabs {
+  play(() => {
+    host = signed_in("admin")
+    tab = host.open_tab(
+      "/throwdowns/{host.send(Server.throwdowns.create(details_of("March")))}/lineup"
+    )
+    expect tab.has_text(css(".empty"), "Nobody has signed up yet")
+    for name in ["Cy", "Ada", "Ben"] { sign_up_by_form(tab, name, "Kiln") }
+    sign_up_by_form(tab, "ada ")
+    expect tab.is_visible("Someone has that name already. Add an initial.")
+
+    tab.click("Change Ben")
+    tab.click("Rename")
+    tab.type("Name", "ADA")
+    tab.click("Save")
+    expect tab.has_text(css("dialog"), "Someone has that name already.")
+    tab.type("Name", "Benji")
+    tab.click("Save")
+
+    tab.click("Change Cy")
+    tab.click("Remove")
+    expect tab.texts(css("li .name")) == ["Ada", "Benji"] and tab.is_visible("Baristas 2")
+
+    tab.click("Change Ada")
+    tab.click("Withdraw…")
+    tab.click("Withdraw")
+    expect tab.has_text(css("li", showing: "Ada"), "Withdrawn")
+    tab.click("Change Ada")
+    tab.click("Bring back")
+    expect not tab.is_visible("Withdrawn")
+  })
+}
+
+test "only a throwdown's own hosts can sign someone up" with scenarios {
+  play(() => {
+    id = signed_in("admin").send(Server.throwdowns.create(details_of("March")))
+    for outsider in [joined("ann"), invited("bo", :host).0] {
+      expect outsider.send(Server.baristas.sign_up(id, Profile { name: "Me" })) fails e
+        and e.kind is :forbidden
+    }
+  })
+}
+
+test "sign-up closes at the first knockout" {
+  var throwdown = contest_of(["ada", "ben", "cy"])
+  for _ in 0..3 {
+    expect sign_up_refusal(throwdown) is none
+    beat(edit throwdown, "ada", "ben")
+  }
+
+  expect sign_up_refusal(throwdown) == "Sign-up closed when the first barista was knocked out."
+  expect withdrawal_refusal(throwdown, "ben") == "They're already out."
+  expect removal_refusal(throwdown, "ada") is not none and removal_refusal(throwdown, "cy") is none
+}
