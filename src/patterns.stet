@@ -1,0 +1,36 @@
+// The list of patterns that a duel's is drawn from.
+import calls
+import unicode
+import server/backend { Staff, Tx }
+import ./access
+import ./state { State }
+import ./throwdown { Pattern, Throwdown }
+
+export query list(staff: Staff, db: State, id: Text) -> List<Pattern> {
+  access.to_host(db, staff, id).patterns
+}
+
+export mutation add(staff: Staff, edit db: State, edit tx: Tx, id: Text, pattern: Pattern) {
+  access.change_as_host(edit db, staff, tx, id, throwdown => {
+    if throwdown.patterns.any(listed => is_same(listed, pattern)) {
+      fail calls.invalid("That's on the list already.", field: "pattern")
+    }
+
+    throwdown.patterns.push(earlier_spelling(throwdown, pattern) else pattern)
+  })
+}
+
+// A duel that's on keeps its pattern.
+export mutation remove(staff: Staff, edit db: State, edit tx: Tx, id: Text, pattern: Pattern) {
+  access.change_as_host(edit db, staff, tx, id, throwdown => {
+    throwdown.patterns.retain(listed => listed != pattern)
+  })
+}
+
+fn is_same(a: Str, b: Str) -> Bool { unicode.name_key(a) == unicode.name_key(b) }
+
+// Attempts are counted by a pattern's name, so one that's put back has to be spelled as it was.
+fn earlier_spelling(throwdown: Throwdown, pattern: Str) -> Pattern? {
+  if throwdown.duel is some(duel) and is_same(duel.pattern, pattern) { return duel.pattern }
+  throwdown.results.first_where(past => is_same(past.pattern, pattern))?.pattern
+}
