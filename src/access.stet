@@ -7,13 +7,16 @@ import ./state { State }
 import ./throwdown { Throwdown }
 
 // What someone is to one throwdown.
-pub type Part = spectator | host
+// An `idle_host` has the role of host, and may join this throwdown's.
+pub type Part = spectator | judge | host | idle_host
 
 pub fn is_host(user: User) -> Bool { user.role >= Role.host.rank() }
 
 pub fn part_in(throwdown: Throwdown, user: User?) -> Part {
   member = user else return :spectator
-  if is_host(member) and throwdown.hosts.has(member.id) { :host } else { :spectator }
+  if throwdown.judges.has(member.id) { return :judge }
+  if not is_host(member) { return :spectator }
+  if throwdown.hosts.has(member.id) { :host } else { :idle_host }
 }
 
 // ## Spectators
@@ -41,6 +44,16 @@ pub fn change_as_host<E>(
   var throwdown = hosted_by(db, tx.user_id, id)
   change(edit throwdown)
   db.throwdowns.put(id, throwdown)
+}
+
+// Any host may help with a throwdown, or take it over, unless they're judging it.
+pub fn to_join_as_host(db: State, _: Staff, tx: Tx, id: Str) -> Throwdown {
+  throwdown = to_watch(db, id)
+  if throwdown.judges.has(tx.user_id) {
+    fail calls.forbidden("You're judging this throwdown, so you can't host it too.")
+  }
+
+  throwdown
 }
 
 fn hosted_by(db: State, user_id: Str, id: Str) -> Throwdown {

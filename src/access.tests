@@ -51,7 +51,8 @@ fn set_up_users(name: Str) -> Customer {
     people: [user],
     staff: [copy admin, copy clerk],  // They may see every user's data.
     staff_only: [
-      "/_calls/people/*", "/_calls/throwdowns/create", "/_calls/baristas/*", "/_calls/patterns/*",
+      "/_calls/people/*", "/_calls/throwdowns/create", "/_calls/baristas/*", "/_calls/panel/*",
+      "/_calls/throwdowns/join_hosts", "/_calls/patterns/*",
     ],
     refused: [(signed_out, "/_calls/account/my_name"), (clerk, only_for_admins)],
     leavers: [(leaver, admin.new_call(Server.people.set_disabled(leaver_id, true)))],

@@ -50,5 +50,11 @@ pub State is saved_state.Stored {
     })
 
     tx.guard_rule("only its hosts can run a throwdown", by_its_hosts)
+
+    hosts_never_judge = throwdowns.all_changes(before.throwdowns, (_, was, now) => {
+      rules.keeps_hosts_off_panel(was, now)
+    })
+
+    tx.guard_rule("nobody who has hosted a throwdown can judge it", hosts_never_judge)
   }
 }

@@ -2,9 +2,13 @@
 // would notice if a rule were weakened or removed.
 import ./throwdown { contest_of }
 
+fn march() -> Throwdown {
+  Throwdown { ..contest_of(["ada", "ben", "cy"]), judges: ["jo", "kit", "lou"] }
+}
+
 fn is_allowed(user_id: Str, role: Role, make_edit: fn(edit State)) -> Bool {
   var before = State {}
-  before.throwdowns.insert("march", contest_of(["ada", "ben", "cy"]))
+  before.throwdowns.insert("march", march())
   var after = copy before, tx = saved_state.fake_tx(user_id, Moment.epoch(), role.rank())
   make_edit(edit after)
   saved_state.run_rules(before, after, edit tx)
@@ -28,4 +32,26 @@ test "only its hosts can change a throwdown's line-up, or delete it" {
   may_run = user_id == "hana" and role is :host
   expect is_allowed(user_id, role, db => db.throwdowns.put("march", contest_of(["ada"]))) == may_run
   expect is_allowed(user_id, role, db => db.throwdowns.remove("march")) == may_run
+}
+
+test "nobody who has hosted a throwdown can judge it" {
+  expect is_allowed("bo", :host, db => db.throwdowns.put("march", Throwdown {
+    ..march(),
+    hosts: ["hana", "bo"],
+  }))
+
+  expect not is_allowed("jo", :host, db => db.throwdowns.put("march", Throwdown {
+    ..march(),
+    hosts: ["hana", "jo"],
+  }))
+
+  expect not is_allowed("hana", :host, db => db.throwdowns.put("march", Throwdown {
+    ..march(),
+    judges: ["hana"],
+  }))
+
+  expect not is_allowed("hana", :host, db => db.throwdowns.put("march", Throwdown {
+    ..march(),
+    hosts: ["bo"],
+  }))
 }

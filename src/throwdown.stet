@@ -46,8 +46,8 @@ pub data Result {
 
 pub data Throwdown {
   details: Details,
-  hosts: List<Text>,                     // the account ids of everyone who has ever hosted it
-  judges: List<Text> = [],               // account ids
+  hosts: List<Text>,  // the account ids of everyone who has ever hosted it
+  judges: List<Text> where it.size <= panel_size = [],  // account ids
   baristas: Map<Text, Barista> = Map(),  // by id, in the order that they signed up
   patterns: List<Pattern> = ["Heart", "Tulip", "Rosetta"],
   duel: Duel? = none,
@@ -83,6 +83,11 @@ pub fn Throwdown.is_standing(self, id: Str) -> Bool {
 }
 
 pub fn Throwdown.is_at_machine(self, id: Str) -> Bool { @duel is some(duel) and duel.has(id) }
+
+// Whether this judge has voted in the duel that's on.
+pub fn Throwdown.has_vote_by(self, judge: Str) -> Bool {
+  @duel is some(duel) and duel.has_vote_by(judge)
+}
 
 // The ids of the baristas who can still be drawn.
 pub fn Throwdown.standing(self) -> List<Text> {

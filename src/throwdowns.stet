@@ -1,4 +1,4 @@
-// Listing throwdowns, and starting one.
+// Listing throwdowns, starting one, and joining its hosts.
 import server/backend { Staff, Tx, User }
 import ./access { Part }
 import ./state { State }
@@ -25,4 +25,11 @@ export mutation create(_: Staff, edit db: State, edit tx: Tx, details: Details) 
   id = tx.new_id()
   db.throwdowns.insert(id, Throwdown { details, hosts: [tx.user_id] })
   id
+}
+
+export mutation join_hosts(staff: Staff, edit db: State, edit tx: Tx, id: Text) {
+  var throwdown = access.to_join_as_host(db, staff, tx, id)
+  if throwdown.hosts.has(tx.user_id) { return }
+  throwdown.hosts.push(tx.user_id)
+  db.throwdowns.put(id, throwdown)
 }

@@ -1,0 +1,64 @@
+import test_tabs { css }
+import server/scenarios
+import ./account { signed_in }
+import ./main { play }
+import ./people { invited }
+import ./throwdowns { details_of }
+
+test "a host picks three judges, and can swap one" with scenarios, test_tabs {
+  play(() => {
+    for name in ["jo", "kit", "lou", "max"] { _ = invited(name) }
+    host = signed_in("admin")
+    id = host.send(Server.throwdowns.create(details_of("March")))
+    tab = host.open_tab("/throwdowns/{id}/lineup")
+    tab.type("Add a judge", "example")
+    expect tab.count(css("[role=option]")) == 4
+
+    for name in ["lou", "jo", "kit"] {
+      tab.type("Add a judge", name)
+      tab.click("{name} ({name}@example.com)")
+    }
+
+    expect tab.is_visible("Judges 3 of 3") and not tab.is_visible("Add a judge")
+    tab.click("Take jo off the panel")
+    tab.type("Add a judge", "max")
+    tab.press("enter")
+    expect tab.texts(css(".judge")) == ["lou", "kit", "max"]
+  })
+}
+
+test "a panel has no fourth judge, nobody twice, and nobody who can't sign in" with scenarios {
+  play(() => {
+    ids = ["jo", "kit", "lou", "max"].map(name => invited(name).1)
+    host = signed_in("admin")
+    id = host.send(Server.throwdowns.create(details_of("March")))
+    expect host.send(Server.panel.seat(id, "nobody")) fails e
+      and e.message == "That person can no longer sign in."
+
+    for i in [0, 0, 1, 2] { host.send(Server.panel.seat(id, ids[i])) }
+    expect host.send(Server.panel.seat(id, ids[3])) fails e
+      and e.message.contains("already has three")
+    expect host.send(Server.panel.seating(id)).judges.map(judge => judge.name)
+      == ["jo", "kit", "lou"]
+  })
+}
+
+test "someone can judge a throwdown or help to host it, but never both" with scenarios, test_tabs {
+  play(() => {
+    (host, (bo, bo_id)) = (signed_in("admin"), invited("bo", :host))
+    id = host.send(Server.throwdowns.create(details_of("March")))
+    host.send(Server.panel.seat(id, bo_id))
+    expect bo.send(Server.throwdowns.join_hosts(id)) fails e
+      and e.message.contains("You're judging")
+
+    host.send(Server.panel.unseat(id, bo_id))
+    bo.send(Server.throwdowns.join_hosts(id))
+    expect bo.open_tab("/throwdowns/{id}/lineup").is_visible("Sign up")
+
+    // Losing the role doesn't make them forget what they've seen.
+    host.send(Server.people.set_role(bo_id, :member))
+    expect host.send(Server.panel.seat(id, bo_id)) fails e
+      and e.message.contains("they can't judge")
+    expect bo.send(Server.panel.seating(id)) fails e and e.kind is :forbidden
+  })
+}
