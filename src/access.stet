@@ -2,12 +2,14 @@
 // test the user themselves.
 import calls
 import server/backend { Staff, Tx, User }
+import server/private_rows
+import ../share/contest { Side }
+import ./judging
 import ./roles { Role }
 import ./state { State }
-import ./throwdown { Throwdown }
+import ./throwdown { Throwdown, Vote }
 
-// What someone is to one throwdown.
-// An `idle_host` has the role of host, and may join this throwdown's.
+// What someone is to one throwdown. An `idle_host` has the role of host, and may join its hosts.
 pub type Part = spectator | judge | host | idle_host
 
 pub fn is_host(user: User) -> Bool { user.role >= Role.host.rank() }
@@ -46,6 +48,16 @@ pub fn change_as_host<E>(
   db.throwdowns.put(id, throwdown)
 }
 
+// The side that the duel's first barista has, which only a host may know before the result.
+pub fn first_cup(db: State, staff: Staff, id: Str) -> Side {
+  claim if succeeds {
+    db.throwdowns.row(id) is some(throwdown) and throwdown.hosts.has(staff.id)
+  }
+
+  _ = to_host(db, staff, id)
+  unseal(db, id)
+}
+
 // Any host may help with a throwdown, or take it over, unless they're judging it.
 pub fn to_join_as_host(db: State, _: Staff, tx: Tx, id: Str) -> Throwdown {
   throwdown = to_watch(db, id)
@@ -63,4 +75,29 @@ fn hosted_by(db: State, user_id: Str, id: Str) -> Throwdown {
   }
 
   throwdown
+}
+
+// ## Judges
+
+pub fn to_judge(db: State, user_id: Str, id: Str) -> Throwdown {
+  throwdown = to_watch(db, id)
+  if not throwdown.judges.has(user_id) {
+    fail calls.forbidden("You aren't on this throwdown's panel of judges.")
+  }
+
+  throwdown
+}
+
+// This needs the sides in case it's the third vote, and only then do they affect what's saved.
+pub fn vote_as_judge(edit db: State, tx: Tx, id: Str, number: Int, cup: Side) {
+  var throwdown = to_judge(db, tx.user_id, id)
+  judging.cast_vote(edit throwdown, number, Vote { judge: tx.user_id, cup }, unseal(db, id))
+  db.throwdowns.put(id, throwdown)
+}
+
+// ## The sides
+
+fn unseal(db: State, id: Str) -> Side {
+  sealed = db.sides.get(id) else fail calls.invalid("That duel hasn't been drawn yet.")
+  sealed.read(private_rows.read_as(id)) else panic("a throwdown owns its sides")
 }

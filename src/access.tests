@@ -2,9 +2,10 @@ import server/access_test { Customer }
 import server/scenarios { anonymous }
 import server/two_worlds
 import ./account { joined, signed_in }
+import ./evening { Evening }
 import ./main { play }
 import ./people { invited }
-import ./throwdowns { details_of }
+import ./ballot
 
 // This fails if a user can see or change what's another's, or use what's only for hosts. It finds
 // each export by itself.
@@ -46,13 +47,16 @@ fn set_up_users(name: Str) -> Customer {
   expect signed_out.post("/_calls/sign_out", "").status() == 204
   ((clerk, _), (leaver, leaver_id)) =
     (invited("clerk-{name}", :host), invited("left-{name}", :host))
-  _ = admin.send(Server.throwdowns.create(details_of(name)))
+  evening =
+    Evening.prepare(["Ada {name}", "Ben {name}", "Cy {name}"], ["{name}-1", "{name}-2", "{name}-3"])
+  evening.draw_and_open()
+  evening.judges[0].send(Server.ballot.vote(evening.id, 1, :left))
   Customer {
-    people: [user],
+    people: [copy evening.judges[1], user],
     staff: [copy admin, copy clerk],  // They may see every user's data.
     staff_only: [
       "/_calls/people/*", "/_calls/throwdowns/create", "/_calls/baristas/*", "/_calls/panel/*",
-      "/_calls/throwdowns/join_hosts", "/_calls/patterns/*",
+      "/_calls/throwdowns/join_hosts", "/_calls/patterns/*", "/_calls/duels/*",
     ],
     refused: [(signed_out, "/_calls/account/my_name"), (clerk, only_for_admins)],
     leavers: [(leaver, admin.new_call(Server.people.set_disabled(leaver_id, true)))],

@@ -3,7 +3,9 @@ import server/backend
 import server/http
 import ./account
 import ./account_mail
+import ./ballot
 import ./baristas
+import ./duels
 import ./panel
 import ./patterns
 import ./people
@@ -21,7 +23,9 @@ pub fn config() -> http.Config {
 // A file's add_routes serves its queries and mutations.
 pub fn add(edit router: backend.Router) {
   account.add_routes(edit router)
+  ballot.add_routes(edit router)
   baristas.add_routes(edit router)
+  duels.add_routes(edit router)
   panel.add_routes(edit router)
   patterns.add_routes(edit router)
   people.add_routes(edit router)

@@ -6,8 +6,13 @@ pub fn is_by_its_host(was: Throwdown?, now: Throwdown?, user_id: Str, is_host: B
   earlier = was else return is_host and now?.hosts.has(user_id) == true
   if is_host and earlier.hosts.has(user_id) { return true }
 
-  // All that another host can do is join in.
+  // All that a judge can do is vote, and all that another host can do is join in.
   later = now else return false
+  if earlier.judges.has(user_id) {
+    return earlier.duel?.is_voting_open == true
+      and later == Throwdown { ..earlier, duel: later.duel, results: later.results }
+  }
+
   is_host and later.hosts.has(user_id) and later == Throwdown { ..earlier, hosts: later.hosts }
 }
 

@@ -1,8 +1,10 @@
 // What the server saves, and the rules that it follows. Rows are held in memory, and each change is
 // synced to a log on disk before the reply is sent.
 import server/members
+import server/private_rows { Private }
 import server/saved_state
 import server/store
+import ../share/contest { Side }
 import ./roles { Role }
 import ./rules
 import ./throwdown { Throwdown }
@@ -15,6 +17,9 @@ pub type State {
   // By user id. Show these to others, and not email addresses.
   pub names: store.Table<Text, UserName> = store.Table(),
   pub throwdowns: store.Table<Text, Throwdown> = store.Table(),  // by id
+
+  // By throwdown id, the side that its latest duel's first barista has. The owner is the throwdown.
+  pub sides: store.Table<Text, Private<Side>> = store.Table(),
 }
 
 pub State is store.Tables
@@ -39,7 +44,7 @@ pub State is saved_state.Stored {
   // This runs after every change, whichever mutation, job or sign-up made it. If a rule is broken,
   // nothing is saved. state.tests breaks each one on purpose.
   fn rules(before: State, after: State, edit tx: saved_state.Tx) {
-    State { names, throwdowns } = after
+    State { names, throwdowns, sides } = after
     is_host = tx.role >= Role.host.rank()
 
     only_own_name = names.all_changes(before.names, (member_id, _, _) => member_id == tx.user_id)
@@ -56,5 +61,11 @@ pub State is saved_state.Stored {
     })
 
     tx.guard_rule("nobody who has hosted a throwdown can judge it", hosts_never_judge)
+
+    sides_stay = sides.all_changes(before.sides, (id, _, _) => {
+      before.throwdowns.get(id)?.duel is none or not throwdowns.has(id)
+    })
+
+    tx.guard_rule("the cups don't change sides during a duel", sides_stay)
   }
 }

@@ -1,14 +1,28 @@
 // These tests break each rule in `State.rules` on purpose. The mutations never do, so nothing else
 // would notice if a rule were weakened or removed.
-import ./throwdown { contest_of }
+import ./throwdown { Duel, Vote, contest_of }
 
 fn march() -> Throwdown {
   Throwdown { ..contest_of(["ada", "ben", "cy"]), judges: ["jo", "kit", "lou"] }
 }
 
-fn is_allowed(user_id: Str, role: Role, make_edit: fn(edit State)) -> Bool {
+// Ada and Ben's cups are down, and this many judges have voted for the left one.
+fn during(votes: Size) -> Throwdown {
+  cast = ["jo", "kit"][..votes].map(judge => Vote { judge, cup: :left })
+  Throwdown {
+    ..march(),
+    duel: Duel { first: "ada", second: "ben", pattern: "Heart", is_voting_open: true, votes: cast },
+  }
+}
+
+fn is_allowed(
+  user_id: Str,
+  role: Role,
+  saved: Throwdown = march(),
+  make_edit: fn(edit State),
+) -> Bool {
   var before = State {}
-  before.throwdowns.insert("march", march())
+  before.throwdowns.insert("march", saved)
   var after = copy before, tx = saved_state.fake_tx(user_id, Moment.epoch(), role.rank())
   make_edit(edit after)
   saved_state.run_rules(before, after, edit tx)
@@ -54,4 +68,14 @@ test "nobody who has hosted a throwdown can judge it" {
     ..march(),
     hosts: ["bo"],
   }))
+}
+
+test "the cups don't change sides during a duel" {
+  expect is_allowed("hana", :host, db => db.sides.put("march", Private("march", Side.left)))
+  expect not is_allowed(
+    "hana",
+    :host,
+    during(1),
+    db => db.sides.put("march", Private("march", Side.left)),
+  )
 }

@@ -89,6 +89,11 @@ pub fn Throwdown.has_vote_by(self, judge: Str) -> Bool {
   @duel is some(duel) and duel.has_vote_by(judge)
 }
 
+// Only a barista who has never been drawn can be removed, so any id in a duel or a result is here.
+pub fn Throwdown.name_of(self, id: Str) -> Text {
+  @baristas.get(id)?.profile.name else panic("a barista who has been drawn is never removed")
+}
+
 // The ids of the baristas who can still be drawn.
 pub fn Throwdown.standing(self) -> List<Text> {
   claim every id: Text { result.has(id) == @is_standing(id) }

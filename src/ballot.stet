@@ -1,0 +1,25 @@
+// What a judge sees and does. A ballot has no barista's name on it.
+import server/backend { Tx, User }
+import ../share/contest { Side, panel_size }
+import ./access
+import ./state { State }
+
+pub data Ballot { number: Int, pattern: Text, is_open: Bool, my_cup: Side?, votes_to_come: Int }
+
+// This is none between duels.
+export query mine(user: User, db: State, id: Text) -> Ballot? {
+  throwdown = access.to_judge(db, user.id, id)
+  duel = try throwdown.duel
+  Ballot {
+    number: throwdown.duel_number(),
+    pattern: duel.pattern,
+    is_open: duel.is_voting_open,
+    my_cup: duel.votes.first_where(vote => vote.judge == user.id)?.cup,
+    votes_to_come: panel_size - duel.votes.size,
+  }
+}
+
+// Changes are saved one at a time, so of votes that arrive together, just one is the third.
+export mutation vote(edit db: State, edit tx: Tx, id: Text, number: Int, cup: Side) {
+  access.vote_as_judge(edit db, tx, id, number, cup)
+}

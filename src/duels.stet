@@ -1,0 +1,90 @@
+// What a host does to run each duel. `number` is that of the duel on their screen, so a press
+// that's late or repeated can't act on another.
+import calls
+import server/backend { After, Staff, Tx }
+import server/private_rows { Private }
+import ../share/contest { Side, panel_size }
+import ./access
+import ./draw { next_duel }
+import ./judging
+import ./state { State }
+import ./throwdown { Throwdown }
+
+// The names of the baristas whose cups go on each side.
+pub data Placing { left: Text, right: Text }
+
+pub data Desk {
+  missing: List<Text>,  // what has to be done before the next draw
+  placing: Placing?,    // none between duels
+}
+
+export query desk(staff: Staff, db: State, id: Text) -> Desk {
+  throwdown = access.to_host(db, staff, id)
+  duel = throwdown.duel else return Desk { missing: missing_for_draw(throwdown), placing: none }
+  (first, second) = (throwdown.name_of(duel.first), throwdown.name_of(duel.second))
+  placing = match access.first_cup(db, staff, id) {
+    :left => Placing { left: first, right: second }
+    :right => Placing { left: second, right: first }
+  }
+
+  Desk { missing: [], placing }
+}
+
+// The sides have a toss of their own, so nothing about the draw gives them away.
+export mutation draw(_: Staff, id: Text, number: Int) -> After<Draw, ()> {
+  first_cup: Side = if Random.below(2) == 0 { :left } else { :right }
+  After(Draw { id, number, seed: Random.below(1 << 53), first_cup })
+}
+
+data Draw { id: Text, number: Int, seed: Int, first_cup: Side }
+
+Draw is backend.Change {
+  fn save(self, staff: Staff, edit db: State, edit tx: Tx) {
+    access.change_as_host(edit db, staff, tx, @id, throwdown => {
+      check_can_draw(throwdown, @number)
+      throwdown.duel = next_duel(throwdown, @seed) else panic("there's a pair and a pattern")
+    })
+
+    db.sides.put(@id, Private(@id, @first_cup))
+  }
+}
+
+fn check_can_draw(throwdown: Throwdown, number: Int) {
+  if throwdown.duel is not none or number != throwdown.duel_number() {
+    fail calls.invalid("That duel has already been drawn.")
+  }
+
+  if throwdown.champion() is not none { fail calls.invalid("There's already a champion.") }
+  if missing_for_draw(throwdown).first() is some(task) { fail calls.invalid(task) }
+}
+
+fn missing_for_draw(throwdown: Throwdown) -> List<Text> {
+  var missing = List<Text>()
+  if throwdown.standing().size < 2 { missing.push("Sign up at least two baristas.") }
+  if throwdown.patterns.is_empty() { missing.push("List at least one pattern.") }
+  if throwdown.judges.size < panel_size { missing.push("Put three judges on the panel.") }
+  missing
+}
+
+export mutation open_voting(staff: Staff, edit db: State, edit tx: Tx, id: Text, number: Int) {
+  access.change_as_host(
+    edit db,
+    staff,
+    tx,
+    id,
+    throwdown => judging.open_voting(edit throwdown, number),
+  )
+}
+
+export mutation forfeit(
+  staff: Staff,
+  edit db: State,
+  edit tx: Tx,
+  id: Text,
+  number: Int,
+  barista_id: Text,
+) {
+  access.change_as_host(edit db, staff, tx, id, throwdown => {
+    judging.forfeit(edit throwdown, number, barista_id)
+  })
+}

@@ -1,0 +1,95 @@
+import tasks
+import server/scenarios { anonymous }
+import ./account { joined }
+import ./evening { Evening }
+import ./main { play }
+import ./people { invited }
+import ./patterns
+import ./throwdowns
+import ./ballot
+import ./panel
+
+with scenarios
+
+test "a draw says what it still needs" {
+  play(() => {
+    evening = Evening.prepare(["Ada"], ["jo", "kit"])
+    for pattern in ["Heart", "Tulip", "Rosetta"] {
+      evening.host.send(Server.patterns.remove(evening.id, pattern))
+    }
+
+    expect evening.host.send(Server.duels.desk(evening.id)).missing == [
+      "Sign up at least two baristas.",
+      "List at least one pattern.",
+      "Put three judges on the panel.",
+    ]
+    expect evening.host.send(Server.duels.draw(evening.id, 1)) fails e
+      and e.message == "Sign up at least two baristas."
+  })
+}
+
+test "of two hosts who draw at once, just one succeeds" {
+  play(() => {
+    (evening, (bo, _)) = (Evening.prepare(["Ada", "Ben", "Cy", "Di"]), invited("bo", :host))
+    bo.send(Server.throwdowns.join_hosts(evening.id))
+    hosts = [copy evening.host, bo]
+    replies = tasks.map_index(2, i => hosts[i].post_call(Server.duels.draw(evening.id, 1)))
+    expect replies.count(reply => reply.contains("That duel has already been drawn.")) == 1
+    expect hosts[1].send(Server.duels.desk(evening.id)).placing == evening.placing()
+  })
+}
+
+test "a press from a screen that's a duel behind does nothing, and a champion ends the draws" {
+  play(() => {
+    evening = Evening.prepare(["Ada", "Ben"])
+    (host, id) = (evening.host, evening.id)
+    evening.play_duel(1)
+    expect host.send(Server.duels.draw(id, 1)) fails e
+      and e.message == "That duel has already been drawn."
+    for number in 2..=3 { evening.play_duel(number) }
+    expect host.send(Server.duels.open_voting(id, 3)) fails e
+      and e.message == "That duel is already over."
+    expect host.send(Server.duels.draw(id, 4)) fails e
+      and e.message == "There's already a champion."
+  })
+}
+
+test "only the throwdown's hosts can see the sides or run the duel" {
+  play(() => {
+    evening = Evening.prepare(["Ada", "Ben"])
+    id = evening.id
+    evening.host.send(Server.duels.draw(id, 1))
+
+    // Making a judge an admin doesn't make them one of this throwdown's hosts.
+    evening.host.send(Server.people.set_role(evening.judge_ids[0], :admin))
+    for outsider in evening.judges + [joined("ann"), invited("bo", :host).0] {
+      expect outsider.send(Server.duels.desk(id)) fails e and e.kind is :forbidden
+      expect outsider.send(Server.duels.draw(id, 1)) fails e and e.kind is :forbidden
+      expect outsider.send(Server.duels.open_voting(id, 1)) fails e and e.kind is :forbidden
+      expect outsider.send(Server.duels.forfeit(id, 1, "")) fails e and e.kind is :forbidden
+    }
+
+    expect anonymous().send(Server.duels.desk(id)) fails e and e.kind is :signed_out
+  })
+}
+
+test "only a judge on the panel can vote, and one who hasn't yet can be replaced" {
+  play(() => {
+    (evening, (sub, sub_id)) = (Evening.prepare(["Ada", "Ben"]), invited("max"))
+    (host, id) = (evening.host, evening.id)
+    evening.draw_and_open()
+    evening.vote(1, [:left, :right])
+    last_vote = Server.ballot.vote(id, 1, :left)
+    for outsider in [copy host, copy sub] {
+      expect outsider.send(last_vote) fails e and e.kind is :forbidden
+    }
+
+    expect host.send(Server.panel.unseat(id, evening.judge_ids[0])) fails e
+      and e.message.contains("They've voted")
+    host.send(Server.panel.unseat(id, evening.judge_ids[2]))
+    host.send(Server.panel.seat(id, sub_id))
+    expect evening.judges[2].send(last_vote) fails e and e.kind is :forbidden
+    sub.send(last_vote)
+    expect sub.send(Server.ballot.mine(id)) is none
+  })
+}

@@ -1,0 +1,45 @@
+// A throwdown that's ready for its first draw, for scenes to play through.
+import server/scenarios { TestClient }
+import ../share/contest { Side }
+import ./account { signed_in }
+import ./ballot
+import ./baristas
+import ./duels { Placing }
+import ./panel
+import ./people { invited }
+import ./throwdown { Profile }
+import ./throwdowns { details_of }
+
+pub data Evening { id: Text, host: TestClient, judges: List<TestClient>, judge_ids: List<Text> }
+
+pub fn Evening.prepare(names: [Str], judge_names: [Str] = ["jo", "kit", "lou"]) -> Evening {
+  host = signed_in("admin")
+  id = host.send(Server.throwdowns.create(details_of("March Throwdown")))
+  for name in names { host.send(Server.baristas.sign_up(id, Profile { name })) }
+  judges = judge_names.map(name => invited(name))
+  for (_, judge_id) in judges { host.send(Server.panel.seat(id, judge_id)) }
+  Evening { id, host, judges: judges.map(it => it.0), judge_ids: judges.map(it => it.1) }
+}
+
+pub fn Evening.address(self, screen: Str) -> Text { "/throwdowns/{@id}/{screen}" }
+
+pub fn Evening.draw_and_open(self, number: Int = 1) {
+  @host.send(Server.duels.draw(@id, number))
+  @host.send(Server.duels.open_voting(@id, number))
+}
+
+pub fn Evening.placing(self) -> Placing {
+  @host.send(Server.duels.desk(@id)).placing else panic("no duel is on")
+}
+
+pub fn Evening.vote(self, number: Int, cups: [Side]) {
+  for i, cup in cups { @judges[i].send(Server.ballot.vote(@id, number, cup)) }
+}
+
+// Plays a duel, which the name that's earlier in the alphabet wins. The second judge disagrees.
+pub fn Evening.play_duel(self, number: Int) {
+  @draw_and_open(number)
+  placing = @placing()
+  winning_cup: Side = if placing.left < placing.right { :left } else { :right }
+  @vote(number, [winning_cup, winning_cup.other(), winning_cup])
+}
