@@ -1,6 +1,7 @@
 // The tests that `State.rules` makes of each throwdown that changes. `was` is none for one that's
 // being started, and `now` for one that's being deleted.
-import ./throwdown { Throwdown }
+import ./draw { has_freshest_pattern, skips_nobody }
+import ./throwdown { Throwdown, Vote }
 
 pub fn is_by_its_host(was: Throwdown?, now: Throwdown?, user_id: Str, is_host: Bool) -> Bool {
   earlier = was else return is_host and now?.hosts.has(user_id) == true
@@ -23,4 +24,67 @@ pub fn keeps_hosts_off_panel(was: Throwdown?, now: Throwdown?) -> Bool {
   earlier.hosts.all(host => later.hosts.has(host))
     and later.judges.all(judge => earlier.judges.has(judge) or not later.hosts.has(judge))
     and later.hosts.all(host => earlier.hosts.has(host) or not later.judges.has(host))
+}
+
+pub fn draws_fairly(was: Throwdown?, now: Throwdown?) -> Bool {
+  later = now else return true
+  duel = later.duel else return true
+  earlier = was else return false
+  if earlier.duel is some(drawn) {
+    return duel.first == drawn.first
+      and duel.second == drawn.second
+      and duel.pattern == drawn.pattern
+  }
+
+  earlier.is_standing(duel.first)
+    and earlier.is_standing(duel.second)
+    and skips_nobody(earlier, duel)
+    and has_freshest_pattern(earlier, duel)
+}
+
+pub fn adds_only_own_vote(was: Throwdown?, now: Throwdown?, user_id: Str) -> Bool {
+  (some(earlier), some(later)) = (was, now) else return true
+  duel = earlier.duel else return later.duel?.votes.is_empty() != false
+  votes = votes_in_latest_duel(later) else return not duel.is_voting_open  // It was forfeited.
+  votes == duel.votes
+    or (earlier.judges.has(user_id)
+      and votes.last()?.judge == user_id
+      and votes[..votes.size - 1] == duel.votes)
+}
+
+fn votes_in_latest_duel(throwdown: Throwdown) -> List<Vote>? {
+  if throwdown.duel is some(duel) { return duel.votes }
+  throwdown.results.last()?.scorecard?.votes
+}
+
+// A duel can only end by adding one result, which is between its two baristas. Nothing else changes
+// the results, which lives are counted from.
+pub fn costs_one_life(was: Throwdown?, now: Throwdown?) -> Bool {
+  later = now else return true
+  earlier = was else return later.results.is_empty()
+  if earlier.duel is some(duel) and later.duel is none {
+    added = later.results.last() else return false
+    return later.results[..later.results.size - 1] == earlier.results
+      and duel.has(added.winner)
+      and duel.has(added.loser)
+  }
+
+  later.results == earlier.results
+}
+
+// A throwdown starts out sound, and so stays that way.
+pub fn takes_no_fourth_life(was: Throwdown?, now: Throwdown?) -> Bool {
+  later = now else return true
+  is_sound(later) or (was is some(earlier) and not is_sound(earlier))
+}
+
+// Whether nobody has lost more than three duels, or would by losing the one that's on.
+fn is_sound(throwdown: Throwdown) -> Bool {
+  throwdown.results.all(past => losses(throwdown, past.loser) <= 3)
+    and (throwdown.duel is not some(duel)
+      or (losses(throwdown, duel.first) < 3 and losses(throwdown, duel.second) < 3))
+}
+
+fn losses(throwdown: Throwdown, barista: Str) -> Int {
+  throwdown.results.count(past => past.loser == barista)
 }

@@ -42,7 +42,7 @@ pub State is saved_state.Stored {
   staff_role = Role.host.rank()  // The lowest rank for an export that takes `Staff`.
 
   // This runs after every change, whichever mutation, job or sign-up made it. If a rule is broken,
-  // nothing is saved. state.tests breaks each one on purpose.
+  // nothing is saved. Each `proved require` has the prover show that no mutation breaks its rule.
   fn rules(before: State, after: State, edit tx: saved_state.Tx) {
     State { names, throwdowns, sides } = after
     is_host = tx.role >= Role.host.rank()
@@ -50,22 +50,48 @@ pub State is saved_state.Stored {
     only_own_name = names.all_changes(before.names, (member_id, _, _) => member_id == tx.user_id)
     tx.guard_rule("only a host can set someone else's name", only_own_name or is_host)
 
-    by_its_hosts = throwdowns.all_changes(before.throwdowns, (_, was, now) => {
-      rules.is_by_its_host(was, now, tx.user_id, is_host)
-    })
+    hosts = throwdowns.all_changes(
+      before.throwdowns,
+      (_, was, now) => rules.is_by_its_host(was, now, tx.user_id, is_host),
+    )
+    kept_hosts = tx.keeps_rule("only its hosts can run a throwdown", hosts)
+    proved require kept_hosts
 
-    tx.guard_rule("only its hosts can run a throwdown", by_its_hosts)
+    panel = throwdowns.all_changes(
+      before.throwdowns,
+      (_, was, now) => rules.keeps_hosts_off_panel(was, now),
+    )
+    kept_panel = tx.keeps_rule("nobody who has hosted a throwdown can judge it", panel)
+    proved require kept_panel
 
-    hosts_never_judge = throwdowns.all_changes(before.throwdowns, (_, was, now) => {
-      rules.keeps_hosts_off_panel(was, now)
-    })
+    draws = throwdowns.all_changes(before.throwdowns, (_, was, now) => rules.draws_fairly(was, now))
+    kept_draws = tx.keeps_rule("every draw is fair, and is final", draws)
+    proved require kept_draws
 
-    tx.guard_rule("nobody who has hosted a throwdown can judge it", hosts_never_judge)
+    votes = throwdowns.all_changes(
+      before.throwdowns,
+      (_, was, now) => rules.adds_only_own_vote(was, now, tx.user_id),
+    )
+    kept_votes = tx.keeps_rule("a judge can only add their own vote", votes)
+    proved require kept_votes
+
+    cost =
+      throwdowns.all_changes(before.throwdowns, (_, was, now) => rules.costs_one_life(was, now))
+    kept_cost = tx.keeps_rule("each duel costs exactly one life", cost)
+    proved require kept_cost
+
+    lives = throwdowns.all_changes(
+      before.throwdowns,
+      (_, was, now) => rules.takes_no_fourth_life(was, now),
+    )
+    kept_lives = tx.keeps_rule("nobody loses a fourth life", lives)
+    proved require kept_lives
 
     sides_stay = sides.all_changes(before.sides, (id, _, _) => {
       before.throwdowns.get(id)?.duel is none or not throwdowns.has(id)
     })
 
-    tx.guard_rule("the cups don't change sides during a duel", sides_stay)
+    kept_sides = tx.keeps_rule("the cups don't change sides during a duel", sides_stay)
+    proved require kept_sides
   }
 }

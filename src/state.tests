@@ -1,6 +1,6 @@
 // These tests break each rule in `State.rules` on purpose. The mutations never do, so nothing else
 // would notice if a rule were weakened or removed.
-import ./throwdown { Duel, Vote, contest_of }
+import ./throwdown { Duel, Result, Scorecard, Vote, beat, contest_of }
 
 fn march() -> Throwdown {
   Throwdown { ..contest_of(["ada", "ben", "cy"]), judges: ["jo", "kit", "lou"] }
@@ -78,4 +78,66 @@ test "the cups don't change sides during a duel" {
     during(1),
     db => db.sides.put("march", Private("march", Side.left)),
   )
+}
+
+// Whether a host may turn one throwdown into the other, or a judge if one is named.
+fn may_become(was: Throwdown, now: Throwdown, user_id: Str = "hana") -> Bool {
+  role: Role = if user_id == "hana" { :host } else { :member }
+  is_allowed(user_id, role, was, db => db.throwdowns.put("march", now))
+}
+
+fn drawing(throwdown: Throwdown, first: Str, second: Str, pattern: Str) -> Throwdown {
+  Throwdown { ..throwdown, duel: Duel { first, second, pattern } }
+}
+
+test "every draw is fair, and is final" {
+  var played = march()
+  beat(edit played, "ada", "ben", "Heart")
+  fair = drawing(played, "ada", "cy", "Tulip")
+  expect may_become(played, fair)
+  expect not may_become(played, fair, "jo")
+  expect not may_become(played, drawing(played, "ada", "ben", "Tulip"))
+  expect not may_become(played, drawing(played, "ada", "cy", each("Heart", "Swan")))
+  expect not may_become(played, drawing(played, "nobody", "cy", "Tulip"))
+  expect not may_become(fair, drawing(played, "ben", "cy", "Tulip"))
+}
+
+test "a judge can only add their own vote" {
+  expect may_become(during(0), during(1), "jo")
+  expect not may_become(during(0), during(1), each("kit", "hana"))
+  expect not may_become(during(0), during(2), "kit")
+  expect not may_become(during(1), during(0), each("jo", "hana"))
+  expect not may_become(
+    Throwdown { ..during(0), judges: [] },
+    Throwdown { ..during(1), judges: [] },
+    "jo",
+  )
+}
+
+test "each duel costs exactly one life" {
+  pouring = drawing(march(), "ada", "ben", "Heart")
+  loss = Result { winner: "ada", loser: "ben", pattern: "Heart" }
+  over = Throwdown { ..march(), results: [loss] }
+  expect may_become(pouring, over)
+  expect not may_become(pouring, march())
+  expect not may_become(pouring, Throwdown { ..march(), results: [loss, loss] })
+  expect not may_become(pouring, Throwdown { ..march(), results: [Result { ..loss, loser: "cy" }] })
+  expect not may_become(march(), over) and not may_become(over, march())
+}
+
+test "only the third judge can end a duel that's being judged" {
+  votes = ["jo", "kit", "lou"].map(judge => Vote { judge, cup: :left })
+  forfeited = Result { winner: "ada", loser: "ben", pattern: "Heart" }
+  judged = Result { ..forfeited, scorecard: Scorecard { winning_cup: :left, votes } }
+  expect may_become(during(2), Throwdown { ..march(), results: [judged] }, "lou")
+  expect not may_become(during(2), Throwdown { ..march(), results: [each(judged, forfeited)] })
+}
+
+test "nobody loses a fourth life" {
+  var out = march()
+  for _ in 0..3 { beat(edit out, "ada", "ben") }
+  var overdrawn = copy out
+  beat(edit overdrawn, "ada", "ben")
+  expect rules.takes_no_fourth_life(march(), out)
+  expect not rules.takes_no_fourth_life(out, each(overdrawn, drawing(out, "cy", "ben", "Tulip")))
 }

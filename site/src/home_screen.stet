@@ -43,6 +43,7 @@ view NewThrowdown(on.close) {
 
   <dialog.Dialog aria-label="New throwdown" on.close={on.close()}>
     <h2>"New throwdown"</h2>
+    // allow(unchecked-edit): it only suggests today's date.
     <form
       on.submit={
         id = await Server.throwdowns.create(form)
