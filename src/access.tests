@@ -5,7 +5,7 @@ import ./account { joined, signed_in }
 import ./evening { Evening }
 import ./main { play }
 import ./people { invited }
-import ./ballot
+import ./duels
 
 // This fails if a user can see or change what's another's, or use what's only for hosts. It finds
 // each export by itself.
@@ -14,6 +14,7 @@ test "each route keeps users apart" with scenarios {
   access_test.run(play, set_up_users, [
     :shared("/_calls/account/join"),
     :shared("/_calls/reset/*"),
+    :shared("/_calls/board/*"),
     :shared("/_calls/throwdowns/list"),
     :shared("/_calls/throwdowns/heading"),
   ])
@@ -49,8 +50,12 @@ fn set_up_users(name: Str) -> Customer {
     (invited("clerk-{name}", :host), invited("left-{name}", :host))
   evening =
     Evening.prepare(["Ada {name}", "Ben {name}", "Cy {name}"], ["{name}-1", "{name}-2", "{name}-3"])
-  evening.draw_and_open()
-  evening.judges[0].send(Server.ballot.vote(evening.id, 1, :left))
+  evening.host.send(Server.duels.draw(evening.id, 1))
+  evening.host.send(
+    Server.duels.forfeit(evening.id, 1, (evening.board().duel else never).baristas[0].id)
+  )
+  evening.draw_and_open(2)
+  evening.vote(2, [:left])
   Customer {
     people: [copy evening.judges[1], user],
     staff: [copy admin, copy clerk],  // They may see every user's data.

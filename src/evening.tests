@@ -1,9 +1,10 @@
 // A throwdown that's ready for its first draw, for scenes to play through.
-import server/scenarios { TestClient }
+import server/scenarios { TestClient, anonymous }
 import ../share/contest { Side }
 import ./account { signed_in }
 import ./ballot
 import ./baristas
+import ./board { Board }
 import ./duels { Placing }
 import ./panel
 import ./people { invited }
@@ -27,6 +28,8 @@ pub fn Evening.draw_and_open(self, number: Int = 1) {
   @host.send(Server.duels.draw(@id, number))
   @host.send(Server.duels.open_voting(@id, number))
 }
+
+pub fn Evening.board(self) -> Board { anonymous().send(Server.board.now(@id)) }
 
 pub fn Evening.placing(self) -> Placing {
   @host.send(Server.duels.desk(@id)).placing else panic("no duel is on")

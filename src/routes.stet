@@ -5,6 +5,7 @@ import ./account
 import ./account_mail
 import ./ballot
 import ./baristas
+import ./board
 import ./duels
 import ./panel
 import ./patterns
@@ -25,6 +26,7 @@ pub fn add(edit router: backend.Router) {
   account.add_routes(edit router)
   ballot.add_routes(edit router)
   baristas.add_routes(edit router)
+  board.add_routes(edit router)
   duels.add_routes(edit router)
   panel.add_routes(edit router)
   patterns.add_routes(edit router)

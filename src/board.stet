@@ -1,0 +1,60 @@
+// What spectators see. A judge can see it too, so a duel's sides and votes only appear in its
+// outcome.
+import server/backend { User }
+import ../share/contest { Side, starting_lives }
+import ./access
+import ./account
+import ./panel { Judge }
+import ./standings { Standing }
+import ./state { State }
+import ./throwdown { Throwdown }
+
+// `baristas` are in the order of the standings.
+pub data LiveDuel { number: Int, pattern: Text, is_voting_open: Bool, baristas: List<Standing> }
+
+pub data NamedVote { judge: Text, cup: Side }
+pub data Reveal { winning_cup: Side, votes: List<NamedVote> }
+
+pub data Outcome {
+  key number: Int,
+  pattern: Text,
+  winner: Text,
+  loser: Text,
+  lives_left: Int,  // the loser's, just after this duel
+  reveal: Reveal?,  // none for a forfeit
+}
+
+pub data Board { standings: List<Standing>, judges: List<Judge>, duel: LiveDuel?, latest: Outcome? }
+
+export query now(_: User?, db: State, id: Text) -> Board by anyone {
+  throwdown = access.to_watch(db, id)
+  rows = standings.of(throwdown)
+  duel = throwdown.duel.map(on => LiveDuel {
+    number: throwdown.duel_number(),
+    pattern: on.pattern,
+    is_voting_open: on.is_voting_open,
+    baristas: rows.filter(row => row.status is :at_machine),
+  })
+
+  played = throwdown.results.size
+  latest = if played > 0 { some(outcome(db, throwdown, played)) } else { none }
+  Board { standings: rows, judges: panel.judges_of(db, throwdown), duel, latest }
+}
+
+fn outcome(db: State, throwdown: Throwdown, number: Int) -> Outcome {
+  past = throwdown.results[number - 1]
+  Outcome {
+    number,
+    pattern: past.pattern,
+    winner: throwdown.name_of(past.winner),
+    loser: throwdown.name_of(past.loser),
+    lives_left: starting_lives - throwdown.results[..number].count(it => it.loser == past.loser),
+    reveal: past.scorecard.map(card => Reveal {
+      winning_cup: card.winning_cup,
+      votes: card.votes.map(vote => NamedVote {
+        judge: account.name_of(db, vote.judge),
+        cup: vote.cup,
+      }),
+    }),
+  }
+}

@@ -1,0 +1,34 @@
+import ./throwdown { Duel, beat, contest_of }
+
+fn summary(throwdown: Throwdown) -> List<Text> {
+  of(throwdown).map(
+    row => "{row.name} {row.status.name} {row.lives} {row.wins}/{row.pours} #{row.place else 0}"
+  )
+}
+
+test "standings go by lives, and those who are out by how long they lasted" {
+  var throwdown = contest_of(["ada", "ben", "cy", "di", "ed", "flo"])
+  throwdown.baristas["di"].is_withdrawn = true
+
+  // Ben is the first to lose, but Ada is the first to go out.
+  for loser in ["ben", "ada", "ada", "ada", "ben", "ben", "cy"] {
+    beat(edit throwdown, "flo", loser)
+  }
+
+  throwdown.duel = Duel { first: "ed", second: "cy", pattern: "Heart" }
+  expect summary(throwdown) == [
+    "ed at_machine 3 0/0 #0",
+    "flo waiting 3 7/7 #0",
+    "cy at_machine 2 0/1 #0",
+    "di withdrawn 3 0/0 #0",
+    "ben out 0 0/3 #4",
+    "ada out 0 0/3 #5",
+  ]
+}
+
+test "the champion is placed first" {
+  var throwdown = contest_of(["ada", "ben"])
+  beat(edit throwdown, "ada", "ben")
+  for _ in 0..3 { beat(edit throwdown, "ben", "ada") }
+  expect summary(throwdown) == ["ben champion 2 3/4 #1", "ada out 0 1/4 #2"]
+}
