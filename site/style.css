@@ -7,6 +7,14 @@
   --radius: 10px;
   --font-size: 16px;
   --font-heading: "Iowan Old Style", "Palatino Linotype", Palatino, Georgia, serif;
+
+  /* The stage is the same dark roast in both light and dark mode. */
+  --espresso: #2a1810;
+  --espresso-raised: #40291c;
+  --milk: #fff6e6;
+  --milk-muted: #d3bba0;
+  --crema: #f0b367;
+  --life: light-dark(#c2410c, #fb8b55);
 }
 
 .sign-in { width: 100%; max-width: 24rem; margin-inline: auto }

@@ -5,6 +5,7 @@ import site
 import ../../src/account
 import ./layout { Brand, Layout }
 import ./account_screen
+import ./board_screen
 import ./home_screen
 import ./lineup_screen
 import ./people_screen

@@ -33,7 +33,7 @@ view HomeScreen() at "/" in Shell {
 
 view ListingCard(listing: Listing) {
   <li class="card listing">
-    <h3>{listing.details.title}</h3>
+    <h3><a href="/throwdowns/{listing.id}/board">{listing.details.title}</a></h3>
     <p class="muted">{locale.date(listing.details.date)}</p>
   </li>
 }

@@ -25,6 +25,7 @@ pub view ThrowdownLayout(id: Text, children: view()) at "/throwdowns/{id}" in Sh
         <p>{locale.date(@heading.details.date, :full)}</p>
       </hgroup>
       <nav aria-label="This throwdown">
+        <ScreenLink id={id} screen="board">"Board"</ScreenLink>
         if @heading.part is :host { <ScreenLink id={id} screen="lineup">"Line-up"</ScreenLink> }
       </nav>
       if @heading.part is :idle_host { <button on.click={join_hosts()}>"Help host"</button> }

@@ -1,0 +1,19 @@
+/* Sizes are in ems, so that the big screen can scale everything at once. */
+.lives { display: inline-flex; gap: 0.1em; color: var(--life) }
+.life { display: flex }
+.life :global(svg) { width: 1.15em; height: 1.15em; fill: currentColor; transition: fill 0.8s, opacity 0.8s }
+.life.lost :global(svg) { fill: transparent; opacity: 0.4 }
+
+.wall { display: grid; gap: 0.75em; align-content: start }
+.wall h2 { display: flex; flex-wrap: wrap; justify-content: space-between; align-items: baseline; gap: 0 1em; font: 700 1.3em var(--font-heading) }
+.wall h2 small { color: var(--muted-foreground); font: 0.72em var(--font-sans) }
+.wall ol { display: grid; grid-template-columns: repeat(auto-fill, minmax(min(100%, 15em), 1fr)); gap: 0.6em; margin: 0; padding: 0; list-style: none }
+
+.tile { display: grid; grid-template-columns: minmax(0, 1fr) auto; gap: 0.1em 0.6em; align-items: center; margin: 0; padding: 0.7em 0.9em; border: 1px solid var(--border); border-radius: 0.7em; background: var(--card) }
+.tile strong { font-size: 1.05em; line-height: 1.25; overflow-wrap: anywhere }
+.tile small { color: var(--muted-foreground); font-size: 0.82em; line-height: 1.4 }
+.tile .lives, .doing { justify-self: end }
+.cafe { overflow: hidden; text-overflow: ellipsis; white-space: nowrap }
+.is-at_machine, .is-champion { border-color: var(--life); background: var(--selected); box-shadow: 0 0 0 1px var(--life) }
+.is-at_machine .doing, .is-champion .doing { color: var(--primary-text); font-weight: 700 }
+.is-out, .is-withdrawn { --life: var(--muted-foreground); border-style: dashed; background: none; color: var(--muted-foreground) }
