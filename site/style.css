@@ -17,6 +17,7 @@
   --life: light-dark(#c2410c, #fb8b55);
 }
 
+.one-column { --gap: 1.5rem; width: 100%; max-width: 44rem; margin-inline: auto }
 .sign-in { width: 100%; max-width: 24rem; margin-inline: auto }
 .signed-out { visibility: hidden }
 .sign-in-again { width: 26rem; border: 0; background: none; box-shadow: none }

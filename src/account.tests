@@ -68,7 +68,7 @@ test "nobody joins without the code that was mailed to their address" with scena
 test "a visitor joins with a mailed code, and can sign out again" with scenarios, test_tabs {
   play(() => {
     (tab, since) = (open_tab("/"), checkpoint())
-    tab.click("Sign in")
+    tab.click("Judge or host? Sign in")
     tab.click("Create an account")
     tab.type("Email", "ann@example.com")
     tab.type("Name", "Ann")
@@ -79,6 +79,6 @@ test "a visitor joins with a mailed code, and can sign out again" with scenarios
     expect tab.address() == "/"
     tab.click("Account menu")
     tab.click("Sign out")
-    expect tab.is_visible("Sign in")
+    expect tab.is_visible("Judge or host? Sign in")
   })
 }

@@ -27,7 +27,10 @@ pub data Outcome {
 pub data Board { standings: List<Standing>, judges: List<Judge>, duel: LiveDuel?, latest: Outcome? }
 
 export query now(_: User?, db: State, id: Text) -> Board by anyone {
-  throwdown = access.to_watch(db, id)
+  of(db, access.to_watch(db, id))
+}
+
+pub fn of(db: State, throwdown: Throwdown) -> Board {
   rows = standings.of(throwdown)
   duel = throwdown.duel.map(on => LiveDuel {
     number: throwdown.duel_number(),

@@ -5,29 +5,34 @@ import server/backend { After, Staff, Tx }
 import server/private_rows { Private }
 import ../share/contest { Side, panel_size }
 import ./access
+import ./board { Board }
 import ./draw { next_duel }
 import ./judging
 import ./state { State }
-import ./throwdown { Throwdown }
+import ./throwdown { Duel, Throwdown }
 
 // The names of the baristas whose cups go on each side.
 pub data Placing { left: Text, right: Text }
 
+// The board comes with the placing, so that the two are always about the same duel.
 pub data Desk {
+  board: Board,
   missing: List<Text>,  // what has to be done before the next draw
   placing: Placing?,    // none between duels
 }
 
 export query desk(staff: Staff, db: State, id: Text) -> Desk {
   throwdown = access.to_host(db, staff, id)
-  duel = throwdown.duel else return Desk { missing: missing_for_draw(throwdown), placing: none }
+  placing = throwdown.duel.map(duel => place(throwdown, duel, access.first_cup(db, staff, id)))
+  Desk { board: board.of(db, throwdown), missing: missing_for_draw(throwdown), placing }
+}
+
+fn place(throwdown: Throwdown, duel: Duel, first_cup: Side) -> Placing {
   (first, second) = (throwdown.name_of(duel.first), throwdown.name_of(duel.second))
-  placing = match access.first_cup(db, staff, id) {
+  match first_cup {
     :left => Placing { left: first, right: second }
     :right => Placing { left: second, right: first }
   }
-
-  Desk { missing: [], placing }
 }
 
 // The sides have a toss of their own, so nothing about the draw gives them away.

@@ -12,23 +12,21 @@ view HomeScreen() at "/" in Shell {
   live listings = await Server.throwdowns.list()
   var is_creating = false
 
-  <main class="flow">
-    <header>
-      <h2>"Throwdowns"</h2>
-      if @me?.is_host == true {
-        <button class="primary" on.click={@is_creating = true}>
-          <Icon name={icons.plus}/>"New throwdown"
-        </button>
-      }
-    </header>
-    if @listings.is_empty() {
-      <p class="empty">"No throwdowns yet. When a host starts one, you can watch it here."</p>
+  <header>
+    <h2>"Throwdowns"</h2>
+    if @me?.is_host == true {
+      <button class="primary" on.click={@is_creating = true}>
+        <Icon name={icons.plus}/>"New throwdown"
+      </button>
     }
-    <ul class="listings">
-      for listing in @listings { <ListingCard listing={listing}/> }
-    </ul>
-    if @is_creating { <NewThrowdown on.close={@is_creating = false}/> }
-  </main>
+  </header>
+  if @listings.is_empty() {
+    <p class="empty">"No throwdowns yet. When a host starts one, you can watch it here."</p>
+  }
+  <ul class="listings">
+    for listing in @listings { <ListingCard listing={listing}/> }
+  </ul>
+  if @is_creating { <NewThrowdown on.close={@is_creating = false}/> }
 }
 
 view ListingCard(listing: Listing) {

@@ -35,16 +35,16 @@ pub view Shell(children: view()) in Layout {
         if @me is some(me) {
           <AccountMenu me={me}/>
         } else {
-          <a class="button ghost" href="/sign-in">"Sign in"</a>
+          <a class="button ghost" href="/sign-in">"Judge or host? Sign in"</a>
         }
       </div>
     </header>
-    children()
+    <main class="flow">children()</main>
   </div>
 }
 
 // For a screen that's mostly one form.
-pub view Narrow(children: view()) in Shell { <main class="flow narrow">children()</main> }
+pub view Narrow(children: view()) in Shell { <div class="stack one-column">children()</div> }
 
 pub view Brand() {
   <a class="brand" href="/"><Icon name={icons.coffee}/>"Three Lives"</a>

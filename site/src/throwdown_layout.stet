@@ -18,20 +18,22 @@ pub view ThrowdownLayout(id: Text, children: view()) at "/throwdowns/{id}" in Sh
   }
 
   <title>{@heading.details.title}</title>
-  <main class="flow">
-    <header>
-      <hgroup>
-        <h1>{@heading.details.title}</h1>
-        <p>{locale.date(@heading.details.date, :full)}</p>
-      </hgroup>
-      <nav aria-label="This throwdown">
-        <ScreenLink id={id} screen="board">"Board"</ScreenLink>
-        if @heading.part is :host { <ScreenLink id={id} screen="lineup">"Line-up"</ScreenLink> }
-      </nav>
-      if @heading.part is :idle_host { <button on.click={join_hosts()}>"Help host"</button> }
-    </header>
-    children()
-  </main>
+  <header>
+    <hgroup>
+      <h1>{@heading.details.title}</h1>
+      <p>{locale.date(@heading.details.date, :full)}</p>
+    </hgroup>
+    <nav aria-label="This throwdown">
+      if @heading.part is :host { <ScreenLink id={id} screen="desk">"Run"</ScreenLink> }
+      if @heading.part is :judge {
+        <ScreenLink id={id} screen="ballot">"Your ballot"</ScreenLink>
+      }
+      <ScreenLink id={id} screen="board">"Board"</ScreenLink>
+      if @heading.part is :host { <ScreenLink id={id} screen="lineup">"Line-up"</ScreenLink> }
+    </nav>
+    if @heading.part is :idle_host { <button on.click={join_hosts()}>"Help host"</button> }
+  </header>
+  children()
 }
 
 view ScreenLink(id: Str, screen: Str, children: view()) {

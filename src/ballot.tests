@@ -1,0 +1,86 @@
+// What a judge reads and presses on their phone.
+import test_tabs { css }
+import server/scenarios { wait }
+import ./duels
+import ./evening { Evening }
+import ./main { play }
+
+with scenarios, test_tabs
+
+test "a judge votes blind, and is shown the names once all three have" {
+  play(() => {
+    evening = Evening.prepare(["Adaeze", "Benedikt"])
+    tab = evening.judges[2].open_tab(evening.address("board"))
+    tab.click("Your ballot")
+    expect tab.has_text(css("main"), "Your ballot appears when a duel is drawn.")
+
+    evening.host.send(Server.duels.draw(evening.id, 1))
+    wait(3s)
+    expect tab.is_visible("They're pouring. No peeking!") and not tab.is_visible("Left cup")
+
+    evening.host.send(Server.duels.open_voting(evening.id, 1))
+    placing = evening.placing()
+    wait(3s)
+    expect tab.is_disabled("Choose a cup") and tab.texts(css(".pick")) == ["Left cup", "Right cup"]
+    tab.click("Left cup")
+    tab.click("Right cup")
+    tab.click("Vote for the right cup")
+    expect tab.is_visible("You voted for the right cup")
+      and tab.is_visible("Waiting for 2 more judges.")
+
+    evening.vote(1, [:left])
+    wait(3s)
+    expect tab.is_visible("You voted for the right cup")
+      and tab.is_visible("Waiting for 1 more judge.")
+    expect not tab.screen().contains("Adaeze") and not tab.screen().contains("Benedikt")
+
+    evening.judges[1].send(Server.ballot.vote(evening.id, 1, :right))
+    wait(3s)
+    expect tab.texts(css(".won h2")) == [placing.right]
+  })
+}
+
+test "the third vote costs one life, whatever the network does" {
+  play(() => {
+    evening = Evening.prepare(["Ada", "Ben"])
+    evening.draw_and_open()
+    evening.vote(1, [:left, :right])
+    tab = evening.judges[2].open_tab(evening.address("ballot"))
+    tab.click("Left cup")
+    tab.set_network(each(:lost_request(1), :lost_reply(1), :repeat(5s)))
+    tab.click("Vote for the left cup")
+    wait(45s)
+    expect evening.board().standings.map(row => row.lives) == [3, 2]
+    expect tab.is_visible("The left cup · 2 votes") and not tab.screen().contains("already")
+  })
+}
+
+test "a judge with two phones gets one vote, and is told so" {
+  play(() => {
+    evening = Evening.prepare(["Ada", "Ben"])
+    evening.draw_and_open()
+    tab = evening.judges[0].open_tab(evening.address("ballot"))
+    tab.click("Right cup")
+    tab.set_network(:late_request(2s))
+    tab.click("Vote for the right cup")
+    evening.vote(1, [:left])
+    wait(5s)
+    expect tab.is_visible("You've already voted in this duel.")
+      and tab.is_visible("You voted for the left cup")
+  })
+}
+
+test "a choice that wasn't locked in doesn't carry over to the next duel" {
+  play(() => {
+    evening = Evening.prepare(["Ada", "Ben"])
+    evening.draw_and_open()
+    tab = evening.judges[0].open_tab(evening.address("ballot"))
+    tab.click("Right cup")
+    tab.hide()
+    evening.vote(1, [:left, :left, :left])
+    evening.draw_and_open(2)
+    tab.show()
+    wait(3s)
+    expect tab.has_text(css(".ballot"), "Duel 2") and tab.is_disabled("Choose a cup")
+  })
+}

@@ -1,0 +1,97 @@
+// What a host reads and presses while running the evening.
+import test_tabs { css }
+import server/scenarios { wait }
+import ./baristas
+import ./evening { Evening }
+import ./main { play }
+import ./throwdown { Profile }
+
+with scenarios, test_tabs
+
+test "the barista whom the host is told to put on a side wins if the judges choose it" {
+  play(() => {
+    evening = Evening.prepare(["Ada", "Ben", "Cy", "Di"])
+    tab = evening.host.open_tab(evening.address("desk"))
+    for number in 1..=6 {
+      tab.click("Draw duel {number}")
+      expect tab.count(css(".sides")) == 0
+      tab.click("Show the sides")
+      expect tab.texts(css(".sides dt")) == ["Judges' left", "Judges' right"]
+      on_left = tab.texts(css(".sides dd"))[0]
+      tab.click("Cups are down, open the vote")
+      expect tab.is_visible("The judges are voting") and tab.count(css(".sides")) == 0
+      expect not tab.is_visible("Forfeit")
+
+      evening.vote(number, [:left, :right, :left])
+      wait(3s)
+      expect tab.texts(css(".won h2")) == [on_left]
+    }
+  })
+}
+
+test "the desk says what's missing, and offers the draw once it's there" {
+  play(() => {
+    evening = Evening.prepare(["Ada"])
+    tab = evening.host.open_tab(evening.address("desk"))
+    expect tab.texts(css(".missing li")) == ["Sign up at least two baristas."]
+    evening.host.send(Server.baristas.sign_up(evening.id, Profile { name: "Ben" }))
+    wait(3s)
+    expect tab.is_enabled("Draw duel 1")
+  })
+}
+
+test "a draw whose reply is lost isn't made again, and a forfeit costs a life" {
+  play(() => {
+    evening = Evening.prepare(["Ada", "Ben"])
+    tab = evening.host.open_tab(evening.address("desk"))
+    tab.set_network(:lost_reply(1))
+    tab.click("Draw duel 1")
+    wait(45s)
+    expect tab.is_visible("Duel 1 · At the machine") and not tab.screen().contains("already")
+
+    tab.click("Forfeit")
+    tab.click("Ada has no cup")
+    tab.click("Record the forfeit")
+    expect tab.is_visible("Ada has 2 lives left.") and tab.is_enabled("Draw duel 2")
+  })
+}
+
+test "a barista at the machine can't be withdrawn or removed" {
+  play(() => {
+    evening = Evening.prepare(["Ada", "Ben"])
+    (host, id, ada) = (evening.host, evening.id, evening.board().standings[0].id)
+    evening.draw_and_open()
+    expect host.send(Server.baristas.set_withdrawn(id, ada, true)) fails e
+      and e.message.contains("at the machine")
+    expect host.send(Server.baristas.remove(id, ada)) fails e
+      and e.message.contains("already been drawn")
+  })
+}
+
+test "a host is warned that the last withdrawal crowns a champion" {
+  play(() => {
+    evening = Evening.prepare(["Ada", "Ben"])
+    evening.play_duel(1)
+    tab = evening.host.open_tab(evening.address("lineup"))
+    tab.click("Change Ada")
+    tab.click("Withdraw…")
+    expect tab.has_text(css("dialog"), "becomes the champion")
+    tab.click("Withdraw")
+    expect not tab.is_visible("Sign up")
+    expect evening.host.send(Server.baristas.sign_up(evening.id, Profile { name: "Cy" })) fails e
+      and e.message.contains("final")
+
+    tab.click("Run")
+    expect tab.is_visible("That's the throwdown") and tab.texts(css(".champion h2")) == ["Ben"]
+  })
+}
+
+test "a judge who opens the host's address is turned away" {
+  play(() => {
+    evening = Evening.prepare(["Ada", "Ben"])
+    evening.draw_and_open()
+    tab = evening.judges[0].open_tab(evening.address("desk"))
+    expect tab.is_visible("You don't have permission to do that.")
+      and not tab.is_visible("Show the sides")
+  })
+}
