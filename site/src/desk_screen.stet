@@ -65,7 +65,7 @@ view RunDuel(id: Text, duel: LiveDuel, placing: Placing) {
     </p>
   } else {
     <h2>"Place the cups"</h2>
-    <p class="muted">"Put them down where the judges can't see who poured which."</p>
+    <p class="muted">"Carry them over so that the judges can't tell who poured which."</p>
   }
   if @shows_sides {
     <dl class="sides">

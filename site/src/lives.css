@@ -4,8 +4,8 @@
 .life :global(svg) { width: 1.15em; height: 1.15em; fill: currentColor; transition: fill 0.8s, opacity 0.8s }
 .life.lost :global(svg) { fill: transparent; opacity: 0.4 }
 
-.wall { display: grid; gap: 0.75em; align-content: start }
-.wall h2 { display: flex; flex-wrap: wrap; justify-content: space-between; align-items: baseline; gap: 0 1em; font: 700 1.3em var(--font-heading) }
+.wall { display: grid; gap: 0.75em; align-content: start; padding-block-start: 0.75em }
+.wall h2 { display: flex; margin: 0; flex-wrap: wrap; justify-content: space-between; align-items: baseline; gap: 0 1em; font: 700 1.3em var(--font-heading) }
 .wall h2 small { color: var(--muted-foreground); font: 0.72em var(--font-sans) }
 .wall ol { display: grid; grid-template-columns: repeat(auto-fill, minmax(min(100%, 15em), 1fr)); gap: 0.6em; margin: 0; padding: 0; list-style: none }
 

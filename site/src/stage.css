@@ -1,7 +1,7 @@
 /* Sizes are in ems, so that the big screen can scale everything at once. */
 .stage {
   --life: #fb8b55;
-  --saucer: var(--espresso-raised);
+  --saucer: #ffffff1c;
   container-type: inline-size;
   display: grid;
   gap: 1.5em;
@@ -13,6 +13,7 @@
   overflow-wrap: anywhere;
 }
 
+h2, p { margin: 0 }
 h2 { color: inherit; font: 700 2.4em/1.1 var(--font-heading) }
 .eyebrow { color: var(--crema); font-size: 0.85em; font-weight: 700; letter-spacing: 0.12em; text-transform: uppercase }
 .aside { color: var(--milk-muted) }
@@ -50,6 +51,7 @@ h2 { color: inherit; font: 700 2.4em/1.1 var(--font-heading) }
   .scene h2 { font-size: 1.9em }
   .duelist, .chips { justify-content: center }
   .revealed { --latte-size: 7em }
+  .revealed .aside { font-size: 0.85em }
   .revealed h2 { font-size: 1.4em }
   .champion h2 { font-size: 2.4em }
 }
