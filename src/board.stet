@@ -44,6 +44,12 @@ pub fn of(db: State, throwdown: Throwdown) -> Board {
   Board { standings: rows, judges: panel.judges_of(db, throwdown), duel, latest }
 }
 
+// Every duel that's over, with the latest first.
+export query results(_: User?, db: State, id: Text) -> List<Outcome> by anyone {
+  throwdown = access.to_watch(db, id)
+  List.filled_by(throwdown.results.size, i => outcome(db, throwdown, i + 1)).reversed()
+}
+
 fn outcome(db: State, throwdown: Throwdown, number: Int) -> Outcome {
   past = throwdown.results[number - 1]
   Outcome {

@@ -1,10 +1,11 @@
 // What a spectator, who hasn't signed in, reads off the page.
-import test_tabs { css, open_tab }
+import test_tabs { BrowserTab, css, open_tab }
 import server/scenarios { wait }
 import ./baristas
 import ./duels
 import ./evening { Evening }
 import ./main { play }
+import ../share/contest { Side }
 import ./ballot
 
 with scenarios, test_tabs
@@ -64,4 +65,33 @@ test "the board shows a forfeit, who has withdrawn, who is out and who has won" 
     expect host.send(Server.baristas.set_withdrawn(id, ids[0], false)) fails e
       and e.message.contains("final")
   })
+}
+
+test "the results list each duel, latest first, with the lives that were left at the time" {
+  play(() => {
+    evening = Evening.prepare(["Ada", "Ben"])
+    tab = open_tab(evening.address("results"))
+    expect tab.is_visible("No duel has been decided yet.")
+
+    evening.host.send(Server.duels.draw(evening.id, 1))
+    evening.host.send(Server.duels.forfeit(evening.id, 1, evening.board().standings[0].id))
+    evening.play_duel(2)
+    evening.draw_and_open(3)
+    adas_cup = if evening.placing().left == "Ada" { Side.left } else { Side.right }
+    evening.vote(3, [adas_cup, adas_cup, adas_cup])
+    wait(3s)
+
+    expect column(tab, 1) == ["Duel 3", "Duel 2", "Duel 1"]
+    expect column(tab, 2).sorted() == ["Heart", "Rosetta", "Tulip"]
+    expect column(tab, 3) == ["Ada", "Ada", "Ben"] and column(tab, 4) == ["Ben", "Ben", "Ada"]
+    expect tab.texts(css("td:nth-child(5) strong")) == ["3–0", "2–1", "Forfeit"]
+    details = tab.texts(css("td small"))
+    expect details[0] == "The {adas_cup.name} cup, unanimous"
+      and details[1].ends_with("kit disagreed")
+    expect [1, 2, 3].map(n => tab.count(css("tr:nth-child({n}) .life:not(.lost)"))) == [1, 2, 2]
+  })
+}
+
+fn column(tab: BrowserTab, number: Int) -> List<Text> {
+  tab.texts(css("td:nth-child({number}) .cell"))
 }

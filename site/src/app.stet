@@ -12,6 +12,7 @@ import ./home_screen
 import ./lineup_screen
 import ./people_screen
 import ./reset_screens
+import ./results_screen
 import ./sign_in { SignInForm }
 
 const config = site.Config {}

@@ -29,6 +29,7 @@ pub view ThrowdownLayout(id: Text, children: view()) at "/throwdowns/{id}" in Sh
         <ScreenLink id={id} screen="ballot">"Your ballot"</ScreenLink>
       }
       <ScreenLink id={id} screen="board">"Board"</ScreenLink>
+      <ScreenLink id={id} screen="results">"Results"</ScreenLink>
       if @heading.part is :host { <ScreenLink id={id} screen="lineup">"Line-up"</ScreenLink> }
     </nav>
     if @heading.part is :idle_host { <button on.click={join_hosts()}>"Help host"</button> }
