@@ -5,6 +5,8 @@ import ./account { joined, signed_in }
 import ./evening { Evening }
 import ./main { play }
 import ./people { invited }
+import ./ballot
+import ./baristas
 import ./duels
 
 // This fails if a user can see or change what's another's, or use what's only for hosts. It finds
@@ -32,6 +34,29 @@ test "only a host can tell what a member's email address is" with scenarios {
       () => admin.post_call(Server.people.invite("Ann", "ann@example.com", :member)),
       () => admin.post_call(Server.people.invite("Ann", "amy@example.com", :member)),
     )
+  })
+}
+
+test "nobody else can tell how a judge voted while the duel is on, not even the host"
+    with scenarios {
+  set_time_limit(5m)
+  two_worlds.run(play, worlds => {
+    evening = Evening.prepare(["Ada", "Ben"])
+    (jo, kit) = (evening.judges[0], evening.judges[1])
+    evening.draw_and_open()
+    _ = worlds.secretly_either(
+      owner: jo,
+      outsiders: [evening.host, kit, anonymous()],
+      () => jo.post_call(Server.ballot.vote(evening.id, 1, :left)),
+      () => jo.post_call(Server.ballot.vote(evening.id, 1, :right)),
+    )
+    kit.send(Server.ballot.vote(evening.id, 1, :left))
+
+    // The test can't work out these calls' arguments by itself.
+    ada = evening.board().standings[0].id
+    _ = evening.host.post_call(Server.duels.forfeit(evening.id, 1, ada))
+    _ = evening.host.post_call(Server.baristas.set_withdrawn(evening.id, ada, true))
+    _ = evening.host.post_call(Server.people.withdraw(evening.judge_ids[0]))
   })
 }
 

@@ -1,0 +1,61 @@
+// Proofs that judging is blind. Nothing calls these functions. Each does something twice, with a
+// throwdown's cups placed in two ways, and claims that it makes no difference.
+import server/backend { Staff, Tx, User }
+import server/private_rows { Private }
+import ../share/contest { Side }
+import ./ballot
+import ./board
+import ./duels
+import ./state { State }
+
+// A refusal could give a secret away too, so it's compared like any other answer.
+type Answer<T, E> = replied(T) | refused(E)
+
+fn answer<T, E>(call: fn() -> T fails E) -> Answer<T, E> {
+  :replied(call() catch failure { return :refused(failure) })
+}
+
+fn with_cups(db: State, id: Str, first_cup: Side) -> State {
+  var placed = copy db
+  placed.sides.put(id, Private(id, first_cup))
+  placed
+}
+
+pub fn ballot_is_blind(db: State, user: User, id: Text) -> ProofOnly<Bool> fails nothing {
+  claim result
+
+  (left, right) = (with_cups(db, id, :left), with_cups(db, id, :right))
+  on_left = answer(() => ballot.mine(user, left, id))
+  on_right = answer(() => ballot.mine(user, right, id))
+  proof_only(identical(on_left, on_right))
+}
+
+pub fn board_is_blind(db: State, user: User?, id: Text) -> ProofOnly<Bool> fails nothing {
+  claim result
+
+  (left, right) = (with_cups(db, id, :left), with_cups(db, id, :right))
+  on_left = answer(() => board.now(user, left, id))
+  on_right = answer(() => board.now(user, right, id))
+  proof_only(identical(on_left, on_right))
+}
+
+pub fn results_are_blind(db: State, user: User?, id: Text) -> ProofOnly<Bool> fails nothing {
+  claim result
+
+  (left, right) = (with_cups(db, id, :left), with_cups(db, id, :right))
+  on_left = answer(() => board.results(user, left, id))
+  on_right = answer(() => board.results(user, right, id))
+  proof_only(identical(on_left, on_right))
+}
+
+// A judge may have the role of host, and so get as far as asking for the desk.
+pub fn desk_is_blind_to_others(db: State, staff: Staff, id: Text) -> ProofOnly<Bool> fails nothing {
+  claim result
+
+  if db.throwdowns.get(id)?.hosts.has(staff.id) == true { return proof_only(true) }
+  (left, right) = (with_cups(db, id, :left), with_cups(db, id, :right))
+  on_left = answer(() => duels.desk(staff, left, id))
+  on_right = answer(() => duels.desk(staff, right, id))
+  (saved_left, saved_right) = (left.throwdowns.get(id), right.throwdowns.get(id))
+  proof_only(identical(on_left, on_right) and identical(saved_left, saved_right))
+}
