@@ -11,6 +11,7 @@
   /* The stage is the same dark roast in both light and dark mode. */
   --espresso: #2a1810;
   --espresso-raised: #40291c;
+  --stage: radial-gradient(circle at 25% 0, #4a2b19, var(--espresso) 70%);
   --milk: #fff6e6;
   --milk-muted: #d3bba0;
   --crema: #f0b367;

@@ -48,6 +48,10 @@ pub fn change_as_host<E>(
   db.throwdowns.put(id, throwdown)
 }
 
+pub fn to_delete(db: State, _: Staff, tx: Tx, id: Str) -> Throwdown {
+  hosted_by(db, tx.user_id, id)
+}
+
 // The side that the duel's first barista has, which only a host may know before the result.
 pub fn first_cup(db: State, staff: Staff, id: Str) -> Side {
   claim if succeeds {

@@ -54,13 +54,20 @@ test "nobody else can tell how a judge voted while the duel is on, not even the 
 
     // The test can't work out these calls' arguments by itself.
     ada = evening.board().standings[0].id
-    _ = evening.host.post_call(Server.duels.forfeit(evening.id, 1, ada))
-    _ = evening.host.post_call(Server.baristas.set_withdrawn(evening.id, ada, true))
-    _ = evening.host.post_call(Server.people.withdraw(evening.judge_ids[0]))
+    for outsider in [copy evening.host, copy kit, anonymous()] {
+      _ = outsider.post_call(Server.duels.forfeit(evening.id, 1, ada))
+      _ = outsider.post_call(Server.baristas.set_withdrawn(evening.id, ada, true))
+      _ = outsider.post_call(Server.people.withdraw(evening.judge_ids[0]))
+    }
   })
 }
 
 // List what a lower role may use after `except`, so that a route that's added later is refused too.
+const only_for_hosts = """
+  /_calls/* except /_calls/account/* /_calls/reset/* /_calls/ballot/* /_calls/board/*
+  /_calls/throwdowns/list /_calls/throwdowns/heading /_calls/session /_calls/sign_out /_calls/live
+  """
+
 const only_for_admins = """
   /_calls/people/* except /_calls/people/list /_calls/people/invite /_calls/people/withdraw
   /_calls/people/set_disabled
@@ -84,10 +91,7 @@ fn set_up_users(name: Str) -> Customer {
   Customer {
     people: [copy evening.judges[1], user],
     staff: [copy admin, copy clerk],  // They may see every user's data.
-    staff_only: [
-      "/_calls/people/*", "/_calls/throwdowns/create", "/_calls/baristas/*", "/_calls/panel/*",
-      "/_calls/throwdowns/join_hosts", "/_calls/patterns/*", "/_calls/duels/*",
-    ],
+    staff_only: [only_for_hosts],
     refused: [(signed_out, "/_calls/account/my_name"), (clerk, only_for_admins)],
     leavers: [(leaver, admin.new_call(Server.people.set_disabled(leaver_id, true)))],
   }

@@ -3,6 +3,7 @@
 import server/backend { Staff, Tx, User }
 import server/private_rows { Private }
 import ../share/contest { Side }
+import ./access
 import ./ballot
 import ./board
 import ./duels
@@ -56,6 +57,22 @@ pub fn desk_is_blind_to_others(db: State, staff: Staff, id: Text) -> ProofOnly<B
   (left, right) = (with_cups(db, id, :left), with_cups(db, id, :right))
   on_left = answer(() => duels.desk(staff, left, id))
   on_right = answer(() => duels.desk(staff, right, id))
+  proof_only(identical(on_left, on_right))
+}
+
+// Until the third vote, the sides change neither a vote's answer nor the throwdown that it saves.
+pub fn early_votes_are_blind(db: State, tx: Tx, id: Text, number: Int, cup: Side) -> ProofOnly<Bool>
+    fails nothing {
+  claim result
+
+  if db.throwdowns.get(id)?.duel?.votes.size == 2 { return proof_only(true) }
+  var left = with_cups(db, id, :left), right = with_cups(db, id, :right)
+
+  // allow(lost-edit): the copy is only compared.
+  on_left = answer(() => access.vote_as_judge(edit left, tx, id, number, cup))
+
+  // allow(lost-edit): so is this one.
+  on_right = answer(() => access.vote_as_judge(edit right, tx, id, number, cup))
   (saved_left, saved_right) = (left.throwdowns.get(id), right.throwdowns.get(id))
   proof_only(identical(on_left, on_right) and identical(saved_left, saved_right))
 }

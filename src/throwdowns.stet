@@ -1,16 +1,31 @@
-// Listing throwdowns, starting one, and joining its hosts.
+// Listing throwdowns, and what a host does to one as a whole.
+import calls { Edit, Seen }
 import server/backend { Staff, Tx, User }
 import ./access { Part }
 import ./state { State }
 import ./throwdown { Details, Throwdown }
 
-pub data Listing { key id: Text, details: Details }
+pub type Progress = signing_up | under_way(still_in: Int) | won(champion: Text)
+
+pub data Listing { key id: Text, details: Details, part: Part, entrants: Int, progress: Progress }
 
 // The latest date comes first.
-export query list(_: User?, db: State) -> List<Listing> by anyone {
-  listings =
-    access.all_to_watch(db).map(((id, throwdown)) => Listing { id, details: throwdown.details })
+export query list(user: User?, db: State) -> List<Listing> by anyone {
+  listings = access.all_to_watch(db).map(((id, throwdown)) => Listing {
+    id,
+    details: throwdown.details,
+    part: access.part_in(throwdown, user),
+    entrants: throwdown.baristas.size,
+    progress: progress_of(throwdown),
+  })
+
   listings.sorted_by(listing => listing.details.date).reversed()
+}
+
+fn progress_of(throwdown: Throwdown) -> Progress {
+  if throwdown.champion() is some(id) { return :won(throwdown.name_of(id)) }
+  if throwdown.results.is_empty() and throwdown.duel is none { return :signing_up }
+  :under_way(throwdown.standing().size)
 }
 
 // What goes above each of a throwdown's screens.
@@ -25,6 +40,37 @@ export mutation create(_: Staff, edit db: State, edit tx: Tx, details: Details) 
   id = tx.new_id()
   db.throwdowns.insert(id, Throwdown { details, hosts: [tx.user_id] })
   id
+}
+
+export mutation update(
+  staff: Staff,
+  edit db: State,
+  edit tx: Tx,
+  id: Text,
+  change: Edit<Details>,
+) -> Details {
+  details = change.over(access.to_host(db, staff, id).details)
+  access.change_as_host(edit db, staff, tx, id, throwdown => { throwdown.details = details })
+  details
+}
+
+// What a host is shown before they delete a throwdown.
+pub data Summary { id: Text, details: Details, duels_drawn: Int }
+
+export query summary(staff: Staff, db: State, id: Text) -> Summary {
+  summarize(id, access.to_host(db, staff, id))
+}
+
+fn summarize(id: Str, throwdown: Throwdown) -> Summary {
+  duels_drawn = throwdown.results.size + if throwdown.duel is none { 0 } else { 1 }
+  Summary { id, details: throwdown.details, duels_drawn }
+}
+
+export mutation delete(staff: Staff, edit db: State, edit tx: Tx, seen: Seen<Summary>) {
+  id = seen.value.id
+  seen.check_unchanged(summarize(id, access.to_delete(db, staff, tx, id)))
+  db.throwdowns.remove(id)
+  db.sides.remove(id)
 }
 
 export mutation join_hosts(staff: Staff, edit db: State, edit tx: Tx, id: Text) {

@@ -2,7 +2,9 @@ import test_tabs { css, open_tab }
 import time
 import server/scenarios { anonymous }
 import ./account { joined, signed_in }
+import ./evening { Evening }
 import ./main { play }
+import ./people { invited }
 
 pub fn details_of(title: Str, date: Str = "2027-03-01") -> Details {
   Details { title, date: time.Date.parse(date) else panic("that's a date") }
@@ -42,5 +44,52 @@ test "only a host can start a throwdown" with scenarios {
     creating = Server.throwdowns.create(details_of("Mine"))
     expect joined("ann").send(creating) fails e and e.kind is :forbidden
     expect anonymous().send(creating) fails e and e.kind is :signed_out
+  })
+}
+
+test "a host renames a throwdown, and deletes it once they've been warned"
+    with scenarios, test_tabs {
+  play(() => {
+    evening = Evening.prepare(["Ada", "Ben"])
+    evening.play_duel(1)
+    (host, visitor) = (
+      evening.host.open_tab(evening.address("lineup")),
+      open_tab(evening.address("board"), browser: "phone"),
+    )
+    host.type("Throwdown's name", "Practice")
+    host.click("Save details")
+    expect host.texts(css("h1")) == ["Practice"]
+
+    host.click("Delete…")
+    expect host.has_text(css("dialog"), "Its line-up and 1 duel will be lost.")
+    host.click("Delete for good")
+    expect host.address() == "/" and host.has_text(css(".empty"), "No throwdowns yet")
+    expect scenarios.becomes_true(
+      5s,
+      () => visitor.has_text(css("main"), "It may have been deleted."),
+    )
+  })
+}
+
+test "a throwdown isn't deleted by another host, or from a screen that missed its first draw"
+    with scenarios {
+  play(() => {
+    evening = Evening.prepare(["Ada", "Ben"])
+    deleting =
+      Server.throwdowns.delete(Seen.of(evening.host.send(Server.throwdowns.summary(evening.id))))
+    expect invited("bo", :host).0.send(deleting) fails e and e.kind is :forbidden
+    evening.draw_and_open()
+    expect evening.host.send(deleting) fails e and e.code == "changed_elsewhere"
+  })
+}
+
+test "another host joins in from the board" with scenarios, test_tabs {
+  play(() => {
+    evening = Evening.prepare(["Ada", "Ben"])
+    tab = invited("bo", :host).0.open_tab(evening.address("board"))
+    expect tab.texts(css("nav a")) == ["Board", "Results"]
+    tab.click("Help host")
+    tab.click("Join the hosts")
+    expect tab.texts(css("nav a")) == ["Run", "Board", "Results", "Line-up"]
   })
 }

@@ -95,3 +95,28 @@ test "the results list each duel, latest first, with the lives that were left at
 fn column(tab: BrowserTab, number: Int) -> List<Text> {
   tab.texts(css("td:nth-child({number}) .cell"))
 }
+
+test "the first screen says how far a throwdown has got, and takes each person to their part" {
+  play(() => {
+    evening = Evening.prepare(["Ada", "Ben", "Cy"])
+    tab = open_tab("/")
+    expect tab.is_visible("Mar 1, 2027 · 3 baristas") and tab.is_visible("Signing up")
+
+    evening.host.send(
+      Server.baristas.set_withdrawn(evening.id, evening.board().standings[2].id, true)
+    )
+    evening.play_duel(1)
+    wait(3s)
+    expect tab.is_visible("Under way, 2 still in") and not tab.is_visible("You're judging")
+
+    (judge, host) = (evening.judges[0].open_tab("/"), evening.host.open_tab("/"))
+    expect judge.is_visible("You're judging")
+    for person in [judge, host] { person.click("March Throwdown") }
+    expect judge.address() == evening.address("ballot")
+      and host.address() == evening.address("desk")
+
+    for number in 2..=3 { evening.play_duel(number) }
+    wait(3s)
+    expect tab.is_visible("Won by Ada")
+  })
+}

@@ -3,7 +3,9 @@ import ../../src/baristas
 import ../../src/panel
 import ../../src/patterns
 import ../../src/people
+import ../../src/throwdowns
 import ./barista_list { BaristaList }
+import ./details_card { DetailsCard }
 import ./judge_list { JudgeList }
 import ./pattern_list { PatternList }
 import ./throwdown_layout { ThrowdownLayout }
@@ -13,12 +15,14 @@ view LineupScreen(id: Text) at "/throwdowns/{id}/lineup" in ThrowdownLayout {
   live listed = await Server.patterns.list(id)
   live seating = await Server.panel.seating(id)
   live everyone = await Server.people.list()
+  live summary = await Server.throwdowns.summary(id)
 
   <div class="columns">
     <BaristaList id={id} entrants={@entrants}/>
     <div class="stack">
       <JudgeList id={id} seating={@seating} everyone={@everyone}/>
       <PatternList id={id} listed={@listed}/>
+      <DetailsCard summary={@summary}/>
     </div>
   </div>
 }

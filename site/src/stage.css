@@ -8,7 +8,7 @@
   align-content: center;
   padding: 2em clamp(1em, 4vw, 2.5em);
   border-radius: 1.25em;
-  background: radial-gradient(circle at 25% 0, #4a2b19, var(--espresso) 70%);
+  background: var(--stage);
   color: var(--milk);
   overflow-wrap: anywhere;
 }
