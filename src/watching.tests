@@ -120,3 +120,16 @@ test "the first screen says how far a throwdown has got, and takes each person t
     expect tab.is_visible("Won by Ada")
   })
 }
+
+test "the big screen follows the duel, and keeps the sides off a host's projector" {
+  play(() => {
+    evening = Evening.prepare(["Ada", "Ben", "Cy"])
+    tab = evening.host.open_tab(evening.address("board"))
+    tab.click("Show on a big screen")
+    evening.draw_and_open()
+    wait(3s)
+    expect tab.texts(css(".duelist h2")) == tab.texts(css(".is-at_machine strong"))
+    expect tab.count(css(".duelist")) == 2 and tab.count(css(".tile")) == 3
+    expect not tab.screen().contains("right") and tab.count(css("button")) == 0
+  })
+}

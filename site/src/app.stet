@@ -6,6 +6,7 @@ import ../../src/account
 import ./layout { Shell }
 import ./account_screen
 import ./ballot_screen
+import ./big_screen
 import ./board_screen
 import ./desk_screen
 import ./home_screen

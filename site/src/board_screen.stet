@@ -1,4 +1,5 @@
 // What spectators watch.
+import icons { Icon }
 import ../../src/board
 import ./lives { LivesWall }
 import ./stage { Stage }
@@ -9,4 +10,7 @@ view BoardScreen(id: Text) at "/throwdowns/{id}/board" in ThrowdownLayout {
 
   <Stage now={@now}/>
   <LivesWall standings={@now.standings}/>
+  <p class="wide-only">
+    <a class="button ghost" href="/screen/{id}"><Icon name={icons.tv}/>"Show on a big screen"</a>
+  </p>
 }
