@@ -9,7 +9,7 @@ pub type Progress = signing_up | under_way(still_in: Int) | won(champion: Text)
 
 pub data Listing { key id: Text, details: Details, part: Part, entrants: Int, progress: Progress }
 
-// The latest date comes first.
+// Those that are under way come first, and then the latest.
 export query list(user: User?, db: State) -> List<Listing> by anyone {
   listings = access.all_to_watch(db).map(((id, throwdown)) => Listing {
     id,
@@ -19,7 +19,9 @@ export query list(user: User?, db: State) -> List<Listing> by anyone {
     progress: progress_of(throwdown),
   })
 
-  listings.sorted_by(listing => listing.details.date).reversed()
+  listings
+    .sorted_by(listing => (listing.progress is :under_way(_), listing.details.date))
+    .reversed()
 }
 
 fn progress_of(throwdown: Throwdown) -> Progress {

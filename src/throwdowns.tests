@@ -27,15 +27,17 @@ test "a host starts a throwdown, and a visitor sees it listed" with scenarios, t
   })
 }
 
-test "throwdowns are listed by date, even one that has passed" with scenarios {
+test "throwdowns are listed by date, even one that has passed, after any that's under way"
+    with scenarios {
   play(() => {
     host = signed_in("admin")
     for date in ["2027-04-01", "2020-01-01", "2099-12-31"] {
       _ = host.send(Server.throwdowns.create(details_of(date, date)))
     }
 
+    Evening.prepare(["Ada", "Ben"]).draw_and_open()
     titles = anonymous().send(Server.throwdowns.list()).map(listing => listing.details.title)
-    expect titles == ["2099-12-31", "2027-04-01", "2020-01-01"]
+    expect titles == ["March Throwdown", "2099-12-31", "2027-04-01", "2020-01-01"]
   })
 }
 

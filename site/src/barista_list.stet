@@ -44,7 +44,7 @@ view SignUpForm(id: Text) {
         required
       />
     </div>
-    <div><input name="cafe" aria-label="Barista's café" placeholder="Café (optional)"/></div>
+    <div><input name="cafe" aria-label="Barista's café" placeholder="Café"/></div>
     <button class="primary">"Sign up"</button>
   </form>
 }

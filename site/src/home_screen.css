@@ -4,6 +4,7 @@
 .hero p { margin-block-start: 0.75rem; color: var(--milk-muted); font-size: 1.1rem }
 .flight { display: flex; gap: 0.5rem }
 
+section { border-color: var(--border) }
 h2 { font: 700 1.4rem var(--font-heading) }
 
 .listings { display: grid; grid-template-columns: repeat(auto-fill, minmax(min(100%, 18rem), 1fr)); gap: 1rem; padding: 0; list-style: none }

@@ -22,8 +22,7 @@ h2 { color: inherit; font: 700 2.4em/1.1 var(--font-heading) }
 .scene figure { display: grid; flex: none; justify-items: center; gap: 0.4em; max-width: var(--latte-size); margin: 0 }
 .scene figcaption { color: inherit; font: italic 1.5em var(--font-heading); text-align: center }
 .words { display: grid; gap: 0.6em }
-.duelist { display: flex; flex-wrap: wrap; align-items: center; gap: 0.1em 0.8em }
-.duelist .aside { flex-basis: 100% }
+.duelist .aside { display: flex; align-items: center; gap: 0.6em }
 .versus { color: var(--crema); font: italic 1.2em/1 var(--font-heading) }
 
 .chips { display: flex; flex-wrap: wrap; gap: 0.4em; margin: 0.3em 0 0; padding: 0; list-style: none }
@@ -49,7 +48,7 @@ h2 { color: inherit; font: 700 2.4em/1.1 var(--font-heading) }
 @container (width < 38em) {
   .scene { --latte-size: 9em; flex-direction: column; text-align: center }
   .scene h2 { font-size: 1.9em }
-  .duelist, .chips { justify-content: center }
+  .duelist .aside, .chips { justify-content: center }
   .revealed { --latte-size: 7em }
   .revealed .aside { font-size: 0.85em }
   .revealed h2 { font-size: 1.4em }

@@ -51,8 +51,7 @@ view DuelOn(duel: LiveDuel, judges: List<Judge>) {
         if i > 0 { <p class="versus">"versus"</p> }
         <div class="duelist">
           <h2>{barista.name}</h2>
-          <Lives left={barista.lives}/>
-          <p class="aside">{barista.cafe}</p>
+          <p class="aside"><Lives left={barista.lives}/>{barista.cafe}</p>
         </div>
       }
       if duel.is_voting_open { <PanelProgress judges={judges}/> }
