@@ -56,7 +56,7 @@ test "nobody else can tell how a judge voted while the duel is on, not even the 
     ada = evening.board().standings[0].id
     for outsider in [copy evening.host, copy kit, anonymous()] {
       _ = outsider.post_call(Server.duels.forfeit(evening.id, 1, ada))
-      _ = outsider.post_call(Server.baristas.set_withdrawn(evening.id, ada, true))
+      _ = outsider.post_call(Server.baristas.withdraw(evening.id, ada, false))
       _ = outsider.post_call(Server.people.withdraw(evening.judge_ids[0]))
     }
   })
@@ -82,6 +82,9 @@ fn set_up_users(name: Str) -> Customer {
     (invited("clerk-{name}", :host), invited("left-{name}", :host))
   evening =
     Evening.prepare(["Ada {name}", "Ben {name}", "Cy {name}"], ["{name}-1", "{name}-2", "{name}-3"])
+  ada = evening.board().standings[0].id
+  evening.host.send(Server.baristas.withdraw(evening.id, ada, false))
+  evening.host.send(Server.baristas.bring_back(evening.id, ada))
   evening.host.send(Server.duels.draw(evening.id, 1))
   evening.host.send(
     Server.duels.forfeit(evening.id, 1, (evening.board().duel else never).baristas[0].id)

@@ -11,13 +11,13 @@ pub data Entrant {
   profile: Profile,
   is_withdrawn: Bool,
   may_remove: Bool,
-  may_withdraw: Bool,  // or be brought back
+  may_withdraw: Bool,          // or be brought back
+  would_leave_champion: Bool,  // if they withdrew
 }
 
 pub data Entrants {
-  all: List<Entrant>,          // in the order that they signed up
-  why_closed: Text?,           // none while sign-up is open
-  would_leave_champion: Bool,  // whether one more withdrawal would end the contest
+  all: List<Entrant>,  // in the order that they signed up
+  why_closed: Text?,   // none while sign-up is open
 }
 
 export query list(staff: Staff, db: State, id: Text) -> Entrants {
@@ -29,9 +29,9 @@ export query list(staff: Staff, db: State, id: Text) -> Entrants {
       is_withdrawn: barista.is_withdrawn,
       may_remove: removal_refusal(throwdown, barista_id) is none,
       may_withdraw: withdrawal_refusal(throwdown, barista_id) is none,
+      would_leave_champion: would_leave_champion(throwdown, barista_id),
     }),
     why_closed: sign_up_refusal(throwdown),
-    would_leave_champion: throwdown.standing().size == 2 and not throwdown.results.is_empty(),
   }
 }
 
@@ -69,19 +69,45 @@ export mutation remove(staff: Staff, edit db: State, edit tx: Tx, id: Text, bari
   })
 }
 
-export mutation set_withdrawn(
+// Crowning a champion can't be undone, so `was_warned` says whether the host's screen told them
+// that this would.
+export mutation withdraw(
   staff: Staff,
   edit db: State,
   edit tx: Tx,
   id: Text,
   barista_id: Text,
-  is_withdrawn: Bool,
+  was_warned: Bool,
 ) {
   access.change_as_host(edit db, staff, tx, id, throwdown => {
-    barista = signed_up(throwdown, barista_id)
-    if withdrawal_refusal(throwdown, barista_id) is some(reason) { fail calls.invalid(reason) }
-    throwdown.baristas[barista_id] = Barista { ..barista, is_withdrawn }
+    if would_leave_champion(throwdown, barista_id) and not was_warned {
+      fail calls.invalid("That would now end the throwdown. If you mean to, withdraw them again.")
+    }
+
+    set_withdrawn(edit throwdown, barista_id, true)
   })
+}
+
+export mutation bring_back(staff: Staff, edit db: State, edit tx: Tx, id: Text, barista_id: Text) {
+  access.change_as_host(
+    edit db,
+    staff,
+    tx,
+    id,
+    throwdown => set_withdrawn(edit throwdown, barista_id, false),
+  )
+}
+
+fn set_withdrawn(edit throwdown: Throwdown, barista_id: Str, is_withdrawn: Bool) {
+  barista = signed_up(throwdown, barista_id)
+  if withdrawal_refusal(throwdown, barista_id) is some(reason) { fail calls.invalid(reason) }
+  throwdown.baristas[barista_id] = Barista { ..barista, is_withdrawn }
+}
+
+fn would_leave_champion(throwdown: Throwdown, leaver: Str) -> Bool {
+  not throwdown.results.is_empty()
+    and throwdown.is_standing(leaver)
+    and throwdown.standing().size == 2
 }
 
 fn signed_up(throwdown: Throwdown, barista_id: Str) -> Barista {
@@ -116,6 +142,10 @@ fn removal_refusal(throwdown: Throwdown, barista_id: Str) -> Text? {
   if throwdown.champion() is not none { return is_final }
   if throwdown.pours(barista_id) > 0 or throwdown.is_at_machine(barista_id) {
     return "They've already been drawn. You can withdraw them instead."
+  }
+
+  if would_leave_champion(throwdown, barista_id) {
+    return "That would end the throwdown. If you mean to, withdraw them instead."
   }
 
   none

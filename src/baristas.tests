@@ -56,7 +56,7 @@ test "only a throwdown's own hosts can sign someone up" with scenarios {
 }
 
 test "sign-up closes at the first knockout" {
-  var throwdown = contest_of(["ada", "ben", "cy"])
+  var throwdown = contest_of(["ada", "ben", "cy", "di"])
   for _ in 0..3 {
     expect sign_up_refusal(throwdown) is none
     beat(edit throwdown, "ada", "ben")

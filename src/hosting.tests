@@ -61,7 +61,7 @@ test "a barista at the machine can't be withdrawn or removed" {
     evening = Evening.prepare(["Ada", "Ben"])
     (host, id, ada) = (evening.host, evening.id, evening.board().standings[0].id)
     evening.draw_and_open()
-    expect host.send(Server.baristas.set_withdrawn(id, ada, true)) fails e
+    expect host.send(Server.baristas.withdraw(id, ada, false)) fails e
       and e.message.contains("at the machine")
     expect host.send(Server.baristas.remove(id, ada)) fails e
       and e.message.contains("already been drawn")
@@ -83,6 +83,26 @@ test "a host is warned that the last withdrawal crowns a champion" {
 
     tab.click("Run")
     expect tab.is_visible("That's the throwdown") and tab.texts(css(".champion h2")) == ["Ben"]
+  })
+}
+
+test "nobody is crowned by a removal, or from a screen that didn't warn of it" {
+  play(() => {
+    evening = Evening.prepare(["Ada", "Ben"])
+    (host, id) = (evening.host, evening.id)
+    evening.play_duel(1)
+    host.send(Server.baristas.sign_up(id, Profile { name: "Cy" }))
+    [_, cy, ben] = evening.board().standings.map(row => row.id) else never
+    host.send(Server.baristas.withdraw(id, ben, false))
+    expect host.send(Server.baristas.withdraw(id, cy, false)) fails e
+      and e.message.contains("end the throwdown")
+    expect host.send(Server.baristas.remove(id, cy)) fails e
+      and e.message.contains("end the throwdown")
+
+    // The latecomer hasn't poured, so they're in the next duel.
+    host.send(Server.baristas.bring_back(id, ben))
+    evening.draw_and_open(2)
+    expect (evening.board().duel else never).baristas.any(barista => barista.id == cy)
   })
 }
 

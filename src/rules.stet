@@ -42,6 +42,13 @@ pub fn draws_fairly(was: Throwdown?, now: Throwdown?) -> Bool {
     and has_freshest_pattern(earlier, duel)
 }
 
+pub fn keeps_drawn_baristas(was: Throwdown?, now: Throwdown?) -> Bool {
+  (some(earlier), some(later)) = (was, now) else return true
+  earlier.baristas.keys().all(id => {
+    later.baristas.has(id) or (later.pours(id) == 0 and not later.is_at_machine(id))
+  })
+}
+
 pub fn adds_only_own_vote(was: Throwdown?, now: Throwdown?, user_id: Str) -> Bool {
   (some(earlier), some(later)) = (was, now) else return true
   duel = earlier.duel else return later.duel?.votes.is_empty() != false

@@ -68,6 +68,13 @@ pub State is saved_state.Stored {
     kept_draws = tx.keeps_rule("every draw is fair, and is final", draws)
     proved require kept_draws
 
+    roster = throwdowns.all_changes(
+      before.throwdowns,
+      (_, was, now) => rules.keeps_drawn_baristas(was, now),
+    )
+    kept_roster = tx.keeps_rule("a barista who has been drawn is never removed", roster)
+    proved require kept_roster
+
     votes = throwdowns.all_changes(
       before.throwdowns,
       (_, was, now) => rules.adds_only_own_vote(was, now, tx.user_id),

@@ -102,6 +102,15 @@ test "every draw is fair, and is final" {
   expect not may_become(fair, drawing(played, "ben", "cy", "Tulip"))
 }
 
+test "a barista who has been drawn is never removed" {
+  var played = march()
+  beat(edit played, "ada", "ben")
+  (saved, removed) = (each(played, during(0)), each("ada", "ben", "cy"))
+  var without = copy saved
+  without.baristas.retain((id, _) => id != removed)
+  expect may_become(saved, without) == (removed == "cy")
+}
+
 test "a judge can only add their own vote" {
   expect may_become(during(0), during(1), "jo")
   expect not may_become(during(0), during(1), each("kit", "hana"))

@@ -50,7 +50,7 @@ test "the board shows a forfeit, who has withdrawn, who is out and who has won" 
     evening = Evening.prepare(["Cy", "Ben", "Ada"])
     (host, id) = (evening.host, evening.id)
     ids = evening.board().standings.map(row => row.id)
-    host.send(Server.baristas.set_withdrawn(id, ids[0], true))
+    host.send(Server.baristas.withdraw(id, ids[0], false))
     host.send(Server.duels.draw(id, 1))
     host.send(Server.duels.forfeit(id, 1, ids[2]))
     tab = open_tab(evening.address("board"))
@@ -62,8 +62,7 @@ test "the board shows a forfeit, who has withdrawn, who is out and who has won" 
       and tab.is_visible("Won 3 of 4, with 2 lives left")
     expect tab.is_visible("Ben is out.")
     expect tab.texts(css(".doing")) == ["Champion", "Withdrawn", "Out, 2nd place"]
-    expect host.send(Server.baristas.set_withdrawn(id, ids[0], false)) fails e
-      and e.message.contains("final")
+    expect host.send(Server.baristas.bring_back(id, ids[0])) fails e and e.message.contains("final")
   })
 }
 
@@ -102,9 +101,7 @@ test "the first screen says how far a throwdown has got, and takes each person t
     tab = open_tab("/")
     expect tab.is_visible("Mar 1, 2027 · 3 baristas") and tab.is_visible("Signing up")
 
-    evening.host.send(
-      Server.baristas.set_withdrawn(evening.id, evening.board().standings[2].id, true)
-    )
+    evening.host.send(Server.baristas.withdraw(evening.id, evening.board().standings[2].id, false))
     evening.play_duel(1)
     wait(3s)
     expect tab.is_visible("Under way, 2 still in") and not tab.is_visible("You're judging")

@@ -19,7 +19,7 @@ pub view BaristaList(id: Text, entrants: Entrants) {
     }
     <ul class="list" tabindex="-1">
       for entrant in entrants.all {
-        <EntrantRow id={id} entrant={entrant} would_leave_champion={entrants.would_leave_champion}/>
+        <EntrantRow id={id} entrant={entrant}/>
       }
     </ul>
   </section>
@@ -49,21 +49,22 @@ view SignUpForm(id: Text) {
   </form>
 }
 
-view EntrantRow(id: Text, entrant: Entrant, would_leave_champion: Bool) {
+view EntrantRow(id: Text, entrant: Entrant) {
   live name = entrant.profile.name
   var is_editing = false
 
   action withdraw() {
     skip if running
 
-    detail = if would_leave_champion {
+    is_warned = entrant.would_leave_champion
+    detail = if is_warned {
       "That leaves one barista standing, who becomes the champion. It can't be undone."
     } else {
       "They won't be drawn again, unless you bring them back."
     }
 
     if await dialog.confirm("Withdraw {@name}?", detail: detail, accept: "Withdraw") {
-      await Server.baristas.set_withdrawn(id, entrant.id, true)
+      await Server.baristas.withdraw(id, entrant.id, is_warned)
     }
   }
 
@@ -74,7 +75,7 @@ view EntrantRow(id: Text, entrant: Entrant, would_leave_champion: Bool) {
       view label() { <Icon name={icons.ellipsis}/> }
       <menus.MenuItem on.click={@is_editing = true}>"Rename"</menus.MenuItem>
       if entrant.may_withdraw and entrant.is_withdrawn {
-        <menus.MenuItem on.click={await Server.baristas.set_withdrawn(id, entrant.id, false)}>
+        <menus.MenuItem on.click={await Server.baristas.bring_back(id, entrant.id)}>
           "Bring back"
         </menus.MenuItem>
       } else if entrant.may_withdraw {
