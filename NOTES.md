@@ -27,17 +27,19 @@ The brief is silent on these, so each has the answer that the app gives today.
 7. Nobody with no lives left is drawn, and nobody is drawn against themselves.
 8. Nobody is drawn while someone who has poured less is left waiting.
 9. A duel's pattern is one that the pair has attempted least.
-10. Only one duel of a throwdown is on at a time, and a result is never changed.
+10. Only one duel of a throwdown is on at a time. Its draw and its result are never changed.
 
 ## Other rules
 - Ties in the draw go first to opponents who have met least, and then to chance. The sides are a separate coin toss.
 - Judges can vote only once the host has said that the cups are down.
 - A draw needs two baristas who are still in, a pattern and three judges.
 - A judge can be replaced at any time, unless they've voted in the duel that's on.
-- The last barista standing after at least one duel is the champion. The line-up is then final.
+- The last barista standing after at least one duel is the champion. After that, nobody can be signed up, removed, withdrawn or brought back. A host is warned before a withdrawal that would leave a champion.
 - A barista who has been drawn can be renamed or withdrawn, but not removed. One who is at the machine can't be withdrawn.
 - Two baristas, or two patterns, can't have the same name, whatever its case.
 - A pattern that's taken off the list and put back keeps its count of attempts.
 - A new throwdown starts with a heart, a tulip and a rosetta.
+- Baristas are placed by how long they lasted. One who has withdrawn gets no place.
+- The results show everyone how each judge voted, by name.
 - A throwdown's date is only a label, so it can be run on any day.
 - A host can delete a whole throwdown, such as a practice run.
