@@ -5,9 +5,11 @@ import ./evening { Evening }
 import ./main { play }
 import ./people { invited }
 import ./patterns
+import ./throwdown { Profile }
 import ./throwdowns
 import ./ballot
 import ./panel
+import ./baristas
 
 with scenarios
 
@@ -91,5 +93,26 @@ test "only a judge on the panel can vote, and one who hasn't yet can be replaced
     expect evening.judges[2].send(last_vote) fails e and e.kind is :forbidden
     sub.send(last_vote)
     expect sub.send(Server.ballot.mine(id)) is none
+  })
+}
+
+// The draw always picks a latecomer first, which a judge could work out.
+test "being picked first says nothing about a barista's side" {
+  play(() => {
+    evening = Evening.prepare(["Ada", "Ben"])
+    (host, id) = (evening.host, evening.id)
+    evening.play_duel(1)
+    var on_left = 0
+    for number in 2..26 {
+      name: Text = "Latecomer {number}"
+      host.send(Server.baristas.sign_up(id, Profile { name }))
+      host.send(Server.duels.draw(id, number))
+      if evening.placing().left == name { on_left += 1 }
+
+      latecomer = evening.board().standings.first_where(row => row.name == name) else never
+      host.send(Server.duels.forfeit(id, number, latecomer.id))
+    }
+
+    expect 0 < on_left < 24
   })
 }
