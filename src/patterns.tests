@@ -1,6 +1,7 @@
 import test_tabs { css }
 import server/scenarios
 import ./account { signed_in }
+import ./evening { Evening }
 import ./main { play }
 import ./throwdown { beat, contest_of }
 import ./throwdowns { details_of }
@@ -33,4 +34,16 @@ test "a pattern that's put back is spelled as it was when it was poured" {
   beat(edit throwdown, "ada", "ben", "Swan")
   expect earlier_spelling(throwdown, " swan") == "Swan"
     and earlier_spelling(throwdown, "Bear") is none
+}
+
+test "a pattern that's taken off mid-duel and put back keeps its attempts" with scenarios {
+  play(() => {
+    evening = Evening.prepare(["Ada", "Ben"])
+    (host, id) = (evening.host, evening.id)
+    evening.draw_and_open()
+    poured = (evening.board().duel else never).pattern
+    host.send(Server.patterns.remove(id, poured))
+    host.send(Server.patterns.add(id, poured.upper_ascii()))
+    expect host.send(Server.patterns.list(id)).last() == poured
+  })
 }

@@ -5,6 +5,7 @@ import ./baristas
 import ./duels
 import ./evening { Evening }
 import ./main { play }
+import ./throwdown { Profile }
 import ../share/contest { Side }
 import ./ballot
 
@@ -128,5 +129,21 @@ test "the big screen follows the duel, and keeps the sides off a host's projecto
     expect tab.texts(css(".duelist h2")) == tab.texts(css(".is-at_machine strong"))
     expect tab.count(css(".duelist")) == 2 and tab.count(css(".tile")) == 3
     expect not tab.screen().contains("right") and tab.count(css("button")) == 0
+  })
+}
+
+test "the stage shows each barista's own lives, and their café" {
+  play(() => {
+    evening = Evening.prepare(["Ben"])
+    evening.host.send(Server.baristas.sign_up(evening.id, Profile { name: "Ada", cafe: "Kiln" }))
+    for number in 1..=2 { evening.play_duel(number) }
+    tab = open_tab(evening.address("board"))
+    expect tab.count(css(".cost .life:not(.lost)")) == 1 and tab.texts(css(".cafe"))[0] == "Kiln"
+
+    evening.draw_and_open(3)
+    wait(3s)
+    expect tab.texts(css(".duelist h2")) == ["Ada", "Ben"]
+    expect tab.attribute(css(".versus + .duelist .lives"), "aria-label") == "1 life left"
+    expect tab.count(css(".duelist .life:not(.lost)")) == 4 and tab.has_text(css(".stage"), "Kiln")
   })
 }
