@@ -37,6 +37,18 @@ fn place(throwdown: Throwdown, duel: Duel, first_cup: Side) -> Placing {
 
 // The sides have a toss of their own, so nothing about the draw gives them away.
 export mutation draw(_: Staff, id: Text, number: Int) -> After<Draw, ()> {
+  claim succeeds and result.value.id == id and result.value.number == number
+
+  // The side is a fair toss and nothing else, and the ties get a random number of their own.
+  claim Random.below.calls.size == 2
+  claim succeeds
+    and any Random.below(faces) returned face {
+      faces == 2 and (result.value.first_cup is :left) == (face == 0)
+    }
+
+  claim succeeds
+    and any Random.below(seeds) returned seed { seeds >= 1 << 53 and result.value.seed == seed }
+
   first_cup: Side = if Random.below(2) == 0 { :left } else { :right }
   After(Draw { id, number, seed: Random.below(1 << 53), first_cup })
 }
@@ -45,6 +57,24 @@ data Draw { id: Text, number: Int, seed: Int, first_cup: Side }
 
 Draw is backend.Change {
   fn save(self, staff: Staff, edit db: State, edit tx: Tx) {
+    // The seed alone decides the duel, and the toss alone decides the sides.
+    claim if succeeds {
+      (old db).throwdowns.row(@id) is some(earlier)
+        and db.throwdowns.row(@id) is some(later)
+        and identical(later, Throwdown { ..earlier, duel: next_duel(earlier, @seed) })
+        and db.sides.row(@id) == Private(@id, @first_cup)
+    }
+
+    // A host's draw goes through just when it's the next one, and it has all that it needs.
+    claim succeeds
+      == ((old db).throwdowns.row(@id) is some(earlier)
+        and earlier.hosts.has((old tx).user_id)
+        and earlier.duel is none
+        and @number == earlier.results.size + 1
+        and earlier.standing().size >= 2
+        and earlier.patterns.size >= 1
+        and earlier.judges.size == 3)
+
     access.change_as_host(edit db, staff, tx, @id, throwdown => {
       check_can_draw(throwdown, @number)
       throwdown.duel = next_duel(throwdown, @seed) else panic("there's a pair and a pattern")

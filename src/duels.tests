@@ -116,3 +116,29 @@ test "being picked first says nothing about a barista's side" {
     expect 0 < on_left < 24
   })
 }
+
+// Cy is picked first in each, so if the side followed from anything that a judge can see, it would
+// be the same whenever Cy had the same opponent and pattern.
+test "throwdowns that have gone alike get different opponents, patterns and sides" {
+  play(() => {
+    first_evening = Evening.prepare([])
+    var draws = Set<Text>()
+    for _ in 0..200 {
+      if draws.size >= 8 { break }
+      evening = first_evening.another(["Ada", "Ben"])
+      (host, id) = (evening.host, evening.id)
+      for pattern in ["Tulip", "Rosetta"] { host.send(Server.patterns.remove(id, pattern)) }
+      host.send(Server.duels.draw(id, 1))
+      host.send(Server.duels.forfeit(id, 1, evening.board().standings[0].id))
+      for pattern in ["Tulip", "Rosetta"] { host.send(Server.patterns.add(id, pattern)) }
+      host.send(Server.baristas.sign_up(id, Profile { name: "Cy" }))
+
+      host.send(Server.duels.draw(id, 2))
+      (placing, pattern) = (evening.placing(), (evening.board().duel else never).pattern)
+      draws.add("{placing.left} {placing.right} {pattern}")
+    }
+
+    pairs: [Str] = ["Ada Cy", "Ben Cy", "Cy Ada", "Cy Ben"]
+    expect draws == Set.of(pairs.flat_map(pair => ["{pair} Tulip", "{pair} Rosetta"]))
+  })
+}

@@ -15,11 +15,21 @@ pub data Evening { id: Text, host: TestClient, judges: List<TestClient>, judge_i
 
 pub fn Evening.prepare(names: [Str], judge_names: [Str] = ["jo", "kit", "lou"]) -> Evening {
   host = signed_in("admin")
+  judges = judge_names.map(name => invited(name))
+  judge_ids = judges.map(it => it.1)
+  Evening { id: set_up(host, names, judge_ids), host, judges: judges.map(it => it.0), judge_ids }
+}
+
+// A new throwdown, with the same host and judges.
+pub fn Evening.another(self, names: [Str]) -> Evening {
+  Evening { ..self, id: set_up(@host, names, @judge_ids) }
+}
+
+fn set_up(host: TestClient, names: [Str], judge_ids: [Text]) -> Text {
   id = host.send(Server.throwdowns.create(details_of("March Throwdown")))
   for name in names { host.send(Server.baristas.sign_up(id, Profile { name })) }
-  judges = judge_names.map(name => invited(name))
-  for (_, judge_id) in judges { host.send(Server.panel.seat(id, judge_id)) }
-  Evening { id, host, judges: judges.map(it => it.0), judge_ids: judges.map(it => it.1) }
+  for judge_id in judge_ids { host.send(Server.panel.seat(id, judge_id)) }
+  id
 }
 
 pub fn Evening.address(self, screen: Str) -> Text { "/throwdowns/{@id}/{screen}" }
