@@ -56,6 +56,21 @@ test "a press from a screen that's a duel behind does nothing, and a champion en
   })
 }
 
+test "a second press leaves the vote open, and its votes beyond a forfeit's reach" {
+  play(() => {
+    evening = Evening.prepare(["Ada", "Ben"])
+    (host, id, ada) = (evening.host, evening.id, evening.board().standings[0].id)
+    evening.draw_and_open()
+    evening.vote(1, [:left, :left])
+    host.send(Server.duels.open_voting(id, 1))
+    expect host.send(Server.duels.forfeit(id, 1, ada)) fails e
+      and e.message.contains("already voting")
+
+    evening.judges[2].send(Server.ballot.vote(id, 1, :right))
+    expect evening.board().latest?.reveal?.votes.map(vote => vote.cup) == [:left, :left, :right]
+  })
+}
+
 test "only the throwdown's hosts can see the sides or run the duel" {
   play(() => {
     evening = Evening.prepare(["Ada", "Ben"])

@@ -11,6 +11,13 @@ fn duel_numbered(throwdown: Throwdown, number: Int) -> Duel {
 }
 
 pub fn open_voting(edit throwdown: Throwdown, number: Int) {
+  claim succeeds == (old throwdown.duel is not none and number == old throwdown.duel_number())
+
+  // It leaves the vote open and the rest as it was, so a second press does nothing.
+  claim if succeeds and old throwdown.duel is some(duel) {
+    identical(throwdown, Throwdown { ..old throwdown, duel: Duel { ..duel, is_voting_open: true } })
+  }
+
   throwdown.duel = Duel { ..duel_numbered(throwdown, number), is_voting_open: true }
 }
 
@@ -61,6 +68,12 @@ pub fn cast_vote(edit throwdown: Throwdown, number: Int, vote: Vote, first_cup: 
 
 // For a barista who has no cup to put down. Once the judges are voting, it's up to them.
 pub fn forfeit(edit throwdown: Throwdown, number: Int, barista: Str) {
+  claim succeeds
+    == (old throwdown.duel is some(duel)
+      and number == old throwdown.duel_number()
+      and (barista == duel.first or barista == duel.second)
+      and not duel.is_voting_open)
+
   claim if succeeds {
     every id: Text {
       throwdown.lives(id) == (old throwdown).lives(id) - if id == barista { 1 } else { 0 }

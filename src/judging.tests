@@ -25,6 +25,7 @@ test "the third vote takes a life from the barista whose cup got fewer" (
   winning_cup = if a == b { a } else { c }
   expect lives(throwdown) == if winning_cup == adas_cup { [3, 2, 3] } else { [2, 3, 3] }
   expect throwdown.duel is none and throwdown.results[0].scorecard?.winning_cup == winning_cup
+  expect throwdown.results[0].pattern == "Swan"
 }
 
 test "a vote that's early, repeated or for another duel is refused" {
@@ -50,7 +51,8 @@ test "a forfeit costs one life, once" {
     and e.message == "That barista isn't in this duel."
   forfeit(edit throwdown, 1, "ben")
   expect forfeit(edit throwdown, 1, "ben") fails e and e.message == "That duel is already over."
-  expect lives(throwdown) == [3, 2, 3] and throwdown.results[0].winner == "ada"
+  expect lives(throwdown) == [3, 2, 3]
+  expect throwdown.results == [Result { winner: "ada", loser: "ben", pattern: "Swan" }]
 }
 
 test "nobody forfeits once the vote is open" {

@@ -64,6 +64,26 @@ fn votes_in_latest_duel(throwdown: Throwdown) -> List<Vote>? {
   throwdown.results.last()?.scorecard?.votes
 }
 
+// The vote opens once, after the draw, and only a scorecard closes it. So no judge votes before the
+// cups are down, and no forfeit overrules one who has.
+pub fn opens_vote_once(was: Throwdown?, now: Throwdown?) -> Bool {
+  (some(earlier), some(later)) = (was, now) else return true
+  duel = earlier.duel else return later.duel?.is_voting_open != true
+  if later.duel is some(still_on) {
+    return if duel.is_voting_open { still_on.is_voting_open } else { still_on.votes == duel.votes }
+  }
+
+  is_judged = later.results.last()?.scorecard is not none
+  is_judged == duel.is_voting_open
+}
+
+// Attempts are counted from the results, so each has to have the pattern that was poured.
+pub fn records_drawn_pattern(was: Throwdown?, now: Throwdown?) -> Bool {
+  (some(earlier), some(later)) = (was, now) else return true
+  duel = earlier.duel else return true
+  later.duel is not none or later.results.last()?.pattern == duel.pattern
+}
+
 // A duel can only end by adding one result, which is between its two baristas. Nothing else changes
 // the results, which lives are counted from.
 pub fn costs_one_life(was: Throwdown?, now: Throwdown?) -> Bool {

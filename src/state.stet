@@ -82,6 +82,18 @@ pub State is saved_state.Stored {
     kept_votes = tx.keeps_rule("a judge can only add their own vote", votes)
     proved require kept_votes
 
+    opening =
+      throwdowns.all_changes(before.throwdowns, (_, was, now) => rules.opens_vote_once(was, now))
+    kept_opening = tx.keeps_rule("a vote that has opened is left to the judges", opening)
+    proved require kept_opening
+
+    pattern = throwdowns.all_changes(
+      before.throwdowns,
+      (_, was, now) => rules.records_drawn_pattern(was, now),
+    )
+    kept_pattern = tx.keeps_rule("a result has the pattern that was drawn", pattern)
+    proved require kept_pattern
+
     cost =
       throwdowns.all_changes(before.throwdowns, (_, was, now) => rules.costs_one_life(was, now))
     kept_cost = tx.keeps_rule("each duel costs exactly one life", cost)

@@ -1,6 +1,6 @@
 // These tests break each rule in `State.rules` on purpose. The mutations never do, so nothing else
 // would notice if a rule were weakened or removed.
-import ./throwdown { Duel, Result, Scorecard, Vote, beat, contest_of }
+import ./throwdown { Duel, Pattern, Result, Scorecard, Vote, beat, contest_of }
 
 fn march() -> Throwdown {
   Throwdown { ..contest_of(["ada", "ben", "cy"]), judges: ["jo", "kit", "lou"] }
@@ -121,6 +121,23 @@ test "a judge can only add their own vote" {
     Throwdown { ..during(1), judges: [] },
     "jo",
   )
+}
+
+test "a vote opens after the draw, and then stays open" {
+  pouring = drawing(march(), "ada", "ben", "Heart")
+  expect may_become(pouring, during(0)) and may_become(during(1), during(1))
+  expect not may_become(march(), during(0))
+  expect not may_become(during(0), pouring, each("hana", "jo"))
+
+  // Another rule refuses this too.
+  early = Duel { ..during(1).duel else never, is_voting_open: false }
+  expect not rules.opens_vote_once(pouring, Throwdown { ..march(), duel: early })
+}
+
+test "a result has the pattern that was drawn" {
+  pattern: Pattern = each("Tulip", "Heart")
+  over = Throwdown { ..march(), results: [Result { winner: "ada", loser: "ben", pattern }] }
+  expect may_become(drawing(march(), "ada", "ben", "Tulip"), over) == (pattern == "Tulip")
 }
 
 test "each duel costs exactly one life" {
