@@ -2,7 +2,6 @@
 // test the user themselves.
 import calls
 import server/backend { Staff, Tx, User }
-import server/private_rows
 import ../share/contest { Side }
 import ./judging
 import ./roles { Role }
@@ -102,6 +101,5 @@ pub fn vote_as_judge(edit db: State, tx: Tx, id: Str, number: Int, cup: Side) {
 // ## The sides
 
 fn unseal(db: State, id: Str) -> Side {
-  sealed = db.sides.get(id) else fail calls.invalid("That duel hasn't been drawn yet.")
-  sealed.read(private_rows.read_as(id)) else panic("a throwdown owns its sides")
+  db.first_cup(id) else fail calls.invalid("That duel hasn't been drawn yet.")
 }

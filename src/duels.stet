@@ -2,7 +2,6 @@
 // that's late or repeated can't act on another.
 import calls
 import server/backend { After, Staff, Tx }
-import server/private_rows { Private }
 import ../share/contest { Side, panel_size }
 import ./access
 import ./board { Board }
@@ -62,7 +61,7 @@ Draw is backend.Change {
       (old db).throwdowns.row(@id) is some(earlier)
         and db.throwdowns.row(@id) is some(later)
         and identical(later, Throwdown { ..earlier, duel: next_duel(earlier, @seed) })
-        and db.sides.row(@id) == Private(@id, @first_cup)
+        and db.first_cup(@id) == @first_cup
     }
 
     // A host's draw goes through just when it's the next one, and it has all that it needs.
@@ -80,7 +79,7 @@ Draw is backend.Change {
       throwdown.duel = next_duel(throwdown, @seed) else panic("there's a pair and a pattern")
     })
 
-    db.sides.put(@id, Private(@id, @first_cup))
+    db.place_cups(@id, @first_cup)
   }
 }
 

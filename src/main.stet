@@ -13,13 +13,17 @@ import server/http
 import server/private_rows
 import server/saved_state
 import ./access
+import ./ballot
+import ./duels
 import ./people
 import ./routes
 import ./secrecy
 import ./state { database }
 
-// Nothing else can find out whose cup is on which side.
+// Only the host's desk and a vote can find out whose cup is on which side.
 claim never uses private_rows.read_as except [access.first_cup, access.vote_as_judge]
+claim never uses access.first_cup except [duels.desk]
+claim never uses access.vote_as_judge except [ballot.vote]
 
 fn main() {
   system.private_file_modes()  // so that this machine's other users can't read what it saves

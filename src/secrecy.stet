@@ -1,9 +1,8 @@
 // Proofs that judging is blind. Nothing calls these functions. Each does something twice, with a
-// throwdown's cups placed in two ways, and claims that it makes no difference.
+// throwdown's cups placed in two ways, and claims that it makes no difference. `id` is that
+// throwdown, and `asked` is the one in the request, which may be any.
 import server/backend { Staff, Tx, User }
-import server/private_rows { Private }
 import ../share/contest { Side }
-import ./access
 import ./ballot
 import ./board
 import ./duels
@@ -18,61 +17,72 @@ fn answer<T, E>(call: fn() -> T fails E) -> Answer<T, E> {
 
 fn with_cups(db: State, id: Str, first_cup: Side) -> State {
   var placed = copy db
-  placed.sides.put(id, Private(id, first_cup))
+  placed.place_cups(id, first_cup)
   placed
 }
 
-pub fn ballot_is_blind(db: State, user: User, id: Text) -> ProofOnly<Bool> fails nothing {
+pub fn ballot_is_blind(db: State, user: User, id: Text, asked: Text) -> ProofOnly<Bool>
+    fails nothing {
   claim result
 
   (left, right) = (with_cups(db, id, :left), with_cups(db, id, :right))
-  on_left = answer(() => ballot.mine(user, left, id))
-  on_right = answer(() => ballot.mine(user, right, id))
+  on_left = answer(() => ballot.mine(user, left, asked))
+  on_right = answer(() => ballot.mine(user, right, asked))
   proof_only(identical(on_left, on_right))
 }
 
-pub fn board_is_blind(db: State, user: User?, id: Text) -> ProofOnly<Bool> fails nothing {
+pub fn board_is_blind(db: State, user: User?, id: Text, asked: Text) -> ProofOnly<Bool>
+    fails nothing {
   claim result
 
   (left, right) = (with_cups(db, id, :left), with_cups(db, id, :right))
-  on_left = answer(() => board.now(user, left, id))
-  on_right = answer(() => board.now(user, right, id))
+  on_left = answer(() => board.now(user, left, asked))
+  on_right = answer(() => board.now(user, right, asked))
   proof_only(identical(on_left, on_right))
 }
 
-pub fn results_are_blind(db: State, user: User?, id: Text) -> ProofOnly<Bool> fails nothing {
+pub fn results_are_blind(db: State, user: User?, id: Text, asked: Text) -> ProofOnly<Bool>
+    fails nothing {
   claim result
 
   (left, right) = (with_cups(db, id, :left), with_cups(db, id, :right))
-  on_left = answer(() => board.results(user, left, id))
-  on_right = answer(() => board.results(user, right, id))
+  on_left = answer(() => board.results(user, left, asked))
+  on_right = answer(() => board.results(user, right, asked))
   proof_only(identical(on_left, on_right))
 }
 
 // A judge may have the role of host, and so get as far as asking for the desk.
-pub fn desk_is_blind_to_others(db: State, staff: Staff, id: Text) -> ProofOnly<Bool> fails nothing {
+pub fn desk_is_blind_to_others(db: State, staff: Staff, id: Text, asked: Text) -> ProofOnly<Bool>
+    fails nothing {
   claim result
 
   if db.throwdowns.get(id)?.hosts.has(staff.id) == true { return proof_only(true) }
   (left, right) = (with_cups(db, id, :left), with_cups(db, id, :right))
-  on_left = answer(() => duels.desk(staff, left, id))
-  on_right = answer(() => duels.desk(staff, right, id))
+  on_left = answer(() => duels.desk(staff, left, asked))
+  on_right = answer(() => duels.desk(staff, right, asked))
   proof_only(identical(on_left, on_right))
 }
 
 // Until the third vote, the sides change neither a vote's answer nor the throwdown that it saves.
-pub fn early_votes_are_blind(db: State, tx: Tx, id: Text, number: Int, cup: Side) -> ProofOnly<Bool>
-    fails nothing {
+pub fn early_votes_are_blind(
+  db: State,
+  tx: Tx,
+  id: Text,
+  asked: Text,
+  number: Int,
+  cup: Side,
+) -> ProofOnly<Bool> fails nothing {
   claim result
 
-  if db.throwdowns.get(id)?.duel?.votes.size == 2 { return proof_only(true) }
+  if asked == id and db.throwdowns.get(id)?.duel?.votes.size == 2 { return proof_only(true) }
   var left = with_cups(db, id, :left), right = with_cups(db, id, :right)
+  var left_tx = copy tx, right_tx = copy tx
 
   // allow(lost-edit): the copy is only compared.
-  on_left = answer(() => access.vote_as_judge(edit left, tx, id, number, cup))
+  on_left = answer(() => ballot.vote(edit left, edit left_tx, asked, number, cup))
 
   // allow(lost-edit): so is this one.
-  on_right = answer(() => access.vote_as_judge(edit right, tx, id, number, cup))
-  (saved_left, saved_right) = (left.throwdowns.get(id), right.throwdowns.get(id))
+  on_right = answer(() => ballot.vote(edit right, edit right_tx, asked, number, cup))
+  (saved_left, saved_right) = (left.throwdowns.get(asked), right.throwdowns.get(asked))
   proof_only(identical(on_left, on_right) and identical(saved_left, saved_right))
 }

@@ -1,6 +1,9 @@
 // What the server saves, and the rules that it follows. Rows are held in memory, and each change is
 // synced to a log on disk before the reply is sent.
+part sides
+
 import server/members
+import server/private_rows
 import server/private_rows { Private }
 import server/saved_state
 import server/store
@@ -19,7 +22,7 @@ pub type State {
   pub throwdowns: store.Table<Text, Throwdown> = store.Table(),  // by id
 
   // By throwdown id, the side that its latest duel's first barista has. The owner is the throwdown.
-  pub sides: store.Table<Text, Private<Side>> = store.Table(),
+  sides: store.Table<Text, Private<Side>> = store.Table(),
 }
 
 pub State is store.Tables

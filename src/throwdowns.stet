@@ -72,7 +72,7 @@ export mutation delete(staff: Staff, edit db: State, edit tx: Tx, seen: Seen<Sum
   id = seen.value.id
   seen.check_unchanged(summarize(id, access.to_delete(db, staff, tx, id)))
   db.throwdowns.remove(id)
-  db.sides.remove(id)
+  db.clear_cups(id)
 }
 
 export mutation join_hosts(staff: Staff, edit db: State, edit tx: Tx, id: Text) {
