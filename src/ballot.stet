@@ -3,6 +3,7 @@ import server/backend { Tx, User }
 import ../share/contest { Side, panel_size }
 import ./access
 import ./state { State }
+import ./throwdown { Vote }
 
 pub data Ballot { number: Int, pattern: Text, is_open: Bool, my_cup: Side?, votes_to_come: Int }
 
@@ -21,5 +22,22 @@ export query mine(user: User, db: State, id: Text) -> Ballot? {
 
 // Changes are saved one at a time, so of votes that arrive together, just one is the third.
 export mutation vote(edit db: State, edit tx: Tx, id: Text, number: Int, cup: Side) {
+  // Every judge on the panel gets one vote while it's open, and nobody else gets any.
+  claim succeeds
+    == ((old db).throwdowns.row(id) is some(throwdown)
+      and throwdown.judges.has((old tx).user_id)
+      and throwdown.duel is some(duel)
+      and number == throwdown.results.size + 1
+      and duel.is_voting_open
+      and duel.votes.all(earlier => earlier.judge != (old tx).user_id)
+      and (old db).first_cup(id) is not none)
+
+  // It's saved for the cup that they chose.
+  claim if succeeds {
+    db.throwdowns.row(id) is some(throwdown)
+      and (throwdown.duel?.votes else throwdown.results.last()?.scorecard?.votes) is some(votes)
+      and votes.last() == Vote { judge: (old tx).user_id, cup }
+  }
+
   access.vote_as_judge(edit db, tx, id, number, cup)
 }

@@ -27,10 +27,15 @@ pub data Outcome {
 pub data Board { standings: List<Standing>, judges: List<Judge>, duel: LiveDuel?, latest: Outcome? }
 
 export query now(_: User?, db: State, id: Text) -> Board by anyone {
+  claim succeeds == (db.throwdowns.row(id) is not none)
+  claim if succeeds and db.throwdowns.row(id) is some(throwdown) { has_latest(result, throwdown) }
+
   of(db, access.to_watch(db, id))
 }
 
 pub fn of(db: State, throwdown: Throwdown) -> Board {
+  claim has_latest(result, throwdown)
+
   rows = standings.of(throwdown)
   duel = throwdown.duel.map(on => LiveDuel {
     number: throwdown.duel_number(),
@@ -51,6 +56,9 @@ export query results(_: User?, db: State, id: Text) -> List<Outcome> by anyone {
 }
 
 fn outcome(db: State, throwdown: Throwdown, number: Int) -> Outcome {
+  require 1 <= number <= throwdown.results.size
+  claim is_outcome(result, throwdown, number)
+
   past = throwdown.results[number - 1]
   Outcome {
     number,
@@ -66,4 +74,21 @@ fn outcome(db: State, throwdown: Throwdown, number: Int) -> Outcome {
       }),
     }),
   }
+}
+
+// ## What the claims mean
+
+spec fn has_latest(board: Board, throwdown: Throwdown) -> Bool {
+  if throwdown.results.is_empty() { return board.latest is none }
+  board.latest is some(latest) and is_outcome(latest, throwdown, throwdown.results.size)
+}
+
+spec fn is_outcome(shown: Outcome, throwdown: Throwdown, number: Int) -> Bool {
+  past = throwdown.results.get(number - 1) else return false
+  shown.number == number
+    and shown.pattern == past.pattern
+    and throwdown.baristas.get(past.winner)?.profile.name == shown.winner
+    and throwdown.baristas.get(past.loser)?.profile.name == shown.loser
+    and shown.lives_left == 3 - throwdown.results[..number].count(it => it.loser == past.loser)
+    and shown.reveal?.winning_cup == past.scorecard?.winning_cup
 }

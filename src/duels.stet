@@ -21,6 +21,19 @@ pub data Desk {
 }
 
 export query desk(staff: Staff, db: State, id: Text) -> Desk {
+  // While a duel is on, the host is told the sides that were saved for it.
+  claim if succeeds and db.throwdowns.row(id) is some(throwdown) and throwdown.duel is some(duel) {
+    (left, right) = if db.first_cup(id) == :left {
+      (duel.first, duel.second)
+    } else {
+      (duel.second, duel.first)
+    }
+
+    result.placing is some(placing)
+      and throwdown.baristas.get(left)?.profile.name == placing.left
+      and throwdown.baristas.get(right)?.profile.name == placing.right
+  }
+
   throwdown = access.to_host(db, staff, id)
   placing = throwdown.duel.map(duel => place(throwdown, duel, access.first_cup(db, staff, id)))
   Desk { board: board.of(db, throwdown), missing: missing_for_draw(throwdown), placing }

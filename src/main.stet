@@ -19,9 +19,15 @@ import ./people
 import ./routes
 import ./secrecy
 import ./state { database }
+import ./verdict
 
-// Only the host's desk and a vote can find out whose cup is on which side.
-claim never uses private_rows.read_as except [access.first_cup, access.vote_as_judge]
+// Only the host's desk, a vote and the rules can find out whose cup is on which side.
+claim never uses private_rows.read_as except [
+  access.first_cup,
+  access.vote_as_judge,
+  state.State.rules,
+]
+
 claim never uses access.first_cup except [duels.desk]
 claim never uses access.vote_as_judge except [ballot.vote]
 

@@ -1,5 +1,6 @@
 // The tests that `State.rules` makes of each throwdown that changes. `was` is none for one that's
 // being started, and `now` for one that's being deleted.
+import ../share/contest { Side }
 import ./draw { has_freshest_pattern, skips_nobody }
 import ./throwdown { Throwdown, Vote }
 
@@ -97,6 +98,16 @@ pub fn costs_one_life(was: Throwdown?, now: Throwdown?) -> Bool {
   }
 
   later.results == earlier.results
+}
+
+// `first_cup` is the saved side of the duel's first barista, which is what the host was told.
+pub fn follows_sides(was: Throwdown?, now: Throwdown?, first_cup: Side?) -> Bool {
+  (some(earlier), some(later)) = (was, now) else return true
+  duel = earlier.duel else return later.duel is none or first_cup is not none
+  if later.duel is not none { return true }
+  added = later.results.last() else return false
+  card = added.scorecard else return true
+  first_cup is some(cup) and (added.winner == duel.first) == (card.winning_cup == cup)
 }
 
 // A throwdown starts out sound, and so stays that way.

@@ -102,6 +102,13 @@ pub State is saved_state.Stored {
     kept_cost = tx.keeps_rule("each duel costs exactly one life", cost)
     proved require kept_cost
 
+    verdicts = throwdowns.all_changes(
+      before.throwdowns,
+      (id, was, now) => rules.follows_sides(was, now, after.first_cup(id)),
+    )
+    kept_verdicts = tx.keeps_rule("a duel has sides, and the winning cup's barista wins", verdicts)
+    proved require kept_verdicts
+
     lives = throwdowns.all_changes(
       before.throwdowns,
       (_, was, now) => rules.takes_no_fourth_life(was, now),

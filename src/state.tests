@@ -15,6 +15,7 @@ fn during(votes: Size) -> Throwdown {
   }
 }
 
+// In the saved throwdown, Ada's cup is on the right.
 fn is_allowed(
   user_id: Str,
   role: Role,
@@ -23,6 +24,7 @@ fn is_allowed(
 ) -> Bool {
   var before = State {}
   before.throwdowns.insert("march", saved)
+  before.place_cups("march", :right)
   var after = copy before, tx = saved_state.fake_tx(user_id, Moment.epoch(), role.rank())
   make_edit(edit after)
   saved_state.run_rules(before, after, edit tx)
@@ -151,10 +153,25 @@ test "each duel costs exactly one life" {
   expect not may_become(march(), over) and not may_become(over, march())
 }
 
-test "only the third judge can end a duel that's being judged" {
+fn left_cup_wins(winner: Str, loser: Str) -> Result {
   votes = ["jo", "kit", "lou"].map(judge => Vote { judge, cup: :left })
+  Result { winner, loser, pattern: "Heart", scorecard: Scorecard { winning_cup: :left, votes } }
+}
+
+test "a duel has sides, and the winning cup's barista wins" {
+  (winner, loser) = each(("ben", "ada"), ("ada", "ben"))
+  over = Throwdown { ..march(), results: [left_cup_wins(winner, loser)] }
+  expect may_become(during(2), over, "lou") == (winner == "ben")
+
+  expect not is_allowed("hana", :host, db => {
+    db.throwdowns.put("march", drawing(march(), "ada", "ben", "Heart"))
+    db.clear_cups("march")
+  })
+}
+
+test "only the third judge can end a duel that's being judged" {
   forfeited = Result { winner: "ada", loser: "ben", pattern: "Heart" }
-  judged = Result { ..forfeited, scorecard: Scorecard { winning_cup: :left, votes } }
+  judged = left_cup_wins("ben", "ada")
   expect may_become(during(2), Throwdown { ..march(), results: [judged] }, "lou")
   expect not may_become(during(2), Throwdown { ..march(), results: [each(judged, forfeited)] })
 }

@@ -1,0 +1,53 @@
+// A proof that follows a duel from the host's desk, through the third vote, to the board. Nothing
+// calls it. It never reads the saved sides, so it holds the three exports to each other.
+import server/backend { Staff, Tx, User }
+import ../share/contest { Side }
+import ./ballot
+import ./board
+import ./duels
+import ./state { State }
+
+// The barista whom the host was told to put on the side that got fewer votes loses a life, nobody
+// else does, and the board says so.
+pub fn follows_placing(
+  db: State,
+  host: Staff,
+  judge: Tx,
+  viewer: User?,
+  id: Text,
+  number: Int,
+  cup: Side,
+) -> ProofOnly<Bool> fails nothing {
+  claim result
+
+  earlier = db.throwdowns.get(id) else return proof_only(true)
+  duel = earlier.duel else return proof_only(true)
+  [first_vote, second_vote] = duel.votes else return proof_only(true)
+  desk = duels.desk(host, db, id) catch _ { return proof_only(true) }
+  placing = desk.placing else return proof_only(false)
+
+  var after = copy db, tx = copy judge
+
+  // allow(lost-edit): the copies are only looked at.
+  ballot.vote(edit after, edit tx, id, number, cup) catch _ { return proof_only(true) }
+  later = after.throwdowns.get(id) else return proof_only(false)
+  shown = board.now(viewer, after, id) catch _ { return proof_only(false) }
+  outcome = shown.latest else return proof_only(false)
+
+  winning_cup = if first_vote.cup == second_vote.cup { first_vote.cup } else { cup }
+  (winner, loser) = match winning_cup {
+    :left => (placing.left, placing.right)
+    :right => (placing.right, placing.left)
+  }
+
+  loser_id = later.results.last()?.loser else return proof_only(false)
+  proof_only(
+    earlier.baristas.get(loser_id)?.profile.name == loser
+      and every barista: Text {
+        later.lives(barista) == earlier.lives(barista) - if barista == loser_id { 1 } else { 0 }
+      }
+      and outcome.winner == winner
+      and outcome.loser == loser
+      and outcome.reveal?.winning_cup == winning_cup
+  )
+}
