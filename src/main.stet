@@ -18,6 +18,7 @@ import ./duels
 import ./people
 import ./routes
 import ./secrecy
+import ./secret_votes
 import ./state { database }
 import ./verdict
 

@@ -9,9 +9,9 @@ import ./duels
 import ./state { State }
 
 // A refusal could give a secret away too, so it's compared like any other answer.
-type Answer<T, E> = replied(T) | refused(E)
+pub type Answer<T, E> = replied(T) | refused(E)
 
-fn answer<T, E>(call: fn() -> T fails E) -> Answer<T, E> {
+pub fn answer<T, E>(call: fn() -> T fails E) -> Answer<T, E> {
   :replied(call() catch failure { return :refused(failure) })
 }
 

@@ -1,0 +1,201 @@
+// Proofs that a vote is secret until the third. Nothing calls these functions. Each does something
+// twice, the second time as if one judge had chosen another cup in the duel that's on, and claims
+// that it makes no difference. `asked` is the throwdown in the request, which may be any.
+import server/backend { Staff, Tx, User }
+import ../share/contest { Side }
+import ./ballot
+import ./baristas
+import ./board
+import ./duels
+import ./panel
+import ./patterns
+import ./secrecy { answer }
+import ./standings
+import ./state { State }
+import ./throwdown { Duel, Throwdown, Vote }
+import ./throwdowns
+
+// Any saved data, and one vote to suppose otherwise: this judge's, in the throwdown `id`.
+pub data WhatIf { db: State, id: Text, judge: Text, cup: Side }
+
+fn WhatIf.recast(self, throwdown: Throwdown) -> Throwdown {
+  duel = throwdown.duel else return throwdown
+  votes =
+    duel.votes.map(vote => if vote.judge == @judge { Vote { ..vote, cup: @cup } } else { vote })
+  Throwdown { ..throwdown, duel: Duel { ..duel, votes } }
+}
+
+fn WhatIf.suppose(self, db: State) -> State {
+  var supposed = copy db
+  if db.throwdowns.get(@id) is some(throwdown) { supposed.throwdowns.put(@id, @recast(throwdown)) }
+  supposed
+}
+
+// ## Queries
+
+fn WhatIf.reads_alike<T, E>(self, ask: fn(State) -> T fails E) -> ProofOnly<Bool> {
+  supposed = @suppose(@db)
+  (reply, supposed_reply) = (answer(() => ask(@db)), answer(() => ask(supposed)))
+  proof_only(identical(reply, supposed_reply))
+}
+
+// A judge's own ballot does show their vote.
+pub fn on_ballot(what_if: WhatIf, user: User, asked: Text) -> ProofOnly<Bool> fails nothing {
+  claim result
+
+  if user.id == what_if.judge { return proof_only(true) }
+  what_if.reads_alike(db => ballot.mine(user, db, asked))
+}
+
+pub fn on_board(what_if: WhatIf, user: User?, asked: Text) -> ProofOnly<Bool> fails nothing {
+  claim result
+
+  if what_if.db.throwdowns.get(what_if.id) is some(real) {
+    supposed = what_if.recast(real)
+    prove identical(standings.of(real), standings.of(supposed))
+    prove every judge: Text { real.has_vote_by(judge) == supposed.has_vote_by(judge) }
+  }
+
+  what_if.reads_alike(db => board.now(user, db, asked))
+}
+
+pub fn in_results(what_if: WhatIf, user: User?, asked: Text) -> ProofOnly<Bool> fails nothing {
+  claim result
+
+  heading = what_if.reads_alike(db => throwdowns.heading(user, db, asked))
+  results = what_if.reads_alike(db => board.results(user, db, asked))
+  proof_only(heading and results)
+}
+
+pub fn on_desk(what_if: WhatIf, host: Staff, asked: Text) -> ProofOnly<Bool> fails nothing {
+  claim result
+
+  _ = on_board(what_if, none, asked)  // The desk includes the board.
+  what_if.reads_alike(db => duels.desk(host, db, asked))
+}
+
+pub fn in_line_up(what_if: WhatIf, host: Staff, asked: Text) -> ProofOnly<Bool> fails nothing {
+  claim result
+
+  entrants = what_if.reads_alike(db => baristas.list(host, db, asked))
+  seating = what_if.reads_alike(db => panel.seating(host, db, asked))
+  listed = what_if.reads_alike(db => patterns.list(host, db, asked))
+  summary = what_if.reads_alike(db => throwdowns.summary(host, db, asked))
+  proof_only(entrants and seating and listed and summary)
+}
+
+pub fn in_list(what_if: WhatIf, user: User?) -> ProofOnly<Bool> fails nothing {
+  claim result
+
+  // The list walks the table, which has the same rows in the same order, but for that vote.
+  supposed = what_if.suppose(what_if.db)
+  spec rows = what_if.db.throwdowns.entries()
+  spec supposed_rows = supposed.throwdowns.entries()
+  prove rows.size == supposed_rows.size
+  prove every i in 0..rows.size { rows[i].0 == supposed_rows[i].0 }
+  prove every i in 0..rows.size {
+    (id, row) = rows[i]
+    identical(supposed_rows[i].1, if id == what_if.id { what_if.recast(row) } else { row })
+  }
+
+  what_if.reads_alike(db => throwdowns.list(user, db))
+}
+
+// ## Mutations
+
+// The reply is the same, and the saved throwdowns still differ only in that vote.
+fn WhatIf.writes_alike<T, E>(
+  self,
+  tx: Tx,
+  write: fn(edit State, edit Tx) -> T fails E,
+) -> ProofOnly<Bool> {
+  var real = copy @db, real_tx = copy tx, supposed = @suppose(@db), supposed_tx = copy tx
+
+  // allow(lost-edit): the copies are only compared.
+  reply = answer(() => write(edit real, edit real_tx))
+
+  // allow(lost-edit): so are these.
+  supposed_reply = answer(() => write(edit supposed, edit supposed_tx))
+  (saved, supposedly_saved) = (@suppose(real).throwdowns, @suppose(supposed).throwdowns)
+  proof_only(
+    identical(reply, supposed_reply)
+      and every id: Text { identical(saved.row(id), supposedly_saved.row(id)) }
+  )
+}
+
+pub fn from_early_vote(
+  what_if: WhatIf,
+  caller: Tx,
+  asked: Text,
+  number: Int,
+  cup: Side,
+) -> ProofOnly<Bool> fails nothing {
+  claim result
+
+  votes_so_far = what_if.db.throwdowns.get(asked)?.duel?.votes.size
+  if asked == what_if.id and votes_so_far == 2 { return proof_only(true) }
+  what_if.writes_alike(caller, (db, tx) => ballot.vote(edit db, edit tx, asked, number, cup))
+}
+
+// A request by someone with the role of host.
+pub data Request { host: Staff, tx: Tx, asked: Text }
+
+pub fn from_desk(what_if: WhatIf, request: Request, number: Int, barista: Text) -> ProofOnly<Bool>
+    fails nothing {
+  claim result
+
+  Request { host, tx: caller, asked } = request
+  open = what_if.writes_alike(
+    caller,
+    (db, tx) => duels.open_voting(host, edit db, edit tx, asked, number),
+  )
+  forfeit = what_if.writes_alike(
+    caller,
+    (db, tx) => duels.forfeit(host, edit db, edit tx, asked, number, barista),
+  )
+  proof_only(open and forfeit)
+}
+
+pub fn from_seating(what_if: WhatIf, request: Request, judge: Text) -> ProofOnly<Bool>
+    fails nothing {
+  claim result
+
+  Request { host, tx: caller, asked } = request
+  what_if.writes_alike(caller, (db, tx) => panel.seat(host, edit db, edit tx, asked, judge))
+}
+
+pub fn from_unseating(what_if: WhatIf, request: Request, judge: Text) -> ProofOnly<Bool>
+    fails nothing {
+  claim result
+
+  Request { host, tx: caller, asked } = request
+  what_if.writes_alike(caller, (db, tx) => panel.unseat(host, edit db, edit tx, asked, judge))
+}
+
+pub fn from_withdrawal(
+  what_if: WhatIf,
+  request: Request,
+  barista: Text,
+  was_warned: Bool,
+) -> ProofOnly<Bool> fails nothing {
+  claim result
+
+  Request { host, tx: caller, asked } = request
+  withdraw = what_if.writes_alike(
+    caller,
+    (db, tx) => baristas.withdraw(host, edit db, edit tx, asked, barista, was_warned),
+  )
+  bring_back = what_if.writes_alike(
+    caller,
+    (db, tx) => baristas.bring_back(host, edit db, edit tx, asked, barista),
+  )
+  proof_only(withdraw and bring_back)
+}
+
+pub fn from_removal(what_if: WhatIf, request: Request, barista: Text) -> ProofOnly<Bool>
+    fails nothing {
+  claim result
+
+  Request { host, tx: caller, asked } = request
+  what_if.writes_alike(caller, (db, tx) => baristas.remove(host, edit db, edit tx, asked, barista))
+}
