@@ -28,13 +28,13 @@ pub data Board { standings: List<Standing>, judges: List<Judge>, duel: LiveDuel?
 
 export query now(_: User?, db: State, id: Text) -> Board by anyone {
   claim succeeds == (db.throwdowns.row(id) is not none)
-  claim if succeeds and db.throwdowns.row(id) is some(throwdown) { has_latest(result, throwdown) }
+  claim if succeeds and db.throwdowns.row(id) is some(throwdown) { shows(result, throwdown) }
 
   of(db, access.to_watch(db, id))
 }
 
 pub fn of(db: State, throwdown: Throwdown) -> Board {
-  claim has_latest(result, throwdown)
+  claim shows(result, throwdown)
 
   rows = standings.of(throwdown)
   duel = throwdown.duel.map(on => LiveDuel {
@@ -51,6 +51,12 @@ pub fn of(db: State, throwdown: Throwdown) -> Board {
 
 // Every duel that's over, with the latest first.
 export query results(_: User?, db: State, id: Text) -> List<Outcome> by anyone {
+  claim succeeds == (db.throwdowns.row(id) is not none)
+  claim if succeeds and db.throwdowns.row(id) is some(throwdown) {
+    result.size == throwdown.results.size
+      and every i in 0..result.size { is_outcome(result[i], throwdown, result.size - i) }
+  }
+
   throwdown = access.to_watch(db, id)
   List.filled_by(throwdown.results.size, i => outcome(db, throwdown, i + 1)).reversed()
 }
@@ -77,6 +83,21 @@ fn outcome(db: State, throwdown: Throwdown, number: Int) -> Outcome {
 }
 
 // ## What the claims mean
+
+spec fn shows(board: Board, throwdown: Throwdown) -> Bool {
+  standings.is_true_of(board.standings, throwdown)
+    and has_duel(board, throwdown)
+    and has_latest(board, throwdown)
+}
+
+spec fn has_duel(board: Board, throwdown: Throwdown) -> Bool {
+  duel = throwdown.duel else return board.duel is none
+  board.duel is some(shown)
+    and shown.number == throwdown.results.size + 1
+    and shown.pattern == duel.pattern
+    and shown.is_voting_open == duel.is_voting_open
+    and shown.baristas == board.standings.filter(row => row.status is :at_machine)
+}
 
 spec fn has_latest(board: Board, throwdown: Throwdown) -> Bool {
   if throwdown.results.is_empty() { return board.latest is none }

@@ -13,6 +13,17 @@ pub fn next_duel(throwdown: Throwdown, seed: Int) -> Duel? {
   claim if result is some(duel) { skips_nobody(throwdown, duel) }
   claim if result is some(duel) { has_freshest_pattern(throwdown, duel) }
 
+  // Of the opponents who have poured as little, none has met the first barista less often.
+  claim if result is some(duel) {
+    every id: Text {
+      if id != duel.first
+          and throwdown.is_standing(id)
+          and throwdown.pours(id) == throwdown.pours(duel.second) {
+        throwdown.meetings(duel.first, id) >= throwdown.meetings(duel.first, duel.second)
+      }
+    }
+  }
+
   // The harm to avoid: someone who has already lost three times is called back to the machine.
   claim if result is some(duel) {
     throwdown.results.count(past => past.loser == duel.first) < 3

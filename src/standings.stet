@@ -17,6 +17,8 @@ pub data Standing {
 // Those with most lives come first, in the order that they signed up. Next are those who have
 // withdrawn, and then those who are out, by how long they lasted.
 pub fn of(throwdown: Throwdown) -> List<Standing> {
+  claim is_true_of(result, throwdown)
+
   (knocked_out, still_in, champion) =
     (knockouts(throwdown), throwdown.standing().size, throwdown.champion())
   rows = throwdown.baristas.map((id, barista) => Standing {
@@ -30,9 +32,15 @@ pub fn of(throwdown: Throwdown) -> List<Standing> {
     place: if champion == id { 1 } else { knocked_out.find(id).map(later => still_in + later + 1) },
   })
 
-  rows.sorted_by(
+  prove rows.map(row => row.id) == throwdown.baristas.keys()
+  prove every row in rows { is_true_row(row, throwdown) }
+  spec unranked = rows
+  ranked = rows.sorted_by(
     row => (row.status is :out, row.status is :withdrawn, -row.lives, row.place else 0)
   )
+
+  proof permutation_map(ranked, unranked, row => row.id)
+  ranked
 }
 
 // The ids of those who are out, with the latest first.
@@ -50,4 +58,20 @@ fn status_of(throwdown: Throwdown, id: Str, is_champion: Bool) -> Status {
   if throwdown.lives(id) <= 0 { return :out }
   if throwdown.is_at_machine(id) { return :at_machine }
   if throwdown.is_standing(id) { :waiting } else { :withdrawn }
+}
+
+// Every barista has one row, with their own name and lives, and it says if they're out or pouring.
+pub spec fn is_true_of(rows: [Standing], throwdown: Throwdown) -> Bool {
+  is_permutation(rows.map(row => row.id), throwdown.baristas.keys())
+    and every row in rows { is_true_row(row, throwdown) }
+}
+
+spec fn is_true_row(row: Standing, throwdown: Throwdown) -> Bool {
+  losses = throwdown.results.count(past => past.loser == row.id)
+  is_pouring = throwdown.duel is some(duel) and (row.id == duel.first or row.id == duel.second)
+  throwdown.baristas.get(row.id)?.profile.name == row.name
+    and row.lives == 3 - losses
+    and (row.status is :out) == (losses >= 3)
+    and (row.status is :champion) == (throwdown.champion() == row.id)
+    and (row.status is :at_machine) == (is_pouring and losses < 3 and row.status is not :champion)
 }

@@ -64,21 +64,43 @@ pub fn Duel.has_vote_by(self, judge: Str) -> Bool { @votes.any(vote => vote.judg
 pub fn Duel.has(self, barista: Str) -> Bool { @first == barista or @second == barista }
 pub fn Result.has(self, barista: Str) -> Bool { @winner == barista or @loser == barista }
 
+// The draw and its claims both rest on these counts, so each has a claim that uses no helper.
+
 pub fn Throwdown.lives(self, barista: Str) -> Int {
+  claim result == 3 - @results.count(past => past.loser == barista)
+
   starting_lives - @results.count(past => past.loser == barista)
 }
 
-pub fn Throwdown.pours(self, barista: Str) -> Int { @results.count(past => past.has(barista)) }
+pub fn Throwdown.pours(self, barista: Str) -> Int {
+  claim result == @results.count(past => past.winner == barista or past.loser == barista)
+
+  @results.count(past => past.has(barista))
+}
 
 pub fn Throwdown.attempts(self, barista: Str, pattern: Str) -> Int {
+  claim result == @results.count(
+    past => past.pattern == pattern and (past.winner == barista or past.loser == barista)
+  )
+
   @results.count(past => past.has(barista) and past.pattern == pattern)
 }
 
 pub fn Throwdown.meetings(self, barista: Str, opponent: Str) -> Int {
+  claim if barista != opponent {
+    result == @results.count(past => {
+      (past.winner == barista and past.loser == opponent)
+        or (past.winner == opponent and past.loser == barista)
+    })
+  }
+
   @results.count(past => past.has(barista) and past.has(opponent))
 }
 
 pub fn Throwdown.is_standing(self, id: Str) -> Bool {
+  claim result
+    == (@baristas.get(id)?.is_withdrawn == false and @results.count(past => past.loser == id) < 3)
+
   @baristas.get(id) is some(barista) and not barista.is_withdrawn and @lives(id) > 0
 }
 
@@ -102,6 +124,13 @@ pub fn Throwdown.standing(self) -> List<Text> {
 }
 
 pub fn Throwdown.champion(self) -> Text? {
+  // Nobody is crowned while a rival is still in, or before any duel.
+  claim if result is some(winner) {
+    @results.size > 0 and every id: Text { @is_standing(id) == (id == winner) }
+  }
+
+  claim (result is not none) == (@results.size > 0 and @standing().size == 1)
+
   if @results.is_empty() { return none }
   [last_one] = @standing() else return none
   last_one
