@@ -1,0 +1,255 @@
+// A plain tally of one throwdown, written from NOTES.md alone. The server is sent random requests,
+// most of them at the wrong moment, and has to refuse just the ones that the tally does.
+import calls { Edit }
+import random
+import server/scenarios { anonymous, kill, start }
+import ../share/contest { Side }
+import ./ballot
+import ./baristas
+import ./board
+import ./duels
+import ./evening { Evening }
+import ./main { play }
+import ./panel
+import ./patterns
+import ./people { invited }
+import ./throwdown { Profile }
+
+// A barista is known by their name, and a judge by their place in `Evening.judges`.
+type Request =
+  | sign_up(Text)
+  | change_cafe(Text)
+  | remove(Text)
+  | withdraw(Text, was_warned: Bool)
+  | bring_back(Text)
+  | add_pattern(Text)
+  | remove_pattern(Text)
+  | seat(Int)
+  | unseat(Int)
+  | draw
+  | open_voting
+  | vote(Int, Side)
+  | forfeit(Text)
+
+data Entrant { name: Text, lives: Int = 3, poured: List<Text> = [], is_withdrawn: Bool = false }
+
+data Bout {
+  left: Text,
+  right: Text,
+  pattern: Text,
+  is_open: Bool = false,
+  votes: Map<Int, Side> = Map(),
+}
+
+data Tally {
+  entrants: List<Entrant>,
+  patterns: List<Text> = ["heart", "tulip", "rosetta"],  // in lower case, as everywhere here
+  panel: List<Int> = [0, 1, 2],
+  bout: Bout? = none,
+  results: List<Text> = [],
+}
+
+fn Tally.entrant(self, name: Str) -> Entrant? { @entrants.first_where(it => it.name == name) }
+
+fn Tally.still_in(self) -> List<Entrant> {
+  @entrants.filter(it => it.lives > 0 and not it.is_withdrawn)
+}
+
+fn Tally.is_won(self) -> Bool { not @results.is_empty() and @still_in().size == 1 }
+fn Tally.is_pouring(self, name: Str) -> Bool { @bout?.left == name or @bout?.right == name }
+fn Tally.has_voted(self, judge: Int) -> Bool { @bout?.votes.has(judge) == true }
+
+fn Tally.is_runner_up(self, name: Str) -> Bool {
+  not @results.is_empty() and @still_in().size == 2 and @still_in().any(it => it.name == name)
+}
+
+fn Tally.may_come_or_go(self, name: Str) -> Bool {
+  not @is_won() and not @is_pouring(name) and (@entrant(name)?.lives else 0) > 0
+}
+
+fn Tally.allows(self, request: Request) -> Bool {
+  match request {
+    :sign_up(name) => not @is_won() and @entrants.all(it => it.lives > 0 and it.name != name)
+    :change_cafe(name) => @entrant(name) is not none
+    :remove(name) => not @is_won()
+      and not @is_pouring(name)
+      and not @is_runner_up(name)
+      and @entrant(name)?.poured.is_empty() != false
+    :withdraw(name, was_warned) => @may_come_or_go(name) and (was_warned or not @is_runner_up(name))
+    :bring_back(name) => @may_come_or_go(name)
+    :add_pattern(pattern) => not @patterns.has(pattern.lower_ascii())
+    :remove_pattern(_) => true
+    :seat(judge) => @panel.has(judge) or @panel.size < 3
+    :unseat(judge) => not @has_voted(judge)
+    :draw => @bout is none and @still_in().size >= 2 and @patterns.size >= 1 and @panel.size == 3
+    :open_voting => @bout is not none
+    :vote(judge, _) => @bout?.is_open == true and @panel.has(judge) and not @has_voted(judge)
+    :forfeit(name) => @is_pouring(name) and @bout?.is_open == false
+  }
+}
+
+// Follows a request that went through. Only a draw asks the server what it did.
+fn Tally.follow(edit self, request: Request, evening: Evening) {
+  match request {
+    :sign_up(name) => @entrants.push(Entrant { name })
+    :change_cafe(_) => {}
+    :remove(name) => @entrants.retain(it => it.name != name)
+    :withdraw(name, _) | :bring_back(name) => for edit entrant in @entrants {
+      if entrant.name == name { entrant.is_withdrawn = request is :withdraw(_, _) }
+    }
+    :add_pattern(pattern) => @patterns.push(pattern.lower_ascii())
+    :remove_pattern(pattern) => @patterns.retain(it => it != pattern.lower_ascii())
+    :seat(judge) => if not @panel.has(judge) { @panel.push(judge) }
+    :unseat(judge) => @panel.retain(it => it != judge)
+    :draw => {
+      (placing, pattern) = (evening.placing(), (evening.board().duel else never).pattern)
+      bout = Bout { left: placing.left, right: placing.right, pattern: pattern.lower_ascii() }
+      @expect_fair(bout)
+      @bout = bout
+    }
+    :open_voting => if edit @bout is some(bout) { bout.is_open = true }
+    :vote(judge, cup) => {
+      var bout = copy @bout else never
+      bout.votes[judge] = cup
+      @bout = bout
+      for_left = bout.votes.count((_, chosen) => chosen is :left)
+      if bout.votes.size == 3 {
+        @end_bout(if for_left >= 2 { bout.right } else { bout.left })
+      }
+    }
+    :forfeit(name) => @end_bout(name)
+  }
+}
+
+fn Tally.expect_fair(self, bout: Bout) {
+  pair = @still_in().filter(it => it.name == bout.left or it.name == bout.right)
+  expect pair.map(it => it.poured.size).sorted()
+    == @still_in().map(it => it.poured.size).sorted()[..2]
+
+  poured = pair.flat_map(it => it.poured)
+  fewest = @patterns.map(pattern => poured.count(it => it == pattern)).min()
+  expect @patterns.has(bout.pattern) and poured.count(it => it == bout.pattern) == fewest
+}
+
+fn Tally.end_bout(edit self, loser: Str) {
+  bout = @bout.take() else never
+  winner = if loser == bout.left { bout.right } else { bout.left }
+  @results.push("{winner} beat {loser} at {bout.pattern}")
+  for edit entrant in @entrants {
+    if entrant.name == winner or entrant.name == loser { entrant.poured.push(bout.pattern) }
+    if entrant.name == loser { entrant.lives -= 1 }
+  }
+}
+
+fn Tally.expect_shown(self, evening: Evening) {
+  shown = evening.board()
+  expect shown.standings
+      .map(row => (row.name, row.lives, row.pours, row.status is :withdrawn))
+      .sorted()
+    == @entrants.map(it => (it.name, it.lives, it.poured.size, it.is_withdrawn)).sorted()
+  expect shown.standings.any(row => row.status is :champion) == @is_won()
+  expect shown.judges.map(judge => (judge.id, judge.has_voted))
+    == @panel.map(judge => (evening.judge_ids[judge], @has_voted(judge)))
+  expect shown.duel?.is_voting_open == @bout?.is_open
+  if @bout is some(bout) {
+    expect evening.placing().left == bout.left and evening.placing().right == bout.right
+  }
+
+  outcomes = anonymous().send(Server.board.results(evening.id)).reversed()
+  expect outcomes.map(it => "{it.winner} beat {it.loser} at {it.pattern.lower_ascii()}") == @results
+}
+
+// `number` is that of the duel on the sender's screen.
+fn send(evening: Evening, request: Request, number: Int) {
+  (host, id) = (evening.host, evening.id)
+  match request {
+    :sign_up(name) => host.send(Server.baristas.sign_up(id, Profile { name }))
+    :change_cafe(name) => {
+      listed = host.send(Server.baristas.list(id)).all.first_where(it => it.profile.name == name)
+      was = listed?.profile else Profile { name }
+      change = Edit.of(was, Profile { name, cafe: "Kiln {number}" })
+      _ = host.send(Server.baristas.rename(id, id_of(evening, name), change))
+    }
+    :remove(name) => host.send(Server.baristas.remove(id, id_of(evening, name)))
+    :withdraw(name, warned) => host.send(Server.baristas.withdraw(id, id_of(evening, name), warned))
+    :bring_back(name) => host.send(Server.baristas.bring_back(id, id_of(evening, name)))
+    :add_pattern(pattern) => host.send(Server.patterns.add(id, pattern))
+    :remove_pattern(pattern) => for listed in host.send(Server.patterns.list(id)) {
+      if listed.equals_no_case_ascii(pattern) { host.send(Server.patterns.remove(id, listed)) }
+    }
+    :seat(judge) => host.send(Server.panel.seat(id, evening.judge_ids[judge]))
+    :unseat(judge) => host.send(Server.panel.unseat(id, evening.judge_ids[judge]))
+    :draw => host.send(Server.duels.draw(id, number))
+    :open_voting => host.send(Server.duels.open_voting(id, number))
+    :vote(judge, cup) => evening.judges[judge].send(Server.ballot.vote(id, number, cup))
+    :forfeit(name) => host.send(Server.duels.forfeit(id, number, id_of(evening, name)))
+  }
+}
+
+fn id_of(evening: Evening, name: Str) -> Text {
+  evening.board().standings.first_where(row => row.name == name)?.id else "nobody"
+}
+
+// A broken rule or a panic is a 500, which doesn't count as a refusal.
+fn goes_through(evening: Evening, request: Request, number: Int) -> Bool {
+  send(evening, request, number) catch refusal {
+    expect refusal.kind is :invalid | :forbidden | :not_found
+    return false
+  }
+
+  true
+}
+
+// Most requests are about the duel, so that a run gets as far as knockouts and a champion.
+fn any_request(edit rng: random.Rng) -> Request {
+  name: Text = ["Ada", "Ben", "Cy", "Di", "Ed"][rng.below(5)]
+  pattern: Text = ["Heart", "HEART", "Tulip", "tulip", "Rosetta"][rng.below(5)]
+  judge = rng.below(4)
+  match rng.below(40) {
+    0..=1 => :sign_up(name)
+    2 => :change_cafe(name)
+    3 => :remove(name)
+    4 => :withdraw(name, rng.chance(0.3))
+    5..=6 => :bring_back(name)
+    7..=8 => :add_pattern(pattern)
+    9 => :remove_pattern(pattern)
+    10..=13 => :seat(judge)
+    14 => :unseat(judge)
+    15..=19 => :draw
+    20..=22 => :open_voting
+    23..=26 => :forfeit(name)
+    else => :vote(judge, if rng.chance(0.5) { :left } else { :right })
+  }
+}
+
+test "the server agrees with a plain tally, whatever it's asked and when" (seed: Int)
+    with scenarios {
+  set_time_limit(5m)
+  play(() => {
+    names: [Str] = ["Ada", "Ben", "Cy"]
+    var evening = Evening.prepare(names), rng = random.new(seed)
+    (substitute, substitute_id) = invited("max")
+    evening.judges.push(substitute)
+    evening.judge_ids.push(substitute_id)
+
+    var tally = Tally { entrants: names.map(name => Entrant { name }) }
+    for step in 1..=400 {
+      request = any_request(edit rng)
+      number = tally.results.size + 1
+      if request is :draw | :open_voting | :vote(_, _) | :forfeit(_) and rng.chance(0.1) {
+        expect not goes_through(evening, request, number + [-1, 1][rng.below(2)])
+      } else {
+        is_allowed = tally.allows(request)
+        expect (request, goes_through(evening, request, number)) == (request, is_allowed)
+        if is_allowed { tally.follow(request, evening) }
+      }
+
+      if step % 100 == 0 {
+        kill()
+        start([])
+      }
+
+      tally.expect_shown(evening)
+    }
+  })
+}
