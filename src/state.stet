@@ -8,6 +8,7 @@ import server/private_rows { Private }
 import server/saved_state
 import server/store
 import ../share/contest { Side }
+import ./line_up_rules
 import ./roles { Role }
 import ./rules
 import ./throwdown { Throwdown }
@@ -77,6 +78,34 @@ pub State is saved_state.Stored {
     )
     kept_roster = tx.keeps_rule("a barista who has been drawn is never removed", roster)
     proved require kept_roster
+
+    apart = throwdowns.all_changes(
+      before.throwdowns,
+      (_, was, now) => line_up_rules.keeps_names_apart(was, now),
+    )
+    kept_apart = tx.keeps_rule("no two baristas have the same name", apart)
+    proved require kept_apart
+
+    sign_up = throwdowns.all_changes(
+      before.throwdowns,
+      (_, was, now) => line_up_rules.closes_sign_up(was, now),
+    )
+    kept_sign_up = tx.keeps_rule("sign-up closes at the first knockout", sign_up)
+    proved require kept_sign_up
+
+    whole = throwdowns.all_changes(
+      before.throwdowns,
+      (_, was, now) => line_up_rules.keeps_duel_whole(was, now),
+    )
+    kept_whole = tx.keeps_rule("nobody is taken out of a duel", whole)
+    proved require kept_whole
+
+    champion = throwdowns.all_changes(
+      before.throwdowns,
+      (_, was, now) => line_up_rules.keeps_champion(was, now),
+    )
+    kept_champion = tx.keeps_rule("a champion is final", champion)
+    proved require kept_champion
 
     votes = throwdowns.all_changes(
       before.throwdowns,

@@ -1,6 +1,6 @@
 // These tests break each rule in `State.rules` on purpose. The mutations never do, so nothing else
 // would notice if a rule were weakened or removed.
-import ./throwdown { Duel, Pattern, Result, Scorecard, Vote, beat, contest_of }
+import ./throwdown { Barista, Duel, Pattern, Profile, Result, Scorecard, Vote, beat, contest_of }
 
 fn march() -> Throwdown {
   Throwdown { ..contest_of(["ada", "ben", "cy"]), judges: ["jo", "kit", "lou"] }
@@ -15,20 +15,29 @@ fn during(votes: Size) -> Throwdown {
   }
 }
 
-// In the saved throwdown, Ada's cup is on the right.
 fn is_allowed(
   user_id: Str,
   role: Role,
   saved: Throwdown = march(),
   make_edit: fn(edit State),
 ) -> Bool {
+  first_broken_rule(user_id, role, saved, make_edit) is none
+}
+
+// In the saved throwdown, Ada's cup is on the right.
+fn first_broken_rule(
+  user_id: Str,
+  role: Role,
+  saved: Throwdown,
+  make_edit: fn(edit State),
+) -> Text? {
   var before = State {}
   before.throwdowns.insert("march", saved)
   before.place_cups("march", :right)
   var after = copy before, tx = saved_state.fake_tx(user_id, Moment.epoch(), role.rank())
   make_edit(edit after)
   saved_state.run_rules(before, after, edit tx)
-  tx.broken_rule is none
+  tx.broken_rule.map(rule => "{rule.text()}")
 }
 
 test "only a host can set someone else's name" {
@@ -84,8 +93,13 @@ test "the cups don't change sides during a duel" {
 
 // Whether a host may turn one throwdown into the other, or a judge if one is named.
 fn may_become(was: Throwdown, now: Throwdown, user_id: Str = "hana") -> Bool {
+  rule_against(was, now, user_id) is none
+}
+
+// A change can break several rules, so a test that names one shows that it's that one which works.
+fn rule_against(was: Throwdown, now: Throwdown, user_id: Str = "hana") -> Text? {
   role: Role = if user_id == "hana" { :host } else { :member }
-  is_allowed(user_id, role, was, db => db.throwdowns.put("march", now))
+  first_broken_rule(user_id, role, was, db => db.throwdowns.put("march", now))
 }
 
 fn drawing(throwdown: Throwdown, first: Str, second: Str, pattern: Str) -> Throwdown {
@@ -111,6 +125,60 @@ test "a barista who has been drawn is never removed" {
   var without = copy saved
   without.baristas.retain((id, _) => id != removed)
   expect may_become(saved, without) == (removed == "cy")
+}
+
+fn with_barista(throwdown: Throwdown, id: Str, name: Str, is_withdrawn: Bool = false) -> Throwdown {
+  var changed = copy throwdown
+  changed.baristas[id] = Barista { profile: Profile { name }, is_withdrawn }
+  changed
+}
+
+fn with_ben_out() -> Throwdown {
+  var played = march()
+  for _ in 0..3 { beat(edit played, "ada", "ben") }
+  played
+}
+
+test "no two baristas have the same name" {
+  (saved, id) =
+    (with_barista(march(), "ada", "ada", is_withdrawn: each(false, true)), each("ben", "di"))
+  expect rule_against(saved, with_barista(saved, id, "ADA")) == "no two baristas have the same name"
+  expect may_become(saved, with_barista(saved, id, "Ada B"))
+  expect may_become(saved, with_barista(saved, "ada", "ADA"))
+}
+
+test "sign-up closes at the first knockout" {
+  played = with_ben_out()
+  expect rule_against(played, with_barista(played, "di", "Di"))
+    == "sign-up closes at the first knockout"
+  expect may_become(played, with_barista(played, "cy", "Cyrus"))
+}
+
+test "nobody is taken out of a duel" {
+  (name, rule) = (each("ada", "ben"), "nobody is taken out of a duel")
+  expect rule_against(during(0), with_barista(during(0), name, name, is_withdrawn: true)) == rule
+  expect may_become(during(0), with_barista(during(0), "cy", "cy", is_withdrawn: true))
+  expect rule_against(during(2), Throwdown { ..during(2), judges: ["jo", "lou"] }) == rule
+  expect may_become(during(2), Throwdown { ..during(2), judges: ["jo", "kit"] })
+}
+
+test "a champion is final" {
+  won = with_barista(with_ben_out(), "cy", "cy", is_withdrawn: true)
+  var without_cy = copy won
+  without_cy.baristas.retain((id, _) => id != "cy")
+  changed = each(
+    without_cy,
+    with_barista(won, "cy", "cy"),
+    with_barista(won, "ada", "ada", is_withdrawn: true),
+  )
+  expect rule_against(won, changed) == "a champion is final"
+  expect may_become(won, with_barista(won, "ada", "Adaeze"))
+
+  // Other rules refuse these too.
+  expect not line_up_rules.keeps_champion(
+    won,
+    each(with_barista(won, "di", "Di"), drawing(won, "ada", "cy", "Tulip")),
+  )
 }
 
 test "a judge can only add their own vote" {

@@ -1,0 +1,43 @@
+// The tests that `State.rules` makes of a throwdown's baristas and judges. `was` and `now` are as
+// in rules.stet.
+import unicode
+import ./throwdown { Throwdown }
+
+// The host is told the sides by name, so two baristas with one name could be given the wrong cups.
+pub fn keeps_names_apart(was: Throwdown?, now: Throwdown?) -> Bool {
+  later = now else return true
+  later.baristas.all((id, barista) => {
+    name = barista.profile.name
+    was?.baristas.get(id)?.profile.name == name or later.baristas.all((other_id, other) => {
+      other_id == id or unicode.name_key(other.profile.name) != unicode.name_key(name)
+    })
+  })
+}
+
+pub fn closes_sign_up(was: Throwdown?, now: Throwdown?) -> Bool {
+  (some(earlier), some(later)) = (was, now) else return true
+  later.baristas.all((id, _) => earlier.baristas.has(id))
+    or earlier.baristas.all((id, _) => earlier.lives(id) > 0)
+}
+
+// Neither of a duel's baristas is withdrawn from it, and nor is a judge who has voted.
+pub fn keeps_duel_whole(was: Throwdown?, now: Throwdown?) -> Bool {
+  (some(earlier), some(later)) = (was, now) else return true
+  duel = earlier.duel else return true
+  stays = [duel.first[..], duel.second].all(id => {
+    later.baristas.get(id)?.is_withdrawn != true or earlier.baristas.get(id)?.is_withdrawn == true
+  })
+
+  stays and earlier.judges.all(judge => later.judges.has(judge) or not duel.has_vote_by(judge))
+}
+
+// Once there's a champion, nobody joins, leaves or comes back, and there are no more duels.
+pub fn keeps_champion(was: Throwdown?, now: Throwdown?) -> Bool {
+  (some(earlier), some(later)) = (was, now) else return true
+  if earlier.duel is not none or earlier.champion() is none { return true }
+  later.duel is none
+    and later.baristas.all((id, _) => earlier.baristas.has(id))
+    and earlier.baristas.all(
+      (id, barista) => later.baristas.get(id)?.is_withdrawn == barista.is_withdrawn
+    )
+}
