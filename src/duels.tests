@@ -41,6 +41,55 @@ test "of two hosts who draw at once, just one succeeds" {
   })
 }
 
+test "of a forfeit and a vote that race, the duel gets just one" {
+  play(() => {
+    evening = Evening.prepare(["Ada", "Ben"])
+    (host, id, ada) = (evening.host, evening.id, evening.board().standings[0].id)
+    host.send(Server.duels.draw(id, 1))
+    calls = [
+      host.new_call(Server.duels.forfeit(id, 1, ada)),
+      host.new_call(Server.duels.open_voting(id, 1)),
+      evening.judges[0].new_call(Server.ballot.vote(id, 1, :left)),
+    ]
+
+    simulate(only: [], () => {
+      [forfeited, opened, voted] =
+        tasks.map_index(3, i => calls[i].send().status() == 200) else never
+      shown = evening.board()
+      expect forfeited != opened and (opened or not voted)
+      expect shown.standings.sum(row => row.lives) == if forfeited { 5 } else { 6 }
+      expect shown.judges[0].has_voted == voted
+    })
+  })
+}
+
+test "of two judges who swap seats as the third vote is cast, just one decides the duel" {
+  play(() => {
+    (evening, (sub, sub_id)) = (Evening.prepare(["Ada", "Ben"]), invited("max"))
+    (host, id) = (evening.host, evening.id)
+    evening.draw_and_open()
+    placing = evening.placing()
+    evening.vote(1, [:left, :right])
+    delay = each(0ms, 1s)
+    simulate(only: [], () => {
+      counted = tasks.map_index(2, i => {
+        if i == 0 {
+          _ = tasks.sleep(delay)
+          return evening.judges[2].post_call(Server.ballot.vote(id, 1, :left)).status() == 200
+        }
+
+        _ = host.post_call(Server.panel.unseat(id, evening.judge_ids[2]))
+        _ = host.post_call(Server.panel.seat(id, sub_id))
+        sub.post_call(Server.ballot.vote(id, 1, :right)).status() == 200
+      })
+
+      shown = evening.board()
+      expect counted[0] != counted[1] and shown.standings.sum(row => row.lives) == 5
+      expect shown.latest?.winner == if counted[0] { placing.left } else { placing.right }
+    })
+  })
+}
+
 test "a press from a screen that's a duel behind does nothing, and a champion ends the draws" {
   play(() => {
     evening = Evening.prepare(["Ada", "Ben"])
