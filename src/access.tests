@@ -82,13 +82,13 @@ fn set_up_users(name: Str) -> Customer {
     (invited("clerk-{name}", :host), invited("left-{name}", :host))
   evening =
     Evening.prepare(["Ada {name}", "Ben {name}", "Cy {name}"], ["{name}-1", "{name}-2", "{name}-3"])
-  ada = evening.board().standings[0].id
+
+  // The board names the judges, and the test only has them try what's sent after its last reading.
+  [ada, ben, _] = evening.board().standings.map(row => row.id) else never
   evening.host.send(Server.baristas.withdraw(evening.id, ada, false))
-  evening.host.send(Server.baristas.bring_back(evening.id, ada))
   evening.host.send(Server.duels.draw(evening.id, 1))
-  evening.host.send(
-    Server.duels.forfeit(evening.id, 1, (evening.board().duel else never).baristas[0].id)
-  )
+  evening.host.send(Server.duels.forfeit(evening.id, 1, ben))
+  evening.host.send(Server.baristas.bring_back(evening.id, ada))
   evening.draw_and_open(2)
   evening.vote(2, [:left])
   Customer {
