@@ -9,6 +9,14 @@ pub data Ballot { number: Int, pattern: Text, is_open: Bool, my_cup: Side?, vote
 
 // This is none between duels.
 export query mine(user: User, db: State, id: Text) -> Ballot? {
+  // Each judge on the panel gets a ballot for the duel that's on, which is open when its vote is.
+  claim succeeds == (db.throwdowns.row(id)?.judges.has(user.id) == true)
+  claim if succeeds and db.throwdowns.row(id) is some(throwdown) {
+    result?.pattern == throwdown.duel?.pattern
+      and result?.is_open == throwdown.duel?.is_voting_open
+      and (result is none or result?.number == throwdown.results.size + 1)
+  }
+
   throwdown = access.to_judge(db, user.id, id)
   duel = try throwdown.duel
   Ballot {

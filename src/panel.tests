@@ -35,7 +35,12 @@ test "a panel has no fourth judge, nobody twice, and nobody who can't sign in" w
     expect host.send(Server.panel.seat(id, "nobody")) fails e
       and e.message == "That person can no longer sign in."
 
-    for i in [0, 0, 1, 2] { host.send(Server.panel.seat(id, ids[i])) }
+    leaver = invited("ned").1
+    host.send(Server.people.set_disabled(leaver, true))
+    expect host.send(Server.panel.seat(id, leaver)) fails e
+      and e.message == "That person can no longer sign in."
+
+    for i in [0, 0, 1, 1, 2] { host.send(Server.panel.seat(id, ids[i])) }
     expect host.send(Server.panel.seat(id, ids[3])) fails e
       and e.message.contains("already has three")
     expect host.send(Server.panel.seating(id)).judges.map(judge => judge.name)

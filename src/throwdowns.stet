@@ -51,6 +51,12 @@ export mutation update(
   id: Text,
   change: Edit<Details>,
 ) -> Details {
+  // The name and the date are only labels, so the contest goes on as it was.
+  claim if succeeds {
+    (old db).throwdowns.row(id) is some(earlier)
+      and identical(db.throwdowns.row(id), some(Throwdown { ..earlier, details: result }))
+  }
+
   details = change.over(access.to_host(db, staff, id).details)
   access.change_as_host(edit db, staff, tx, id, throwdown => { throwdown.details = details })
   details
@@ -69,6 +75,10 @@ fn summarize(id: Str, throwdown: Throwdown) -> Summary {
 }
 
 export mutation delete(staff: Staff, edit db: State, edit tx: Tx, seen: Seen<Summary>) {
+  claim if succeeds {
+    db.throwdowns.row(seen.value.id) is none and db.first_cup(seen.value.id) is none
+  }
+
   id = seen.value.id
   seen.check_unchanged(summarize(id, access.to_delete(db, staff, tx, id)))
   db.throwdowns.remove(id)
