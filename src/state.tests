@@ -106,6 +106,21 @@ fn drawing(throwdown: Throwdown, first: Str, second: Str, pattern: Str) -> Throw
   Throwdown { ..throwdown, duel: Duel { first, second, pattern } }
 }
 
+test "a throwdown starts with no judges, no duel and no results" {
+  var played = contest_of(["ada", "ben"])
+  beat(edit played, "ada", "ben")
+  started = each(march(), drawing(contest_of(["ada", "ben"]), "ada", "ben", "Heart"), played)
+  expect not is_allowed("hana", :host, db => db.throwdowns.put("april", started))
+}
+
+test "a vote, or joining the hosts, brings no other change with it" {
+  rule = "only its hosts can run a throwdown"
+  expect rule_against(during(0), Throwdown { ..during(1), patterns: [] }, "jo") == rule
+
+  joined = Throwdown { ..march(), hosts: ["hana", "bo"], patterns: [] }
+  expect first_broken_rule("bo", :host, march(), db => db.throwdowns.put("march", joined)) == rule
+}
+
 test "every draw is fair, and is final" {
   var played = march()
   beat(edit played, "ada", "ben", "Heart")
@@ -115,7 +130,10 @@ test "every draw is fair, and is final" {
   expect not may_become(played, drawing(played, "ada", "ben", "Tulip"))
   expect not may_become(played, drawing(played, "ada", "cy", each("Heart", "Swan")))
   expect not may_become(played, drawing(played, "nobody", "cy", "Tulip"))
+  expect not may_become(played, drawing(played, "cy", "nobody", "Tulip"))
   expect not may_become(fair, drawing(played, "ben", "cy", "Tulip"))
+  expect not may_become(fair, drawing(played, "ada", "ben", "Tulip"))
+  expect not may_become(fair, drawing(played, "ada", "cy", "Rosetta"))
 }
 
 test "a barista who has been drawn is never removed" {
@@ -186,6 +204,7 @@ test "a judge can only add their own vote" {
   expect not may_become(during(0), during(1), each("kit", "hana"))
   expect not may_become(during(0), during(2), "kit")
   expect not may_become(during(1), during(0), each("jo", "hana"))
+  expect rule_against(march(), during(1)) == "a judge can only add their own vote"
   expect not may_become(
     Throwdown { ..during(0), judges: [] },
     Throwdown { ..during(1), judges: [] },
@@ -199,7 +218,14 @@ test "a vote opens after the draw, and then stays open" {
   expect not may_become(march(), during(0))
   expect not may_become(during(0), pouring, each("hana", "jo"))
 
-  // Another rule refuses this too.
+  // Other rules refuse these too.
+  forfeited = Result { winner: "ada", loser: "ben", pattern: "Heart" }
+  expect not rules.opens_vote_once(during(0), Throwdown { ..march(), results: [forfeited] })
+  expect not rules.opens_vote_once(pouring, Throwdown {
+    ..march(),
+    results: [left_cup_wins("ben", "ada")],
+  })
+
   early = Duel { ..during(1).duel else never, is_voting_open: false }
   expect not rules.opens_vote_once(pouring, Throwdown { ..march(), duel: early })
 }
@@ -218,7 +244,21 @@ test "each duel costs exactly one life" {
   expect not may_become(pouring, march())
   expect not may_become(pouring, Throwdown { ..march(), results: [loss, loss] })
   expect not may_become(pouring, Throwdown { ..march(), results: [Result { ..loss, loser: "cy" }] })
+  expect not may_become(pouring, Throwdown {
+    ..march(),
+    results: [Result { ..loss, winner: "cy" }],
+  })
+
   expect not may_become(march(), over) and not may_become(over, march())
+}
+
+test "an earlier result isn't changed as a duel ends" {
+  loss = Result { winner: "ada", loser: "ben", pattern: "Heart" }
+  pouring = drawing(Throwdown { ..march(), results: [loss] }, "ada", "ben", "Heart")
+  overturned = Result { ..loss, winner: "ben", loser: "ada" }
+  expect may_become(pouring, Throwdown { ..march(), results: [loss, loss] })
+  expect rule_against(pouring, Throwdown { ..march(), results: [overturned, loss] })
+    == "each duel costs exactly one life"
 }
 
 fn left_cup_wins(winner: Str, loser: Str) -> Result {
