@@ -17,7 +17,7 @@ test "the barista whom the host is told to put on a side wins if the judges choo
       expect tab.count(css(".sides")) == 0
       tab.click("Show the sides")
       expect tab.texts(css(".sides dt")) == ["Judges' left", "Judges' right"]
-      on_left = tab.texts(css(".sides dd"))[0]
+      [on_left, on_right] = tab.texts(css(".sides dd")) else never
       tab.click("Cups are down, open the vote")
       expect tab.is_visible("The judges are voting") and tab.count(css(".sides")) == 0
       expect not tab.is_visible("Forfeit")
@@ -25,7 +25,23 @@ test "the barista whom the host is told to put on a side wins if the judges choo
       evening.vote(number, [:left, :right, :left])
       wait(3s)
       expect tab.texts(css(".won h2")) == [on_left]
+      expect tab.texts(css(".revealed h2")) == [on_left, on_right]
     }
+  })
+}
+
+test "sides that were left showing are hidden for the next duel, even on a screen that slept" {
+  play(() => {
+    evening = Evening.prepare(["Ada", "Ben"])
+    evening.draw_and_open()
+    tab = evening.host.open_tab(evening.address("desk"))
+    tab.click("Show the sides")
+    tab.hide()
+    evening.vote(1, [:left, :left, :left])
+    evening.draw_and_open(2)
+    tab.show()
+    wait(3s)
+    expect tab.is_visible("Duel 2 · With the judges") and tab.count(css(".sides")) == 0
   })
 }
 
@@ -50,9 +66,10 @@ test "a draw whose reply is lost isn't made again, and a forfeit costs a life" {
     expect tab.is_visible("Duel 1 · At the machine") and not tab.screen().contains("already")
 
     tab.click("Forfeit")
-    tab.click("Ada has no cup")
+    name = each("Ada", "Ben")
+    tab.click("{name} has no cup")
     tab.click("Record the forfeit")
-    expect tab.is_visible("Ada has 2 lives left.") and tab.is_enabled("Draw duel 2")
+    expect tab.is_visible("{name} has 2 lives left.") and tab.is_enabled("Draw duel 2")
   })
 }
 
