@@ -63,7 +63,17 @@ pub fn desk_is_blind_to_others(db: State, staff: Staff, id: Text, asked: Text) -
   proof_only(identical(on_left, on_right))
 }
 
-// Until the third vote, the sides change neither a vote's answer nor the throwdown that it saves.
+// Whether this is the third vote. One that's refused isn't, even if there are two before it.
+pub fn is_deciding(db: State, user_id: Str, id: Str, number: Int) -> Bool {
+  db.throwdowns.get(id) is some(throwdown)
+    and throwdown.judges.has(user_id)
+    and number == throwdown.results.size + 1
+    and throwdown.duel is some(duel)
+    and duel.votes.size == 2
+    and duel.votes.all(vote => vote.judge != user_id)
+}
+
+// Until the third vote, the sides change neither a vote's answer nor any throwdown that it saves.
 pub fn early_votes_are_blind(
   db: State,
   tx: Tx,
@@ -74,7 +84,7 @@ pub fn early_votes_are_blind(
 ) -> ProofOnly<Bool> fails nothing {
   claim result
 
-  if asked == id and db.throwdowns.get(id)?.duel?.votes.size == 2 { return proof_only(true) }
+  if asked == id and is_deciding(db, tx.user_id, id, number) { return proof_only(true) }
   var left = with_cups(db, id, :left), right = with_cups(db, id, :right)
   var left_tx = copy tx, right_tx = copy tx
 
@@ -83,6 +93,9 @@ pub fn early_votes_are_blind(
 
   // allow(lost-edit): so is this one.
   on_right = answer(() => ballot.vote(edit right, edit right_tx, asked, number, cup))
-  (saved_left, saved_right) = (left.throwdowns.get(asked), right.throwdowns.get(asked))
-  proof_only(identical(on_left, on_right) and identical(saved_left, saved_right))
+  proof_only(
+    identical(on_left, on_right) and every other: Text {
+      identical(left.throwdowns.row(other), right.throwdowns.row(other))
+    }
+  )
 }

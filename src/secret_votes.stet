@@ -9,7 +9,7 @@ import ./board
 import ./duels
 import ./panel
 import ./patterns
-import ./secrecy { answer }
+import ./secrecy { answer, is_deciding }
 import ./standings
 import ./state { State }
 import ./throwdown { Duel, Throwdown, Vote }
@@ -132,8 +132,10 @@ pub fn from_early_vote(
 ) -> ProofOnly<Bool> fails nothing {
   claim result
 
-  votes_so_far = what_if.db.throwdowns.get(asked)?.duel?.votes.size
-  if asked == what_if.id and votes_so_far == 2 { return proof_only(true) }
+  if asked == what_if.id and is_deciding(what_if.db, caller.user_id, asked, number) {
+    return proof_only(true)
+  }
+
   what_if.writes_alike(caller, (db, tx) => ballot.vote(edit db, edit tx, asked, number, cup))
 }
 
