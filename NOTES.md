@@ -21,12 +21,12 @@ The brief is silent on these, so each has the answer that the app gives today.
 1. Judges aren't shown whose cup is on which side until all three have voted. Nor is anyone else but the throwdown's hosts.
 2. Nobody who has hosted a throwdown can ever judge it.
 3. Nobody, not even a host, sees how a judge voted until all three have.
-4. A duel is decided by three votes from three different judges. The cup with fewer votes loses. A vote can't be changed.
+4. A duel is decided by three votes from three different judges. The barista whom the host was told to put on the side with fewer votes loses. A vote can't be changed, and once the voting has opened, only the third vote closes it.
 5. Each duel costs exactly one life, even when votes arrive together.
 6. Every barista starts with three lives, and nobody loses a fourth.
 7. Nobody with no lives left is drawn, and nobody is drawn against themselves.
 8. Nobody is drawn while someone who has poured less is left waiting.
-9. A duel's pattern is one that the pair has attempted least.
+9. A duel's pattern is one that the pair has attempted least, and its result counts as an attempt at that pattern for both.
 10. Only one duel of a throwdown is on at a time. Its draw and its result are never changed.
 
 ## Other rules

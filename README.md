@@ -11,28 +11,43 @@ Open the address that it prints, sign in, and press **New throwdown**. On **Line
 The server also starts with no settings, but has no host until it's given those two. An admin makes other people hosts at /people, and can demote or disable any other admin.
 
 ## What's proved
-`stet prove` shows these for every input, taking the store's word that it saves one change at a time.
+`stet prove` shows these for every input.
 
-- **The draw** (src/draw.stet). It's of two different baristas who have lives left and haven't withdrawn. Nobody who has poured less is left waiting, and the pair hasn't attempted any listed pattern less. It finds a duel whenever there are two such baristas and a pattern.
-- **The vote** (src/judging.stet). The first two votes cost nothing. Given the sides, the third takes one life from the barista whose cup got fewer, and none from anyone else. A forfeit takes one from the barista who forfeits.
-- **No mutation gets round those** (src/rules.stet). None draws unfairly, redraws a duel, moves its cups, ends it with other than one result between its two baristas, changes an earlier result, or takes a fourth life. None adds a vote but the caller's own, as a judge on the panel, or changes one. Only a throwdown's hosts change its line-up or draw, and none of them can be put on its panel. A host can still delete a whole throwdown.
-- **Judging is blind** (src/secrecy.stet). The ballot, the board and the results are the same whichever side the cups of the duel that's on are on. So is the host's desk, for anyone who isn't one of that throwdown's hosts, and so is all that the first two votes save or answer. The compiler checks that only the desk's lookup and the vote can read the sides.
+- **The draw** (src/draw.stet). It's of two different baristas who have lives left and haven't withdrawn. Nobody who has poured less is left waiting, no opponent who has poured as little has met the first barista less often, and the pair hasn't attempted any listed pattern less. Lives, pours, attempts and meetings are counted rightly from the results (src/throwdown.stet).
+- **Chance** (src/duels.stet). The sides are a coin toss and nothing else, and the draw's ties are settled from a second random number. What those two give is what's saved.
+- **The vote** (src/judging.stet, src/verdict.stet). The first two votes cost nothing. The third takes one life from the barista whom the host's desk put on the side that got fewer, and none from anyone else, and the board names them. A forfeit takes one from the barista who forfeits.
+- **A duel can always go ahead.** Its host's draw goes through whenever it's the next one and there are two baristas still in, a pattern and three judges. The host can then open the vote, or record a forfeit until it's open. While it's open, each judge on the panel gets a ballot and one vote, which is saved for the cup that they chose.
+- **No mutation gets round those** (src/rules.stet). None draws unfairly, redraws a duel, moves its cups, or closes its vote without three votes. None ends a duel with other than one result, between its two baristas, with its pattern, and won by the winning cup's barista if it was judged. None changes an earlier result or takes a fourth life. None adds a vote but the caller's own, as a judge on the panel while the vote is open, or changes one. Only a throwdown's hosts change its line-up or draw, and none of them can be put on its panel. A host can still delete a whole throwdown.
+- **Nor does any upset the line-up** (src/line_up_rules.stet). None gives a barista another's name, signs one up after a knockout, removes one who has been drawn, withdraws one from the machine, or unseats a judge who has voted in the duel that's on. Once there's a champion, nobody joins, leaves or comes back, and no duel is drawn.
+- **The board is true** (src/board.stet, src/standings.stet). It lists each barista once, with their own name and lives, and says who is out, who is at the machine with which pattern, and who is champion. Each result has its duel's winner, loser, pattern and winning cup, and the lives that were left.
+- **Judging is blind** (src/secrecy.stet). The ballot, the board and the results are the same whichever side the cups of the duel that's on are on. So is the host's desk, for anyone who isn't one of that throwdown's hosts, and so is all that a vote answers or saves in a throwdown, unless it's the deciding one. The compiler checks that only the desk, a vote and the rules on each save can read the sides.
+- **Votes are secret until the third** (src/secret_votes.stet). Every query about a throwdown gives the same reply or refusal whichever cup a judge chose, except for that judge's own ballot. So does any vote but the deciding one, and so do opening the vote, a forfeit, seating or unseating a judge, and removing, withdrawing or bringing back a barista. None of those copies the choice elsewhere in a throwdown.
 
-The types also check, on every save, that a judged result has three votes from different judges, and that its winning cup got most.
+### Where the proofs stop
+- They take the store's word that it saves one change at a time, the sign-in code's word for who is calling, and the system's that its random numbers are fair.
+- They end at what a query or a mutation returns, so say nothing of the page, the log or how long a reply takes. Nor do they cover a call that panics, which saves nothing.
+- The rules are about this program's changes, and not rows that came from a backup or another release.
+- The proofs that votes are secret cover the exports that they name. One that's added later needs its own.
+
+## What's checked as it runs
+Each save tests the rules above on how a throwdown may change, and is refused if it breaks one. These are checked there too, but aren't proved:
+- A judged result has three votes from different judges, and its winning cup got most.
+- Only a host can set someone else's name.
 
 ## What's only tested
-`stet test --scripts` runs the tests. They need Node 22.15 or later, Python 3 and Chromium.
+`stet test --scripts` runs the tests. They need Node 22.15 or later, Python 3 and Chromium. src/model.tests sends the server random requests, and compares it with a plain tally after each.
 
-- Counting lives, pours and attempts from the results, which the proofs above rely on.
-- That the host is told the same sides that the votes are counted by, and that the sides and the ties are left to chance.
-- That nobody sees how a judge voted before the third vote.
-- Votes that arrive together, twice or late, lost replies, crashes and restarts.
-- Who may call what, the rules for signing up and withdrawing, and all that the page shows.
+- That the random number really does mix up the ties, so that any of the tied pairs and patterns can come out.
+- That the other exports, such as renaming a barista or listing a pattern, give no vote away.
+- That a host's valid change to the line-up is accepted, the warning before a withdrawal that leaves a champion, and the rules for patterns' names.
+- The board's order, places and counts of wins and pours, and which judge is shown with which vote.
+- Requests that arrive together, twice or late, lost replies, crashes and restarts.
+- Who may call what, accounts and roles, and all that the page shows.
 
 The app can't stop a judge from watching the pour, or a host from judging under a second account.
 
 ## Finding your way
-- src/throwdown.stet is the saved contest, src/state.stet lists the rules on every save, and src/access.stet says who may see and do what.
+- src/throwdown.stet is the saved contest, src/state.stet lists the rules on every save, and src/access.stet says who may see and do what. Only src/sides.stet and those rules can reach the table of sides.
 - site/src/ has a file for each screen. src/watching.tests, src/ballot.tests and src/hosting.tests use them as a spectator, a judge and a host.
 - The page uses Stet's dialogs, menus, toasts, combobox and data table. It leaves widgets/tabs, since each of a throwdown's screens has an address of its own, and MultiSelect, since a judge who has voted can't be taken off. The lives are tiles and not a data table, so that they can be read across a room.
 
