@@ -114,6 +114,9 @@ fn missing_for_draw(throwdown: Throwdown) -> List<Text> {
 }
 
 export mutation open_voting(staff: Staff, edit db: State, edit tx: Tx, id: Text, number: Int) {
+  claim succeeds == (hosted_duel(old db, (old tx).user_id, id, number) is not none)
+  claim if succeeds { db.throwdowns.row(id)?.duel?.is_voting_open == true }
+
   access.change_as_host(
     edit db,
     staff,
@@ -131,7 +134,24 @@ export mutation forfeit(
   number: Int,
   barista_id: Text,
 ) {
+  claim succeeds
+    == (hosted_duel(old db, (old tx).user_id, id, number) is some(duel)
+      and (barista_id == duel.first or barista_id == duel.second)
+      and not duel.is_voting_open)
+
+  claim if succeeds { db.throwdowns.row(id)?.results.last()?.loser == barista_id }
+
   access.change_as_host(edit db, staff, tx, id, throwdown => {
     judging.forfeit(edit throwdown, number, barista_id)
   })
+}
+
+// The duel that's on, if it has this number and this user is one of its hosts.
+spec fn hosted_duel(db: State, user_id: Str, id: Str, number: Int) -> Duel? {
+  throwdown = try db.throwdowns.row(id)
+  if throwdown.hosts.has(user_id) and number == throwdown.results.size + 1 {
+    throwdown.duel
+  } else {
+    none
+  }
 }
