@@ -1,6 +1,7 @@
 import test_tabs { BrowserTab, css }
 import server/scenarios
 import ./account { joined, signed_in }
+import ./evening { Evening }
 import ./main { play }
 import ./people { invited }
 import ./throwdown { beat, contest_of }
@@ -42,6 +43,16 @@ test "a host signs baristas up, and renames, withdraws and removes them" with sc
     tab.click("Change Ada")
     tab.click("Bring back")
     expect not tab.is_visible("Withdrawn")
+  })
+}
+
+test "a slip of the space bar doesn't make a second Ada Lee" with scenarios, test_tabs {
+  play(() => {
+    evening = Evening.prepare(["Ada Lee"], [])
+    tab = evening.host.open_tab(evening.address("lineup"))
+    sign_up_by_form(tab, "Ada  Lee")
+    expect tab.texts(css("li .name")) == ["Ada Lee"]
+    expect tab.is_visible("Someone has that name already. Add an initial.")
   })
 }
 
