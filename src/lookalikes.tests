@@ -1,0 +1,101 @@
+// A host tells baristas and patterns apart by reading their names, so no two may read the same.
+import calls { Edit }
+import random
+import test_tabs
+import server/scenarios
+import ./baristas
+import ./evening { Evening }
+import ./line_up_rules
+import ./main { play }
+import ./patterns
+import ./throwdown { Barista, Profile, contest_of }
+
+const names: List<Text> = ["Ada Lee", "Zoé O'Neil", "Li Na Wu"]
+
+// Another way that a keyboard or a paste could give the same name.
+fn retyped(name: Str, edit rng: random.Rng) -> Text {
+  unseen: [Str] = ["\u{ad}", "\u{200b}", "\u{200e}", "\u{202c}", "\u{2060}", "\u{feff}"]
+  var typed = ""
+  for c in name.chars {
+    ways: List<Text> = match c {
+      ' ' => [" ", "  ", "\t", "\u{a0}", " \u{200b} ", "\u{3000}"]
+      '\'' => ["'", "\u{2018}", "\u{2019}"]
+      'é' => ["é", "É", "e\u{301}"]
+      else => ["{c}", "{c}".upper_ascii()]
+    }
+
+    typed.add(ways[rng.below(ways.size)])
+    if rng.chance(0.1) { typed.add(unseen[rng.below(unseen.size)]) }
+  }
+
+  if rng.chance(0.2) { typed.add(" ") }
+  typed
+}
+
+test "no save can add a barista whose name reads as another's does" (seed: Int) {
+  var rng = random.new(seed)
+  for name in names {
+    was = contest_of([retyped(name, edit rng)])
+    var now = copy was
+    now.baristas["new"] = Barista { profile: Profile { name: retyped(name, edit rng) } }
+    expect not line_up_rules.keeps_names_apart(was, now)
+  }
+}
+
+test "a host is told when a name is taken, however it's typed" (seed: Int) with scenarios {
+  set_time_limit(2m)
+  play(() => {
+    var rng = random.new(seed)
+    evening = Evening.prepare(["Ben"], [])
+    (host, id, ben) = (evening.host, evening.id, evening.board().standings[0].id)
+    for name in names {
+      host.send(Server.baristas.sign_up(id, Profile { name: retyped(name, edit rng) }))
+      host.send(Server.patterns.add(id, retyped(name, edit rng)))
+
+      again = retyped(name, edit rng)
+      renaming = Edit.of(Profile { name: "Ben" }, Profile { name: again })
+      expect host.send(Server.baristas.sign_up(id, Profile { name: again })) fails e
+        and e.message.contains("has that name already")
+      expect host.send(Server.baristas.rename(id, ben, renaming)) fails e
+        and e.message.contains("has that name already")
+      expect host.send(Server.patterns.add(id, again)) fails e
+        and e.message.contains("on the list already")
+    }
+  })
+}
+
+test "a pattern that's put back keeps its attempts, however it's typed" (seed: Int) with scenarios {
+  set_time_limit(2m)
+  play(() => {
+    var rng = random.new(seed)
+    evening = Evening.prepare(["Ada", "Ben"])
+    (host, id) = (evening.host, evening.id)
+    for pattern in ["Heart", "Tulip", "Rosetta"] { host.send(Server.patterns.remove(id, pattern)) }
+    host.send(Server.patterns.add(id, "Monk's head"))
+    evening.play_duel(1)
+    host.send(Server.patterns.remove(id, "Monk's head"))
+    host.send(Server.patterns.add(id, retyped("Monk's head", edit rng)))
+    expect host.send(Server.patterns.list(id)) == ["Monk's head"]
+  })
+}
+
+test "the page doesn't suggest a pattern that's listed, however it's typed"
+    with scenarios, test_tabs {
+  play(() => {
+    evening = Evening.prepare([], [])
+    tab = evening.host.open_tab(evening.address("lineup"))
+    expect tab.is_visible("Add Monk's head")
+    tab.type("New pattern", each("Monk's head ", "monk\u{2019}s  head"))
+    tab.click("Add")
+    expect not tab.is_visible("Add Monk's head")
+  })
+}
+
+test "names that read differently are all accepted" with scenarios {
+  play(() => {
+    different: [Str] = [
+      "Jo Ann", "Joann", "Jo-Ann", "Zoé", "Zoe", "O'Neil", "ONeil", "李娜", "李安",
+    ]
+    expect Evening.prepare(different, []).board().standings.size == different.size
+  })
+}
