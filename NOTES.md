@@ -36,7 +36,7 @@ The brief is silent on these, so each has the answer that the app gives today.
 - A judge can be replaced at any time, unless they've voted in the duel that's on.
 - The last barista standing after at least one duel is the champion. After that, nobody can be signed up, removed, withdrawn or brought back. A host is warned before a withdrawal that would leave a champion.
 - A barista who has been drawn can be renamed or withdrawn, but not removed. One who is at the machine can't be withdrawn.
-- Two baristas, or two patterns, can't have the same name, whatever its case.
+- Two baristas, or two patterns, can't have the same name, whatever its case, its spacing, the style of its apostrophes, or any invisible characters in it. Letters from different alphabets count as different, even if they look alike.
 - A pattern that's taken off the list and put back keeps its count of attempts.
 - A new throwdown starts with a heart, a tulip and a rosetta.
 - Baristas are placed by how long they lasted. One who has withdrawn gets no place.

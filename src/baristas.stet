@@ -1,7 +1,7 @@
 // Signing baristas up, and what a host can do to one afterward.
 import calls { Edit }
-import unicode
 import server/backend { Staff, Tx }
+import ../share/names
 import ./access
 import ./state { State }
 import ./throwdown { Barista, Profile, Throwdown }
@@ -116,7 +116,7 @@ fn signed_up(throwdown: Throwdown, barista_id: Str) -> Barista {
 
 fn check_name_is_free(throwdown: Throwdown, barista_id: Str, name: Str) {
   is_taken = throwdown.baristas.any((other_id, other) => {
-    other_id != barista_id and unicode.name_key(other.profile.name) == unicode.name_key(name)
+    other_id != barista_id and names.are_same(other.profile.name, name)
   })
 
   if is_taken {

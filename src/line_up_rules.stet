@@ -1,6 +1,6 @@
 // The tests that `State.rules` makes of a throwdown's baristas and judges. `was` and `now` are as
 // in rules.stet.
-import unicode
+import ../share/names
 import ./throwdown { Throwdown }
 
 // The host is told the sides by name, so two baristas with one name could be given the wrong cups.
@@ -9,7 +9,7 @@ pub fn keeps_names_apart(was: Throwdown?, now: Throwdown?) -> Bool {
   later.baristas.all((id, barista) => {
     name = barista.profile.name
     was?.baristas.get(id)?.profile.name == name or later.baristas.all((other_id, other) => {
-      other_id == id or unicode.name_key(other.profile.name) != unicode.name_key(name)
+      other_id == id or not names.are_same(other.profile.name, name)
     })
   })
 }

@@ -1,7 +1,7 @@
 // The list of patterns that a duel's is drawn from.
 import calls
-import unicode
 import server/backend { Staff, Tx }
+import ../share/names
 import ./access
 import ./state { State }
 import ./throwdown { Pattern, Throwdown }
@@ -12,7 +12,7 @@ export query list(staff: Staff, db: State, id: Text) -> List<Pattern> {
 
 export mutation add(staff: Staff, edit db: State, edit tx: Tx, id: Text, pattern: Pattern) {
   access.change_as_host(edit db, staff, tx, id, throwdown => {
-    if throwdown.patterns.any(listed => is_same(listed, pattern)) {
+    if throwdown.patterns.any(listed => names.are_same(listed, pattern)) {
       fail calls.invalid("That's on the list already.", field: "pattern")
     }
 
@@ -27,10 +27,8 @@ export mutation remove(staff: Staff, edit db: State, edit tx: Tx, id: Text, patt
   })
 }
 
-fn is_same(a: Str, b: Str) -> Bool { unicode.name_key(a) == unicode.name_key(b) }
-
 // Attempts are counted by a pattern's name, so one that's put back has to be spelled as it was.
 fn earlier_spelling(throwdown: Throwdown, pattern: Str) -> Pattern? {
-  if throwdown.duel is some(duel) and is_same(duel.pattern, pattern) { return duel.pattern }
-  throwdown.results.first_where(past => is_same(past.pattern, pattern))?.pattern
+  if throwdown.duel is some(duel) and names.are_same(duel.pattern, pattern) { return duel.pattern }
+  throwdown.results.first_where(past => names.are_same(past.pattern, pattern))?.pattern
 }

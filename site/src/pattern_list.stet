@@ -1,13 +1,13 @@
 // The patterns on the line-up screen.
 import icons { Icon }
+import ../../share/names
 import ../../src/patterns
 import ../../src/throwdown { Pattern }
 import ./latte { Art, Latte }
 
 pub view PatternList(id: Text, listed: List<Pattern>) {
-  live suggestions = Art.all.filter(
-    art => art != :swirl and not listed.any(it => it.equals_no_case_ascii(art.title))
-  )
+  live suggestions =
+    Art.all.filter(art => art != :swirl and not listed.any(it => names.are_same(it, art.title)))
 
   <section class="card stack" aria-label="Patterns">
     <h2>"Patterns"</h2>
