@@ -1,6 +1,8 @@
 import test_tabs { css }
 import server/scenarios
 import ./account { signed_in }
+import ./duels
+import ./evening { Evening }
 import ./main { play }
 import ./people { invited }
 import ./throwdowns { details_of }
@@ -45,6 +47,18 @@ test "a panel has no fourth judge, nobody twice, and nobody who can't sign in" w
       and e.message.contains("already has three")
     expect host.send(Server.panel.seating(id)).judges.map(judge => judge.name)
       == ["jo", "kit", "lou"]
+  })
+}
+
+test "no duel is drawn for a panel whose third judge's invitation has been deleted" with scenarios {
+  play(() => {
+    evening = Evening.prepare(["Ada", "Ben"], ["jo", "kit"])
+    (host, id) = (evening.host, evening.id)
+    host.send(Server.people.invite("lou", "mistyped@example.com", :member))
+    lou = host.send(Server.people.list()).first_where(it => it.is_invited)?.id else never
+    host.send(Server.panel.seat(id, lou))
+    host.send(Server.people.withdraw(lou))
+    expect host.send(Server.duels.draw(id, 1)) fails e and e.message.contains("can't sign in")
   })
 }
 
