@@ -87,6 +87,13 @@ Draw is backend.Change {
         and earlier.patterns.size >= 1
         and earlier.judges.size == 3)
 
+    // The harm to avoid: the baristas pour for a judge who has no way to vote.
+    claim if succeeds and db.throwdowns.row(@id) is some(later) {
+      every judge in later.judges {
+        (old tx).members.get(judge) is some(member) and not member.disabled
+      }
+    }
+
     access.change_as_host(edit db, staff, tx, @id, throwdown => {
       check_can_draw(throwdown, @number)
       throwdown.duel = next_duel(throwdown, @seed) else panic("there's a pair and a pattern")
