@@ -32,7 +32,7 @@ The brief is silent on these, so each has the answer that the app gives today.
 ## Other rules
 - Ties in the draw go first to opponents who have met least, and then to chance. The sides are a separate coin toss.
 - Judges can vote only once the host has said that the cups are down.
-- A draw needs two baristas who are still in, a pattern and three judges.
+- A draw needs two baristas who are still in, a pattern and three judges, none of whose accounts has been disabled or deleted. A judge who has yet to accept their invitation counts.
 - A judge can be replaced at any time, unless they've voted in the duel that's on.
 - The last barista standing after at least one duel is the champion. After that, nobody can be signed up, removed, withdrawn or brought back. A host is warned before a withdrawal that would leave a champion.
 - A barista who has been drawn can be renamed or withdrawn, but not removed. One who is at the machine can't be withdrawn.

@@ -16,7 +16,7 @@ The server also starts with no settings, but has no host until it's given those 
 - **The draw** (src/draw.stet). It's of two different baristas who have lives left and haven't withdrawn. Nobody who has poured less is left waiting, no opponent who has poured as little has met the first barista less often, and the pair hasn't attempted any listed pattern less. Lives, pours, attempts and meetings are counted rightly from the results (src/throwdown.stet).
 - **Chance** (src/duels.stet). The sides are a coin toss and nothing else, and the draw's ties are settled from a second random number. What those two give is what's saved.
 - **The vote** (src/judging.stet, src/verdict.stet). The first two votes cost nothing. The third takes one life from the barista whom the host's desk put on the side that got fewer, and none from anyone else, and the board names them. A forfeit takes one from the barista who forfeits.
-- **A duel can always go ahead.** Its host's draw goes through whenever it's the next one and there are two baristas still in, a pattern and three judges. The host can then open the vote, or record a forfeit until it's open. While it's open, each judge on the panel gets a ballot and one vote, which is saved for the cup that they chose.
+- **A duel can always go ahead.** Its host's draw goes through whenever it's the next one and there are two baristas still in, a pattern and three judges whose accounts haven't been disabled or deleted, and never otherwise. The host can then open the vote, or record a forfeit until it's open. While it's open, each judge on the panel gets a ballot and one vote, which is saved for the cup that they chose.
 - **No mutation gets round those** (src/rules.stet). None draws unfairly, redraws a duel, moves its cups, or closes its vote without three votes. None ends a duel with other than one result, between its two baristas, with its pattern, and won by the winning cup's barista if it was judged. None changes an earlier result or takes a fourth life. None adds a vote but the caller's own, as a judge on the panel while the vote is open, or changes one. Only a throwdown's hosts change its line-up or draw, and none of them can be put on its panel. A host can still delete a whole throwdown.
 - **Nor does any upset the line-up** (src/line_up_rules.stet). None gives a barista another's name, signs one up after a knockout, removes one who has been drawn, withdraws one from the machine, or unseats a judge who has voted in the duel that's on. Once there's a champion, nobody joins, leaves or comes back, and no duel is drawn.
 - **The board is true** (src/board.stet, src/standings.stet). It lists each barista once, with their own name and lives, and says who is out, who is at the machine with which pattern, and who is champion. Each result has its duel's winner, loser, pattern and winning cup, and the lives that were left.

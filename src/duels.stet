@@ -7,6 +7,7 @@ import ./access
 import ./board { Board }
 import ./draw { next_duel }
 import ./judging
+import ./panel
 import ./state { State }
 import ./throwdown { Duel, Throwdown }
 
@@ -85,7 +86,8 @@ Draw is backend.Change {
         and @number == earlier.results.size + 1
         and earlier.standing().size >= 2
         and earlier.patterns.size >= 1
-        and earlier.judges.size == 3)
+        and earlier.judges.size == 3
+        and earlier.judges.all(judge => (old tx).members.get(judge)?.disabled == false))
 
     // The harm to avoid: the baristas pour for a judge who has no way to vote.
     claim if succeeds and db.throwdowns.row(@id) is some(later) {
@@ -94,8 +96,13 @@ Draw is backend.Change {
       }
     }
 
+    absentee = panel.absentee(db, tx, access.to_watch(db, @id))
     access.change_as_host(edit db, staff, tx, @id, throwdown => {
       check_can_draw(throwdown, @number)
+      if absentee is some(name) {
+        fail calls.invalid("{name} can't sign in to vote. Put another judge in their place.")
+      }
+
       throwdown.duel = next_duel(throwdown, @seed) else panic("there's a pair and a pattern")
     })
 

@@ -20,16 +20,22 @@ pub fn judges_of(db: State, throwdown: Throwdown) -> List<Judge> {
   })
 }
 
+// The name of a judge whose account has been disabled or deleted since they were seated.
+pub fn absentee(db: State, tx: Tx, throwdown: Throwdown) -> Text? {
+  throwdown.judges.first_where(id => not can_sign_in(tx, id)).map(id => account.name_of(db, id))
+}
+
+fn can_sign_in(tx: Tx, user_id: Str) -> Bool { tx.members.get(user_id)?.disabled == false }
+
 export query seating(staff: Staff, db: State, id: Text) -> Seating {
   throwdown = access.to_host(db, staff, id)
   Seating { judges: judges_of(db, throwdown), hosts: throwdown.hosts }
 }
 
 export mutation seat(staff: Staff, edit db: State, edit tx: Tx, id: Text, judge_id: Text) {
-  can_sign_in = tx.members.get(judge_id)?.disabled == false
   access.change_as_host(edit db, staff, tx, id, throwdown => {
     if throwdown.judges.has(judge_id) { return }
-    if not can_sign_in { fail calls.invalid("That person can no longer sign in.") }
+    if not can_sign_in(tx, judge_id) { fail calls.invalid("That person can no longer sign in.") }
     if throwdown.hosts.has(judge_id) {
       fail calls.invalid("A host sees whose cup is which, so they can't judge.")
     }

@@ -62,6 +62,24 @@ test "no duel is drawn for a panel whose third judge's invitation has been delet
   })
 }
 
+test "the desk names a judge who has been disabled, and draws once they're replaced"
+    with scenarios, test_tabs {
+  play(() => {
+    (evening, (_, max_id)) = (Evening.prepare(["Ada", "Ben"]), invited("max"))
+    (host, id, kit_id) = (evening.host, evening.id, evening.judge_ids[1])
+    host.send(Server.people.set_disabled(kit_id, true))
+    tab = host.open_tab(evening.address("desk"))
+    tab.click("Draw duel 1")
+    expect tab.is_visible("kit can't sign in to vote. Put another judge in their place.")
+
+    host.send(Server.panel.unseat(id, kit_id))
+    host.send(Server.panel.seat(id, max_id))
+    scenarios.wait(3s)
+    tab.click("Draw duel 1")
+    expect tab.is_visible("Duel 1 · At the machine")
+  })
+}
+
 test "someone can judge a throwdown or help to host it, but never both" with scenarios, test_tabs {
   play(() => {
     (host, (bo, bo_id)) = (signed_in("admin"), invited("bo", :host))
