@@ -5,8 +5,10 @@ h1 a { color: var(--milk); text-decoration: none }
 
 @media (width >= 60rem) {
   .big-screen { grid-template-columns: minmax(0, 4fr) minmax(0, 3fr); font-size: min(1.2vw, 2.2dvh) }
-  .big-screen:not(.small-field) { grid-template-columns: minmax(0, 1fr) minmax(0, 1fr) }
+  .big-screen.crowded { grid-template-columns: minmax(0, 1fr) minmax(0, 1fr) }
   .spotlight { font-size: 1.25em }
-  .large-field .field { font-size: 0.68em }
-  .huge-field .field { font-size: 0.5em }
+  .crowded .spotlight { font-size: 1.1em }
+  .spotlight:has(:global(.champion)) { font-size: 1em }
+  .field { container-type: size }
+  .fitted { font-size: min(1em, 100cqw / var(--wall-width), 100cqh / var(--wall-height)) }
 }

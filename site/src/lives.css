@@ -1,4 +1,5 @@
-/* Sizes are in ems, so that the big screen can scale everything at once. */
+/* Sizes are in ems, so that the big screen can scale everything at once.
+   big_screen.stet works out the scale from a tile's size, so change the two together. */
 .lives { display: inline-flex; gap: 0.1em; color: var(--life) }
 .life { display: flex }
 .life :global(svg) { width: 1.15em; height: 1.15em; fill: currentColor; transition: fill 0.8s, opacity 0.8s }
@@ -9,10 +10,11 @@
 .wall h2 small { color: var(--muted-foreground); font: 0.72em var(--font-sans) }
 .wall ol { display: grid; grid-template-columns: repeat(auto-fill, minmax(min(100%, 15em), 1fr)); gap: 0.6em; margin: 0; padding: 0; list-style: none }
 
-.tile { display: grid; grid-template-columns: minmax(0, 1fr) auto; gap: 0.1em 0.6em; align-items: center; margin: 0; padding: 0.7em 0.9em; border: 1px solid var(--border); border-radius: 0.7em; background: var(--card) }
-.tile strong { font-size: 1.05em; line-height: 1.25; overflow-wrap: anywhere }
+.tile { display: grid; grid-template-columns: minmax(0, 1fr) auto 3.65em; gap: 0.1em 0.6em; align-items: center; margin: 0; padding: 0.7em 0.9em; border: 1px solid var(--border); border-radius: 0.7em; background: var(--card) }
+.tile strong { grid-column: span 2; font-size: 1.05em; line-height: 1.25; overflow-wrap: anywhere }
 .tile small { color: var(--muted-foreground); font-size: 0.82em; line-height: 1.4 }
 .tile .lives, .doing { justify-self: end }
+.doing { grid-column: span 2 }
 .cafe { overflow: hidden; text-overflow: ellipsis; white-space: nowrap }
 .is-at_machine, .is-champion { border-color: var(--life); background: var(--selected); box-shadow: 0 0 0 1px var(--life) }
 .is-at_machine .doing, .is-champion .doing { color: var(--primary-text); font-weight: 700 }
