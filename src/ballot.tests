@@ -4,6 +4,7 @@ import server/scenarios { wait }
 import ./duels
 import ./evening { Evening }
 import ./main { play }
+import ./patterns
 
 with scenarios, test_tabs
 
@@ -82,5 +83,19 @@ test "a choice that wasn't locked in doesn't carry over to the next duel" {
     tab.show()
     wait(3s)
     expect tab.has_text(css(".ballot"), "Duel 2") and tab.is_disabled("Choose a cup")
+  })
+}
+
+test "both cups are on a phone's screen, even with the widest name that a pattern can have" {
+  play(() => {
+    evening = Evening.prepare(["Ada", "Ben"])
+    (host, id) = (evening.host, evening.id)
+    for pattern in ["Heart", "Tulip", "Rosetta"] { host.send(Server.patterns.remove(id, pattern)) }
+    host.send(Server.patterns.add(id, "W".repeat(30)))
+    evening.draw_and_open()
+    tab = evening.judges[0].open_tab(evening.address("ballot"))
+    tab.resize(390, 800)
+    expect tab.bounding_boxes(css(".pick")).count(cup => cup.x + cup.width <= 390.0) == 2
+    expect not tab.overflows_horizontally(css("html"))
   })
 }
