@@ -1,0 +1,41 @@
+// These need Chromium, since they look at the layout.
+import calls { Edit }
+import test_tabs { css }
+import server/scenarios { TestClient }
+import ./baristas
+import ./evening { Evening }
+import ./main { play }
+import ./patterns
+import ./throwdown { Profile }
+import ./throwdowns { details_of }
+
+with scenarios, test_tabs
+
+fn expect_to_fit(person: TestClient, addresses: [Text]) {
+  tab = person.open_tab("/")
+  tab.resize(390, 800)
+  for address in addresses {
+    tab.visit(address)
+    if tab.is_visible("Show the sides") { tab.click("Show the sides") }
+    expect (address, tab.overflows_horizontally(css("html"))) == (address, false)
+  }
+}
+
+test "no screen is wider than a phone, even if every name is one long word" {
+  set_time_limit(2m)
+  play(() => {
+    evening = Evening.prepare(["M".repeat(40)], ["w".repeat(60), "kit", "lou"])
+    (host, id) = (evening.host, evening.id)
+    host.send(Server.baristas.sign_up(id, Profile { name: "W".repeat(40), cafe: "W".repeat(40) }))
+    for pattern in ["Heart", "Tulip", "Rosetta"] { host.send(Server.patterns.remove(id, pattern)) }
+    host.send(Server.patterns.add(id, "W".repeat(30)))
+    renaming = Edit.of(details_of("March Throwdown"), details_of("W".repeat(60)))
+    _ = host.send(Server.throwdowns.update(id, renaming))
+    evening.play_duel(1)
+    if each(false, true) { evening.draw_and_open(2) }
+
+    screens = ["desk", "board", "results", "lineup"].map(screen => evening.address(screen))
+    expect_to_fit(host, screens + ["/", "/people", "/screen/{id}"])
+    expect_to_fit(evening.judges[0], [evening.address("ballot")])
+  })
+}
