@@ -1,4 +1,4 @@
-.ballot { --latte-size: 10rem; display: grid; justify-items: center; gap: 1rem; width: min(100%, 36rem); margin-inline: auto; padding-block: 1.5rem; text-align: center }
+.ballot { --latte-size: 10rem; display: grid; justify-items: center; gap: 1rem; width: min(100%, 36rem); margin-inline: auto; padding-block: 1.5rem; text-align: center; overflow-wrap: anywhere }
 h2, p { margin: 0 }
 h2 { font: 700 1.6rem/1.15 var(--font-heading) }
 .note { text-align: center }
