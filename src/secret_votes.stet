@@ -1,6 +1,7 @@
 // Proofs that a vote is secret until the third. Nothing calls these functions. Each does something
 // twice, the second time as if one judge had chosen another cup in the duel that's on, and claims
 // that it makes no difference. `asked` is the throwdown in the request, which may be any.
+import calls { Edit, Seen }
 import server/backend { Staff, Tx, User }
 import ../share/contest { Side }
 import ./ballot
@@ -12,8 +13,8 @@ import ./patterns
 import ./secrecy { answer, is_deciding }
 import ./standings
 import ./state { State }
-import ./throwdown { Duel, Throwdown, Vote }
-import ./throwdowns
+import ./throwdown { Details, Duel, Pattern, Profile, Throwdown, Vote }
+import ./throwdowns { Summary }
 
 // Any saved data, and one vote to suppose otherwise: this judge's, in the throwdown `id`.
 pub data WhatIf { db: State, id: Text, judge: Text, cup: Side }
@@ -200,4 +201,67 @@ pub fn from_removal(what_if: WhatIf, request: Request, barista: Text) -> ProofOn
 
   Request { host, tx: caller, asked } = request
   what_if.writes_alike(caller, (db, tx) => baristas.remove(host, edit db, edit tx, asked, barista))
+}
+
+pub fn from_sign_up(what_if: WhatIf, request: Request, profile: Profile) -> ProofOnly<Bool>
+    fails nothing {
+  claim result
+
+  Request { host, tx: caller, asked } = request
+  what_if.writes_alike(caller, (db, tx) => baristas.sign_up(host, edit db, edit tx, asked, profile))
+}
+
+pub fn from_renaming(
+  what_if: WhatIf,
+  request: Request,
+  barista: Text,
+  change: Edit<Profile>,
+) -> ProofOnly<Bool> fails nothing {
+  claim result
+
+  Request { host, tx: caller, asked } = request
+  what_if.writes_alike(
+    caller,
+    (db, tx) => baristas.rename(host, edit db, edit tx, asked, barista, change),
+  )
+}
+
+pub fn from_patterns(what_if: WhatIf, request: Request, pattern: Pattern) -> ProofOnly<Bool>
+    fails nothing {
+  claim result
+
+  Request { host, tx: caller, asked } = request
+  add = what_if.writes_alike(
+    caller,
+    (db, tx) => patterns.add(host, edit db, edit tx, asked, pattern),
+  )
+  remove = what_if.writes_alike(
+    caller,
+    (db, tx) => patterns.remove(host, edit db, edit tx, asked, pattern),
+  )
+  proof_only(add and remove)
+}
+
+pub fn from_joining(what_if: WhatIf, request: Request) -> ProofOnly<Bool> fails nothing {
+  claim result
+
+  Request { host, tx: caller, asked } = request
+  what_if.writes_alike(caller, (db, tx) => throwdowns.join_hosts(host, edit db, edit tx, asked))
+}
+
+pub fn from_details(
+  what_if: WhatIf,
+  request: Request,
+  change: Edit<Details>,
+  seen: Seen<Summary>,
+) -> ProofOnly<Bool> fails nothing {
+  claim result
+
+  Request { host, tx: caller, asked } = request
+  update = what_if.writes_alike(
+    caller,
+    (db, tx) => throwdowns.update(host, edit db, edit tx, asked, change),
+  )
+  delete = what_if.writes_alike(caller, (db, tx) => throwdowns.delete(host, edit db, edit tx, seen))
+  proof_only(update and delete)
 }
