@@ -2,9 +2,11 @@ import test_tabs { css, open_tab }
 import time
 import server/scenarios { anonymous }
 import ./account { joined, signed_in }
+import ./baristas
 import ./evening { Evening }
 import ./main { play }
 import ./people { invited }
+import ./throwdown { Profile }
 
 pub fn details_of(title: Str, date: Str = "2027-03-01") -> Details {
   Details { title, date: time.Date.parse(date) else panic("that's a date") }
@@ -82,6 +84,19 @@ test "a throwdown isn't deleted by another host, or from a screen that missed it
     expect invited("bo", :host).0.send(deleting) fails e and e.kind is :forbidden
     evening.draw_and_open()
     expect evening.host.send(deleting) fails e and e.code == "changed_elsewhere"
+  })
+}
+
+test "a throwdown that looked empty isn't deleted once another host has signed someone up"
+    with scenarios, test_tabs {
+  play(() => {
+    (evening, (bo, _)) = (Evening.prepare([], []), invited("bo", :host))
+    tab = evening.host.open_tab(evening.address("lineup"))
+    tab.click("Delete…")
+    bo.send(Server.throwdowns.join_hosts(evening.id))
+    bo.send(Server.baristas.sign_up(evening.id, Profile { name: "Ada" }))
+    tab.click("Delete for good")
+    expect anonymous().send(Server.throwdowns.list()).map(listing => listing.entrants) == [1]
   })
 }
 
