@@ -100,6 +100,28 @@ test "a throwdown that looked empty isn't deleted once another host has signed s
   })
 }
 
+test "a delete is refused just when the baristas aren't the ones that were shown" with scenarios {
+  set_time_limit(2m)
+  (removes, signs_up, renames) = (each(false, true), each(false, true), each(false, true))
+  play(() => {
+    evening = Evening.prepare(["Ada", "Ben"], [])
+    (host, id) = (evening.host, evening.id)
+    [ada, ben] = evening.board().standings.map(row => row.id) else never
+    deleting = Server.throwdowns.delete(Seen.of(host.send(Server.throwdowns.summary(id))))
+    if removes { host.send(Server.baristas.remove(id, ada)) }
+    if signs_up {
+      host.send(Server.baristas.sign_up(id, Profile { name: "Cy" }))
+    }
+
+    if renames {
+      renaming = Edit.of(Profile { name: "Ben" }, Profile { name: "Di" })
+      _ = host.send(Server.baristas.rename(id, ben, renaming))
+    }
+
+    expect (host.post_call(deleting).status() != 200) == (removes or signs_up or renames)
+  })
+}
+
 test "another host joins in from the board" with scenarios, test_tabs {
   play(() => {
     evening = Evening.prepare(["Ada", "Ben"])
