@@ -42,4 +42,4 @@ The brief is silent on these, so each has the answer that the app gives today.
 - Baristas are placed by how long they lasted. One who has withdrawn gets no place.
 - The results show everyone how each judge voted, by name.
 - A throwdown's date is only a label, so it can be run on any day.
-- A host can delete a whole throwdown, such as a practice run.
+- A host can delete a whole throwdown, such as a practice run. If someone else has just changed its details or its baristas, or drawn a duel, the host is told and has to ask again.

@@ -3,7 +3,7 @@ import calls { Edit, Seen }
 import server/backend { Staff, Tx, User }
 import ./access { Part }
 import ./state { State }
-import ./throwdown { Details, Throwdown }
+import ./throwdown { Details, Profile, Throwdown }
 
 pub type Progress = signing_up | under_way(still_in: Int) | won(champion: Text)
 
@@ -63,7 +63,7 @@ export mutation update(
 }
 
 // What a host is shown before they delete a throwdown.
-pub data Summary { id: Text, details: Details, duels_drawn: Int }
+pub data Summary { id: Text, details: Details, baristas: List<Profile>, duels_drawn: Int }
 
 export query summary(staff: Staff, db: State, id: Text) -> Summary {
   summarize(id, access.to_host(db, staff, id))
@@ -71,7 +71,8 @@ export query summary(staff: Staff, db: State, id: Text) -> Summary {
 
 fn summarize(id: Str, throwdown: Throwdown) -> Summary {
   duels_drawn = throwdown.results.size + if throwdown.duel is none { 0 } else { 1 }
-  Summary { id, details: throwdown.details, duels_drawn }
+  baristas = throwdown.baristas.map((_, barista) => barista.profile)
+  Summary { id, details: throwdown.details, baristas, duels_drawn }
 }
 
 export mutation delete(staff: Staff, edit db: State, edit tx: Tx, seen: Seen<Summary>) {

@@ -64,6 +64,9 @@ test "a host renames a throwdown, and deletes it once they've been warned"
     host.click("Save details")
     expect host.texts(css("h1")) == ["Practice"]
 
+    // Their own changes don't count as ones that they've missed.
+    host.type("Barista's name", "Cy")
+    host.click("Sign up")
     host.click("Delete…")
     expect host.has_text(css("dialog"), "Its line-up and 1 duel will be lost.")
     host.click("Delete for good")
