@@ -1,7 +1,12 @@
 # Notes
 
 ## Open questions about the spec
-The brief is silent on these, so each has the answer that the app gives today.
+The brief is silent on these, so each has the answer that the app gives today. The first five let someone do harm, so please decide them before a contest that matters.
+- **May any host take over, or delete, someone else's throwdown?** Yes. Anyone with the role of host who isn't judging it can join its hosts unasked, and can't be taken off. They then see the sides, and can delete it for good, even mid-duel or once it's won. Instead, its hosts or an admin could have to let them in, and one with results could be kept.
+- **May a host rename a barista at any time?** Yes, and lives stay with the entry, not the name. So swapping two names hands one barista the other's lives, or the other's cup in the middle of a vote. Instead, a name could be fixed once it's drawn, at the cost of keeping its typos.
+- **May someone sit out and come back?** Yes, with all the lives that they left with, even after others have been knocked out, who then each drop a place. They're drawn until they've caught up on pours. Instead, coming back could close with sign-up.
+- **Is a host trusted with the panel?** Yes. Knowing the sides, they can replace any judge who hasn't voted yet, even with a second account of their own. Instead, a change in the middle of a duel could need an admin, or be shown in the results.
+- **May a host disable a judge of someone else's throwdown?** Yes. Every host sees each account's address and can disable any member, which holds up that throwdown until the judge is replaced or enabled. Instead, only admins could.
 - **Can someone sign up late?** Yes, until the first barista is knocked out. A latecomer has three lives and no pours, so is drawn until they've caught up.
 - **What if only one barista has poured least?** They're drawn, against one of those who have poured next least.
 - **What has a pair "attempted least"?** The pattern for which the two baristas' own attempts add up to the least, whoever they poured against.
@@ -30,7 +35,7 @@ The brief is silent on these, so each has the answer that the app gives today.
 10. Only one duel of a throwdown is on at a time. Its draw and its result are never changed.
 
 ## Other rules
-- Ties in the draw go first to opponents who have met least, and then to chance. The sides are a separate coin toss.
+- The draw takes one barista by chance from those who have poured least. Ties for their opponent go first to whoever has met them least, and then to chance. So a rematch can come up while two others who tie haven't met. The sides are a separate coin toss.
 - Judges can vote only once the host has said that the cups are down.
 - A draw needs two baristas who are still in, a pattern and three judges, none of whose accounts has been disabled or deleted. A judge who has yet to accept their invitation counts.
 - A judge can be replaced at any time, unless they've voted in the duel that's on.
@@ -41,5 +46,6 @@ The brief is silent on these, so each has the answer that the app gives today.
 - A new throwdown starts with a heart, a tulip and a rosetta.
 - Baristas are placed by how long they lasted. One who has withdrawn gets no place.
 - The results show everyone how each judge voted, by name.
+- The big screen shrinks the baristas' tiles so that all of them fit without scrolling.
 - A throwdown's date is only a label, so it can be run on any day.
 - A host can delete a whole throwdown, such as a practice run. If someone else has just changed its details or its baristas, or drawn a duel, the host is told and has to ask again.
