@@ -7,7 +7,7 @@ import ./people { invited }
 import ./throwdown { beat, contest_of }
 import ./throwdowns { details_of }
 
-fn sign_up_by_form(tab: BrowserTab, name: Str, cafe: Str = "") {
+pub fn sign_up_by_form(tab: BrowserTab, name: Str, cafe: Str = "") {
   tab.type("Barista's name", name)
   tab.type("Barista's café", cafe)
   tab.click("Sign up")

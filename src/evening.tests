@@ -8,6 +8,7 @@ import ./board { Board }
 import ./duels { Placing }
 import ./panel
 import ./people { invited }
+import ./standings { Standing }
 import ./throwdown { Profile }
 import ./throwdowns { details_of }
 
@@ -40,6 +41,10 @@ pub fn Evening.draw_and_open(self, number: Int = 1) {
 }
 
 pub fn Evening.board(self) -> Board { anonymous().send(Server.board.now(@id)) }
+
+pub fn Evening.row_of(self, name: Str) -> Standing {
+  @board().standings.first_where(row => row.name == name) else panic("nobody has that name")
+}
 
 pub fn Evening.placing(self) -> Placing {
   @host.send(Server.duels.desk(@id)).placing else panic("no duel is on")

@@ -1,0 +1,127 @@
+// A host places the cups by name, and the room follows the lives by name. So once a barista has
+// been drawn, a name can't pass from them to anyone else.
+import calls { Edit }
+import test_tabs { css }
+import server/scenarios { anonymous, kill, start }
+import ../share/contest { Side }
+import ./baristas { sign_up_by_form }
+import ./board
+import ./duels
+import ./evening { Evening }
+import ./main { play }
+import ./throwdown { Profile }
+
+with scenarios, test_tabs
+
+const at_machine = "They're at the machine. Change their name once that duel is over."
+
+fn change_profile(evening: Evening, name: Str, profile: Profile) {
+  row = evening.row_of(name)
+  change = Edit.of(Profile { name, cafe: row.cafe }, profile)
+  _ = evening.host.send(Server.baristas.rename(evening.id, row.id, change))
+}
+
+fn rename(evening: Evening, name: Str, new_name: Str) {
+  change_profile(evening, name, Profile { name: new_name })
+}
+
+fn sign_up(evening: Evening, name: Str) {
+  evening.host.send(Server.baristas.sign_up(evening.id, Profile { name }))
+}
+
+fn kept_by(owner: Str) -> Text {
+  "{owner} has gone by that name, so it stays theirs. Add an initial."
+}
+
+test "a barista at the machine keeps their name, and wins if their cup does" {
+  play(() => {
+    evening = Evening.prepare(["Ada", "Ben"])
+    evening.host.send(Server.duels.draw(evening.id, 1))
+    adas_cup: Side = if evening.placing().left == "Ada" { :left } else { :right }
+    for is_open in [false, true] {
+      if is_open { evening.host.send(Server.duels.open_voting(evening.id, 1)) }
+      for name in ["Ada", "Ben"] {
+        expect rename(evening, name, "X") fails e and e.message == at_machine
+        expect rename(evening, name, name.upper_ascii()) fails e and e.message == at_machine
+      }
+    }
+
+    change_profile(evening, "Ada", Profile { name: "Ada", cafe: "Kiln" })
+    evening.vote(1, [adas_cup, adas_cup, adas_cup])
+    expect evening.board().latest?.winner == "Ada"
+    expect evening.board().standings.map(row => (row.name, row.cafe, row.lives))
+      == [("Ada", "Kiln", 3), ("Ben", "", 2)]
+  })
+}
+
+test "a name that a barista has had since their first draw stays theirs" {
+  play(() => {
+    evening = Evening.prepare(["Ada", "Ben"])
+    evening.play_duel(1)
+    rename(evening, "Ada", "Adah")
+    expect evening.row_of("Adah").lives == 3
+    expect anonymous().send(Server.board.results(evening.id)).map(it => it.winner) == ["Adah"]
+    expect rename(evening, "Ben", "ada") fails e and e.message == kept_by("Adah")
+    expect sign_up(evening, "ADA") fails e and e.message == kept_by("Adah")
+
+    rename(evening, "Adah", "Ada")
+    kill()
+    start([])
+    expect rename(evening, "Ben", "Adah") fails e and e.message == kept_by("Ada")
+    expect evening.another(["Ada", "Adah"]).board().standings.size == 2
+  })
+}
+
+test "the name of someone who is out or has withdrawn isn't drawn again" {
+  play(() => {
+    evening = Evening.prepare(["Ada", "Ben"])
+    for number in 1..=2 { evening.play_duel(number) }
+    if each(false, true) {
+      evening.draw_and_open(3)
+      sign_up(evening, "Cy")
+      adas_cup: Side = if evening.placing().left == "Ada" { :left } else { :right }
+      evening.vote(3, [adas_cup, adas_cup, adas_cup])
+      expect evening.row_of("Ben").status is :out
+    } else {
+      sign_up(evening, "Cy")
+      evening.host.send(Server.baristas.withdraw(evening.id, evening.row_of("Ben").id, false))
+    }
+
+    rename(evening, "Ben", "X")
+    expect rename(evening, "Cy", "Ben") fails e and e.message == kept_by("X")
+  })
+}
+
+test "baristas who have never been drawn can swap names, and keep none" {
+  play(() => {
+    evening = Evening.prepare(["Ada", "Ben"])
+    evening.draw_and_open()
+    for name in ["Cy", "Di"] { sign_up(evening, name) }
+    cy = evening.row_of("Cy").id
+    rename(evening, "Cy", "X")
+    rename(evening, "Di", "Cy")
+    rename(evening, "X", "Di")
+    sign_up(evening, "X")
+    expect evening.row_of("Di").id == cy and evening.board().standings.size == 5
+  })
+}
+
+test "a name that's refused has the reason beside it" {
+  play(() => {
+    evening = Evening.prepare(["Ada", "Ben"])
+    evening.play_duel(1)
+    rename(evening, "Ada", "Adah")
+    tab = evening.host.open_tab(evening.address("lineup"))
+    sign_up_by_form(tab, "Ada")
+    expect tab.has_text(css("#new-barista + *"), kept_by("Adah"))
+
+    is_drawn = each(false, true)
+    if is_drawn { evening.draw_and_open(2) }
+    tab.click("Change Ben")
+    tab.click("Rename")
+    tab.type("Name", "Ada")
+    tab.click("Save")
+    reason = if is_drawn { at_machine } else { kept_by("Adah") }
+    expect tab.has_text(css("dialog form > div:first-child"), reason)
+  })
+}
