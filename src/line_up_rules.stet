@@ -14,6 +14,39 @@ pub fn keeps_names_apart(was: Throwdown?, now: Throwdown?) -> Bool {
   })
 }
 
+// The host is told the sides by name, and the winner is announced by name.
+pub fn keeps_names_at_machine(was: Throwdown?, now: Throwdown?) -> Bool {
+  (some(earlier), some(later)) = (was, now) else return true
+  duel = earlier.duel else return true
+  [duel.first[..], duel.second].all(
+    id => later.baristas.get(id)?.profile.name == earlier.baristas.get(id)?.profile.name
+  )
+}
+
+// Each name that a barista has from their first draw on is either still theirs or a former one.
+pub fn remembers_names(was: Throwdown?, now: Throwdown?) -> Bool {
+  (some(earlier), some(later)) = (was, now) else return true
+  earlier.baristas.all((id, barista) => {
+    kept = later.baristas.get(id) else return true  // One who has been drawn is never removed.
+    if kept == barista { return true }
+    name = barista.profile.name
+    is_drawn = earlier.pours(id) > 0 or earlier.is_at_machine(id)
+    barista.former_names.all(former => kept.former_names.has(former))
+      and (not is_drawn or kept.profile.name == name or kept.former_names.has(name))
+  })
+}
+
+// With the rule above and `keeps_names_apart`, a drawn barista's name never passes to another.
+pub fn reserves_former_names(was: Throwdown?, now: Throwdown?) -> Bool {
+  later = now else return true
+  later.baristas.all((id, barista) => {
+    name = barista.profile.name
+    was?.baristas.get(id)?.profile.name == name or later.baristas.all((other_id, other) => {
+      other_id == id or other.former_names.all(former => not names.are_same(former, name))
+    })
+  })
+}
+
 pub fn closes_sign_up(was: Throwdown?, now: Throwdown?) -> Bool {
   (some(earlier), some(later)) = (was, now) else return true
   later.baristas.all((id, _) => earlier.baristas.has(id))

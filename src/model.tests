@@ -19,6 +19,7 @@ import ./throwdown { Profile }
 type Request =
   | sign_up(Text)
   | change_cafe(Text)
+  | rename(Text, to: Text)
   | remove(Text)
   | withdraw(Text, was_warned: Bool)
   | bring_back(Text)
@@ -31,7 +32,15 @@ type Request =
   | vote(Int, Side)
   | forfeit(Text)
 
-data Entrant { name: Text, lives: Int = 3, poured: List<Text> = [], is_withdrawn: Bool = false }
+data Entrant {
+  name: Text,
+  owns: List<Text> = [],  // every name that they've had since they were first drawn
+  lives: Int = 3,
+  poured: List<Text> = [],
+  is_withdrawn: Bool = false,
+}
+
+data Win { winner: Text, loser: Text, pattern: Text }
 
 data Bout {
   left: Text,
@@ -46,7 +55,7 @@ data Tally {
   patterns: List<Text> = ["heart", "tulip", "rosetta"],  // in lower case, as everywhere here
   panel: List<Int> = [0, 1, 2],
   bout: Bout? = none,
-  results: List<Text> = [],
+  results: List<Win> = [],
 }
 
 fn Tally.entrant(self, name: Str) -> Entrant? { @entrants.first_where(it => it.name == name) }
@@ -63,13 +72,22 @@ fn Tally.is_runner_up(self, name: Str) -> Bool {
   not @results.is_empty() and @still_in().size == 2 and @still_in().any(it => it.name == name)
 }
 
+fn Tally.is_free(self, name: Str, asker: Str = "") -> Bool {
+  @entrants.all(it => {
+    it.name == asker
+      or (it.owns + [copy it.name]).all(taken => not taken.equals_no_case_ascii(name))
+  })
+}
+
 fn Tally.may_come_or_go(self, name: Str) -> Bool {
   not @is_won() and not @is_pouring(name) and (@entrant(name)?.lives else 0) > 0
 }
 
 fn Tally.allows(self, request: Request) -> Bool {
   match request {
-    :sign_up(name) => not @is_won() and @entrants.all(it => it.lives > 0 and it.name != name)
+    :sign_up(name) => not @is_won() and @entrants.all(it => it.lives > 0) and @is_free(name)
+    :rename(name, new_name) => @entrant(name) is not none
+      and (new_name == name or (not @is_pouring(name) and @is_free(new_name, asker: name)))
     :change_cafe(name) => @entrant(name) is not none
     :remove(name) => not @is_won()
       and not @is_pouring(name)
@@ -93,6 +111,7 @@ fn Tally.follow(edit self, request: Request, evening: Evening) {
   match request {
     :sign_up(name) => @entrants.push(Entrant { name })
     :change_cafe(_) => {}
+    :rename(name, new_name) => @rename(name, new_name)
     :remove(name) => @entrants.retain(it => it.name != name)
     :withdraw(name, _) | :bring_back(name) => for edit entrant in @entrants {
       if entrant.name == name { entrant.is_withdrawn = request is :withdraw(_, _) }
@@ -106,6 +125,11 @@ fn Tally.follow(edit self, request: Request, evening: Evening) {
       bout = Bout { left: placing.left, right: placing.right, pattern: pattern.lower_ascii() }
       @expect_fair(bout)
       @bout = bout
+      for edit entrant in @entrants {
+        if entrant.name == bout.left or entrant.name == bout.right {
+          entrant.owns.push(entrant.name)
+        }
+      }
     }
     :open_voting => if edit @bout is some(bout) { bout.is_open = true }
     :vote(judge, cup) => {
@@ -118,6 +142,19 @@ fn Tally.follow(edit self, request: Request, evening: Evening) {
       }
     }
     :forfeit(name) => @end_bout(name)
+  }
+}
+
+fn Tally.rename(edit self, name: Str, new_name: Str) {
+  for edit entrant in @entrants {
+    if entrant.name != name { continue }
+    entrant.name = new_name
+    if not entrant.owns.is_empty() { entrant.owns.push(new_name) }
+  }
+
+  for edit win in @results {
+    if win.winner == name { win.winner = new_name }
+    if win.loser == name { win.loser = new_name }
   }
 }
 
@@ -134,7 +171,7 @@ fn Tally.expect_fair(self, bout: Bout) {
 fn Tally.end_bout(edit self, loser: Str) {
   bout = @bout.take() else never
   winner = if loser == bout.left { bout.right } else { bout.left }
-  @results.push("{winner} beat {loser} at {bout.pattern}")
+  @results.push(Win { winner, loser, pattern: bout.pattern })
   for edit entrant in @entrants {
     if entrant.name == winner or entrant.name == loser { entrant.poured.push(bout.pattern) }
     if entrant.name == loser { entrant.lives -= 1 }
@@ -156,7 +193,11 @@ fn Tally.expect_shown(self, evening: Evening) {
   }
 
   outcomes = anonymous().send(Server.board.results(evening.id)).reversed()
-  expect outcomes.map(it => "{it.winner} beat {it.loser} at {it.pattern.lower_ascii()}") == @results
+  expect outcomes.map(it => Win {
+    winner: it.winner,
+    loser: it.loser,
+    pattern: it.pattern.lower_ascii(),
+  }) == @results
 }
 
 // `number` is that of the duel on the sender's screen.
@@ -164,12 +205,8 @@ fn send(evening: Evening, request: Request, number: Int) {
   (host, id) = (evening.host, evening.id)
   match request {
     :sign_up(name) => host.send(Server.baristas.sign_up(id, Profile { name }))
-    :change_cafe(name) => {
-      listed = host.send(Server.baristas.list(id)).all.first_where(it => it.profile.name == name)
-      was = listed?.profile else Profile { name }
-      change = Edit.of(was, Profile { name, cafe: "Kiln {number}" })
-      _ = host.send(Server.baristas.rename(id, id_of(evening, name), change))
-    }
+    :change_cafe(name) => save_profile(evening, name, Profile { name, cafe: "Kiln {number}" })
+    :rename(name, new_name) => save_profile(evening, name, Profile { name: new_name })
     :remove(name) => host.send(Server.baristas.remove(id, id_of(evening, name)))
     :withdraw(name, warned) => host.send(Server.baristas.withdraw(id, id_of(evening, name), warned))
     :bring_back(name) => host.send(Server.baristas.bring_back(id, id_of(evening, name)))
@@ -186,6 +223,13 @@ fn send(evening: Evening, request: Request, number: Int) {
   }
 }
 
+fn save_profile(evening: Evening, name: Str, profile: Profile) {
+  (host, id) = (evening.host, evening.id)
+  listed = host.send(Server.baristas.list(id)).all.first_where(it => it.profile.name == name)
+  change = Edit.of(listed?.profile else Profile { name }, profile)
+  _ = host.send(Server.baristas.rename(id, id_of(evening, name), change))
+}
+
 fn id_of(evening: Evening, name: Str) -> Text {
   evening.board().standings.first_where(row => row.name == name)?.id else "nobody"
 }
@@ -200,13 +244,19 @@ fn goes_through(evening: Evening, request: Request, number: Int) -> Bool {
   true
 }
 
+fn any_name(edit rng: random.Rng) -> Text {
+  name: Text = ["Ada", "Ben", "Cy", "Di", "Ed", "Flo", "Gus"][rng.below(7)]
+  if rng.chance(0.2) { name.upper_ascii() } else { name }
+}
+
 // Most requests are about the duel, so that a run gets as far as knockouts and a champion.
-fn any_request(edit rng: random.Rng) -> Request {
-  name: Text = ["Ada", "Ben", "Cy", "Di", "Ed"][rng.below(5)]
+fn any_request(edit rng: random.Rng, tally: Tally) -> Request {
+  new_name = any_name(edit rng)
+  name = tally.entrants.get(rng.below(tally.entrants.size + 1))?.name else any_name(edit rng)
   pattern: Text = ["Heart", "HEART", "Tulip", "tulip", "Rosetta"][rng.below(5)]
   judge = rng.below(4)
-  match rng.below(40) {
-    0..=1 => :sign_up(name)
+  match rng.below(44) {
+    0..=1 => :sign_up(new_name)
     2 => :change_cafe(name)
     3 => :remove(name)
     4 => :withdraw(name, rng.chance(0.3))
@@ -218,6 +268,7 @@ fn any_request(edit rng: random.Rng) -> Request {
     15..=19 => :draw
     20..=22 => :open_voting
     23..=26 => :forfeit(name)
+    27..=30 => :rename(name, new_name)
     else => :vote(judge, if rng.chance(0.5) { :left } else { :right })
   }
 }
@@ -234,7 +285,7 @@ test "the server agrees with a plain tally, whatever it's asked and when" (seed:
 
     var tally = Tally { entrants: names.map(name => Entrant { name }) }
     for step in 1..=400 {
-      request = any_request(edit rng)
+      request = any_request(edit rng, tally)
       number = tally.results.size + 1
       if request is :draw | :open_voting | :vote(_, _) | :forfeit(_) and rng.chance(0.1) {
         expect not goes_through(evening, request, number + [-1, 1][rng.below(2)])

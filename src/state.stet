@@ -86,6 +86,27 @@ pub State is saved_state.Stored {
     kept_apart = tx.keeps_rule("no two baristas have the same name", apart)
     proved require kept_apart
 
+    pouring = throwdowns.all_changes(
+      before.throwdowns,
+      (_, was, now) => line_up_rules.keeps_names_at_machine(was, now),
+    )
+    kept_pouring = tx.keeps_rule("nobody is renamed at the machine", pouring)
+    proved require kept_pouring
+
+    remembered = throwdowns.all_changes(
+      before.throwdowns,
+      (_, was, now) => line_up_rules.remembers_names(was, now),
+    )
+    kept_remembered = tx.keeps_rule("a drawn barista's names are never forgotten", remembered)
+    proved require kept_remembered
+
+    reserved = throwdowns.all_changes(
+      before.throwdowns,
+      (_, was, now) => line_up_rules.reserves_former_names(was, now),
+    )
+    kept_reserved = tx.keeps_rule("nobody takes another's former name", reserved)
+    proved require kept_reserved
+
     sign_up = throwdowns.all_changes(
       before.throwdowns,
       (_, was, now) => line_up_rules.closes_sign_up(was, now),

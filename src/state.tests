@@ -1,6 +1,8 @@
 // These tests break each rule in `State.rules` on purpose. The mutations never do, so nothing else
 // would notice if a rule were weakened or removed.
-import ./throwdown { Barista, Duel, Pattern, Profile, Result, Scorecard, Vote, beat, contest_of }
+import ./throwdown {
+  Barista, BaristaName, Duel, Pattern, Profile, Result, Scorecard, Vote, beat, contest_of,
+}
 
 fn march() -> Throwdown {
   Throwdown { ..contest_of(["ada", "ben", "cy"]), judges: ["jo", "kit", "lou"] }
@@ -165,6 +167,41 @@ test "no two baristas have the same name" {
   expect may_become(saved, with_barista(saved, "ada", "ADA"))
 }
 
+fn renamed(throwdown: Throwdown, id: Str, name: Str, former_names: List<BaristaName>) -> Throwdown {
+  var changed = copy throwdown
+  changed.baristas[id] = Barista { profile: Profile { name }, former_names }
+  changed
+}
+
+test "nobody is renamed at the machine" {
+  (saved, id) = (each(drawing(march(), "ada", "ben", "Heart"), during(2)), each("ada", "ben"))
+  expect rule_against(saved, renamed(saved, id, each("X", id.upper_ascii()), [id]))
+    == "nobody is renamed at the machine"
+  expect may_become(saved, renamed(saved, "cy", "X", []))
+
+  var moved = copy saved
+  moved.baristas[id].profile.cafe = "Kiln"
+  expect may_become(saved, moved)
+}
+
+test "a drawn barista's names are never forgotten" {
+  (id, rule) = (each("ada", "ben"), "a drawn barista's names are never forgotten")
+  once = renamed(with_ben_out(), id, "X", [id])
+  expect may_become(with_ben_out(), once) and may_become(once, renamed(once, id, "Y", [id, "X"]))
+  expect rule_against(with_ben_out(), renamed(once, id, "X", [])) == rule
+  expect rule_against(once, renamed(once, id, "X", [])) == rule
+  expect rule_against(once, renamed(once, id, "Y", [each(id, "X")])) == rule
+}
+
+test "nobody takes another's former name" {
+  var saved = march()
+  beat(edit saved, "ada", "ben")
+  saved = renamed(saved, "ada", "Adah", ["ada"])
+  expect rule_against(saved, with_barista(saved, each("cy", "di"), "ADA"))
+    == "nobody takes another's former name"
+  expect may_become(saved, renamed(saved, "ada", "ADA", ["ada", "Adah"]))
+}
+
 test "sign-up closes at the first knockout" {
   played = with_ben_out()
   expect rule_against(played, with_barista(played, "di", "Di"))
@@ -190,7 +227,7 @@ test "a champion is final" {
     with_barista(won, "ada", "ada", is_withdrawn: true),
   )
   expect rule_against(won, changed) == "a champion is final"
-  expect may_become(won, with_barista(won, "ada", "Adaeze"))
+  expect may_become(won, renamed(won, "ada", "Adaeze", ["ada"]))
 
   // Other rules refuse these too.
   expect not line_up_rules.keeps_champion(

@@ -17,7 +17,12 @@ pub type Pattern = Text
 
 pub data Details { title: Title, date: time.Date }
 pub data Profile { name: BaristaName, cafe: Cafe = "" }
-pub data Barista { profile: Profile, is_withdrawn: Bool = false }
+
+pub data Barista {
+  profile: Profile,
+  is_withdrawn: Bool = false,
+  former_names: List<BaristaName> = [],  // each that they've given up since they were first drawn
+}
 
 pub data Vote { judge: Text, cup: Side }
 

@@ -1,11 +1,34 @@
-// A proof that follows a duel from the host's desk, through the third vote, to the board. Nothing
-// calls it. It never reads the saved sides, so it holds the three exports to each other.
+// Proofs that follow a duel from the host's desk, through the third vote, to the board. Nothing
+// calls them. They never read the saved sides, so they hold the exports to each other.
+import calls { Edit }
 import server/backend { Staff, Tx, User }
 import ../share/contest { Side }
 import ./ballot
+import ./baristas
 import ./board
 import ./duels
 import ./state { State }
+import ./throwdown { Profile }
+
+// The harm to avoid: the host puts the cups down, and the desk then names other baristas for them.
+pub fn outlasts_renaming(
+  db: State,
+  host: Staff,
+  renamer: Tx,
+  id: Text,
+  barista: Text,
+  change: Edit<Profile>,
+) -> ProofOnly<Bool> fails nothing {
+  claim result
+
+  earlier = duels.desk(host, db, id) catch _ { return proof_only(true) }
+  var after = copy db, tx = copy renamer
+
+  // allow(lost-edit): the copies are only looked at.
+  _ = baristas.rename(host, edit after, edit tx, id, barista, change) catch _ { return proof_only(true) }
+  later = duels.desk(host, after, id) catch _ { return proof_only(false) }
+  proof_only(later.placing == earlier.placing)
+}
 
 // The barista whom the host was told to put on the side that got fewer votes loses a life, nobody
 // else does, and the board says so.
