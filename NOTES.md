@@ -1,9 +1,8 @@
 # Notes
 
 ## Open questions about the spec
-The brief is silent on these, so each has the answer that the app gives today. The first five let someone do harm, so please decide them before a contest that matters.
+The brief is silent on these, so each has the answer that the app gives today. The first four let someone do harm, so please decide them before a contest that matters.
 - **May any host take over, or delete, someone else's throwdown?** Yes. Anyone with the role of host who isn't judging it can join its hosts unasked, and can't be taken off. They then see the sides, and can delete it for good, even mid-duel or once it's won. Instead, its hosts or an admin could have to let them in, and one with results could be kept.
-- **May a host rename a barista at any time?** Yes, and lives stay with the entry, not the name. So swapping two names hands one barista the other's lives, or the other's cup in the middle of a vote. Instead, a name could be fixed once it's drawn, at the cost of keeping its typos.
 - **May someone sit out and come back?** Yes, with all the lives that they left with, even after others have been knocked out, who then each drop a place. They're drawn until they've caught up on pours. Instead, coming back could close with sign-up.
 - **Is a host trusted with the panel?** Yes. Knowing the sides, they can replace any judge who hasn't voted yet, even with a second account of their own. Instead, a change in the middle of a duel could need an admin, or be shown in the results.
 - **May a host disable a judge of someone else's throwdown?** Yes. Every host sees each account's address and can disable any member, which holds up that throwdown until the judge is replaced or enabled. Instead, only admins could.
@@ -33,6 +32,7 @@ The brief is silent on these, so each has the answer that the app gives today. T
 8. Nobody is drawn while someone who has poured less is left waiting.
 9. A duel's pattern is one that the pair has attempted least, and its result counts as an attempt at that pattern for both.
 10. Only one duel of a throwdown is on at a time. Its draw and its result are never changed.
+11. The barista named on the desk for the winning cup is the one announced as the winner, and a drawn barista's name never passes to another.
 
 ## Other rules
 - The draw takes one barista by chance from those who have poured least. Ties for their opponent go first to whoever has met them least, and then to chance. So a rematch can come up while two others who tie haven't met. The sides are a separate coin toss.
@@ -41,6 +41,9 @@ The brief is silent on these, so each has the answer that the app gives today. T
 - A judge can be replaced at any time, unless they've voted in the duel that's on.
 - The last barista standing after at least one duel is the champion. After that, nobody can be signed up, removed, withdrawn or brought back. A host is warned before a withdrawal that would leave a champion.
 - A barista who has been drawn can be renamed or withdrawn, but not removed. One who is at the machine can't be withdrawn.
+- A barista's name can't be changed while they're at the machine, even in its case. Their café can be changed at any time. Earlier results show their latest name.
+- Every name that a barista has had since they were first drawn stays theirs, even once they're out or withdrawn. Nobody else in that throwdown can sign up with it or be renamed to it, but they can take it back. In a throwdown that was saved before this rule, only the names that it had then are known.
+- A name that's refused has the reason beside it.
 - Two baristas, or two patterns, can't have the same name, whatever its case, its spacing, the style of its apostrophes, or any invisible characters in it. Letters from different alphabets count as different, even if they look alike.
 - A pattern that's taken off the list and put back keeps its count of attempts.
 - A new throwdown starts with a heart, a tulip and a rosetta.

@@ -40,6 +40,7 @@ export mutation sign_up(staff: Staff, edit db: State, edit tx: Tx, id: Text, pro
   access.change_as_host(edit db, staff, tx, id, throwdown => {
     if sign_up_refusal(throwdown) is some(reason) { fail calls.invalid(reason) }
     check_name_is_free(throwdown, barista_id, profile.name)
+    if throwdown.baristas.has(barista_id) { panic("a new id is nobody's yet") }
     throwdown.baristas[barista_id] = Barista { profile }
   })
 }
@@ -52,10 +53,17 @@ export mutation rename(
   barista_id: Text,
   change: Edit<Profile>,
 ) -> Profile {
-  barista = signed_up(access.to_host(db, staff, id), barista_id)
+  var barista = signed_up(access.to_host(db, staff, id), barista_id)
   profile = change.over(barista.profile)
   access.change_as_host(edit db, staff, tx, id, throwdown => {
-    check_name_is_free(throwdown, barista_id, profile.name)
+    old_name = barista.profile.name
+    if profile.name != old_name {
+      check_can_rename(throwdown, barista_id, profile.name)
+      if throwdown.has_been_drawn(barista_id) and not barista.former_names.has(old_name) {
+        barista.former_names.push(old_name)
+      }
+    }
+
     throwdown.baristas[barista_id] = Barista { ..barista, profile }
   })
 
@@ -114,6 +122,17 @@ fn signed_up(throwdown: Throwdown, barista_id: Str) -> Barista {
   throwdown.baristas.get(barista_id) else fail calls.not_found("That barista has been removed.")
 }
 
+fn check_can_rename(throwdown: Throwdown, barista_id: Str, name: Str) {
+  if throwdown.is_at_machine(barista_id) {
+    fail calls.invalid(
+      "They're at the machine. Change their name once that duel is over.",
+      field: "name",
+    )
+  }
+
+  check_name_is_free(throwdown, barista_id, name)
+}
+
 fn check_name_is_free(throwdown: Throwdown, barista_id: Str, name: Str) {
   is_taken = throwdown.baristas.any((other_id, other) => {
     other_id != barista_id and names.are_same(other.profile.name, name)
@@ -121,6 +140,16 @@ fn check_name_is_free(throwdown: Throwdown, barista_id: Str, name: Str) {
 
   if is_taken {
     fail calls.invalid("Someone has that name already. Add an initial.", field: "name")
+  }
+
+  owner = throwdown.baristas.keys().first_where(other_id => {
+    other_id != barista_id
+      and throwdown.baristas[other_id].former_names.any(former => names.are_same(former, name))
+  })
+
+  if owner is some(id) {
+    reason = "{throwdown.name_of(id)} has gone by that name, so it stays theirs. Add an initial."
+    fail calls.invalid(reason, field: "name")
   }
 }
 
@@ -140,7 +169,7 @@ fn sign_up_refusal(throwdown: Throwdown) -> Text? {
 
 fn removal_refusal(throwdown: Throwdown, barista_id: Str) -> Text? {
   if throwdown.champion() is not none { return is_final }
-  if throwdown.pours(barista_id) > 0 or throwdown.is_at_machine(barista_id) {
+  if throwdown.has_been_drawn(barista_id) {
     return "They've already been drawn. You can withdraw them instead."
   }
 

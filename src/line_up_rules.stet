@@ -17,10 +17,9 @@ pub fn keeps_names_apart(was: Throwdown?, now: Throwdown?) -> Bool {
 // The host is told the sides by name, and the winner is announced by name.
 pub fn keeps_names_at_machine(was: Throwdown?, now: Throwdown?) -> Bool {
   (some(earlier), some(later)) = (was, now) else return true
-  duel = earlier.duel else return true
-  [duel.first[..], duel.second].all(
-    id => later.baristas.get(id)?.profile.name == earlier.baristas.get(id)?.profile.name
-  )
+  earlier.baristas.all((id, barista) => {
+    not earlier.is_at_machine(id) or later.baristas.get(id)?.profile.name == barista.profile.name
+  })
 }
 
 // Each name that a barista has from their first draw on is either still theirs or a former one.

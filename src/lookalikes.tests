@@ -64,6 +64,26 @@ test "a host is told when a name is taken, however it's typed" (seed: Int) with 
   })
 }
 
+test "a former name stays taken, however it's typed" (seed: Int) with scenarios {
+  set_time_limit(2m)
+  play(() => {
+    var rng = random.new(seed)
+    evening = Evening.prepare(["Ada", "Ben"])
+    (host, id, ada) = (evening.host, evening.id, evening.row_of("Ada").id)
+    evening.play_duel(1)
+    var profile = Profile { name: "Ada" }
+    for name in names.map(it => retyped(it, edit rng)) + ["Adah"] {
+      profile = host.send(Server.baristas.rename(id, ada, Edit.of(profile, Profile { name })))
+    }
+
+    for name in names {
+      expect host.send(Server.baristas.sign_up(id, Profile {
+        name: retyped(name, edit rng),
+      })) fails e and e.message.contains("Adah has gone by that name")
+    }
+  })
+}
+
 test "a pattern that's put back keeps its attempts, however it's typed" (seed: Int) with scenarios {
   set_time_limit(2m)
   play(() => {

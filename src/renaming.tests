@@ -1,6 +1,7 @@
 // A host places the cups by name, and the room follows the lives by name. So once a barista has
 // been drawn, a name can't pass from them to anyone else.
 import calls { Edit }
+import tasks
 import test_tabs { css }
 import server/scenarios { anonymous, kill, start }
 import ../share/contest { Side }
@@ -103,6 +104,32 @@ test "baristas who have never been drawn can swap names, and keep none" {
     rename(evening, "X", "Di")
     sign_up(evening, "X")
     expect evening.row_of("Di").id == cy and evening.board().standings.size == 5
+  })
+}
+
+test "of a renaming and a draw that race, the winner is whom the desk named" {
+  play(() => {
+    evening = Evening.prepare(["Ada", "Ben"])
+    (host, id, ada) = (evening.host, evening.id, evening.row_of("Ada").id)
+    renaming =
+      Server.baristas.rename(id, ada, Edit.of(Profile { name: "Ada" }, Profile { name: "X" }))
+    delays = each([0ms, 0ms], [0ms, 1s], [1s, 0ms])
+    simulate(only: [], () => {
+      told = tasks.map_index(2, i => {
+        _ = tasks.sleep(delays[i])
+        if i == 0 {
+          return if host.post_call(renaming).status() == 200 { "X" } else { "Ada" }
+        }
+
+        evening.draw_and_open()
+        placing = evening.placing()
+        if placing.left == "Ben" { placing.right } else { placing.left }
+      })
+
+      cup: Side = if evening.placing().left == "Ben" { :right } else { :left }
+      evening.vote(1, [cup, cup, cup])
+      expect told[0] == told[1] and evening.board().latest?.winner == told[1]
+    })
   })
 }
 

@@ -111,6 +111,8 @@ pub fn Throwdown.is_standing(self, id: Str) -> Bool {
 
 pub fn Throwdown.is_at_machine(self, id: Str) -> Bool { @duel is some(duel) and duel.has(id) }
 
+pub fn Throwdown.has_been_drawn(self, id: Str) -> Bool { @pours(id) > 0 or @is_at_machine(id) }
+
 // Whether this judge has voted in the duel that's on.
 pub fn Throwdown.has_vote_by(self, judge: Str) -> Bool {
   @duel is some(duel) and duel.has_vote_by(judge)

@@ -25,7 +25,10 @@ pub fn outlasts_renaming(
   var after = copy db, tx = copy renamer
 
   // allow(lost-edit): the copies are only looked at.
-  _ = baristas.rename(host, edit after, edit tx, id, barista, change) catch _ { return proof_only(true) }
+  _ = baristas.rename(host, edit after, edit tx, id, barista, change) catch _ {
+    return proof_only(true)
+  }
+
   later = duels.desk(host, after, id) catch _ { return proof_only(false) }
   proof_only(later.placing == earlier.placing)
 }
