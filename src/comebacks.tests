@@ -1,0 +1,96 @@
+// A barista who withdraws can come back, but only until someone is knocked out.
+import test_tabs { css }
+import server/scenarios { kill, start, wait }
+import ../share/contest { Side }
+import ./baristas
+import ./duels
+import ./evening { Evening }
+import ./main { play }
+
+with scenarios, test_tabs
+
+const too_late = "They missed a knockout, so they can't come back."
+
+fn withdraw(evening: Evening, name: Str) {
+  evening.host.send(Server.baristas.withdraw(evening.id, evening.row_of(name).id, false))
+}
+
+fn bring_back(evening: Evening, name: Str) {
+  evening.host.send(Server.baristas.bring_back(evening.id, evening.row_of(name).id))
+}
+
+// `name` loses the next duel if they're drawn, and otherwise whoever has more lives does.
+fn play_against(evening: Evening, name: Str, is_judged: Bool = false) {
+  (host, id, number) = (evening.host, evening.id, (evening.board().latest?.number else 0) + 1)
+  host.send(Server.duels.draw(id, number))
+  pair = (evening.board().duel else never).baristas
+  loser = pair.max_by(row => (row.name == name, row.lives)) else never
+  if is_judged {
+    host.send(Server.duels.open_voting(id, number))
+    cup: Side = if evening.placing().left == loser.name { :right } else { :left }
+    evening.vote(number, [cup, cup, cup])
+  } else {
+    host.send(Server.duels.forfeit(id, number, loser.id))
+  }
+}
+
+fn knock_out(evening: Evening, name: Str, is_judged: Bool = false) {
+  while evening.row_of(name).lives > 0 { play_against(evening, name, is_judged) }
+}
+
+test "someone who sat out a knockout stays out, and takes nobody's place" {
+  play(() => {
+    evening = Evening.prepare(["Ada", "Ben", "Cy", "Di"])
+    withdraw(evening, "Di")
+    knock_out(evening, "Ada", is_judged: each(false, true))
+    expect evening.row_of("Ada").place == 3
+    expect bring_back(evening, "Di") fails e and e.message == too_late
+
+    withdraw(evening, "Di")
+    expect bring_back(evening, "Di") fails e and e.message == too_late
+    kill()
+    start([])
+    expect bring_back(evening, "Di") fails e and e.message == too_late
+    expect evening.row_of("Ada").place == 3 and evening.row_of("Di").place is none
+  })
+}
+
+test "a withdrawal late in the evening can be undone until the next knockout" {
+  play(() => {
+    evening = Evening.prepare(["Ada", "Ben", "Cy", "Di", "Ed"])
+    knock_out(evening, "Ada")
+    lives = evening.row_of("Di").lives
+    withdraw(evening, "Di")
+    play_against(evening, "nobody")
+    expect evening.board().standings.count(row => row.status is :out) == 1
+
+    bring_back(evening, "Di")
+    expect evening.row_of("Di").lives == lives and evening.row_of("Di").status is :waiting
+    expect evening.row_of("Ada").place == 5
+
+    withdraw(evening, "Di")
+    knock_out(evening, "Ben")
+    expect bring_back(evening, "Di") fails e and e.message == too_late
+  })
+}
+
+test "the host is told of the limit, and the line-up says when it has passed" {
+  play(() => {
+    evening = Evening.prepare(["Ada", "Ben", "Cy", "Di"])
+    tab = evening.host.open_tab(evening.address("lineup"))
+    tab.click("Change Di")
+    tab.click("Withdraw…")
+    expect tab.has_text(css("dialog"), "You can bring them back only until the next knockout.")
+    tab.click("Withdraw")
+    tab.click("Change Di")
+    expect tab.is_visible("Bring back") and not tab.is_visible(too_late)
+    tab.press("escape")
+
+    knock_out(evening, "Ada")
+    wait(3s)
+    expect tab.has_text(css("li", showing: "Di"), too_late)
+    expect tab.count(css("li"), showing: too_late) == 1
+    tab.click("Change Di")
+    expect tab.texts(css("[role=menuitem]")) == ["Rename", "Remove"]
+  })
+}
