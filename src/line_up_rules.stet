@@ -52,6 +52,25 @@ pub fn closes_sign_up(was: Throwdown?, now: Throwdown?) -> Bool {
     or earlier.baristas.all((id, _) => earlier.lives(id) > 0)
 }
 
+// A result that takes a last life is missed by just those who are withdrawn, and any other by nobody.
+pub fn records_missed_knockouts(was: Throwdown?, now: Throwdown?) -> Bool {
+  (some(earlier), some(later)) = (was, now) else return true
+  added = later.results.get(earlier.results.size) else return true
+  is_knockout = later.lives(added.loser) <= 0
+  earlier.baristas.all((id, barista) => {
+    earlier.has_missed_knockout(id) or added.missed_by.has(id) == (is_knockout and barista.is_withdrawn)
+  })
+}
+
+// Results are never changed, so a missed knockout stays missed.
+pub fn bars_late_comebacks(was: Throwdown?, now: Throwdown?) -> Bool {
+  (some(earlier), some(later)) = (was, now) else return true
+  earlier.baristas.all((id, barista) => {
+    is_back = barista.is_withdrawn and later.baristas.get(id)?.is_withdrawn == false
+    not is_back or later.results.all(past => not past.missed_by.has(id))
+  })
+}
+
 // Neither of a duel's baristas is withdrawn from it, and nor is a judge who has voted.
 pub fn keeps_duel_whole(was: Throwdown?, now: Throwdown?) -> Bool {
   (some(earlier), some(later)) = (was, now) else return true

@@ -38,6 +38,8 @@ data Entrant {
   lives: Int = 3,
   poured: List<Text> = [],
   is_withdrawn: Bool = false,
+  knockouts_seen: Int = 0,  // how many there had been when they withdrew
+  place: Int? = none,       // the one that they were given as they were knocked out
 }
 
 data Win { winner: Text, loser: Text, pattern: Text }
@@ -64,6 +66,7 @@ fn Tally.still_in(self) -> List<Entrant> {
   @entrants.filter(it => it.lives > 0 and not it.is_withdrawn)
 }
 
+fn Tally.knockouts(self) -> Int { @entrants.count(it => it.lives == 0) }
 fn Tally.is_won(self) -> Bool { not @results.is_empty() and @still_in().size == 1 }
 fn Tally.is_pouring(self, name: Str) -> Bool { @bout?.left == name or @bout?.right == name }
 fn Tally.has_voted(self, judge: Int) -> Bool { @bout?.votes.has(judge) == true }
@@ -83,6 +86,10 @@ fn Tally.may_come_or_go(self, name: Str) -> Bool {
   not @is_won() and not @is_pouring(name) and (@entrant(name)?.lives else 0) > 0
 }
 
+fn Tally.is_too_late(self, entrant: Entrant) -> Bool {
+  entrant.is_withdrawn and @knockouts() > entrant.knockouts_seen
+}
+
 fn Tally.allows(self, request: Request) -> Bool {
   match request {
     :sign_up(name) => not @is_won() and @entrants.all(it => it.lives > 0) and @is_free(name)
@@ -94,7 +101,7 @@ fn Tally.allows(self, request: Request) -> Bool {
       and not @is_runner_up(name)
       and @entrant(name)?.poured.is_empty() != false
     :withdraw(name, was_warned) => @may_come_or_go(name) and (was_warned or not @is_runner_up(name))
-    :bring_back(name) => @may_come_or_go(name)
+    :bring_back(name) => @may_come_or_go(name) and not @is_too_late(@entrant(name) else never)
     :add_pattern(pattern) => not @patterns.has(pattern.lower_ascii())
     :remove_pattern(_) => true
     :seat(judge) => @panel.has(judge) or @panel.size < 3
@@ -113,8 +120,13 @@ fn Tally.follow(edit self, request: Request, evening: Evening) {
     :change_cafe(_) => {}
     :rename(name, new_name) => @rename(name, new_name)
     :remove(name) => @entrants.retain(it => it.name != name)
-    :withdraw(name, _) | :bring_back(name) => for edit entrant in @entrants {
-      if entrant.name == name { entrant.is_withdrawn = request is :withdraw(_, _) }
+    :withdraw(name, _) | :bring_back(name) => {
+      knockouts = @knockouts()
+      for edit entrant in @entrants {
+        if entrant.name != name { continue }
+        if not entrant.is_withdrawn { entrant.knockouts_seen = knockouts }
+        entrant.is_withdrawn = request is :withdraw(_, _)
+      }
     }
     :add_pattern(pattern) => @patterns.push(pattern.lower_ascii())
     :remove_pattern(pattern) => @patterns.retain(it => it != pattern.lower_ascii())
@@ -172,9 +184,11 @@ fn Tally.end_bout(edit self, loser: Str) {
   bout = @bout.take() else never
   winner = if loser == bout.left { bout.right } else { bout.left }
   @results.push(Win { winner, loser, pattern: bout.pattern })
+  last_place = @still_in().size
   for edit entrant in @entrants {
     if entrant.name == winner or entrant.name == loser { entrant.poured.push(bout.pattern) }
     if entrant.name == loser { entrant.lives -= 1 }
+    if entrant.name == loser and entrant.lives == 0 { entrant.place = last_place }
   }
 }
 
@@ -190,6 +204,13 @@ fn Tally.expect_shown(self, evening: Evening) {
   expect shown.duel?.is_voting_open == @bout?.is_open
   if @bout is some(bout) {
     expect evening.placing().left == bout.left and evening.placing().right == bout.right
+  }
+
+  // The harm to avoid: someone who is out drops below the place that they earned.
+  for row in shown.standings {
+    if @entrant(row.name)?.place is some(earned) {
+      expect row.place is some(place) and place <= earned
+    }
   }
 
   outcomes = anonymous().send(Server.board.results(evening.id)).reversed()

@@ -114,6 +114,20 @@ pub State is saved_state.Stored {
     kept_sign_up = tx.keeps_rule("sign-up closes at the first knockout", sign_up)
     proved require kept_sign_up
 
+    missed = throwdowns.all_changes(
+      before.throwdowns,
+      (_, was, now) => line_up_rules.records_missed_knockouts(was, now),
+    )
+    kept_missed = tx.keeps_rule("a knockout records who missed it", missed)
+    proved require kept_missed
+
+    comebacks = throwdowns.all_changes(
+      before.throwdowns,
+      (_, was, now) => line_up_rules.bars_late_comebacks(was, now),
+    )
+    kept_comebacks = tx.keeps_rule("nobody comes back after missing a knockout", comebacks)
+    proved require kept_comebacks
+
     whole = throwdowns.all_changes(
       before.throwdowns,
       (_, was, now) => line_up_rules.keeps_duel_whole(was, now),

@@ -209,6 +209,34 @@ test "sign-up closes at the first knockout" {
   expect may_become(played, with_barista(played, "cy", "Cyrus"))
 }
 
+// Di has withdrawn, and Ben has lost this many duels.
+fn without_di(losses: Int) -> Throwdown {
+  var played = with_barista(march(), "di", "di", is_withdrawn: true)
+  for _ in 0..losses { beat(edit played, "ada", "ben") }
+  played
+}
+
+fn with_ben_beaten(throwdown: Throwdown, missed_by: List<Text>) -> Throwdown {
+  var played = copy throwdown
+  played.results.push(Result { winner: "ada", loser: "ben", pattern: "Heart", missed_by })
+  played
+}
+
+test "a knockout records who missed it" {
+  (losses, ids) = (each(1, 2), each("", "di", "cy", "cy di"))
+  (saved, missed_by) = (without_di(losses), ids.words().list().map(id => Text(id)))
+  is_right = ids == if losses == 2 { "di" } else { "" }
+  expect rule_against(drawing(saved, "ada", "ben", "Heart"), with_ben_beaten(saved, missed_by))
+    == if is_right { none } else { some("a knockout records who missed it") }
+}
+
+test "nobody comes back after missing a knockout" {
+  (missed, left_later) = (with_ben_beaten(without_di(2), ["di"]), without_di(3))
+  expect rule_against(missed, with_barista(missed, "di", "di"))
+    == "nobody comes back after missing a knockout"
+  expect may_become(left_later, with_barista(left_later, "di", "di"))
+}
+
 test "nobody is taken out of a duel" {
   (name, rule) = (each("ada", "ben"), "nobody is taken out of a duel")
   expect rule_against(during(0), with_barista(during(0), name, name, is_withdrawn: true)) == rule

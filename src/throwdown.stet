@@ -47,6 +47,9 @@ pub data Result {
   loser: Text,
   pattern: Pattern,
   scorecard: Scorecard? = none,  // none if the loser forfeited
+
+  // For a knockout, the ids of those who were withdrawn at the time and hadn't missed one before.
+  missed_by: List<Text> = [],
 } where winner != loser
 
 pub data Throwdown {
@@ -112,6 +115,10 @@ pub fn Throwdown.is_standing(self, id: Str) -> Bool {
 pub fn Throwdown.is_at_machine(self, id: Str) -> Bool { @duel is some(duel) and duel.has(id) }
 
 pub fn Throwdown.has_been_drawn(self, id: Str) -> Bool { @pours(id) > 0 or @is_at_machine(id) }
+
+pub fn Throwdown.has_missed_knockout(self, id: Str) -> Bool {
+  @results.any(past => past.missed_by.has(id))
+}
 
 // Whether this judge has voted in the duel that's on.
 pub fn Throwdown.has_vote_by(self, judge: Str) -> Bool {
