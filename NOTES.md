@@ -1,16 +1,15 @@
 # Notes
 
 ## Open questions about the spec
-The brief is silent on these, so each has the answer that the app gives today. The first four let someone do harm, so please decide them before a contest that matters.
+The brief is silent on these, so each has the answer that the app gives today. The first three let someone do harm, so please decide them before a contest that matters.
 - **May any host take over, or delete, someone else's throwdown?** Yes. Anyone with the role of host who isn't judging it can join its hosts unasked, and can't be taken off. They then see the sides, and can delete it for good, even mid-duel or once it's won. Instead, its hosts or an admin could have to let them in, and one with results could be kept.
-- **May someone sit out and come back?** Yes, with all the lives that they left with, even after others have been knocked out, who then each drop a place. They're drawn until they've caught up on pours. Instead, coming back could close with sign-up.
 - **Is a host trusted with the panel?** Yes. Knowing the sides, they can replace any judge who hasn't voted yet, even with a second account of their own. Instead, a change in the middle of a duel could need an admin, or be shown in the results.
 - **May a host disable a judge of someone else's throwdown?** Yes. Every host sees each account's address and can disable any member, which holds up that throwdown until the judge is replaced or enabled. Instead, only admins could.
 - **Can someone sign up late?** Yes, until the first barista is knocked out. A latecomer has three lives and no pours, so is drawn until they've caught up.
 - **What if only one barista has poured least?** They're drawn, against one of those who have poured next least.
 - **What has a pair "attempted least"?** The pattern for which the two baristas' own attempts add up to the least, whoever they poured against.
 - **What if a barista doesn't show up, or spills?** The host records a forfeit before the vote opens. It costs that barista one life, and counts as a pour for both. A duel can't be called off or drawn again.
-- **What if a barista goes home?** The host withdraws them. They keep their lives but aren't drawn, and can be brought back until there's a champion.
+- **What if a barista goes home?** The host withdraws them. They keep their lives but aren't drawn, and can be brought back until the next knockout, unless there's a champion.
 - **Can a barista be a judge?** Baristas are names on a list, and have no accounts, so the app can't tell. That's up to the host.
 
 ## Rules that must always hold
@@ -33,6 +32,7 @@ The brief is silent on these, so each has the answer that the app gives today. T
 9. A duel's pattern is one that the pair has attempted least, and its result counts as an attempt at that pattern for both.
 10. Only one duel of a throwdown is on at a time. Its draw and its result are never changed.
 11. The barista named on the desk for the winning cup is the one announced as the winner, and a drawn barista's name never passes to another.
+12. Nobody comes back after missing a knockout.
 
 ## Other rules
 - The draw takes one barista by chance from those who have poured least. Ties for their opponent go first to whoever has met them least, and then to chance. So a rematch can come up while two others who tie haven't met. The sides are a separate coin toss.
@@ -41,6 +41,7 @@ The brief is silent on these, so each has the answer that the app gives today. T
 - A judge can be replaced at any time, unless they've voted in the duel that's on.
 - The last barista standing after at least one duel is the champion. After that, nobody can be signed up, removed, withdrawn or brought back. A host is warned before a withdrawal that would leave a champion.
 - A barista who has been drawn can be renamed or withdrawn, but not removed. One who is at the machine can't be withdrawn.
+- A barista can be brought back only if nobody has been knocked out since they withdrew, and withdrawing them again doesn't give them longer. The host is told of this on withdrawing someone. Once it's too late, the line-up says so, and doesn't offer it. In a throwdown that was saved before this rule, anyone who was already withdrawn has until its next knockout.
 - A barista's name can't be changed while they're at the machine, even in its case. Their café can be changed at any time. Earlier results show their latest name.
 - Every name that a barista has had since they were first drawn stays theirs, even once they're out or withdrawn. Nobody else in that throwdown can sign up with it or be renamed to it, but they can take it back. In a throwdown that was saved before this rule, only the names that it had then are known.
 - A name that's refused has the reason beside it.

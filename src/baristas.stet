@@ -13,6 +13,7 @@ pub data Entrant {
   may_remove: Bool,
   may_withdraw: Bool,          // or be brought back
   would_leave_champion: Bool,  // if they withdrew
+  why_too_late: Text?,         // to bring them back
 }
 
 pub data Entrants {
@@ -28,8 +29,10 @@ export query list(staff: Staff, db: State, id: Text) -> Entrants {
       profile: barista.profile,
       is_withdrawn: barista.is_withdrawn,
       may_remove: removal_refusal(throwdown, barista_id) is none,
-      may_withdraw: withdrawal_refusal(throwdown, barista_id) is none,
+      may_withdraw: withdrawal_refusal(throwdown, barista_id) is none
+        and comeback_refusal(throwdown, barista_id) is none,
       would_leave_champion: would_leave_champion(throwdown, barista_id),
+      why_too_late: comeback_refusal(throwdown, barista_id),
     }),
     why_closed: sign_up_refusal(throwdown),
   }
@@ -97,6 +100,18 @@ export mutation withdraw(
 }
 
 export mutation bring_back(staff: Staff, edit db: State, edit tx: Tx, id: Text, barista_id: Text) {
+  // Until there's a champion, a mistaken withdrawal can be undone just if no knockout was missed.
+  claim if (old db).throwdowns.row(id) is some(earlier)
+      and earlier.hosts.has((old tx).user_id)
+      and earlier.baristas.get(barista_id)?.is_withdrawn == true
+      and earlier.lives(barista_id) > 0
+      and not earlier.is_at_machine(barista_id)
+      and earlier.champion() is none {
+    succeeds == earlier.results.all(past => not past.missed_by.has(barista_id))
+  }
+
+  claim if succeeds { db.throwdowns.row(id)?.is_standing(barista_id) == true }
+
   access.change_as_host(
     edit db,
     staff,
@@ -109,6 +124,10 @@ export mutation bring_back(staff: Staff, edit db: State, edit tx: Tx, id: Text, 
 fn set_withdrawn(edit throwdown: Throwdown, barista_id: Str, is_withdrawn: Bool) {
   barista = signed_up(throwdown, barista_id)
   if withdrawal_refusal(throwdown, barista_id) is some(reason) { fail calls.invalid(reason) }
+  if not is_withdrawn and comeback_refusal(throwdown, barista_id) is some(reason) {
+    fail calls.invalid(reason)
+  }
+
   throwdown.baristas[barista_id] = Barista { ..barista, is_withdrawn }
 }
 
@@ -185,6 +204,14 @@ fn withdrawal_refusal(throwdown: Throwdown, barista_id: Str) -> Text? {
   if throwdown.lives(barista_id) <= 0 { return "They're already out." }
   if throwdown.is_at_machine(barista_id) {
     return "They're at the machine. Finish that duel first."
+  }
+
+  none
+}
+
+fn comeback_refusal(throwdown: Throwdown, barista_id: Str) -> Text? {
+  if throwdown.has_missed_knockout(barista_id) {
+    return "They missed a knockout, so they can't come back."
   }
 
   none

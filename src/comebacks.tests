@@ -1,11 +1,14 @@
 // A barista who withdraws can come back, but only until someone is knocked out.
+import tasks
 import test_tabs { css }
 import server/scenarios { kill, start, wait }
 import ../share/contest { Side }
+import ./ballot
 import ./baristas
 import ./duels
 import ./evening { Evening }
 import ./main { play }
+import ./throwdown { Profile }
 
 with scenarios, test_tabs
 
@@ -71,6 +74,36 @@ test "a withdrawal late in the evening can be undone until the next knockout" {
     withdraw(evening, "Di")
     knock_out(evening, "Ben")
     expect bring_back(evening, "Di") fails e and e.message == too_late
+  })
+}
+
+test "a comeback that races the last vote of a knockout is either in time or refused" {
+  play(() => {
+    evening = Evening.prepare(["Ada", "Ben"])
+    (host, id) = (evening.host, evening.id)
+    for number in 1..=2 { evening.play_duel(number) }
+    evening.draw_and_open(3)
+    cup: Side = if evening.placing().left == "Ada" { :left } else { :right }
+    evening.vote(3, [cup, cup])
+    for name in ["Cy", "Di"] { host.send(Server.baristas.sign_up(id, Profile { name })) }
+    withdraw(evening, "Di")
+    calls = [
+      host.new_call(Server.baristas.bring_back(id, evening.row_of("Di").id)),
+      evening.judges[2].new_call(Server.ballot.vote(id, 3, cup)),
+    ]
+
+    delays = each([0ms, 0ms], [0ms, 1s], [1s, 0ms])
+    simulate(only: [], () => {
+      [comeback, vote] = tasks.map_index(2, i => {
+        _ = tasks.sleep(delays[i])
+        calls[i].send()
+      }) else never
+
+      is_back = comeback.status() == 200
+      expect vote.status() == 200 and (is_back or comeback.contains(too_late))
+      expect delays[0] == delays[1] or is_back == (delays[0] < delays[1])
+      expect evening.row_of("Ben").place == if is_back { 4 } else { 3 }
+    })
   })
 }
 

@@ -91,6 +91,11 @@ pub fn forfeit(edit throwdown: Throwdown, number: Int, barista: Str) {
 
 fn finish(edit throwdown: Throwdown, duel: Duel, loser: Str, scorecard: Scorecard?) {
   winner = if loser == duel.first { duel.second } else { duel.first }
+  is_knockout = throwdown.lives(loser) <= 1
+  missed_by = throwdown.baristas.keys().filter(id => {
+    is_knockout and throwdown.baristas[id].is_withdrawn and not throwdown.has_missed_knockout(id)
+  })
+
   throwdown.duel = none
-  throwdown.results.push(Result { winner, loser, pattern: duel.pattern, scorecard })
+  throwdown.results.push(Result { winner, loser, pattern: duel.pattern, scorecard, missed_by })
 }

@@ -52,13 +52,14 @@ pub fn closes_sign_up(was: Throwdown?, now: Throwdown?) -> Bool {
     or earlier.baristas.all((id, _) => earlier.lives(id) > 0)
 }
 
-// A result that takes a last life is missed by just those who are withdrawn, and any other by nobody.
+// A knockout is missed by just those who are withdrawn, and any other result by nobody.
 pub fn records_missed_knockouts(was: Throwdown?, now: Throwdown?) -> Bool {
   (some(earlier), some(later)) = (was, now) else return true
   added = later.results.get(earlier.results.size) else return true
   is_knockout = later.lives(added.loser) <= 0
   earlier.baristas.all((id, barista) => {
-    earlier.has_missed_knockout(id) or added.missed_by.has(id) == (is_knockout and barista.is_withdrawn)
+    earlier.has_missed_knockout(id)
+      or added.missed_by.has(id) == (is_knockout and barista.is_withdrawn)
   })
 }
 

@@ -60,7 +60,7 @@ view EntrantRow(id: Text, entrant: Entrant) {
     detail = if is_warned {
       "That leaves one barista standing, who becomes the champion. It can't be undone."
     } else {
-      "They won't be drawn again, unless you bring them back."
+      "They won't be drawn again. You can bring them back only until the next knockout."
     }
 
     if await dialog.confirm("Withdraw {@name}?", detail: detail, accept: "Withdraw") {
@@ -69,7 +69,11 @@ view EntrantRow(id: Text, entrant: Entrant) {
   }
 
   <li>
-    <div><span class="name">{@name}</span><small>{entrant.profile.cafe}</small></div>
+    <div>
+      <span class="name">{@name}</span>
+      <small>{entrant.profile.cafe}</small>
+      if entrant.why_too_late is some(reason) { <small>{reason}</small> }
+    </div>
     if entrant.is_withdrawn { <span class="badge">"Withdrawn"</span> }
     <menus.Menu class="ghost icon" aria-label="Change {@name}">
       view label() { <Icon name={icons.ellipsis}/> }
