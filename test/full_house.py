@@ -15,6 +15,7 @@ import urllib.error
 import urllib.request
 from collections import Counter
 from concurrent.futures import ThreadPoolExecutor
+from contextlib import contextmanager
 
 BARISTAS = [f"Barista {number}" for number in range(64)]
 PATTERNS = ["Heart", "Tulip", "Rosetta"]
@@ -111,12 +112,21 @@ def watch(throwdown, is_over):
     return slowest
 
 
-def main():
+@contextmanager
+def running_server():
     settings = {"ADMIN_EMAIL": "admin@example.com", "ADMIN_PASSWORD": PASSWORD, "SMTP": "log"}
     with open("server.log", "w") as log:
         server = subprocess.Popen([os.environ["PROGRAM"]], env=os.environ | settings, stdout=log, stderr=log)
     try:
         wait_for_log("listening on")
+        yield
+    finally:
+        server.terminate()
+        server.wait()
+
+
+def main():
+    with running_server():
         host, is_over = Person("admin"), threading.Event()
         throwdown, judges = prepare(host)
         with ThreadPoolExecutor(SPECTATORS + 6) as pool:
@@ -126,9 +136,7 @@ def main():
             finally:
                 is_over.set()
         print(f"{duels} duels. The slowest board took {max(it.result() for it in crowd):.3f} s.")
-    finally:
-        server.terminate()
-        server.wait()
 
 
-main()
+if __name__ == "__main__":
+    main()
