@@ -3,6 +3,7 @@ import time
 import server/scenarios { anonymous }
 import ./account { joined, signed_in }
 import ./baristas
+import ./duels
 import ./evening { Evening }
 import ./main { play }
 import ./people { invited }
@@ -87,6 +88,34 @@ test "a throwdown isn't deleted by another host, or from a screen that missed it
     expect invited("bo", :host).0.send(deleting) fails e and e.kind is :forbidden
     evening.draw_and_open()
     expect evening.host.send(deleting) fails e and e.code == "changed_elsewhere"
+  })
+}
+
+test "a host who joined someone else's throwdown can't delete it, unless they're an admin"
+    with scenarios, test_tabs {
+  play(() => {
+    ((hal, _), (lou, _), admin) = (invited("hal", :host), invited("lou", :host), signed_in("admin"))
+    evening =
+      Evening { ..Evening.prepare([], ["jo", "kit", "max"]), host: hal }.another(["Ada", "Ben"])
+    lou.send(Server.throwdowns.join_hosts(evening.id))
+    lou.send(Server.duels.draw(evening.id, 1))
+    shown = evening.board()
+    deleting = Server.throwdowns.delete(Seen.of(lou.send(Server.throwdowns.summary(evening.id))))
+    expect lou.send(deleting) fails e
+      and e.kind is :forbidden
+      and e.message == "Only the host who started this throwdown, or an admin, can delete it."
+
+    // An admin has to join its hosts first.
+    expect admin.send(deleting) fails e and e.kind is :forbidden
+    expect evening.board() == shown
+    lous_tab = lou.open_tab(evening.address("lineup"))
+    expect lous_tab.is_visible("Save details") and not lous_tab.is_visible("Delete…")
+
+    admin.send(Server.throwdowns.join_hosts(evening.id))
+    tab = (if each(false, true) { admin } else { evening.host }).open_tab(evening.address("lineup"))
+    tab.click("Delete…")
+    tab.click("Delete for good")
+    expect evening.board() fails e and e.kind is :not_found
   })
 }
 
