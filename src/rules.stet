@@ -18,6 +18,18 @@ pub fn is_by_its_host(was: Throwdown?, now: Throwdown?, user_id: Str, is_host: B
   is_host and later.hosts.has(user_id) and later == Throwdown { ..earlier, hosts: later.hosts }
 }
 
+// Whoever starts a throwdown is the first of its hosts, and stays so.
+pub fn remembers_starter(was: Throwdown?, now: Throwdown?, user_id: Str) -> Bool {
+  later = now else return true
+  earlier = was else return later.hosts.first() == user_id
+  earlier.hosts.is_empty() or later.hosts.first() == earlier.hosts.first()
+}
+
+pub fn limits_deleting(was: Throwdown?, now: Throwdown?, user_id: Str, is_admin: Bool) -> Bool {
+  (some(earlier), none) = (was, now) else return true
+  earlier.hosts.first() == user_id or is_admin
+}
+
 // A host may have seen the sides, so they're never forgotten.
 pub fn keeps_hosts_off_panel(was: Throwdown?, now: Throwdown?) -> Bool {
   later = now else return true

@@ -68,6 +68,20 @@ pub State is saved_state.Stored {
     kept_panel = tx.keeps_rule("nobody who has hosted a throwdown can judge it", panel)
     proved require kept_panel
 
+    starter = throwdowns.all_changes(
+      before.throwdowns,
+      (_, was, now) => rules.remembers_starter(was, now, tx.user_id),
+    )
+    kept_starter = tx.keeps_rule("whoever started a throwdown stays its first host", starter)
+    proved require kept_starter
+
+    deletes = throwdowns.all_changes(
+      before.throwdowns,
+      (_, was, now) => rules.limits_deleting(was, now, tx.user_id, tx.role >= Role.admin.rank()),
+    )
+    kept_deletes = tx.keeps_rule("only its starter or an admin can delete a throwdown", deletes)
+    proved require kept_deletes
+
     draws = throwdowns.all_changes(before.throwdowns, (_, was, now) => rules.draws_fairly(was, now))
     kept_draws = tx.keeps_rule("every draw is fair, and is final", draws)
     proved require kept_draws

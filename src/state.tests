@@ -81,6 +81,28 @@ test "nobody who has hosted a throwdown can judge it" {
     ..march(),
     hosts: ["bo"],
   }))
+
+  expect not may_become(hosted_by(["hana", "bo"]), march())
+}
+
+fn hosted_by(hosts: List<Text>) -> Throwdown { Throwdown { ..march(), hosts } }
+
+test "whoever started a throwdown stays its first host" {
+  rule = "whoever started a throwdown stays its first host"
+  saved = each(march(), hosted_by(["hana", "bo"]))
+  expect first_broken_rule("bo", :host, saved, db => db.throwdowns.put("march", hosted_by([
+    "bo", "hana",
+  ]))) == rule
+
+  started = Throwdown { ..contest_of([]), hosts: ["hana", "bo"] }
+  expect first_broken_rule("bo", :host, saved, db => db.throwdowns.put("april", started)) == rule
+}
+
+test "only its starter or an admin can delete a throwdown" {
+  (user_id, role) = (each("hana", "bo", "outsider"), each(Role.member, Role.host, Role.admin))
+  may_delete = (user_id == "hana" and role is not :member) or (user_id == "bo" and role is :admin)
+  expect is_allowed(user_id, role, hosted_by(["hana", "bo"]), db => db.throwdowns.remove("march"))
+    == may_delete
 }
 
 test "the cups don't change sides during a duel" {

@@ -54,7 +54,7 @@ pub data Result {
 
 pub data Throwdown {
   details: Details,
-  hosts: List<Text>,  // the account ids of everyone who has ever hosted it
+  hosts: List<Text>,  // the account ids of all who have ever hosted it, with its starter first
   judges: List<Text> where it.size <= panel_size = [],  // account ids
   baristas: Map<Text, Barista> = Map(),  // by id, in the order that they signed up
   patterns: List<Pattern> = ["Heart", "Tulip", "Rosetta"],
