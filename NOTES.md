@@ -1,8 +1,7 @@
 # Notes
 
 ## Open questions about the spec
-The brief is silent on these, so each has the answer that the app gives today. The first three let someone do harm, so please decide them before a contest that matters.
-- **May any host take over, or delete, someone else's throwdown?** Yes. Anyone with the role of host who isn't judging it can join its hosts unasked, and can't be taken off. They then see the sides, and can delete it for good, even mid-duel or once it's won. Instead, its hosts or an admin could have to let them in, and one with results could be kept.
+The brief is silent on these, so each has the answer that the app gives today. The first two let someone do harm, so please decide them before a contest that matters.
 - **Is a host trusted with the panel?** Yes. Knowing the sides, they can replace any judge who hasn't voted yet, even with a second account of their own. Instead, a change in the middle of a duel could need an admin, or be shown in the results.
 - **May a host disable a judge of someone else's throwdown?** Yes. Every host sees each account's address and can disable any member, which holds up that throwdown until the judge is replaced or enabled. Instead, only admins could.
 - **Can someone sign up late?** Yes, until the first barista is knocked out. A latecomer has three lives and no pours, so is drawn until they've caught up.
@@ -19,6 +18,7 @@ The brief is silent on these, so each has the answer that the app gives today. T
 - **A judge** is someone with an account whom a host has put on a throwdown's panel. They vote once in each of its duels, as themselves.
 - **A host** can start a throwdown, or join the hosts of one that they aren't judging. Only its hosts can change its line-up, draw its duels and see whose cup goes where.
 - **An admin** is a host who can also give out roles.
+- Only the host who started a throwdown, or an admin who has joined its hosts, can delete it.
 
 ### The contest
 1. Judges aren't shown whose cup is on which side until all three have voted. Nor is anyone else but the throwdown's hosts.
@@ -52,4 +52,5 @@ The brief is silent on these, so each has the answer that the app gives today. T
 - The results show everyone how each judge voted, by name.
 - The big screen shrinks the baristas' tiles so that all of them fit without scrolling.
 - A throwdown's date is only a label, so it can be run on any day.
-- A host can delete a whole throwdown, such as a practice run. If someone else has just changed its details or its baristas, or drawn a duel, the host is told and has to ask again.
+- Any host who isn't judging a throwdown can join its hosts unasked, so that a colleague can take over. They can't be taken off.
+- A delete takes the whole throwdown for good, even mid-duel or once it's won. A host who may not delete it isn't offered that. If someone else has just changed its details or its baristas, or drawn a duel, the host is told and has to ask again.

@@ -17,7 +17,7 @@ The server also starts with no settings, but has no host until it's given those 
 - **Chance** (src/duels.stet). The sides are a coin toss and nothing else, and the draw's ties are settled from a second random number. What those two give is what's saved.
 - **The vote** (src/judging.stet, src/verdict.stet). The first two votes cost nothing. The third takes one life from the barista whom the host's desk put on the side that got fewer, and none from anyone else, and the board names them. No renaming changes whom the desk puts on each side. A forfeit takes one from the barista who forfeits.
 - **A duel can always go ahead.** Its host's draw goes through whenever it's the next one and there are two baristas still in, a pattern and three judges whose accounts haven't been disabled or deleted, and never otherwise. The host can then open the vote, or record a forfeit until it's open. While it's open, each judge on the panel gets a ballot and one vote, which is saved for the cup that they chose.
-- **Rules on every mutation** (src/rules.stet). None draws a barista who is out or has withdrawn, skips one who has poured less, or picks a pattern that the pair has attempted more than another. None redraws a duel, moves its cups, or closes its vote without three votes. None ends a duel with other than one result, between its two baristas, with its pattern, and won by the winning cup's barista if it was judged. None changes an earlier result or takes a fourth life. None adds a vote but the caller's own, as a judge on the panel while the vote is open, or changes one. Only a throwdown's hosts change its line-up or draw, and none of them can be put on its panel. A host can still delete a whole throwdown.
+- **Rules on every mutation** (src/rules.stet). None draws a barista who is out or has withdrawn, skips one who has poured less, or picks a pattern that the pair has attempted more than another. None redraws a duel, moves its cups, or closes its vote without three votes. None ends a duel with other than one result, between its two baristas, with its pattern, and won by the winning cup's barista if it was judged. None changes an earlier result or takes a fourth life. None adds a vote but the caller's own, as a judge on the panel while the vote is open, or changes one. Only a throwdown's hosts change its line-up or draw, and none of them can be put on its panel. None deletes a throwdown, unless the caller is one of its hosts, and either started it or is an admin.
 - **Nor does any upset the line-up** (src/line_up_rules.stet). None gives a barista a name that share/names.stet counts as another's, or as one that another has had since their first draw. None signs one up after a knockout, removes one who has been drawn, renames or withdraws one who is at the machine, or unseats a judge who has voted in the duel that's on. Each knockout records just who is withdrawn, and none of them is ever brought back. Anyone else who has withdrawn can be, until there's a champion. From then on, nobody joins, leaves or comes back, and no duel is drawn.
 - **The board is true** (src/board.stet, src/standings.stet). It lists each barista once, with their own name and lives, and says who is out, who is at the machine with which pattern, and who is champion. Each result has its duel's winner, loser, pattern and winning cup, and the lives that were left.
 - **Judging is blind** (src/secrecy.stet). The ballot, the board and the results are the same whichever side the cups of the duel that's on are on. So is the host's desk, for anyone who isn't one of that throwdown's hosts, and so is all that a vote answers or saves in a throwdown, unless it's the deciding one. The compiler checks that only the desk, a vote and the rules on each save can read the sides.

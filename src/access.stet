@@ -48,7 +48,20 @@ pub fn change_as_host<E>(
 }
 
 pub fn to_delete(db: State, _: Staff, tx: Tx, id: Str) -> Throwdown {
-  hosted_by(db, tx.user_id, id)
+  throwdown = hosted_by(db, tx.user_id, id)
+  if not is_starter_or_admin(throwdown, tx.user_id, tx.role) {
+    fail calls.forbidden("Only the host who started this throwdown, or an admin, can delete it.")
+  }
+
+  throwdown
+}
+
+pub fn may_delete(db: State, staff: Staff, id: Str) -> Bool {
+  is_starter_or_admin(to_host(db, staff, id), staff.id, staff.role)
+}
+
+fn is_starter_or_admin(throwdown: Throwdown, user_id: Str, rank: Int) -> Bool {
+  throwdown.hosts.first() == user_id or rank >= Role.admin.rank()
 }
 
 // The side that the duel's first barista has, which only a host may know before the result.

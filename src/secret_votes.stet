@@ -82,7 +82,8 @@ pub fn in_line_up(what_if: WhatIf, host: Staff, asked: Text) -> ProofOnly<Bool> 
   seating = what_if.reads_alike(db => panel.seating(host, db, asked))
   listed = what_if.reads_alike(db => patterns.list(host, db, asked))
   summary = what_if.reads_alike(db => throwdowns.summary(host, db, asked))
-  proof_only(entrants and seating and listed and summary)
+  may_delete = what_if.reads_alike(db => throwdowns.may_delete(host, db, asked))
+  proof_only(entrants and seating and listed and summary and may_delete)
 }
 
 pub fn in_list(what_if: WhatIf, user: User?) -> ProofOnly<Bool> fails nothing {

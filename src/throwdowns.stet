@@ -62,6 +62,10 @@ export mutation update(
   details
 }
 
+export query may_delete(staff: Staff, db: State, id: Text) -> Bool {
+  access.may_delete(db, staff, id)
+}
+
 // What a host is shown before they delete a throwdown.
 pub data Summary { id: Text, details: Details, baristas: List<Profile>, duels_drawn: Int }
 

@@ -7,7 +7,7 @@ import widgets/toasts
 import ../../src/throwdowns { Summary }
 import ./layout { Field }
 
-pub view DetailsCard(summary: Summary) {
+pub view DetailsCard(summary: Summary, may_delete: Bool) {
   var draft = Draft.of(summary.details)
   live decision = calls.deciding_on(summary)
 
@@ -25,26 +25,28 @@ pub view DetailsCard(summary: Summary) {
       <Field label="Date" type="date" value={edit @draft.date} required/>
       <div class="row">
         <button>"Save details"</button>
-        <button
-          type="button"
-          class="ghost danger end"
-          on.click={
-            title = "Delete {summary.details.title}?"
-            detail =
-              "Its line-up and {summary.duels_drawn.with_noun("duel", "duels")} will be lost."
-            if await dialog.confirm(
-              title,
-              detail: detail,
-              accept: "Delete for good",
-              is_destructive: true,
-            ) {
-              await Server.throwdowns.delete(@decision.seen)
-              router.push("/")
+        if may_delete {
+          <button
+            type="button"
+            class="ghost danger end"
+            on.click={
+              title = "Delete {summary.details.title}?"
+              detail =
+                "Its line-up and {summary.duels_drawn.with_noun("duel", "duels")} will be lost."
+              if await dialog.confirm(
+                title,
+                detail: detail,
+                accept: "Delete for good",
+                is_destructive: true,
+              ) {
+                await Server.throwdowns.delete(@decision.seen)
+                router.push("/")
+              }
             }
-          }
-        >
-          "Delete…"
-        </button>
+          >
+            "Delete…"
+          </button>
+        }
       </div>
     </form>
   </section>

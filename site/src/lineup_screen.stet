@@ -16,13 +16,14 @@ view LineupScreen(id: Text) at "/throwdowns/{id}/lineup" in ThrowdownLayout {
   live seating = await Server.panel.seating(id)
   live everyone = await Server.people.list()
   live summary = await Server.throwdowns.summary(id)
+  live may_delete = await Server.throwdowns.may_delete(id)
 
   <div class="columns">
     <BaristaList id={id} entrants={@entrants}/>
     <div class="stack">
       <JudgeList id={id} seating={@seating} everyone={@everyone}/>
       <PatternList id={id} listed={@listed}/>
-      <DetailsCard summary={@summary}/>
+      <DetailsCard summary={@summary} may_delete={@may_delete}/>
     </div>
   </div>
 }
