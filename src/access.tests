@@ -1,6 +1,7 @@
 import server/access_test { Customer }
 import server/scenarios { anonymous }
 import server/two_worlds
+import ../share/contest { Side }
 import ./account { joined, signed_in }
 import ./evening { Evening }
 import ./main { play }
@@ -40,6 +41,9 @@ test "only a host can tell what a member's email address is" with scenarios {
 test "nobody else can tell how a judge voted while the duel is on, not even the host"
     with scenarios {
   set_time_limit(5m)
+
+  // Kit votes alike in both worlds, which hides a leak of whether anyone chose that cup.
+  kits_cup = each(Side.left, Side.right)
   two_worlds.run(play, worlds => {
     evening = Evening.prepare(["Ada", "Ben"])
     (jo, kit) = (evening.judges[0], evening.judges[1])
@@ -50,11 +54,12 @@ test "nobody else can tell how a judge voted while the duel is on, not even the 
       () => jo.post_call(Server.ballot.vote(evening.id, 1, :left)),
       () => jo.post_call(Server.ballot.vote(evening.id, 1, :right)),
     )
-    kit.send(Server.ballot.vote(evening.id, 1, :left))
+    kit.send(Server.ballot.vote(evening.id, 1, kits_cup))
 
     // The test can't work out these calls' arguments by itself.
     ada = evening.board().standings[0].id
     for outsider in [copy evening.host, copy kit, anonymous()] {
+      _ = outsider.post_call(Server.duels.draw(evening.id, 2))
       _ = outsider.post_call(Server.duels.forfeit(evening.id, 1, ada))
       _ = outsider.post_call(Server.baristas.withdraw(evening.id, ada, false))
       _ = outsider.post_call(Server.people.withdraw(evening.judge_ids[0]))

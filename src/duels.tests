@@ -1,5 +1,6 @@
 import tasks
 import server/scenarios { anonymous }
+import ../share/contest { Side }
 import ./account { joined }
 import ./evening { Evening }
 import ./main { play }
@@ -102,6 +103,30 @@ test "a press from a screen that's a duel behind does nothing, and a champion en
       and e.message == "That duel is already over."
     expect host.send(Server.duels.draw(id, 4)) fails e
       and e.message == "There's already a champion."
+  })
+}
+
+test "a draw is refused in the same words whichever cups the judges have chosen so far" {
+  play(() => {
+    first_evening = Evening.prepare([])
+    hidden: List<List<Side>> = [
+      [:left],
+      [:right],
+      [:left, :left],
+      [:left, :right],
+      [:right, :left],
+      [:right, :right],
+    ]
+    for cups in hidden {
+      evening = first_evening.another(["Ada", "Ben", "Cy", "Di"])
+      evening.draw_and_open()
+      evening.vote(1, cups)
+      for number in 0..=3 {
+        expect evening.host.send(Server.duels.draw(evening.id, number)) fails e
+          and e.kind is :invalid
+          and e.message == "That duel has already been drawn."
+      }
+    }
   })
 }
 
