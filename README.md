@@ -21,11 +21,11 @@ The server also starts with no settings, but has no host until it's given those 
 - **Nor does any upset the line-up** (src/line_up_rules.stet). None gives a barista a name that share/names.stet counts as another's, or as one that another has had since their first draw. None signs one up after a knockout, removes one who has been drawn, renames or withdraws one who is at the machine, or unseats a judge who has voted in the duel that's on. Each knockout records just who is withdrawn, and none of them is ever brought back. Anyone else who has withdrawn can be, until there's a champion. From then on, nobody joins, leaves or comes back, and no duel is drawn.
 - **The board is true** (src/board.stet, src/standings.stet). It lists each barista once, with their own name and lives, and says who is out, who is at the machine with which pattern, and who is champion. Each result has its duel's winner, loser, pattern and winning cup, and the lives that were left.
 - **Judging is blind** (src/secrecy.stet). The ballot, the board and the results are the same whichever side the cups of the duel that's on are on. So is the host's desk, for anyone who isn't one of that throwdown's hosts, and so is all that a vote answers or saves in a throwdown, unless it's the deciding one. The compiler checks that only the desk, a vote and the rules on each save can read the sides.
-- **Votes are secret until the third** (src/secret_votes.stet). Every query about a throwdown gives the same reply or refusal whichever cup a judge chose, except for that judge's own ballot. So does any vote but the deciding one, and so do opening the vote, a forfeit, every change to the baristas, the judges, the patterns or the details, joining the hosts, and deleting a throwdown. None of those copies the choice elsewhere in a throwdown.
+- **Votes are secret until the third** (src/secret_votes.stet). Every query about a throwdown gives the same reply or refusal whichever cup a judge chose, except for that judge's own ballot. So does any vote but the deciding one, and so do a draw, opening the vote, a forfeit, every change to the baristas, the judges, the patterns or the details, joining the hosts, and deleting a throwdown. None of those copies the choice elsewhere in a throwdown. A draw can't give it away by panicking either.
 
 ### Where the proofs stop
 - They take the store's word that it saves one change at a time, the sign-in code's word for who is calling, and the system's that its random numbers are fair.
-- They end at what a query or a mutation returns, so say nothing of the page, the log or how long a reply takes. Nor do they cover a call that panics, which saves nothing.
+- They end at what a query or a mutation returns, so say nothing of the page, the log or how long a reply takes. Nor do they cover a call that panics, which saves nothing. Only saving a draw is proved never to.
 - The rules are about this program's changes, and not rows that came from a backup or another release.
 - A fresh coin toss, ties that go by meetings and chance, and a panel that can vote are proved of today's draw. The rules wouldn't hold a second way of drawing to them.
 - The proofs that votes are secret cover the exports that they name. One that's added later needs its own.
@@ -39,7 +39,7 @@ Each save tests the rules above on how a throwdown may change, and is refused if
 `stet test --scripts` runs the tests. They need Node 22.15 or later, Python 3 and Chromium. src/model.tests sends the server random requests, and compares it with a plain tally after each.
 
 - That the random number really does mix up the ties, so that any of the tied pairs and patterns can come out.
-- That the other exports, which are the draw, starting a throwdown and those for accounts, give no vote away.
+- That the other exports, which are starting a throwdown and those for accounts, give no vote away.
 - That names which read alike count as the same, and the other rules for patterns' names.
 - That a host's valid change to the line-up is accepted, that nobody has two seats on a panel, the warning before a withdrawal that leaves a champion, and the refusal of a delete from a stale screen.
 - The board's order, places and counts of wins and pours, and which judge is shown with which vote.

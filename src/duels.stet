@@ -2,6 +2,7 @@
 // that's late or repeated can't act on another.
 import calls
 import server/backend { After, Staff, Tx }
+import server/saved_state
 import ../share/contest { Side, panel_size }
 import ./access
 import ./board { Board }
@@ -52,6 +53,9 @@ fn place(throwdown: Throwdown, duel: Duel, first_cup: Side) -> Placing {
 export mutation draw(_: Staff, id: Text, number: Int) -> After<Draw, ()> {
   claim succeeds and result.value.id == id and result.value.number == number
 
+  // So whatever the draw learns of a throwdown, it learns in `save`.
+  claim never uses saved_state.Store
+
   // The side is a fair toss and nothing else, and the ties get a random number of their own.
   claim Random.below.calls.size == 2
   claim succeeds
@@ -66,9 +70,9 @@ export mutation draw(_: Staff, id: Text, number: Int) -> After<Draw, ()> {
   After(Draw { id, number, seed: Random.below(1 << 53), first_cup })
 }
 
-data Draw { id: Text, number: Int, seed: Int, first_cup: Side }
+pub data Draw { id: Text, number: Int, seed: Int, first_cup: Side }
 
-Draw is backend.Change {
+pub Draw is backend.Change {
   fn save(self, staff: Staff, edit db: State, edit tx: Tx) {
     // The seed alone decides the duel, and the toss alone decides the sides.
     claim if succeeds {
@@ -96,6 +100,9 @@ Draw is backend.Change {
       }
     }
 
+    // A panic is an answer too, and the proof that a draw gives no vote away doesn't compare those.
+    claim never panics
+
     absentee = panel.absentee(db, tx, access.to_watch(db, @id))
     access.change_as_host(edit db, staff, tx, @id, throwdown => {
       check_can_draw(throwdown, @number)
@@ -103,6 +110,9 @@ Draw is backend.Change {
         fail calls.invalid("{name} can't sign in to vote. Put another judge in their place.")
       }
 
+      spec standing = throwdown.standing()
+      prove standing[0] != standing[1]
+      prove throwdown.is_standing(standing[0]) and throwdown.is_standing(standing[1])
       throwdown.duel = next_duel(throwdown, @seed) else panic("there's a pair and a pattern")
     })
 

@@ -7,7 +7,7 @@ import ../share/contest { Side }
 import ./ballot
 import ./baristas
 import ./board
-import ./duels
+import ./duels { Draw }
 import ./panel
 import ./patterns
 import ./secrecy { answer, is_deciding }
@@ -143,6 +143,14 @@ pub fn from_early_vote(
 
 // A request by someone with the role of host.
 pub data Request { host: Staff, tx: Tx, asked: Text }
+
+// This is for any number that's asked for, and any seed and toss.
+pub fn from_draw(what_if: WhatIf, host: Staff, caller: Tx, draw: Draw) -> ProofOnly<Bool>
+    fails nothing {
+  claim result
+
+  what_if.writes_alike(caller, (db, tx) => draw.save(host, edit db, edit tx))
+}
 
 pub fn from_desk(what_if: WhatIf, request: Request, number: Int, barista: Text) -> ProofOnly<Bool>
     fails nothing {
