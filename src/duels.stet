@@ -110,9 +110,6 @@ pub Draw is backend.Change {
         fail calls.invalid("{name} can't sign in to vote. Put another judge in their place.")
       }
 
-      spec standing = throwdown.standing()
-      prove standing[0] != standing[1]
-      prove throwdown.is_standing(standing[0]) and throwdown.is_standing(standing[1])
       throwdown.duel = next_duel(throwdown, @seed) else panic("there's a pair and a pattern")
     })
 

@@ -133,7 +133,7 @@ pub fn Throwdown.name_of(self, id: Str) -> Text {
 // The ids of the baristas who can still be drawn.
 pub fn Throwdown.standing(self) -> List<Text> {
   claim every id: Text { result.has(id) == @is_standing(id) }
-  claim result.size < 2 or result[0] != result[1]
+  claim result.size < 2 or result[0] != result[1]  // So two on this list make a pair.
 
   @baristas.keys().filter(id => @is_standing(id))
 }
