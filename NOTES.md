@@ -1,16 +1,5 @@
 # Notes
 
-## Open questions about the spec
-The brief is silent on these, so each has the answer that the app gives today. The first two let someone do harm, so please decide them before a contest that matters.
-- **Is a host trusted with the panel?** Yes. Knowing the sides, they can replace any judge who hasn't voted yet, even with a second account of their own. Instead, a change in the middle of a duel could need an admin, or be shown in the results.
-- **May a host disable a judge of someone else's throwdown?** Yes. Every host sees each account's address and can disable any member, which holds up that throwdown until the judge is replaced or enabled. Instead, only admins could.
-- **Can someone sign up late?** Yes, until the first barista is knocked out. A latecomer has three lives and no pours, so is drawn until they've caught up.
-- **What if only one barista has poured least?** They're drawn, against one of those who have poured next least.
-- **What has a pair "attempted least"?** The pattern for which the two baristas' own attempts add up to the least, whoever they poured against.
-- **What if a barista doesn't show up, or spills?** The host records a forfeit before the vote opens. It costs that barista one life, and counts as a pour for both. A duel can't be called off or drawn again.
-- **What if a barista goes home?** The host withdraws them. They keep their lives but aren't drawn, and can be brought back until the next knockout, unless there's a champion.
-- **Can a barista be a judge?** Baristas are names on a list, and have no accounts, so the app can't tell. That's up to the host.
-
 ## Rules that must always hold
 
 ### Who may see and do what
@@ -35,17 +24,33 @@ The brief is silent on these, so each has the answer that the app gives today. T
 12. Nobody comes back after missing a knockout.
 
 ## Other rules
-- The draw takes one barista by chance from those who have poured least. Ties for their opponent go first to whoever has met them least, and then to chance. So a rematch can come up while two others who tie haven't met. The sides are a separate coin toss.
+
+### Duels
+- The draw takes one barista by chance from those who have poured least. If nobody else has poured as little, their opponent is one of those who have poured next least. Ties for their opponent go first to whoever has met them least, and then to chance. So a rematch can come up while two others who tie haven't met. The sides are a separate coin toss.
+- The pattern that a pair has attempted least is the one for which their own attempts add up to the least, whoever they poured against.
+- If a barista doesn't show up, or spills, the host records a forfeit before the vote opens. It costs that barista one life, and counts as a pour for both. A duel can't be called off or drawn again.
 - Judges can vote only once the host has said that the cups are down.
 - A draw needs two baristas who are still in, a pattern and three judges, none of whose accounts has been disabled or deleted. A judge who has yet to accept their invitation counts.
-- A judge can be replaced at any time, unless they've voted in the duel that's on.
+
+### Judges
+- Hosts are trusted with the panel. Though they know the sides, they can replace a judge at any time, unless that judge has voted in the duel that's on.
+- Hosts are trusted with members' accounts. Every host sees each account's address and can disable any member, even a judge of someone else's throwdown. That holds it up until the judge is replaced or enabled.
+- Baristas are names on a list, and have no accounts, so it's up to the host whether one may also judge.
+
+### Baristas
+- Someone can sign up late, until the first barista is knocked out. They have three lives and no pours, so are drawn until they've caught up.
+- If a barista goes home, the host withdraws them. They keep their lives, but aren't drawn.
 - The last barista standing after at least one duel is the champion. After that, nobody can be signed up, removed, withdrawn or brought back. A host is warned before a withdrawal that would leave a champion.
 - A barista who has been drawn can be renamed or withdrawn, but not removed. One who is at the machine can't be withdrawn.
 - A barista can be brought back only if nobody has been knocked out since they withdrew, and withdrawing them again doesn't give them longer. The host is told of this on withdrawing someone. Once it's too late, the line-up says so, and doesn't offer it. In a throwdown that was saved before this rule, anyone who was already withdrawn has until its next knockout.
+
+### Names
 - A barista's name can't be changed while they're at the machine, even in its case. Their café can be changed at any time. Earlier results show their latest name.
 - Every name that a barista has had since they were first drawn stays theirs, even once they're out or withdrawn. Nobody else in that throwdown can sign up with it or be renamed to it, but they can take it back. In a throwdown that was saved before this rule, only the names that it had then are known.
 - A name that's refused has the reason beside it.
 - Two baristas, or two patterns, can't have the same name, whatever its case, its spacing, the style of its apostrophes, or any invisible characters in it. Letters from different alphabets count as different, even if they look alike.
+
+### The throwdown
 - A pattern that's taken off the list and put back keeps its count of attempts.
 - A new throwdown starts with a heart, a tulip and a rosetta.
 - Baristas are placed by how long they lasted. One who has withdrawn gets no place.

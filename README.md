@@ -18,7 +18,7 @@ The server also starts with no settings, but has no host until it's given those 
 - **The vote** (src/judging.stet, src/verdict.stet). The first two votes cost nothing. The third takes one life from the barista whom the host's desk put on the side that got fewer, and none from anyone else, and the board names them. No renaming changes whom the desk puts on each side. A forfeit takes one from the barista who forfeits.
 - **A duel can always go ahead.** Its host's draw goes through whenever it's the next one and there are two baristas still in, a pattern and three judges whose accounts haven't been disabled or deleted, and never otherwise. The host can then open the vote, or record a forfeit until it's open. While it's open, each judge on the panel gets a ballot and one vote, which is saved for the cup that they chose.
 - **Rules on every mutation** (src/rules.stet). None draws a barista who is out or has withdrawn, skips one who has poured less, or picks a pattern that the pair has attempted more than another. None redraws a duel, moves its cups, or closes its vote without three votes. None ends a duel with other than one result, between its two baristas, with its pattern, and won by the winning cup's barista if it was judged. None changes an earlier result or takes a fourth life. None adds a vote but the caller's own, as a judge on the panel while the vote is open, or changes one. Only a throwdown's hosts change its line-up or draw, and none of them can be put on its panel. None deletes a throwdown, unless the caller is one of its hosts, and either started it or is an admin.
-- **Nor does any upset the line-up** (src/line_up_rules.stet). None gives a barista a name that share/names.stet counts as another's, or as one that another has had since their first draw. None signs one up after a knockout, removes one who has been drawn, renames or withdraws one who is at the machine, or unseats a judge who has voted in the duel that's on. Each knockout records just who is withdrawn, and none of them is ever brought back. Anyone else who has withdrawn can be, until there's a champion. From then on, nobody joins, leaves or comes back, and no duel is drawn.
+- **Nor does any upset the line-up** (src/line_up_rules.stet). None gives a barista a name that share/names.stet counts as another's, or as one that another has had since their first draw. None signs one up after a knockout, removes one who has been drawn, renames or withdraws one who is at the machine, or unseats a judge who has voted in the duel that's on. None brings back someone who was withdrawn when a barista was knocked out. A host can bring back anyone else who has withdrawn, until there's a champion. From then on, nobody joins, leaves or comes back, and no duel is drawn.
 - **The board is true** (src/board.stet, src/standings.stet). It lists each barista once, with their own name and lives, and says who is out, who is at the machine with which pattern, and who is champion. Each result has its duel's winner, loser, pattern and winning cup, and the lives that were left.
 - **Judging is blind** (src/secrecy.stet). The ballot, the board and the results are the same whichever side the cups of the duel that's on are on. So is the host's desk, for anyone who isn't one of that throwdown's hosts, and so is all that a vote answers or saves in a throwdown, unless it's the deciding one. The compiler checks that only the desk, a vote and the rules on each save can read the sides.
 - **Votes are secret until the third** (src/secret_votes.stet). Every query about a throwdown gives the same reply or refusal whichever cup a judge chose, except for that judge's own ballot. So does any vote but the deciding one, and so do a draw, opening the vote, a forfeit, every change to the baristas, the judges, the patterns or the details, joining the hosts, and deleting a throwdown. None of those copies the choice elsewhere in a throwdown. A draw can't give it away by panicking either.
@@ -27,6 +27,7 @@ The server also starts with no settings, but has no host until it's given those 
 - They take the store's word that it saves one change at a time, the sign-in code's word for who is calling, and the system's that its random numbers are fair.
 - They end at what a query or a mutation returns, so say nothing of the page, the log or how long a reply takes. Nor do they cover a call that panics, which saves nothing. Only saving a draw is proved never to.
 - The rules are about this program's changes, and not rows that came from a backup or another release.
+- In a throwdown from a release that didn't save them, earlier names and missed knockouts aren't known, so don't count.
 - A fresh coin toss, ties that go by meetings and chance, and a panel that can vote are proved of today's draw. The rules wouldn't hold a second way of drawing to them.
 - The proofs that votes are secret cover the exports that they name. One that's added later needs its own.
 
@@ -41,9 +42,9 @@ Each save tests the rules above on how a throwdown may change, and is refused if
 - That the random number really does mix up the ties, so that any of the tied pairs and patterns can come out.
 - That the other exports, which are starting a throwdown and those for accounts, give no vote away.
 - That names which read alike count as the same, and the other rules for patterns' names.
-- That a host's valid change to the line-up is accepted, that nobody has two seats on a panel, the warning before a withdrawal that leaves a champion, and the refusal of a delete from a stale screen.
+- That a host's other valid changes to the line-up are accepted, and a delete by its starter or an admin. That nobody has two seats on a panel, the warning before a withdrawal that leaves a champion, and the refusal of a delete from a stale screen.
 - The board's order, places and counts of wins and pours, and which judge is shown with which vote.
-- Requests that arrive together, twice or late, lost replies, crashes and restarts.
+- Requests that arrive together, twice or late, lost replies, crashes and restarts, and opening data from before former names and missed knockouts were saved (test/old_save.py).
 - Who may call what, accounts and roles, and all that the page shows. That includes fitting a phone, and fitting up to 100 baristas on the big screen, which goes by an estimate of each name's width.
 
 The app can't stop a judge from watching the pour, or a host from judging under a second account. Nor can it tell a typo from a substitute: between a barista's duels, a host can give their entry any name that's free, and its lives and results go with it.
