@@ -14,7 +14,7 @@ with scenarios, test_tabs
 
 const too_late = "They missed a knockout, so they can't come back."
 
-fn withdraw(evening: Evening, name: Str) {
+pub fn withdraw(evening: Evening, name: Str) {
   evening.host.send(Server.baristas.withdraw(evening.id, evening.row_of(name).id, false))
 }
 
@@ -37,7 +37,7 @@ fn play_against(evening: Evening, name: Str, is_judged: Bool = false) {
   }
 }
 
-fn knock_out(evening: Evening, name: Str, is_judged: Bool = false) {
+pub fn knock_out(evening: Evening, name: Str, is_judged: Bool = false) {
   while evening.row_of(name).lives > 0 { play_against(evening, name, is_judged) }
 }
 

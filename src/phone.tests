@@ -3,6 +3,7 @@ import calls { Edit }
 import test_tabs { css }
 import server/scenarios { TestClient }
 import ./baristas
+import ./comebacks { knock_out, withdraw }
 import ./evening { Evening }
 import ./main { play }
 import ./patterns
@@ -37,5 +38,24 @@ test "no screen is wider than a phone, even if every name is one long word" {
     screens = ["desk", "board", "results", "lineup"].map(screen => evening.address(screen))
     expect_to_fit(host, screens + ["/", "/people", "/screen/{id}"])
     expect_to_fit(evening.judges[0], [evening.address("ballot")])
+  })
+}
+
+test "the line-up's reasons aren't cut off on a phone" {
+  set_time_limit(2m)
+  play(() => {
+    evening = Evening.prepare(["Ada", "Ben", "Cy", "Di"])
+    withdraw(evening, "Di")
+    knock_out(evening, "Ada")
+    evening.draw_and_open((evening.board().latest?.number else 0) + 1)
+    tab = evening.host.open_tab(evening.address("lineup"))
+    tab.resize(390, 800)
+    expect not tab.overflows_horizontally(css("small", showing: "missed a knockout"))
+
+    tab.click("Change Ben")
+    tab.click("Rename")
+    tab.type("Name", "X")
+    tab.click("Save")
+    expect not tab.overflows_horizontally(css("dialog label + *", showing: "at the machine"))
   })
 }
