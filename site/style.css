@@ -26,3 +26,6 @@
 .sign-in-again > .row { order: -1 }
 .sign-in-again::backdrop { background: var(--background) }
 fieldset[name=code] { display: contents }
+
+/* A list cuts small print to one line, even in a row's dialog, but a reason is read in full. */
+.list .reason, .list .field-error { white-space: normal; overflow-wrap: anywhere }

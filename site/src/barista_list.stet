@@ -72,7 +72,7 @@ view EntrantRow(id: Text, entrant: Entrant) {
     <div>
       <span class="name">{@name}</span>
       <small>{entrant.profile.cafe}</small>
-      if entrant.why_too_late is some(reason) { <small>{reason}</small> }
+      if entrant.why_too_late is some(reason) { <small class="reason">{reason}</small> }
     </div>
     if entrant.is_withdrawn { <span class="badge">"Withdrawn"</span> }
     <menus.Menu class="ghost icon" aria-label="Change {@name}">
