@@ -305,7 +305,7 @@ test "the server agrees with a plain tally, whatever it's asked and when" (seed:
     evening.judge_ids.push(substitute_id)
 
     var tally = Tally { entrants: names.map(name => Entrant { name }) }
-    for step in 1..=400 {
+    for step in 1..=600 {
       request = any_request(edit rng, tally)
       number = tally.results.size + 1
       if request is :draw | :open_voting | :vote(_, _) | :forfeit(_) and rng.chance(0.1) {
