@@ -65,13 +65,13 @@ fn is_starter_or_admin(throwdown: Throwdown, user_id: Str, rank: Int) -> Bool {
 }
 
 // The side that the duel's first barista has, which only a host may know before the result.
-pub fn first_cup(db: State, staff: Staff, id: Str) -> Side {
+pub fn first_cup(db: State, staff: Staff, id: Str, number: Int) -> Side {
   claim if succeeds {
     db.throwdowns.row(id) is some(throwdown) and throwdown.hosts.has(staff.id)
   }
 
   _ = to_host(db, staff, id)
-  unseal(db, id)
+  unseal(db, id, number)
 }
 
 // Any host may help with a throwdown, or take it over, unless they're judging it.
@@ -107,12 +107,13 @@ pub fn to_judge(db: State, user_id: Str, id: Str) -> Throwdown {
 // This needs the sides in case it's the third vote, and only then do they affect what's saved.
 pub fn vote_as_judge(edit db: State, tx: Tx, id: Str, number: Int, cup: Side) {
   var throwdown = to_judge(db, tx.user_id, id)
-  judging.cast_vote(edit throwdown, number, Vote { judge: tx.user_id, cup }, unseal(db, id))
+  side = unseal(db, id, number)
+  judging.cast_vote(edit throwdown, number, Vote { judge: tx.user_id, cup }, side)
   db.throwdowns.put(id, throwdown)
 }
 
 // ## The sides
 
-fn unseal(db: State, id: Str) -> Side {
-  db.first_cup(id) else fail calls.invalid("That duel hasn't been drawn yet.")
+fn unseal(db: State, id: Str, number: Int) -> Side {
+  db.first_cup(id, number) else fail calls.invalid("That duel hasn't been drawn yet.")
 }

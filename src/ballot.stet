@@ -38,7 +38,7 @@ export mutation vote(edit db: State, edit tx: Tx, id: Text, number: Int, cup: Si
       and number == throwdown.results.size + 1
       and duel.is_voting_open
       and duel.votes.all(earlier => earlier.judge != (old tx).user_id)
-      and (old db).first_cup(id) is not none)
+      and (old db).first_cup(id, number) is not none)
 
   // It's saved for the cup that they chose.
   claim if succeeds {

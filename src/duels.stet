@@ -25,7 +25,7 @@ pub data Desk {
 export query desk(staff: Staff, db: State, id: Text) -> Desk {
   // While a duel is on, the host is told the sides that were saved for it.
   claim if succeeds and db.throwdowns.row(id) is some(throwdown) and throwdown.duel is some(duel) {
-    (left, right) = if db.first_cup(id) == :left {
+    (left, right) = if db.first_cup(id, throwdown.results.size + 1) == :left {
       (duel.first, duel.second)
     } else {
       (duel.second, duel.first)
@@ -37,7 +37,10 @@ export query desk(staff: Staff, db: State, id: Text) -> Desk {
   }
 
   throwdown = access.to_host(db, staff, id)
-  placing = throwdown.duel.map(duel => place(throwdown, duel, access.first_cup(db, staff, id)))
+  placing = throwdown.duel.map(duel => {
+    place(throwdown, duel, access.first_cup(db, staff, id, throwdown.duel_number()))
+  })
+
   Desk { board: board.of(db, throwdown), missing: missing_for_draw(throwdown), placing }
 }
 
@@ -79,7 +82,7 @@ pub Draw is backend.Change {
       (old db).throwdowns.row(@id) is some(earlier)
         and db.throwdowns.row(@id) is some(later)
         and identical(later, Throwdown { ..earlier, duel: next_duel(earlier, @seed) })
-        and db.first_cup(@id) == @first_cup
+        and db.first_cup(@id, @number) == @first_cup
     }
 
     // A host's draw goes through just when it's the next one, and it has all that it needs.
@@ -113,7 +116,7 @@ pub Draw is backend.Change {
       throwdown.duel = next_duel(throwdown, @seed) else panic("there's a pair and a pattern")
     })
 
-    db.place_cups(@id, @first_cup)
+    db.place_cups(@id, @number, @first_cup)
   }
 }
 

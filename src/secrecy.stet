@@ -1,12 +1,12 @@
-// Proofs that judging is blind. Nothing calls these functions. Each does something twice, with a
-// throwdown's cups placed in two ways, and claims that it makes no difference. `id` is that
-// throwdown, and `asked` is the one in the request, which may be any.
+// Proofs that judging is blind. Nothing calls these functions. Each does something twice, with one
+// duel's cups placed in two ways, and claims that it makes no difference. `asked` is the throwdown
+// in the request, which may be any.
 import server/backend { Staff, Tx, User }
 import ../share/contest { Side }
 import ./ballot
 import ./board
 import ./duels
-import ./state { State }
+import ./state { State, unnumbered }
 
 // A refusal could give a secret away too, so it's compared like any other answer.
 pub type Answer<T, E> = replied(T) | refused(E)
@@ -15,49 +15,56 @@ pub fn answer<T, E>(call: fn() -> T fails E) -> Answer<T, E> {
   :replied(call() catch failure { return :refused(failure) })
 }
 
-fn with_cups(db: State, id: Str, first_cup: Side) -> State {
+// Any duel of any throwdown.
+pub data Hidden { id: Text, number: Int }
+
+fn with_cups(db: State, hidden: Hidden, first_cup: Side) -> State {
   var placed = copy db
-  placed.place_cups(id, first_cup)
+  placed.place_cups(hidden.id, hidden.number, first_cup)
   placed
 }
 
-pub fn ballot_is_blind(db: State, user: User, id: Text, asked: Text) -> ProofOnly<Bool>
+pub fn ballot_is_blind(db: State, user: User, hidden: Hidden, asked: Text) -> ProofOnly<Bool>
     fails nothing {
   claim result
 
-  (left, right) = (with_cups(db, id, :left), with_cups(db, id, :right))
+  (left, right) = (with_cups(db, hidden, :left), with_cups(db, hidden, :right))
   on_left = answer(() => ballot.mine(user, left, asked))
   on_right = answer(() => ballot.mine(user, right, asked))
   proof_only(identical(on_left, on_right))
 }
 
-pub fn board_is_blind(db: State, user: User?, id: Text, asked: Text) -> ProofOnly<Bool>
+pub fn board_is_blind(db: State, user: User?, hidden: Hidden, asked: Text) -> ProofOnly<Bool>
     fails nothing {
   claim result
 
-  (left, right) = (with_cups(db, id, :left), with_cups(db, id, :right))
+  (left, right) = (with_cups(db, hidden, :left), with_cups(db, hidden, :right))
   on_left = answer(() => board.now(user, left, asked))
   on_right = answer(() => board.now(user, right, asked))
   proof_only(identical(on_left, on_right))
 }
 
-pub fn results_are_blind(db: State, user: User?, id: Text, asked: Text) -> ProofOnly<Bool>
+pub fn results_are_blind(db: State, user: User?, hidden: Hidden, asked: Text) -> ProofOnly<Bool>
     fails nothing {
   claim result
 
-  (left, right) = (with_cups(db, id, :left), with_cups(db, id, :right))
+  (left, right) = (with_cups(db, hidden, :left), with_cups(db, hidden, :right))
   on_left = answer(() => board.results(user, left, asked))
   on_right = answer(() => board.results(user, right, asked))
   proof_only(identical(on_left, on_right))
 }
 
 // A judge may have the role of host, and so get as far as asking for the desk.
-pub fn desk_is_blind_to_others(db: State, staff: Staff, id: Text, asked: Text) -> ProofOnly<Bool>
-    fails nothing {
+pub fn desk_is_blind_to_others(
+  db: State,
+  staff: Staff,
+  hidden: Hidden,
+  asked: Text,
+) -> ProofOnly<Bool> fails nothing {
   claim result
 
-  if db.throwdowns.get(id)?.hosts.has(staff.id) == true { return proof_only(true) }
-  (left, right) = (with_cups(db, id, :left), with_cups(db, id, :right))
+  if db.throwdowns.get(hidden.id)?.hosts.has(staff.id) == true { return proof_only(true) }
+  (left, right) = (with_cups(db, hidden, :left), with_cups(db, hidden, :right))
   on_left = answer(() => duels.desk(staff, left, asked))
   on_right = answer(() => duels.desk(staff, right, asked))
   proof_only(identical(on_left, on_right))
@@ -73,19 +80,21 @@ pub fn is_deciding(db: State, user_id: Str, id: Str, number: Int) -> Bool {
     and duel.votes.all(vote => vote.judge != user_id)
 }
 
-// Until the third vote, the sides change neither a vote's answer nor any throwdown that it saves.
+// Until its third vote, a duel's sides change neither a vote's answer nor any throwdown that it
+// saves. That includes the vote that decides another duel.
 pub fn early_votes_are_blind(
   db: State,
   tx: Tx,
-  id: Text,
+  hidden: Hidden,
   asked: Text,
   number: Int,
   cup: Side,
 ) -> ProofOnly<Bool> fails nothing {
   claim result
 
-  if asked == id and is_deciding(db, tx.user_id, id, number) { return proof_only(true) }
-  var left = with_cups(db, id, :left), right = with_cups(db, id, :right)
+  is_its_own = asked == hidden.id and (hidden.number == number or hidden.number == unnumbered)
+  if is_its_own and is_deciding(db, tx.user_id, asked, number) { return proof_only(true) }
+  var left = with_cups(db, hidden, :left), right = with_cups(db, hidden, :right)
   var left_tx = copy tx, right_tx = copy tx
 
   // allow(lost-edit): the copy is only compared.

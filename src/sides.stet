@@ -2,14 +2,19 @@
 // compare it with a guess. main.stet lists the functions that may reach `first_cup`.
 part of state
 
-// The side that the first barista of a throwdown's latest duel has. It's none before any draw.
-pub fn State.first_cup(self, id: Str) -> Side? {
-  sealed = try @sides.get(id)
+// Earlier releases kept only the sides of a throwdown's latest duel, and not its number.
+pub const unnumbered = 0
+
+fn key_for_old_sides(id: Text) -> (Text, Int)? { (id, unnumbered) }
+
+// The side that this duel's first barista has.
+pub fn State.first_cup(self, id: Str, number: Int) -> Side? {
+  sealed = try (@sides.get((id, number)) else @sides.get((id, unnumbered)))
   sealed.read(private_rows.read_as(id)) else panic("a throwdown owns its sides")
 }
 
-pub fn State.place_cups(edit self, id: Str, first_cup: Side) {
-  @sides.put(id, Private(id, first_cup))
+pub fn State.place_cups(edit self, id: Str, number: Int, first_cup: Side) {
+  @sides.put((id, number), Private(id, first_cup))
 }
 
-pub fn State.clear_cups(edit self, id: Str) { @sides.remove(id) }
+pub fn State.clear_cups(edit self, id: Str) { _ = @sides.remove_range(:under(id)) }

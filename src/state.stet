@@ -22,11 +22,11 @@ pub type State {
   pub names: store.Table<Text, UserName> = store.Table(),
   pub throwdowns: store.Table<Text, Throwdown> = store.Table(),  // by id
 
-  // By throwdown id, the side that its latest duel's first barista has. The owner is the throwdown.
-  sides: store.Table<Text, Private<Side>> = store.Table(),
+  // By throwdown id and duel number, the side that the first barista has. The throwdown owns it.
+  sides: store.Table<(Text, Int), Private<Side>> = store.Table(),
 }
 
-pub State is store.Tables
+pub State is store.Tables { sides as store.key_version(2, by: key_for_old_sides) }
 
 pub const database = saved_state.Database<State>.new()
 
@@ -182,7 +182,11 @@ pub State is saved_state.Stored {
 
     verdicts = throwdowns.all_changes(
       before.throwdowns,
-      (id, was, now) => rules.follows_sides(was, now, after.first_cup(id)),
+      (id, was, now) => rules.follows_sides(
+        was,
+        now,
+        after.first_cup(id, was?.duel_number() else 1),
+      ),
     )
     kept_verdicts = tx.keeps_rule("a duel has sides, and the winning cup's barista wins", verdicts)
     proved require kept_verdicts
@@ -194,11 +198,11 @@ pub State is saved_state.Stored {
     kept_lives = tx.keeps_rule("nobody loses a fourth life", lives)
     proved require kept_lives
 
-    sides_stay = sides.all_changes(before.sides, (id, _, _) => {
-      before.throwdowns.get(id)?.duel is none or not throwdowns.has(id)
+    sides_stay = sides.all_changes(before.sides, ((id, number), _, _) => {
+      number > (before.throwdowns.get(id)?.duels_drawn() else 0) or not throwdowns.has(id)
     })
 
-    kept_sides = tx.keeps_rule("the cups don't change sides during a duel", sides_stay)
+    kept_sides = tx.keeps_rule("the cups don't change sides once a duel is drawn", sides_stay)
     proved require kept_sides
   }
 }

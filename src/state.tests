@@ -26,7 +26,7 @@ fn is_allowed(
   first_broken_rule(user_id, role, saved, make_edit) is none
 }
 
-// In the saved throwdown, Ada's cup is on the right.
+// In the saved throwdown, the cup of each duel's first barista is on the right.
 fn first_broken_rule(
   user_id: Str,
   role: Role,
@@ -35,7 +35,7 @@ fn first_broken_rule(
 ) -> Text? {
   var before = State {}
   before.throwdowns.insert("march", saved)
-  before.place_cups("march", :right)
+  for number in 1..=9 { before.place_cups("march", number, :right) }
   var after = copy before, tx = saved_state.fake_tx(user_id, Moment.epoch(), role.rank())
   make_edit(edit after)
   saved_state.run_rules(before, after, edit tx)
@@ -105,14 +105,21 @@ test "only its starter or an admin can delete a throwdown" {
     == may_delete
 }
 
-test "the cups don't change sides during a duel" {
-  expect is_allowed("hana", :host, db => db.sides.put("march", Private("march", Side.left)))
-  expect not is_allowed(
-    "hana",
-    :host,
-    during(1),
-    db => db.sides.put("march", Private("march", Side.left)),
-  )
+test "the cups don't change sides once a duel is drawn" {
+  number = each(unnumbered, 1, 2)
+  expect is_allowed("hana", :host, db => db.place_cups("march", number, :left)) == (number >= 1)
+  expect is_allowed("hana", :host, during(1), db => db.place_cups("march", number, :left))
+    == (number == 2)
+}
+
+test "a delete takes all of a throwdown's sides, and no other's" {
+  var db = State {}
+  for id in ["march", "march 2"] {
+    for number in [unnumbered, 4, 5] { db.place_cups(id, number, :left) }
+  }
+
+  db.clear_cups("march")
+  expect db.sides.size() == 3 and db.first_cup("march 2", 5) == :left
 }
 
 // Whether a host may turn one throwdown into the other, or a judge if one is named.

@@ -153,3 +153,7 @@ pub fn Throwdown.champion(self) -> Text? {
 
 // The number of the duel that's on, or else of the next one.
 pub fn Throwdown.duel_number(self) -> Int { @results.size + 1 }
+
+pub fn Throwdown.duels_drawn(self) -> Int {
+  @results.size + if @duel is none { 0 } else { 1 }
+}

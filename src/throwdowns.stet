@@ -74,14 +74,14 @@ export query summary(staff: Staff, db: State, id: Text) -> Summary {
 }
 
 fn summarize(id: Str, throwdown: Throwdown) -> Summary {
-  duels_drawn = throwdown.results.size + if throwdown.duel is none { 0 } else { 1 }
   baristas = throwdown.baristas.map((_, barista) => barista.profile)
-  Summary { id, details: throwdown.details, baristas, duels_drawn }
+  Summary { id, details: throwdown.details, baristas, duels_drawn: throwdown.duels_drawn() }
 }
 
 export mutation delete(staff: Staff, edit db: State, edit tx: Tx, seen: Seen<Summary>) {
   claim if succeeds {
-    db.throwdowns.row(seen.value.id) is none and db.first_cup(seen.value.id) is none
+    db.throwdowns.row(seen.value.id) is none
+      and every number: Int { db.first_cup(seen.value.id, number) is none }
   }
 
   id = seen.value.id

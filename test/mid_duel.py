@@ -1,0 +1,39 @@
+#!/usr/bin/env python3
+"""Opens data that was saved mid-duel, by a release that ran one duel at a time.
+
+mid_duel.tar.xz is the store as commit 3c91a51 wrote it, with made-up accounts. Both its throwdowns
+have six baristas and are in duel 4, with Ada on the left, Ben on the right and Jo's vote for left.
+Ada was picked first in one and Ben in the other, so their saved sides differ.
+"""
+import os
+import tarfile
+from pathlib import Path
+
+from full_house import Person, running_server
+
+with tarfile.open(Path(__file__).with_name("mid_duel.tar.xz")) as saved:
+    saved.extractall("mid_duel")
+os.environ["DATA"] = "mid_duel"
+
+
+def lives(board):
+    return {row["name"]: row["lives"] for row in board["standings"]}
+
+
+with running_server():
+    host = Person("admin")
+    first, second = throwdowns = [listing["id"] for listing in host.call("throwdowns/list")]
+    for throwdown in throwdowns:
+        assert host.call("duels/desk", id=throwdown)["placing"] == {"left": "Ada", "right": "Ben"}
+
+with running_server():
+    host, jo, kit, lou = (Person(name) for name in ["admin", "jo", "kit", "lou"])
+    for throwdown in throwdowns:
+        ballot = jo.call("ballot/mine", id=throwdown)
+        assert (ballot["number"], ballot["my_cup"], ballot["votes_to_come"]) == (4, "left", 2)
+
+        before = lives(host.call("board/now", id=throwdown))
+        kit.call("ballot/vote", id=throwdown, number=4, cup="right")
+        lou.call("ballot/vote", id=throwdown, number=4, cup="left")
+        assert sum(before.values()) == 15
+        assert lives(host.call("board/now", id=throwdown)) == before | {"Ben": before["Ben"] - 1}
