@@ -1,6 +1,7 @@
 // What the server and the page both know about the contest.
 pub const starting_lives = 3
 pub const panel_size = 3
+pub const max_unfinished_duels = 3
 
 // Where a cup stands on the judges' table.
 pub type Side = left | right

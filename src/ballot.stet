@@ -7,18 +7,18 @@ import ./throwdown { Vote }
 
 pub data Ballot { number: Int, pattern: Text, is_open: Bool, my_cup: Side?, votes_to_come: Int }
 
-// This is none between duels.
+// This is for the oldest unfinished duel, and is none if there isn't one.
 export query mine(user: User, db: State, id: Text) -> Ballot? {
-  // Each judge on the panel gets a ballot for the duel that's on, which is open when its vote is.
+  // Each judge on the panel gets a ballot for the oldest duel, which is open when its vote is.
   claim succeeds == (db.throwdowns.row(id)?.judges.has(user.id) == true)
   claim if succeeds and db.throwdowns.row(id) is some(throwdown) {
-    result?.pattern == throwdown.duel?.pattern
-      and result?.is_open == throwdown.duel?.is_voting_open
+    result?.pattern == throwdown.duels.first()?.pattern
+      and result?.is_open == throwdown.duels.first()?.is_voting_open
       and (result is none or result?.number == throwdown.results.size + 1)
   }
 
   throwdown = access.to_judge(db, user.id, id)
-  duel = try throwdown.duel
+  duel = try throwdown.duels.first()
   Ballot {
     number: throwdown.duel_number(),
     pattern: duel.pattern,
@@ -34,7 +34,7 @@ export mutation vote(edit db: State, edit tx: Tx, id: Text, number: Int, cup: Si
   claim succeeds
     == ((old db).throwdowns.row(id) is some(throwdown)
       and throwdown.judges.has((old tx).user_id)
-      and throwdown.duel is some(duel)
+      and throwdown.duels.first() is some(duel)
       and number == throwdown.results.size + 1
       and duel.is_voting_open
       and duel.votes.all(earlier => earlier.judge != (old tx).user_id)
@@ -43,7 +43,9 @@ export mutation vote(edit db: State, edit tx: Tx, id: Text, number: Int, cup: Si
   // It's saved for the cup that they chose.
   claim if succeeds {
     db.throwdowns.row(id) is some(throwdown)
-      and (throwdown.duel?.votes else throwdown.results.last()?.scorecard?.votes) is some(votes)
+      and (throwdown.unfinished(number)?.votes
+          else throwdown.results.get(number - 1)?.scorecard?.votes)
+        is some(votes)
       and votes.last() == Vote { judge: (old tx).user_id, cup }
   }
 

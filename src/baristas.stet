@@ -105,7 +105,7 @@ export mutation bring_back(staff: Staff, edit db: State, edit tx: Tx, id: Text, 
       and earlier.hosts.has((old tx).user_id)
       and earlier.baristas.get(barista_id)?.is_withdrawn == true
       and earlier.lives(barista_id) > 0
-      and not earlier.is_at_machine(barista_id)
+      and not earlier.is_in_duel(barista_id)
       and earlier.champion() is none {
     succeeds == earlier.results.all(past => not past.missed_by.has(barista_id))
   }
@@ -142,7 +142,7 @@ fn signed_up(throwdown: Throwdown, barista_id: Str) -> Barista {
 }
 
 fn check_can_rename(throwdown: Throwdown, barista_id: Str, name: Str) {
-  if throwdown.is_at_machine(barista_id) {
+  if throwdown.is_in_duel(barista_id) {
     fail calls.invalid(
       "They're at the machine. Change their name once that duel is over.",
       field: "name",
@@ -202,9 +202,7 @@ fn removal_refusal(throwdown: Throwdown, barista_id: Str) -> Text? {
 fn withdrawal_refusal(throwdown: Throwdown, barista_id: Str) -> Text? {
   if throwdown.champion() is not none { return is_final }
   if throwdown.lives(barista_id) <= 0 { return "They're already out." }
-  if throwdown.is_at_machine(barista_id) {
-    return "They're at the machine. Finish that duel first."
-  }
+  if throwdown.is_in_duel(barista_id) { return "They're at the machine. Finish that duel first." }
 
   none
 }

@@ -37,7 +37,7 @@ pub fn of(db: State, throwdown: Throwdown) -> Board {
   claim shows(result, throwdown)
 
   rows = standings.of(throwdown)
-  duel = throwdown.duel.map(on => LiveDuel {
+  duel = throwdown.duels.first().map(on => LiveDuel {
     number: throwdown.duel_number(),
     pattern: on.pattern,
     is_voting_open: on.is_voting_open,
@@ -91,7 +91,7 @@ spec fn shows(board: Board, throwdown: Throwdown) -> Bool {
 }
 
 spec fn has_duel(board: Board, throwdown: Throwdown) -> Bool {
-  duel = throwdown.duel else return board.duel is none
+  duel = throwdown.duels.first() else return board.duel is none
   board.duel is some(shown)
     and shown.number == throwdown.results.size + 1
     and shown.pattern == duel.pattern

@@ -19,12 +19,14 @@ pub data Placing { left: Text, right: Text }
 pub data Desk {
   board: Board,
   missing: List<Text>,  // what has to be done before the next draw
-  placing: Placing?,    // none between duels
+  placing: Placing?,    // for the oldest unfinished duel, if there is one
 }
 
 export query desk(staff: Staff, db: State, id: Text) -> Desk {
-  // While a duel is on, the host is told the sides that were saved for it.
-  claim if succeeds and db.throwdowns.row(id) is some(throwdown) and throwdown.duel is some(duel) {
+  // The host is told the sides that were saved for the oldest unfinished duel.
+  claim if succeeds
+      and db.throwdowns.row(id) is some(throwdown)
+      and throwdown.duels.first() is some(duel) {
     (left, right) = if db.first_cup(id, throwdown.results.size + 1) == :left {
       (duel.first, duel.second)
     } else {
@@ -37,7 +39,7 @@ export query desk(staff: Staff, db: State, id: Text) -> Desk {
   }
 
   throwdown = access.to_host(db, staff, id)
-  placing = throwdown.duel.map(duel => {
+  placing = throwdown.duels.first().map(duel => {
     place(throwdown, duel, access.first_cup(db, staff, id, throwdown.duel_number()))
   })
 
@@ -81,7 +83,9 @@ pub Draw is backend.Change {
     claim if succeeds {
       (old db).throwdowns.row(@id) is some(earlier)
         and db.throwdowns.row(@id) is some(later)
-        and identical(later, Throwdown { ..earlier, duel: next_duel(earlier, @seed) })
+        and next_duel(earlier, @seed) is some(duel)
+        and identical(later, Throwdown { ..earlier, duels: later.duels })
+        and later.duels == earlier.duels + [duel]
         and db.first_cup(@id, @number) == @first_cup
     }
 
@@ -89,7 +93,7 @@ pub Draw is backend.Change {
     claim succeeds
       == ((old db).throwdowns.row(@id) is some(earlier)
         and earlier.hosts.has((old tx).user_id)
-        and earlier.duel is none
+        and earlier.duels.is_empty()
         and @number == earlier.results.size + 1
         and earlier.standing().size >= 2
         and earlier.patterns.size >= 1
@@ -113,7 +117,8 @@ pub Draw is backend.Change {
         fail calls.invalid("{name} can't sign in to vote. Put another judge in their place.")
       }
 
-      throwdown.duel = next_duel(throwdown, @seed) else panic("there's a pair and a pattern")
+      duel = next_duel(throwdown, @seed) else panic("there's a pair and a pattern")
+      throwdown.duels.push(duel)
     })
 
     db.place_cups(@id, @number, @first_cup)
@@ -121,7 +126,7 @@ pub Draw is backend.Change {
 }
 
 fn check_can_draw(throwdown: Throwdown, number: Int) {
-  if throwdown.duel is not none or number != throwdown.duel_number() {
+  if not throwdown.duels.is_empty() or number != throwdown.duel_number() {
     fail calls.invalid("That duel has already been drawn.")
   }
 
@@ -139,7 +144,7 @@ fn missing_for_draw(throwdown: Throwdown) -> List<Text> {
 
 export mutation open_voting(staff: Staff, edit db: State, edit tx: Tx, id: Text, number: Int) {
   claim succeeds == (hosted_duel(old db, (old tx).user_id, id, number) is not none)
-  claim if succeeds { db.throwdowns.row(id)?.duel?.is_voting_open == true }
+  claim if succeeds { db.throwdowns.row(id)?.duels.first()?.is_voting_open == true }
 
   access.change_as_host(
     edit db,
@@ -170,11 +175,11 @@ export mutation forfeit(
   })
 }
 
-// The duel that's on, if it has this number and this user is one of its hosts.
+// The oldest unfinished duel, if it has this number and this user is one of its hosts.
 spec fn hosted_duel(db: State, user_id: Str, id: Str, number: Int) -> Duel? {
   throwdown = try db.throwdowns.row(id)
   if throwdown.hosts.has(user_id) and number == throwdown.results.size + 1 {
-    throwdown.duel
+    throwdown.duels.first()
   } else {
     none
   }

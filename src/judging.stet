@@ -4,35 +4,43 @@ import calls
 import ../share/contest { Side, panel_size }
 import ./throwdown { Duel, Result, Scorecard, Throwdown, Vote, votes_for }
 
-fn duel_numbered(throwdown: Throwdown, number: Int) -> Duel {
+// Duels finish in order, so any other number is refused.
+fn oldest_duel(throwdown: Throwdown, number: Int) -> Duel {
   if number < throwdown.duel_number() { fail calls.invalid("That duel is already over.") }
-  if number == throwdown.duel_number() and throwdown.duel is some(duel) { return duel }
-  fail calls.invalid("That duel hasn't been drawn yet.")
+  duel = throwdown.unfinished(number) else fail calls.invalid("That duel hasn't been drawn yet.")
+  if number > throwdown.duel_number() {
+    fail calls.invalid("Duel {throwdown.duel_number()} has to finish first.")
+  }
+
+  duel
 }
 
 pub fn open_voting(edit throwdown: Throwdown, number: Int) {
-  claim succeeds == (old throwdown.duel is not none and number == old throwdown.duel_number())
+  claim succeeds == (old throwdown.duels.size > 0 and number == old throwdown.duel_number())
 
   // It leaves the vote open and the rest as it was, so a second press does nothing.
-  claim if succeeds and old throwdown.duel is some(duel) {
-    identical(throwdown, Throwdown { ..old throwdown, duel: Duel { ..duel, is_voting_open: true } })
+  claim if succeeds and (old throwdown).duels.first() is some(duel) {
+    identical(throwdown, Throwdown { ..old throwdown, duels: throwdown.duels })
+      and throwdown.duels.first() == Duel { ..duel, is_voting_open: true }
+      and throwdown.duels[1..] == (old throwdown).duels[1..]
   }
 
-  throwdown.duel = Duel { ..duel_numbered(throwdown, number), is_voting_open: true }
+  duel = oldest_duel(throwdown, number)
+  throwdown.duels[0] = Duel { ..duel, is_voting_open: true }
 }
 
 // `first_cup` is the side that the duel's first barista's cup is on.
 pub fn cast_vote(edit throwdown: Throwdown, number: Int, vote: Vote, first_cup: Side) {
   // A judge can vote just once, and is never turned away while the vote is open.
   claim succeeds
-    == (old throwdown.duel is some(duel)
+    == ((old throwdown).duels.first() is some(duel)
       and number == old throwdown.duel_number()
       and duel.is_voting_open
       and not duel.has_vote_by(vote.judge))
 
   // The first two votes cost nobody anything. The third takes one life, from the barista whose cup
   // got fewer than two, and none from anyone else.
-  claim if succeeds and old throwdown.duel is some(duel) {
+  claim if succeeds and (old throwdown).duels.first() is some(duel) {
     votes_for_first = duel.votes.count(earlier => earlier.cup == first_cup)
       + if vote.cup == first_cup { 1 } else { 0 }
     loser = if votes_for_first >= 2 { duel.second } else { duel.first }
@@ -42,7 +50,7 @@ pub fn cast_vote(edit throwdown: Throwdown, number: Int, vote: Vote, first_cup: 
     }
   }
 
-  duel = duel_numbered(throwdown, number)
+  duel = oldest_duel(throwdown, number)
   if not duel.is_voting_open { fail calls.invalid("The cups aren't on the table yet.") }
   if duel.has_vote_by(vote.judge) { fail calls.invalid("You've already voted in this duel.") }
 
@@ -50,7 +58,7 @@ pub fn cast_vote(edit throwdown: Throwdown, number: Int, vote: Vote, first_cup: 
   votes.push(vote)
   if votes.size < panel_size {
     // allow(slow-guard): there are at most three votes.
-    throwdown.duel = Duel { ..duel, votes }
+    throwdown.duels[0] = Duel { ..duel, votes }
     return
   }
 
@@ -69,7 +77,7 @@ pub fn cast_vote(edit throwdown: Throwdown, number: Int, vote: Vote, first_cup: 
 // For a barista who has no cup to put down. Once the judges are voting, it's up to them.
 pub fn forfeit(edit throwdown: Throwdown, number: Int, barista: Str) {
   claim succeeds
-    == (old throwdown.duel is some(duel)
+    == ((old throwdown).duels.first() is some(duel)
       and number == old throwdown.duel_number()
       and (barista == duel.first or barista == duel.second)
       and not duel.is_voting_open)
@@ -80,7 +88,7 @@ pub fn forfeit(edit throwdown: Throwdown, number: Int, barista: Str) {
     }
   }
 
-  duel = duel_numbered(throwdown, number)
+  duel = oldest_duel(throwdown, number)
   if not duel.has(barista) { fail calls.invalid("That barista isn't in this duel.") }
   if duel.is_voting_open {
     fail calls.invalid("The judges are already voting, so it's up to them.")
@@ -96,6 +104,6 @@ fn finish(edit throwdown: Throwdown, duel: Duel, loser: Str, scorecard: Scorecar
     is_knockout and throwdown.baristas[id].is_withdrawn and not throwdown.has_missed_knockout(id)
   })
 
-  throwdown.duel = none
+  throwdown.duels.remove(0)
   throwdown.results.push(Result { winner, loser, pattern: duel.pattern, scorecard, missed_by })
 }

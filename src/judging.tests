@@ -3,7 +3,7 @@ import ./throwdown { contest_of }
 fn ada_against_ben() -> Throwdown {
   Throwdown {
     ..contest_of(["ada", "ben", "cy"]),
-    duel: Duel { first: "ada", second: "ben", pattern: "Swan" },
+    duels: [Duel { first: "ada", second: "ben", pattern: "Swan" }],
   }
 }
 
@@ -19,12 +19,12 @@ test "the third vote takes a life from the barista whose cup got fewer" (
   open_voting(edit throwdown, 1)
   cast_vote(edit throwdown, 1, Vote { judge: "jo", cup: a }, adas_cup)
   cast_vote(edit throwdown, 1, Vote { judge: "kit", cup: b }, adas_cup)
-  expect lives(throwdown) == [3, 3, 3] and throwdown.duel is not none
+  expect lives(throwdown) == [3, 3, 3] and throwdown.duels.size == 1
 
   cast_vote(edit throwdown, 1, Vote { judge: "lou", cup: c }, adas_cup)
   winning_cup = if a == b { a } else { c }
   expect lives(throwdown) == if winning_cup == adas_cup { [3, 2, 3] } else { [2, 3, 3] }
-  expect throwdown.duel is none and throwdown.results[0].scorecard?.winning_cup == winning_cup
+  expect throwdown.duels.is_empty() and throwdown.results[0].scorecard?.winning_cup == winning_cup
   expect throwdown.results[0].pattern == "Swan"
 }
 

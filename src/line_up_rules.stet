@@ -15,10 +15,10 @@ pub fn keeps_names_apart(was: Throwdown?, now: Throwdown?) -> Bool {
 }
 
 // The host is told the sides by name, and the winner is announced by name.
-pub fn keeps_names_at_machine(was: Throwdown?, now: Throwdown?) -> Bool {
+pub fn keeps_names_in_duels(was: Throwdown?, now: Throwdown?) -> Bool {
   (some(earlier), some(later)) = (was, now) else return true
   earlier.baristas.all((id, barista) => {
-    not earlier.is_at_machine(id) or later.baristas.get(id)?.profile.name == barista.profile.name
+    not earlier.is_in_duel(id) or later.baristas.get(id)?.profile.name == barista.profile.name
   })
 }
 
@@ -29,7 +29,7 @@ pub fn remembers_names(was: Throwdown?, now: Throwdown?) -> Bool {
     kept = later.baristas.get(id) else return true  // One who has been drawn is never removed.
     if kept == barista { return true }
     name = barista.profile.name
-    is_drawn = earlier.pours(id) > 0 or earlier.is_at_machine(id)
+    is_drawn = earlier.pours(id) > 0 or earlier.is_in_duel(id)
     barista.former_names.all(former => kept.former_names.has(former))
       and (not is_drawn or kept.profile.name == name or kept.former_names.has(name))
   })
@@ -72,22 +72,23 @@ pub fn bars_late_comebacks(was: Throwdown?, now: Throwdown?) -> Bool {
   })
 }
 
-// Neither of a duel's baristas is withdrawn from it, and nor is a judge who has voted.
+// No barista is withdrawn from an unfinished duel, and nor is a judge who has voted in one.
 pub fn keeps_duel_whole(was: Throwdown?, now: Throwdown?) -> Bool {
   (some(earlier), some(later)) = (was, now) else return true
-  duel = earlier.duel else return true
-  stays = [duel.first[..], duel.second].all(id => {
-    later.baristas.get(id)?.is_withdrawn != true or earlier.baristas.get(id)?.is_withdrawn == true
-  })
+  earlier.duels.all(duel => {
+    stays = [duel.first[..], duel.second].all(id => {
+      later.baristas.get(id)?.is_withdrawn != true or earlier.baristas.get(id)?.is_withdrawn == true
+    })
 
-  stays and earlier.judges.all(judge => later.judges.has(judge) or not duel.has_vote_by(judge))
+    stays and earlier.judges.all(judge => later.judges.has(judge) or not duel.has_vote_by(judge))
+  })
 }
 
 // Once there's a champion, nobody joins, leaves or comes back, and there are no more duels.
 pub fn keeps_champion(was: Throwdown?, now: Throwdown?) -> Bool {
   (some(earlier), some(later)) = (was, now) else return true
-  if earlier.duel is not none or earlier.champion() is none { return true }
-  later.duel is none
+  if not earlier.duels.is_empty() or earlier.champion() is none { return true }
+  later.duels.is_empty()
     and later.baristas.all((id, _) => earlier.baristas.has(id))
     and earlier.baristas.all(
       (id, barista) => later.baristas.get(id)?.is_withdrawn == barista.is_withdrawn

@@ -20,7 +20,7 @@ export mutation add(staff: Staff, edit db: State, edit tx: Tx, id: Text, pattern
   })
 }
 
-// A duel that's on keeps its pattern.
+// A duel that has been drawn keeps its pattern.
 export mutation remove(staff: Staff, edit db: State, edit tx: Tx, id: Text, pattern: Pattern) {
   access.change_as_host(edit db, staff, tx, id, throwdown => {
     throwdown.patterns.retain(listed => listed != pattern)
@@ -29,6 +29,6 @@ export mutation remove(staff: Staff, edit db: State, edit tx: Tx, id: Text, patt
 
 // Attempts are counted by a pattern's name, so one that's put back has to be spelled as it was.
 fn earlier_spelling(throwdown: Throwdown, pattern: Str) -> Pattern? {
-  if throwdown.duel is some(duel) and names.are_same(duel.pattern, pattern) { return duel.pattern }
-  throwdown.results.first_where(past => names.are_same(past.pattern, pattern))?.pattern
+  throwdown.duels.first_where(duel => names.are_same(duel.pattern, pattern))?.pattern
+    else throwdown.results.first_where(past => names.are_same(past.pattern, pattern))?.pattern
 }

@@ -2,7 +2,7 @@
 // being started, and `now` for one that's being deleted.
 import ../share/contest { Side }
 import ./draw { has_freshest_pattern, skips_nobody }
-import ./throwdown { Throwdown, Vote }
+import ./throwdown { Duel, Throwdown, Vote }
 
 pub fn is_by_its_host(was: Throwdown?, now: Throwdown?, user_id: Str, is_host: Bool) -> Bool {
   earlier = was else return is_host and now?.hosts.has(user_id) == true
@@ -11,8 +11,9 @@ pub fn is_by_its_host(was: Throwdown?, now: Throwdown?, user_id: Str, is_host: B
   // All that a judge can do is vote, and all that another host can do is join in.
   later = now else return false
   if earlier.judges.has(user_id) {
-    return earlier.duel?.is_voting_open == true
-      and later == Throwdown { ..earlier, duel: later.duel, results: later.results }
+    return earlier.duels.first()?.is_voting_open == true
+      and later == Throwdown { ..earlier, duels: later.duels, results: later.results }
+      and later.duels_drawn() == earlier.duels_drawn()
   }
 
   is_host and later.hosts.has(user_id) and later == Throwdown { ..earlier, hosts: later.hosts }
@@ -39,87 +40,116 @@ pub fn keeps_hosts_off_panel(was: Throwdown?, now: Throwdown?) -> Bool {
     and later.hosts.all(host => earlier.hosts.has(host) or not later.judges.has(host))
 }
 
+// Each unfinished duel either has the draw that its number had, or is the next, and fairly drawn.
 pub fn draws_fairly(was: Throwdown?, now: Throwdown?) -> Bool {
   later = now else return true
-  duel = later.duel else return true
-  earlier = was else return false
-  if earlier.duel is some(drawn) {
-    return duel.first == drawn.first
-      and duel.second == drawn.second
-      and duel.pattern == drawn.pattern
+  earlier = was else return later.duels.is_empty()
+  every i in 0..later.duels.size {
+    (duel, number) = (later.duels[i], later.duel_number() + i)
+    if earlier.unfinished(number) is some(drawn) {
+      duel.first == drawn.first and duel.second == drawn.second and duel.pattern == drawn.pattern
+    } else {
+      number == earlier.duels_drawn() + 1 and is_fair(earlier, duel)
+    }
   }
+}
 
-  earlier.is_standing(duel.first)
-    and earlier.is_standing(duel.second)
-    and skips_nobody(earlier, duel)
-    and has_freshest_pattern(earlier, duel)
+fn is_fair(throwdown: Throwdown, duel: Duel) -> Bool {
+  throwdown.is_standing(duel.first)
+    and throwdown.is_standing(duel.second)
+    and skips_nobody(throwdown, duel)
+    and has_freshest_pattern(throwdown, duel)
 }
 
 pub fn keeps_drawn_baristas(was: Throwdown?, now: Throwdown?) -> Bool {
   (some(earlier), some(later)) = (was, now) else return true
   earlier.baristas.keys().all(id => {
-    later.baristas.has(id) or (later.pours(id) == 0 and not later.is_at_machine(id))
+    later.baristas.has(id) or (later.pours(id) == 0 and not later.is_in_duel(id))
   })
+}
+
+// Only the oldest duel can have votes, so these rules are about the one that was oldest, and any
+// that takes its place.
+
+fn ends_duel(earlier: Throwdown, later: Throwdown) -> Bool {
+  later.results.size > earlier.results.size
+}
+
+fn has_new_oldest(earlier: Throwdown, later: Throwdown) -> Bool {
+  earlier.duels.is_empty() or ends_duel(earlier, later)
 }
 
 pub fn adds_only_own_vote(was: Throwdown?, now: Throwdown?, user_id: Str) -> Bool {
   (some(earlier), some(later)) = (was, now) else return true
-  duel = earlier.duel else return later.duel?.votes.is_empty() != false
-  votes = votes_in_latest_duel(later) else return not duel.is_voting_open  // It was forfeited.
+  if has_new_oldest(earlier, later) and later.duels.first()?.votes.is_empty() == false {
+    return false
+  }
+
+  duel = earlier.duels.first() else return true
+  votes = votes_in_oldest(earlier, later) else return not duel.is_voting_open  // It was forfeited.
   votes == duel.votes
     or (earlier.judges.has(user_id)
       and votes.last()?.judge == user_id
       and votes[..votes.size - 1] == duel.votes)
 }
 
-fn votes_in_latest_duel(throwdown: Throwdown) -> List<Vote>? {
-  if throwdown.duel is some(duel) { return duel.votes }
-  throwdown.results.last()?.scorecard?.votes
+fn votes_in_oldest(earlier: Throwdown, later: Throwdown) -> List<Vote>? {
+  if ends_duel(earlier, later) { return later.results.last()?.scorecard?.votes }
+  later.duels.first()?.votes
 }
 
-// The vote opens once, after the draw, and only a scorecard closes it. So no judge votes before the
-// cups are down, and no forfeit overrules one who has.
+// The vote opens once, when the duel is already the oldest, and only a scorecard closes it. So no
+// judge votes before the cups are down, and no forfeit overrules one who has.
 pub fn opens_vote_once(was: Throwdown?, now: Throwdown?) -> Bool {
   (some(earlier), some(later)) = (was, now) else return true
-  duel = earlier.duel else return later.duel?.is_voting_open != true
-  if later.duel is some(still_on) {
-    return if duel.is_voting_open { still_on.is_voting_open } else { still_on.votes == duel.votes }
+  if has_new_oldest(earlier, later) and later.duels.first()?.is_voting_open == true { return false }
+  duel = earlier.duels.first() else return true
+  if ends_duel(earlier, later) {
+    is_judged = later.results.last()?.scorecard is not none
+    return is_judged == duel.is_voting_open
   }
 
-  is_judged = later.results.last()?.scorecard is not none
-  is_judged == duel.is_voting_open
+  still_on = later.duels.first() else return false
+  if duel.is_voting_open { still_on.is_voting_open } else { still_on.votes == duel.votes }
 }
 
 // Attempts are counted from the results, so each has to have the pattern that was poured.
 pub fn records_drawn_pattern(was: Throwdown?, now: Throwdown?) -> Bool {
   (some(earlier), some(later)) = (was, now) else return true
-  duel = earlier.duel else return true
-  later.duel is not none or later.results.last()?.pattern == duel.pattern
+  duel = earlier.duels.first() else return true
+  not ends_duel(earlier, later) or later.results.last()?.pattern == duel.pattern
 }
 
-// A duel can only end by adding one result, which is between its two baristas. Nothing else changes
-// the results, which lives are counted from.
+// Only the oldest duel can end, and only by adding one result, which is between its two baristas.
+// Nothing else changes the results, which lives are counted from.
 pub fn costs_one_life(was: Throwdown?, now: Throwdown?) -> Bool {
   later = now else return true
   earlier = was else return later.results.is_empty()
-  if earlier.duel is some(duel) and later.duel is none {
-    added = later.results.last() else return false
-    return later.results[..later.results.size - 1] == earlier.results
-      and duel.has(added.winner)
-      and duel.has(added.loser)
+  if not ends_duel(earlier, later) {
+    return later.results == earlier.results and later.duels.size >= earlier.duels.size
   }
 
-  later.results == earlier.results
+  duel = earlier.duels.first() else return false
+  added = later.results.last() else return false
+  later.results[..later.results.size - 1] == earlier.results
+    and duel.has(added.winner)
+    and duel.has(added.loser)
+    and later.duels == earlier.duels[1..]
 }
 
-// `first_cup` is the saved side of the duel's first barista, which is what the host was told.
-pub fn follows_sides(was: Throwdown?, now: Throwdown?, first_cup: Side?) -> Bool {
+// `first_cup` gives the saved side of a duel's first barista, which is what the host is told.
+pub fn follows_sides(was: Throwdown?, now: Throwdown?, first_cup: fn(Int) -> Side?) -> Bool {
   (some(earlier), some(later)) = (was, now) else return true
-  duel = earlier.duel else return later.duel is none or first_cup is not none
-  if later.duel is not none { return true }
+  if later.duels_drawn() > earlier.duels_drawn() and first_cup(later.duels_drawn()) is none {
+    return false
+  }
+
+  if not ends_duel(earlier, later) { return true }
+  duel = earlier.duels.first() else return false
   added = later.results.last() else return false
   card = added.scorecard else return true
-  first_cup is some(cup) and (added.winner == duel.first) == (card.winning_cup == cup)
+  first_cup(earlier.duel_number()) is some(cup)
+    and (added.winner == duel.first) == (card.winning_cup == cup)
 }
 
 // A throwdown starts out sound, and so stays that way.
@@ -128,11 +158,12 @@ pub fn takes_no_fourth_life(was: Throwdown?, now: Throwdown?) -> Bool {
   is_sound(later) or (was is some(earlier) and not is_sound(earlier))
 }
 
-// Whether nobody has lost more than three duels, or would by losing the one that's on.
+// Whether nobody has lost more than three duels, or would by losing an unfinished one.
 fn is_sound(throwdown: Throwdown) -> Bool {
   throwdown.results.all(past => losses(throwdown, past.loser) <= 3)
-    and (throwdown.duel is not some(duel)
-      or (losses(throwdown, duel.first) < 3 and losses(throwdown, duel.second) < 3))
+    and throwdown.duels.all(
+      duel => losses(throwdown, duel.first) < 3 and losses(throwdown, duel.second) < 3
+    )
 }
 
 fn losses(throwdown: Throwdown, barista: Str) -> Int {

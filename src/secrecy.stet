@@ -75,7 +75,7 @@ pub fn is_deciding(db: State, user_id: Str, id: Str, number: Int) -> Bool {
   db.throwdowns.get(id) is some(throwdown)
     and throwdown.judges.has(user_id)
     and number == throwdown.results.size + 1
-    and throwdown.duel is some(duel)
+    and throwdown.duels.first() is some(duel)
     and duel.votes.size == 2
     and duel.votes.all(vote => vote.judge != user_id)
 }

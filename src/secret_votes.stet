@@ -1,6 +1,7 @@
 // Proofs that a vote is secret until the third. Nothing calls these functions. Each does something
-// twice, the second time as if one judge had chosen another cup in the duel that's on, and claims
-// that it makes no difference. `asked` is the throwdown in the request, which may be any.
+// twice, the second time as if one judge had chosen another cup in the oldest duel, which is the
+// only unfinished one that can have votes, and claims that it makes no difference. `asked` is the
+// throwdown in the request, which may be any.
 import calls { Edit, Seen }
 import server/backend { Staff, Tx, User }
 import ../share/contest { Side }
@@ -20,10 +21,12 @@ import ./throwdowns { Summary }
 pub data WhatIf { db: State, id: Text, judge: Text, cup: Side }
 
 fn WhatIf.recast(self, throwdown: Throwdown) -> Throwdown {
-  duel = throwdown.duel else return throwdown
+  duel = throwdown.duels.first() else return throwdown
   votes =
     duel.votes.map(vote => if vote.judge == @judge { Vote { ..vote, cup: @cup } } else { vote })
-  Throwdown { ..throwdown, duel: Duel { ..duel, votes } }
+  var supposed = copy throwdown
+  supposed.duels[0] = Duel { ..duel, votes }
+  supposed
 }
 
 fn WhatIf.suppose(self, db: State) -> State {

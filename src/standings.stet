@@ -56,7 +56,7 @@ fn knockouts(throwdown: Throwdown) -> List<Text> {
 fn status_of(throwdown: Throwdown, id: Str, is_champion: Bool) -> Status {
   if is_champion { return :champion }
   if throwdown.lives(id) <= 0 { return :out }
-  if throwdown.is_at_machine(id) { return :at_machine }
+  if throwdown.is_in_duel(id) { return :at_machine }
   if throwdown.is_standing(id) { :waiting } else { :withdrawn }
 }
 
@@ -68,7 +68,7 @@ pub spec fn is_true_of(rows: [Standing], throwdown: Throwdown) -> Bool {
 
 spec fn is_true_row(row: Standing, throwdown: Throwdown) -> Bool {
   losses = throwdown.results.count(past => past.loser == row.id)
-  is_pouring = throwdown.duel is some(duel) and (row.id == duel.first or row.id == duel.second)
+  is_pouring = throwdown.duels.any(duel => row.id == duel.first or row.id == duel.second)
   throwdown.baristas.get(row.id)?.profile.name == row.name
     and row.lives == 3 - losses
     and (row.status is :out) == (losses >= 3)

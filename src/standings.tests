@@ -15,7 +15,7 @@ test "standings go by lives, and those who are out by how long they lasted" {
     beat(edit throwdown, "flo", loser)
   }
 
-  throwdown.duel = Duel { first: "ed", second: "cy", pattern: "Heart" }
+  throwdown.duels = [Duel { first: "ed", second: "cy", pattern: "Heart" }]
   expect summary(throwdown) == [
     "ed at_machine 3 0/0 #0",
     "flo waiting 3 7/7 #0",

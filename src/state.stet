@@ -102,9 +102,9 @@ pub State is saved_state.Stored {
 
     pouring = throwdowns.all_changes(
       before.throwdowns,
-      (_, was, now) => line_up_rules.keeps_names_at_machine(was, now),
+      (_, was, now) => line_up_rules.keeps_names_in_duels(was, now),
     )
-    kept_pouring = tx.keeps_rule("nobody is renamed at the machine", pouring)
+    kept_pouring = tx.keeps_rule("nobody is renamed in a duel", pouring)
     proved require kept_pouring
 
     remembered = throwdowns.all_changes(
@@ -177,16 +177,12 @@ pub State is saved_state.Stored {
 
     cost =
       throwdowns.all_changes(before.throwdowns, (_, was, now) => rules.costs_one_life(was, now))
-    kept_cost = tx.keeps_rule("each duel costs exactly one life", cost)
+    kept_cost = tx.keeps_rule("duels finish in order, and each costs exactly one life", cost)
     proved require kept_cost
 
     verdicts = throwdowns.all_changes(
       before.throwdowns,
-      (id, was, now) => rules.follows_sides(
-        was,
-        now,
-        after.first_cup(id, was?.duel_number() else 1),
-      ),
+      (id, was, now) => rules.follows_sides(was, now, number => after.first_cup(id, number)),
     )
     kept_verdicts = tx.keeps_rule("a duel has sides, and the winning cup's barista wins", verdicts)
     proved require kept_verdicts

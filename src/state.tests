@@ -13,7 +13,9 @@ fn during(votes: Size) -> Throwdown {
   cast = ["jo", "kit"][..votes].map(judge => Vote { judge, cup: :left })
   Throwdown {
     ..march(),
-    duel: Duel { first: "ada", second: "ben", pattern: "Heart", is_voting_open: true, votes: cast },
+    duels: [
+      Duel { first: "ada", second: "ben", pattern: "Heart", is_voting_open: true, votes: cast },
+    ],
   }
 }
 
@@ -134,7 +136,7 @@ fn rule_against(was: Throwdown, now: Throwdown, user_id: Str = "hana") -> Text? 
 }
 
 fn drawing(throwdown: Throwdown, first: Str, second: Str, pattern: Str) -> Throwdown {
-  Throwdown { ..throwdown, duel: Duel { first, second, pattern } }
+  Throwdown { ..throwdown, duels: throwdown.duels + [Duel { first, second, pattern }] }
 }
 
 test "a throwdown starts with no judges, no duel and no results" {
@@ -202,10 +204,10 @@ fn renamed(throwdown: Throwdown, id: Str, name: Str, former_names: List<BaristaN
   changed
 }
 
-test "nobody is renamed at the machine" {
+test "nobody is renamed in a duel" {
   (saved, id) = (each(drawing(march(), "ada", "ben", "Heart"), during(2)), each("ada", "ben"))
   expect rule_against(saved, renamed(saved, id, each("X", id.upper_ascii()), [id]))
-    == "nobody is renamed at the machine"
+    == "nobody is renamed in a duel"
   expect may_become(saved, renamed(saved, "cy", "X", []))
 
   var moved = copy saved
@@ -320,8 +322,8 @@ test "a vote opens after the draw, and then stays open" {
     results: [left_cup_wins("ben", "ada")],
   })
 
-  early = Duel { ..during(1).duel else never, is_voting_open: false }
-  expect not rules.opens_vote_once(pouring, Throwdown { ..march(), duel: early })
+  early = Duel { ..during(1).duels[0], is_voting_open: false }
+  expect not rules.opens_vote_once(pouring, Throwdown { ..march(), duels: [early] })
 }
 
 test "a result has the pattern that was drawn" {
@@ -352,7 +354,7 @@ test "an earlier result isn't changed as a duel ends" {
   overturned = Result { ..loss, winner: "ben", loser: "ada" }
   expect may_become(pouring, Throwdown { ..march(), results: [loss, loss] })
   expect rule_against(pouring, Throwdown { ..march(), results: [overturned, loss] })
-    == "each duel costs exactly one life"
+    == "duels finish in order, and each costs exactly one life"
 }
 
 fn left_cup_wins(winner: Str, loser: Str) -> Result {

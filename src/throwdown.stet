@@ -1,7 +1,8 @@
 // One evening's contest, as it's saved. Lives, pours and attempts aren't saved, but are counted
 // from the results, so they can't drift apart.
 import time
-import ../share/contest { Side, panel_size, starting_lives }
+import server/store
+import ../share/contest { Side, max_unfinished_duels, panel_size, starting_lives }
 
 // A form shows the message that follows each `where`.
 pub type Title = Text
@@ -26,7 +27,7 @@ pub data Barista {
 
 pub data Vote { judge: Text, cup: Side }
 
-// The duel that's on. `first` and `second` are baristas' ids, and say nothing about the sides.
+// An unfinished duel. `first` and `second` are baristas' ids, and say nothing about the sides.
 pub data Duel {
   first: Text,
   second: Text,
@@ -34,6 +35,14 @@ pub data Duel {
   is_voting_open: Bool = false,
   votes: List<Vote> = [],
 } where first != second and votes.size < panel_size and are_by_different_judges(votes)
+
+// Unfinished duels, oldest first. Nobody is in two, and only the oldest can be with the judges.
+pub type Queue = List<Duel>
+  where it.size <= max_unfinished_duels and every i in 1..it.size {
+    not it[i].is_voting_open
+      and it[i].votes.is_empty()
+      and every j in 0..i { not it[j].has(it[i].first) and not it[j].has(it[i].second) }
+  }
 
 // How the judges decided a duel.
 pub data Scorecard { winning_cup: Side, votes: List<Vote> }
@@ -58,9 +67,32 @@ pub data Throwdown {
   judges: List<Text> where it.size <= panel_size = [],  // account ids
   baristas: Map<Text, Barista> = Map(),  // by id, in the order that they signed up
   patterns: List<Pattern> = ["Heart", "Tulip", "Rosetta"],
-  duel: Duel? = none,
+  duels: Queue = [],
   results: List<Result> = [],  // oldest first
 }
+
+pub Throwdown is store.Row {
+  version = 2
+
+  fn upgrade(take old: ThrowdownV1) -> Throwdown {
+    ThrowdownV1 { details, hosts, judges, baristas, patterns, duel, results } = take old
+    duels: Queue = if duel is some(on) { [on] } else { [] }
+    Throwdown { details, hosts, judges, baristas, patterns, duels, results }
+  }
+}
+
+// A throwdown as it was saved when only one duel could be on.
+data ThrowdownV1 {
+  details: Details,
+  hosts: List<Text>,
+  judges: List<Text> where it.size <= panel_size = [],
+  baristas: Map<Text, Barista> = Map(),
+  patterns: List<Pattern> = ["Heart", "Tulip", "Rosetta"],
+  duel: Duel? = none,
+  results: List<Result> = [],
+}
+
+pub ThrowdownV1 is store.Row
 
 pub fn votes_for(votes: [Vote], cup: Side) -> Int { votes.count(vote => vote.cup == cup) }
 
@@ -112,17 +144,17 @@ pub fn Throwdown.is_standing(self, id: Str) -> Bool {
   @baristas.get(id) is some(barista) and not barista.is_withdrawn and @lives(id) > 0
 }
 
-pub fn Throwdown.is_at_machine(self, id: Str) -> Bool { @duel is some(duel) and duel.has(id) }
+pub fn Throwdown.is_in_duel(self, id: Str) -> Bool { @duels.any(duel => duel.has(id)) }
 
-pub fn Throwdown.has_been_drawn(self, id: Str) -> Bool { @pours(id) > 0 or @is_at_machine(id) }
+pub fn Throwdown.has_been_drawn(self, id: Str) -> Bool { @pours(id) > 0 or @is_in_duel(id) }
 
 pub fn Throwdown.has_missed_knockout(self, id: Str) -> Bool {
   @results.any(past => past.missed_by.has(id))
 }
 
-// Whether this judge has voted in the duel that's on.
+// Whether this judge has voted in the oldest unfinished duel.
 pub fn Throwdown.has_vote_by(self, judge: Str) -> Bool {
-  @duel is some(duel) and duel.has_vote_by(judge)
+  @duels.first() is some(duel) and duel.has_vote_by(judge)
 }
 
 // Only a barista who has never been drawn can be removed, so any id in a duel or a result is here.
@@ -151,9 +183,13 @@ pub fn Throwdown.champion(self) -> Text? {
   last_one
 }
 
-// The number of the duel that's on, or else of the next one.
+// The number of the oldest unfinished duel, or else of the next to be drawn.
 pub fn Throwdown.duel_number(self) -> Int { @results.size + 1 }
 
-pub fn Throwdown.duels_drawn(self) -> Int {
-  @results.size + if @duel is none { 0 } else { 1 }
+pub fn Throwdown.duels_drawn(self) -> Int { @results.size + @duels.size }
+
+// This is none if the duel is over, or hasn't been drawn.
+pub fn Throwdown.unfinished(self, number: Int) -> read Duel? {
+  if number < @duel_number() { return none }
+  @duels.get(number - @duel_number())
 }

@@ -26,7 +26,7 @@ export query list(user: User?, db: State) -> List<Listing> by anyone {
 
 fn progress_of(throwdown: Throwdown) -> Progress {
   if throwdown.champion() is some(id) { return :won(throwdown.name_of(id)) }
-  if throwdown.results.is_empty() and throwdown.duel is none { return :signing_up }
+  if throwdown.duels_drawn() == 0 { return :signing_up }
   :under_way(throwdown.standing().size)
 }
 
