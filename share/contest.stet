@@ -10,3 +10,10 @@ pub table Side.other(self) -> Side {
   :left  => :right
   :right => :left
 }
+
+// How far an unfinished duel has got.
+pub table Phase | label: Str {
+  with_judges   | "With the judges"
+  at_machine    | "At the machine"
+  up_next       | "Up next"
+}

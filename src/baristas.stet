@@ -142,9 +142,9 @@ fn signed_up(throwdown: Throwdown, barista_id: Str) -> Barista {
 }
 
 fn check_can_rename(throwdown: Throwdown, barista_id: Str, name: Str) {
-  if throwdown.is_in_duel(barista_id) {
+  if throwdown.phase_of(barista_id) is some(phase) {
     fail calls.invalid(
-      "They're at the machine. Change their name once that duel is over.",
+      "They're {phase.label.lower_ascii()}. Change their name once that duel is over.",
       field: "name",
     )
   }
@@ -202,7 +202,9 @@ fn removal_refusal(throwdown: Throwdown, barista_id: Str) -> Text? {
 fn withdrawal_refusal(throwdown: Throwdown, barista_id: Str) -> Text? {
   if throwdown.champion() is not none { return is_final }
   if throwdown.lives(barista_id) <= 0 { return "They're already out." }
-  if throwdown.is_in_duel(barista_id) { return "They're at the machine. Finish that duel first." }
+  if throwdown.phase_of(barista_id) is some(phase) {
+    return "They're {phase.label.lower_ascii()}. Finish that duel first."
+  }
 
   none
 }

@@ -1,7 +1,7 @@
 // What spectators see. A judge can see it too, so a duel's sides and votes only appear in its
 // outcome.
 import server/backend { User }
-import ../share/contest { Side, starting_lives }
+import ../share/contest { Phase, Side, starting_lives }
 import ./access
 import ./account
 import ./panel { Judge }
@@ -10,7 +10,7 @@ import ./state { State }
 import ./throwdown { Throwdown }
 
 // `baristas` are in the order of the standings.
-pub data LiveDuel { number: Int, pattern: Text, is_voting_open: Bool, baristas: List<Standing> }
+pub data LiveDuel { key number: Int, pattern: Text, phase: Phase, baristas: List<Standing> }
 
 pub data NamedVote { judge: Text, cup: Side }
 pub data Reveal { winning_cup: Side, votes: List<NamedVote> }
@@ -24,7 +24,12 @@ pub data Outcome {
   reveal: Reveal?,  // none for a forfeit
 }
 
-pub data Board { standings: List<Standing>, judges: List<Judge>, duel: LiveDuel?, latest: Outcome? }
+pub data Board {
+  standings: List<Standing>,
+  judges: List<Judge>,
+  duels: List<LiveDuel>,  // the unfinished ones, oldest first
+  latest: Outcome?,
+}
 
 export query now(_: User?, db: State, id: Text) -> Board by anyone {
   claim succeeds == (db.throwdowns.row(id) is not none)
@@ -37,16 +42,16 @@ pub fn of(db: State, throwdown: Throwdown) -> Board {
   claim shows(result, throwdown)
 
   rows = standings.of(throwdown)
-  duel = throwdown.duels.first().map(on => LiveDuel {
-    number: throwdown.duel_number(),
-    pattern: on.pattern,
-    is_voting_open: on.is_voting_open,
-    baristas: rows.filter(row => row.status is :at_machine),
+  duels = List.filled_by(throwdown.duels.size, i => LiveDuel {
+    number: throwdown.duel_number() + i,
+    pattern: throwdown.duels[i].pattern,
+    phase: throwdown.phase_at(i),
+    baristas: rows.filter(row => throwdown.duels[i].has(row.id)),
   })
 
   played = throwdown.results.size
   latest = if played > 0 { some(outcome(db, throwdown, played)) } else { none }
-  Board { standings: rows, judges: panel.judges_of(db, throwdown), duel, latest }
+  Board { standings: rows, judges: panel.judges_of(db, throwdown), duels, latest }
 }
 
 // Every duel that's over, with the latest first.
@@ -86,17 +91,19 @@ fn outcome(db: State, throwdown: Throwdown, number: Int) -> Outcome {
 
 spec fn shows(board: Board, throwdown: Throwdown) -> Bool {
   standings.is_true_of(board.standings, throwdown)
-    and has_duel(board, throwdown)
+    and has_duels(board, throwdown)
     and has_latest(board, throwdown)
 }
 
-spec fn has_duel(board: Board, throwdown: Throwdown) -> Bool {
-  duel = throwdown.duels.first() else return board.duel is none
-  board.duel is some(shown)
-    and shown.number == throwdown.results.size + 1
-    and shown.pattern == duel.pattern
-    and shown.is_voting_open == duel.is_voting_open
-    and shown.baristas == board.standings.filter(row => row.status is :at_machine)
+spec fn has_duels(board: Board, throwdown: Throwdown) -> Bool {
+  board.duels.size == throwdown.duels.size and every i in 0..board.duels.size {
+    (shown, duel) = (board.duels[i], throwdown.duels[i])
+    shown.number == throwdown.results.size + 1 + i
+      and shown.pattern == duel.pattern
+      and shown.phase == throwdown.phase_at(i)
+      and shown.baristas
+        == board.standings.filter(row => row.id == duel.first or row.id == duel.second)
+  }
 }
 
 spec fn has_latest(board: Board, throwdown: Throwdown) -> Bool {

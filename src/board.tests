@@ -81,7 +81,7 @@ test "a whole throwdown takes one life a duel, and the sides don't follow the bo
     var first_on_left = 0
     for number in 1..=18 {
       evening.draw_and_open(number)
-      (pair, placing) = ((evening.board().duel else never).baristas, evening.placing())
+      (pair, placing) = (evening.board().duels[0].baristas, evening.placing())
       expect pair.size == 2 and pair.all(barista => barista.lives > 0)
       if pair[0].name == placing.left { first_on_left += 1 }
 

@@ -26,7 +26,7 @@ fn bring_back(evening: Evening, name: Str) {
 fn play_against(evening: Evening, name: Str, is_judged: Bool = false) {
   (host, id, number) = (evening.host, evening.id, (evening.board().latest?.number else 0) + 1)
   host.send(Server.duels.draw(id, number))
-  pair = (evening.board().duel else never).baristas
+  pair = evening.board().duels[0].baristas
   loser = pair.max_by(row => (row.name == name, row.lives)) else never
   if is_judged {
     host.send(Server.duels.open_voting(id, number))

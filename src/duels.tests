@@ -223,7 +223,7 @@ test "throwdowns that have gone alike get different opponents, patterns and side
       host.send(Server.baristas.sign_up(id, Profile { name: "Cy" }))
 
       host.send(Server.duels.draw(id, 2))
-      (placing, pattern) = (evening.placing(), (evening.board().duel else never).pattern)
+      (placing, pattern) = (evening.placing(), evening.board().duels[0].pattern)
       draws.add("{placing.left} {placing.right} {pattern}")
     }
 

@@ -73,13 +73,13 @@ test "a draw whose reply is lost isn't made again, and a forfeit costs a life" {
   })
 }
 
-test "a barista at the machine can't be withdrawn or removed" {
+test "a barista in a duel can't be withdrawn or removed" {
   play(() => {
     evening = Evening.prepare(["Ada", "Ben"])
     (host, id, ada) = (evening.host, evening.id, evening.board().standings[0].id)
     evening.draw_and_open()
     expect host.send(Server.baristas.withdraw(id, ada, false)) fails e
-      and e.message.contains("at the machine")
+      and e.message.contains("with the judges")
     expect host.send(Server.baristas.remove(id, ada)) fails e
       and e.message.contains("already been drawn")
   })
@@ -119,7 +119,7 @@ test "nobody is crowned by a removal, or from a screen that didn't warn of it" {
     // The latecomer hasn't poured, so they're in the next duel.
     host.send(Server.baristas.bring_back(id, ben))
     evening.draw_and_open(2)
-    expect (evening.board().duel else never).baristas.any(barista => barista.id == cy)
+    expect evening.board().duels[0].baristas.any(barista => barista.id == cy)
   })
 }
 

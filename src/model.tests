@@ -133,7 +133,7 @@ fn Tally.follow(edit self, request: Request, evening: Evening) {
     :seat(judge) => if not @panel.has(judge) { @panel.push(judge) }
     :unseat(judge) => @panel.retain(it => it != judge)
     :draw => {
-      (placing, pattern) = (evening.placing(), (evening.board().duel else never).pattern)
+      (placing, pattern) = (evening.placing(), evening.board().duels[0].pattern)
       bout = Bout { left: placing.left, right: placing.right, pattern: pattern.lower_ascii() }
       @expect_fair(bout)
       @bout = bout
@@ -201,7 +201,7 @@ fn Tally.expect_shown(self, evening: Evening) {
   expect shown.standings.any(row => row.status is :champion) == @is_won()
   expect shown.judges.map(judge => (judge.id, judge.has_voted))
     == @panel.map(judge => (evening.judge_ids[judge], @has_voted(judge)))
-  expect shown.duel?.is_voting_open == @bout?.is_open
+  expect shown.duels.first().map(duel => duel.phase is :with_judges) == @bout?.is_open
   if @bout is some(bout) {
     expect evening.placing().left == bout.left and evening.placing().right == bout.right
   }

@@ -41,7 +41,7 @@ test "a pattern that's taken off mid-duel and put back keeps its attempts" with 
     evening = Evening.prepare(["Ada", "Ben"])
     (host, id) = (evening.host, evening.id)
     evening.draw_and_open()
-    poured = (evening.board().duel else never).pattern
+    poured = evening.board().duels[0].pattern
     host.send(Server.patterns.remove(id, poured))
     host.send(Server.patterns.add(id, poured.upper_ascii()))
     expect host.send(Server.patterns.list(id)).last() == poured

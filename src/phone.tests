@@ -56,6 +56,6 @@ test "the line-up's reasons aren't cut off on a phone" {
     tab.click("Rename")
     tab.type("Name", "X")
     tab.click("Save")
-    expect not tab.overflows_horizontally(css("dialog label + *", showing: "at the machine"))
+    expect not tab.overflows_horizontally(css("dialog label + *", showing: "with the judges"))
   })
 }

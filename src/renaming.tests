@@ -15,6 +15,7 @@ import ./throwdown { Profile }
 with scenarios, test_tabs
 
 const at_machine = "They're at the machine. Change their name once that duel is over."
+const with_judges = "They're with the judges. Change their name once that duel is over."
 
 fn change_profile(evening: Evening, name: Str, profile: Profile) {
   row = evening.row_of(name)
@@ -41,9 +42,10 @@ test "a barista at the machine keeps their name, and wins if their cup does" {
     adas_cup: Side = if evening.placing().left == "Ada" { :left } else { :right }
     for is_open in [false, true] {
       if is_open { evening.host.send(Server.duels.open_voting(evening.id, 1)) }
+      reason = if is_open { with_judges } else { at_machine }
       for name in ["Ada", "Ben"] {
-        expect rename(evening, name, "X") fails e and e.message == at_machine
-        expect rename(evening, name, name.upper_ascii()) fails e and e.message == at_machine
+        expect rename(evening, name, "X") fails e and e.message == reason
+        expect rename(evening, name, name.upper_ascii()) fails e and e.message == reason
       }
     }
 
@@ -148,7 +150,7 @@ test "a name that's refused has the reason beside it" {
     tab.click("Rename")
     tab.type("Name", "Ada")
     tab.click("Save")
-    reason = if is_drawn { at_machine } else { kept_by("Adah") }
+    reason = if is_drawn { with_judges } else { kept_by("Adah") }
     expect tab.has_text(css("dialog form > div:first-child"), reason)
   })
 }

@@ -1,7 +1,8 @@
 // How each barista is doing, as spectators see it.
+import ../share/contest { Phase }
 import ./throwdown { Throwdown }
 
-pub type Status = waiting | at_machine | champion | withdrawn | out
+pub type Status = waiting | dueling(Phase) | champion | withdrawn | out
 
 pub data Standing {
   key id: Text,
@@ -56,11 +57,12 @@ fn knockouts(throwdown: Throwdown) -> List<Text> {
 fn status_of(throwdown: Throwdown, id: Str, is_champion: Bool) -> Status {
   if is_champion { return :champion }
   if throwdown.lives(id) <= 0 { return :out }
-  if throwdown.is_in_duel(id) { return :at_machine }
+  if throwdown.phase_of(id) is some(phase) { return :dueling(phase) }
   if throwdown.is_standing(id) { :waiting } else { :withdrawn }
 }
 
-// Every barista has one row, with their own name and lives, and it says if they're out or pouring.
+// Every barista has one row, with their own name and lives, and it says if they're out or in a
+// duel.
 pub spec fn is_true_of(rows: [Standing], throwdown: Throwdown) -> Bool {
   is_permutation(rows.map(row => row.id), throwdown.baristas.keys())
     and every row in rows { is_true_row(row, throwdown) }
@@ -68,10 +70,16 @@ pub spec fn is_true_of(rows: [Standing], throwdown: Throwdown) -> Bool {
 
 spec fn is_true_row(row: Standing, throwdown: Throwdown) -> Bool {
   losses = throwdown.results.count(past => past.loser == row.id)
-  is_pouring = throwdown.duels.any(duel => row.id == duel.first or row.id == duel.second)
+  is_in_duel = throwdown.duels.any(duel => row.id == duel.first or row.id == duel.second)
   throwdown.baristas.get(row.id)?.profile.name == row.name
     and row.lives == 3 - losses
     and (row.status is :out) == (losses >= 3)
     and (row.status is :champion) == (throwdown.champion() == row.id)
-    and (row.status is :at_machine) == (is_pouring and losses < 3 and row.status is not :champion)
+    and (row.status is :dueling(_)) == (is_in_duel and losses < 3 and row.status is not :champion)
+    and every i in 0..throwdown.duels.size {
+      duel = throwdown.duels[i]
+      if row.status is :dueling(phase) and (row.id == duel.first or row.id == duel.second) {
+        phase == throwdown.phase_at(i)
+      }
+    }
 }

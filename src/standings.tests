@@ -2,8 +2,18 @@ import ./throwdown { Duel, beat, contest_of }
 
 fn summary(throwdown: Throwdown) -> List<Text> {
   of(throwdown).map(
-    row => "{row.name} {row.status.name} {row.lives} {row.wins}/{row.pours} #{row.place else 0}"
+    row => "{row.name} {word(row.status)} {row.lives} {row.wins}/{row.pours} #{row.place else 0}"
   )
+}
+
+fn word(status: Status) -> Text {
+  match status {
+    :waiting => "waiting"
+    :dueling(phase) => phase.name
+    :champion => "champion"
+    :withdrawn => "withdrawn"
+    :out => "out"
+  }
 }
 
 test "standings go by lives, and those who are out by how long they lasted" {
@@ -31,4 +41,30 @@ test "the champion is placed first" {
   beat(edit throwdown, "ada", "ben")
   for _ in 0..3 { beat(edit throwdown, "ben", "ada") }
   expect summary(throwdown) == ["ben champion 2 3/4 #1", "ada out 0 1/4 #2"]
+}
+
+test "the first duel whose vote isn't open is at the machine, and none counts until it's over" {
+  is_voting_open = each(false, true)
+  var throwdown = contest_of(["ada", "ben", "cy", "di", "ed", "flo", "gus"])
+  throwdown.duels = [
+    Duel { first: "flo", second: "ada", pattern: "Heart", is_voting_open },
+    Duel { first: "ben", second: "ed", pattern: "Heart" },
+    Duel { first: "cy", second: "di", pattern: "Heart" },
+  ]
+
+  (one, two) = if is_voting_open {
+    ("with_judges", "at_machine")
+  } else {
+    ("at_machine", "up_next")
+  }
+
+  expect summary(throwdown) == [
+    "ada {one} 3 0/0 #0",
+    "ben {two} 3 0/0 #0",
+    "cy up_next 3 0/0 #0",
+    "di up_next 3 0/0 #0",
+    "ed {two} 3 0/0 #0",
+    "flo {one} 3 0/0 #0",
+    "gus waiting 3 0/0 #0",
+  ]
 }

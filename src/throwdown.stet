@@ -2,7 +2,7 @@
 // from the results, so they can't drift apart.
 import time
 import server/store
-import ../share/contest { Side, max_unfinished_duels, panel_size, starting_lives }
+import ../share/contest { Phase, Side, max_unfinished_duels, panel_size, starting_lives }
 
 // A form shows the message that follows each `where`.
 pub type Title = Text
@@ -145,6 +145,21 @@ pub fn Throwdown.is_standing(self, id: Str) -> Bool {
 }
 
 pub fn Throwdown.is_in_duel(self, id: Str) -> Bool { @duels.any(duel => duel.has(id)) }
+
+// The phase of the unfinished duel that's at this position in the queue.
+pub fn Throwdown.phase_at(self, position: Int) -> Phase {
+  require 0 <= position < @duels.size
+  claim (result is :with_judges) == @duels[position].is_voting_open
+  claim (result is :at_machine) == (@duels.find_where(duel => not duel.is_voting_open) == position)
+
+  if @duels[position].is_voting_open { return :with_judges }
+  if position == 0 or @duels[position - 1].is_voting_open { :at_machine } else { :up_next }
+}
+
+// This is none if the barista has no unfinished duel.
+pub fn Throwdown.phase_of(self, id: Str) -> Phase? {
+  @phase_at(try @duels.find_where(duel => duel.has(id)))
+}
 
 pub fn Throwdown.has_been_drawn(self, id: Str) -> Bool { @pours(id) > 0 or @is_in_duel(id) }
 

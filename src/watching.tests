@@ -22,7 +22,7 @@ test "a spectator follows a duel from the draw to the reveal, without reloading"
     wait(3s)
     expect tab.is_visible("Duel 1 · At the machine")
       and tab.texts(css(".duelist h2")) == ["Ben", "Ada"]
-    pattern = (evening.board().duel else never).pattern
+    pattern = evening.board().duels[0].pattern
     expect tab.texts(css("figcaption")) == [pattern]
       and tab.count(css(".stage .art-{pattern.lower_ascii()}")) == 1
 
@@ -126,7 +126,7 @@ test "the big screen follows the duel, and keeps the sides off a host's projecto
     tab.click("Show on a big screen")
     evening.draw_and_open()
     wait(3s)
-    expect tab.texts(css(".duelist h2")) == tab.texts(css(".is-at_machine strong"))
+    expect tab.texts(css(".duelist h2")) == tab.texts(css(".is-with_judges strong"))
     expect tab.count(css(".duelist")) == 2 and tab.count(css(".tile")) == 3
     expect not tab.screen().contains("right") and tab.count(css("button")) == 0
   })

@@ -81,7 +81,7 @@ def play(host, throwdown, judges, pool):
         number += 1
         host.call("duels/draw", id=throwdown, number=number)
         desk = host.call("duels/desk", id=throwdown)
-        placing, pattern = desk["placing"], desk["board"]["duel"]["pattern"]
+        placing, pattern = desk["placing"], desk["board"]["duels"][0]["pattern"]
         pair = set(placing.values())
         assert len(pair) == 2 and pair <= set(standing)
         assert sorted(pours[name] for name in pair) == sorted(pours[name] for name in standing)[:2]

@@ -43,7 +43,7 @@ class Host(Person):
         while self.row_of(name)["lives"] > 0:
             number = self.call("board/now", id=self.id)["latest"]["number"] + 1
             self.call("duels/draw", id=self.id, number=number)
-            pair = self.call("board/now", id=self.id)["duel"]["baristas"]
+            pair = self.call("board/now", id=self.id)["duels"][0]["baristas"]
             loser = max(pair, key=lambda row: (row["name"] == name, row["lives"]))
             self.call("duels/forfeit", id=self.id, number=number, barista_id=loser["id"])
 

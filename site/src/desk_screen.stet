@@ -15,7 +15,7 @@ view DeskScreen(id: Text) at "/throwdowns/{id}/desk" in ThrowdownLayout {
 
   <div class="desk">
     <div class="card stack controls">
-      if @now.duel is some(duel) and @desk.placing is some(placing) {
+      if @now.duels.first() is some(duel) and @desk.placing is some(placing) {
         <RunDuel id={id} duel={duel} placing={placing} key={duel.number}/>
       } else if @now.standings.any(row => row.status is :champion) {
         <h2>"That's the throwdown"</h2>
@@ -49,6 +49,7 @@ view DrawNext(id: Text, number: Int, missing: List<Text>) {
 
 // The sides start out hidden, since a judge may be looking over the host's shoulder.
 view RunDuel(id: Text, duel: LiveDuel, placing: Placing) {
+  live is_voting_open = duel.phase is :with_judges
   var shows_sides = false
 
   action open_voting() {
@@ -58,7 +59,7 @@ view RunDuel(id: Text, duel: LiveDuel, placing: Placing) {
     await Server.duels.open_voting(id, duel.number)
   }
 
-  if duel.is_voting_open {
+  if @is_voting_open {
     <h2>"The judges are voting"</h2>
     <p class="muted">
       "If one of them can't, " <a href="/throwdowns/{id}/lineup">"swap in another"</a> "."
@@ -72,16 +73,16 @@ view RunDuel(id: Text, duel: LiveDuel, placing: Placing) {
       <div><dt>"Judges' left"</dt><dd>{placing.left}</dd></div>
       <div><dt>"Judges' right"</dt><dd>{placing.right}</dd></div>
     </dl>
-    if not duel.is_voting_open {
+    if not @is_voting_open {
       <button class="primary step" on.click={open_voting()}>"Cups are down, open the vote"</button>
     }
   } else {
-    <button class="step" class.primary={not duel.is_voting_open} on.click={@shows_sides = true}>
+    <button class="step" class.primary={not @is_voting_open} on.click={@shows_sides = true}>
       <Icon name={icons.eye}/>"Show the sides"
     </button>
   }
   <div class="row">
-    if not duel.is_voting_open { <ForfeitMenu id={id} duel={duel}/> }
+    if not @is_voting_open { <ForfeitMenu id={id} duel={duel}/> }
     if @shows_sides {
       <button class="ghost end" on.click={@shows_sides = false}>
         <Icon name={icons.eye_off}/>"Hide the sides"

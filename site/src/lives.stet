@@ -1,7 +1,7 @@
 // The lives that each barista has left.
 import icons { Icon }
 import ../../share/contest { starting_lives }
-import ../../src/standings { Standing }
+import ../../src/standings { Standing, Status }
 
 pub fn lives_text(lives: Int) -> Text { "{lives.with_noun("life", "lives")} left" }
 
@@ -27,20 +27,30 @@ pub view LivesWall(standings: List<Standing>) {
 }
 
 view BaristaTile(row: Standing) {
-  <li class="tile is-{row.status.name}">
+  <li class="tile is-{class_of(row.status)}">
     <strong>{row.name}</strong>
     <Lives left={row.lives}/>
     <small class="cafe">{row.cafe}</small>
     <small class="doing">
       match row.status {
         :waiting => if row.pours == 0 { "Yet to pour" } else { "Won {row.wins} of {row.pours}" }
-        :at_machine => "At the machine"
+        :dueling(phase) => "{phase.label}"
         :champion => "Champion"
         :withdrawn => "Withdrawn"
         :out => if row.place is some(place) { "Out, {ordinal(place)} place" }
       }
     </small>
   </li>
+}
+
+table class_of(status: Status) -> Literal {
+  :waiting               => "waiting"
+  :dueling(:with_judges) => "with_judges"
+  :dueling(:at_machine)  => "at_machine"
+  :dueling(:up_next)     => "up_next"
+  :champion              => "champion"
+  :withdrawn             => "withdrawn"
+  :out                   => "out"
 }
 
 fn ordinal(number: Int) -> Text {

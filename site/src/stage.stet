@@ -11,8 +11,8 @@ pub view Stage(now: Board) {
   live champion = now.standings.first_where(row => row.status is :champion)
 
   <div class="stage" aria-live="polite">
-    if now.duel is some(duel) {
-      <DuelOn duel={duel} judges={now.judges} key={duel.number}/>
+    if not now.duels.is_empty() {
+      for duel in now.duels { <DuelOn duel={duel} judges={now.judges}/> }
     } else if now.latest is some(latest) {
       if @champion is some(champion) { <Champion champion={champion}/> }
       <Verdict outcome={latest} key={latest.number}/>
@@ -40,13 +40,7 @@ view DuelOn(duel: LiveDuel, judges: List<Judge>) {
   <div class="scene">
     <figure><Latte pattern={duel.pattern}/><figcaption>{duel.pattern}</figcaption></figure>
     <div class="words">
-      <p class="eyebrow">
-        if duel.is_voting_open {
-          "Duel {duel.number} · With the judges"
-        } else {
-          "Duel {duel.number} · At the machine"
-        }
-      </p>
+      <p class="eyebrow">"Duel {duel.number} · {duel.phase.label}"</p>
       for i, barista in duel.baristas {
         if i > 0 { <p class="versus">"versus"</p> }
         <div class="duelist">
@@ -54,7 +48,7 @@ view DuelOn(duel: LiveDuel, judges: List<Judge>) {
           <p class="aside"><Lives left={barista.lives}/>{barista.cafe}</p>
         </div>
       }
-      if duel.is_voting_open { <PanelProgress judges={judges}/> }
+      if duel.phase is :with_judges { <PanelProgress judges={judges}/> }
     </div>
   </div>
 }
