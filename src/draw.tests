@@ -51,6 +51,28 @@ test "someone who is out or has withdrawn isn't drawn, though they've poured lea
   expect possible_draws(throwdown) == ["ada ben Swan"]
 }
 
+test "a pair that's drawn ahead comes from those who are free" {
+  var throwdown = contest_of(["ada", "ben", "cy", "di", "ed"])
+  beat(edit throwdown, "ada", "ben", "Heart")
+  throwdown.duels = [Duel { first: "cy", second: "di", pattern: "Tulip" }]
+  expect owed_a_turn(throwdown).is_empty()
+  expect possible_draws(throwdown)
+    == ["ada ed Rosetta", "ada ed Tulip", "ben ed Rosetta", "ben ed Tulip"]
+}
+
+test "someone in a duel is owed a turn if they'd still have poured less than either of the pair" {
+  var throwdown = contest_of(["ada", "ben", "cy", "di", "eve", "fay"])
+  for _ in 0..2 { beat(edit throwdown, "ada", "ben") }
+  throwdown.duels = [Duel { first: "eve", second: "fay", pattern: "Heart" }]
+  expect owed_a_turn(throwdown).is_empty()
+
+  // Cy hasn't poured, but would now meet someone who has twice.
+  throwdown.baristas["di"].is_withdrawn = true
+  expect owed_a_turn(throwdown) == ["eve", "fay"]
+  beat(edit throwdown, "fay", "di")
+  expect owed_a_turn(throwdown) == ["eve"]
+}
+
 test "there's no draw without two baristas and a pattern" {
   expect next_duel(contest_of([]), 1) is none and next_duel(contest_of(["ada"]), 1) is none
   expect next_duel(Throwdown { ..contest_of(["ada", "ben"]), patterns: [] }, 1) is none

@@ -3,10 +3,10 @@
 import calls
 import server/backend { After, Staff, Tx }
 import server/saved_state
-import ../share/contest { Side, panel_size }
+import ../share/contest { Side, max_unfinished_duels, panel_size }
 import ./access
 import ./board { Board }
-import ./draw { next_duel }
+import ./draw { next_duel, owed_a_turn }
 import ./judging
 import ./panel
 import ./state { State }
@@ -18,8 +18,9 @@ pub data Placing { left: Text, right: Text }
 // The board comes with the placing, so that the two are always about the same duel.
 pub data Desk {
   board: Board,
-  missing: List<Text>,  // what has to be done before the next draw
-  placing: Placing?,    // for the oldest unfinished duel, if there is one
+  missing: List<Text>,          // what has to be done on the line-up before the next draw
+  reasons_to_wait: List<Text>,  // why it can't be made until a duel has finished
+  placing: Placing?,            // for the oldest unfinished duel, if there is one
 }
 
 export query desk(staff: Staff, db: State, id: Text) -> Desk {
@@ -43,7 +44,12 @@ export query desk(staff: Staff, db: State, id: Text) -> Desk {
     place(throwdown, duel, access.first_cup(db, staff, id, throwdown.duel_number()))
   })
 
-  Desk { board: board.of(db, throwdown), missing: missing_for_draw(throwdown), placing }
+  Desk {
+    board: board.of(db, throwdown),
+    missing: missing_for_draw(throwdown),
+    reasons_to_wait: reasons_to_wait(throwdown),
+    placing,
+  }
 }
 
 fn place(throwdown: Throwdown, duel: Duel, first_cup: Side) -> Placing {
@@ -93,9 +99,10 @@ pub Draw is backend.Change {
     claim succeeds
       == ((old db).throwdowns.row(@id) is some(earlier)
         and earlier.hosts.has((old tx).user_id)
-        and earlier.duels.is_empty()
-        and @number == earlier.results.size + 1
-        and earlier.standing().size >= 2
+        and earlier.duels.size < 3
+        and @number == earlier.results.size + earlier.duels.size + 1
+        and earlier.free().size >= 2
+        and owed_a_turn(earlier).is_empty()
         and earlier.patterns.size >= 1
         and earlier.judges.size == 3
         and earlier.judges.all(judge => (old tx).members.get(judge)?.disabled == false))
@@ -105,6 +112,18 @@ pub Draw is backend.Change {
       every judge in later.judges {
         (old tx).members.get(judge) is some(member) and not member.disabled
       }
+    }
+
+    // Nor is anyone called up while they have a duel to finish, or ahead of a rival who would still
+    // have poured less once theirs was over.
+    claim if succeeds and (old db).throwdowns.row(@id) is some(earlier) {
+      db.throwdowns.row(@id)?.duels.last() is some(duel)
+        and earlier.duels.all(other => not other.has(duel.first) and not other.has(duel.second))
+        and every rival: Text {
+          if earlier.is_standing(rival) and not duel.has(rival) {
+            earlier.turns(rival) >= max(earlier.pours(duel.first), earlier.pours(duel.second))
+          }
+        }
     }
 
     // A panic is an answer too, and the proof that a draw gives no vote away doesn't compare those.
@@ -126,12 +145,12 @@ pub Draw is backend.Change {
 }
 
 fn check_can_draw(throwdown: Throwdown, number: Int) {
-  if not throwdown.duels.is_empty() or number != throwdown.duel_number() {
-    fail calls.invalid("That duel has already been drawn.")
-  }
-
+  next = throwdown.duels_drawn() + 1
+  if number < next { fail calls.invalid("That duel has already been drawn.") }
+  if number > next { fail calls.invalid("Duel {next} has to be drawn first.") }
   if throwdown.champion() is not none { fail calls.invalid("There's already a champion.") }
   if missing_for_draw(throwdown).first() is some(task) { fail calls.invalid(task) }
+  if reasons_to_wait(throwdown).first() is some(reason) { fail calls.invalid(reason) }
 }
 
 fn missing_for_draw(throwdown: Throwdown) -> List<Text> {
@@ -140,6 +159,29 @@ fn missing_for_draw(throwdown: Throwdown) -> List<Text> {
   if throwdown.patterns.is_empty() { missing.push("List at least one pattern.") }
   if throwdown.judges.size < panel_size { missing.push("Put three judges on the panel.") }
   missing
+}
+
+fn reasons_to_wait(throwdown: Throwdown) -> List<Text> {
+  var reasons = List<Text>()
+  if throwdown.duels.is_empty() { return reasons }
+  if throwdown.duels.size >= max_unfinished_duels {
+    reasons.push("Three duels are already unfinished.")
+  }
+
+  match throwdown.free() {
+    [] => reasons.push("Nobody is free.")
+    [id] => reasons.push("Only {throwdown.name_of(id)} is free.")
+    else => {}
+  }
+
+  owed = owed_a_turn(throwdown).map(id => throwdown.name_of(id))
+  if owed.last() is some(last) {
+    others = owed[..owed.size - 1].join(", ")
+    who = if owed.size == 1 { "{last} is" } else { "{others} and {last} are" }
+    reasons.push("{who} owed a turn, having poured less.")
+  }
+
+  reasons
 }
 
 export mutation open_voting(staff: Staff, edit db: State, edit tx: Tx, id: Text, number: Int) {

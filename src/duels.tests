@@ -6,7 +6,7 @@ import ./evening { Evening }
 import ./main { play }
 import ./people { invited }
 import ./patterns
-import ./throwdown { Profile }
+import ./throwdown { Profile, beat, contest_of }
 import ./throwdowns
 import ./ballot
 import ./panel
@@ -29,6 +29,21 @@ test "a draw says what it still needs" {
     expect evening.host.send(Server.duels.draw(evening.id, 1)) fails e
       and e.message == "Sign up at least two baristas."
   })
+}
+
+test "every reason to wait is given, with all who are owed a turn" {
+  var throwdown = contest_of(["Ada", "Ben", "Cy", "Di", "Ed", "Flo", "Gus", "Hal"])
+  for _ in 0..2 { beat(edit throwdown, "Ada", "Ben") }
+  beat(edit throwdown, "Gus", "Hal")
+  beat(edit throwdown, "Gus", "Flo")
+  throwdown.duels = [("Cy", "Di"), ("Ed", "Flo"), ("Gus", "Hal")].map(((first, second)) => Duel {
+    first,
+    second,
+    pattern: "Heart",
+  })
+
+  expect reasons_to_wait(throwdown)
+    == ["Three duels are already unfinished.", "Cy, Di and Ed are owed a turn, having poured less."]
 }
 
 test "of two hosts who draw at once, just one succeeds" {
@@ -121,10 +136,17 @@ test "a draw is refused in the same words whichever cups the judges have chosen 
       evening = first_evening.another(["Ada", "Ben", "Cy", "Di"])
       evening.draw_and_open()
       evening.vote(1, cups)
-      for number in 0..=3 {
+      evening.host.send(Server.duels.draw(evening.id, 2))
+      for number in 0..=4 {
+        reason = match number {
+          3 => "Nobody is free."
+          4 => "Duel 3 has to be drawn first."
+          else => "That duel has already been drawn."
+        }
+
         expect evening.host.send(Server.duels.draw(evening.id, number)) fails e
           and e.kind is :invalid
-          and e.message == "That duel has already been drawn."
+          and e.message == reason
       }
     }
   })

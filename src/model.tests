@@ -7,7 +7,7 @@ import ../share/contest { Side }
 import ./ballot
 import ./baristas
 import ./board
-import ./duels
+import ./duels { Placing }
 import ./evening { Evening }
 import ./main { play }
 import ./panel
@@ -48,6 +48,7 @@ data Bout {
   left: Text,
   right: Text,
   pattern: Text,
+  is_placed: Bool = false,  // Until it's the oldest, `left` and `right` may be either way round.
   is_open: Bool = false,
   votes: Map<Int, Side> = Map(),
 }
@@ -56,7 +57,7 @@ data Tally {
   entrants: List<Entrant>,
   patterns: List<Text> = ["heart", "tulip", "rosetta"],  // in lower case, as everywhere here
   panel: List<Int> = [0, 1, 2],
-  bout: Bout? = none,
+  bouts: List<Bout> = [],  // unfinished, oldest first
   results: List<Win> = [],
 }
 
@@ -68,8 +69,22 @@ fn Tally.still_in(self) -> List<Entrant> {
 
 fn Tally.knockouts(self) -> Int { @entrants.count(it => it.lives == 0) }
 fn Tally.is_won(self) -> Bool { not @results.is_empty() and @still_in().size == 1 }
-fn Tally.is_pouring(self, name: Str) -> Bool { @bout?.left == name or @bout?.right == name }
-fn Tally.has_voted(self, judge: Int) -> Bool { @bout?.votes.has(judge) == true }
+fn Bout.has(self, name: Str) -> Bool { @left == name or @right == name }
+fn Tally.is_pouring(self, name: Str) -> Bool { @bouts.any(bout => bout.has(name)) }
+fn Tally.has_voted(self, judge: Int) -> Bool { @bouts.first()?.votes.has(judge) == true }
+fn Tally.waiting(self) -> List<Entrant> { @still_in().filter(it => not @is_pouring(it.name)) }
+
+fn Tally.owed(self) -> List<Text> {
+  most_poured = @waiting().map(it => it.poured.size).sorted().get(1) else return []
+  @still_in()
+    .filter(it => @is_pouring(it.name) and it.poured.size + 1 < most_poured)
+    .map(it => it.name)
+}
+
+fn Tally.label(self, position: Int) -> Str {
+  if @bouts[position].is_open { return "With the judges" }
+  if @bouts[..position].all(bout => bout.is_open) { "At the machine" } else { "Up next" }
+}
 
 fn Tally.is_runner_up(self, name: Str) -> Bool {
   not @results.is_empty() and @still_in().size == 2 and @still_in().any(it => it.name == name)
@@ -106,14 +121,19 @@ fn Tally.allows(self, request: Request) -> Bool {
     :remove_pattern(_) => true
     :seat(judge) => @panel.has(judge) or @panel.size < 3
     :unseat(judge) => not @has_voted(judge)
-    :draw => @bout is none and @still_in().size >= 2 and @patterns.size >= 1 and @panel.size == 3
-    :open_voting => @bout is not none
-    :vote(judge, _) => @bout?.is_open == true and @panel.has(judge) and not @has_voted(judge)
-    :forfeit(name) => @is_pouring(name) and @bout?.is_open == false
+    :draw => @bouts.size < 3
+      and @waiting().size >= 2
+      and @owed().is_empty()
+      and @patterns.size >= 1
+      and @panel.size == 3
+    :open_voting => not @bouts.is_empty()
+    :vote(judge, _) =>
+      @bouts.first()?.is_open == true and @panel.has(judge) and not @has_voted(judge)
+    :forfeit(name) => @bouts.first() is some(bout) and bout.has(name) and not bout.is_open
   }
 }
 
-// Follows a request that went through. Only a draw asks the server what it did.
+// Follows a request that went through. It only asks the server for a draw, and for its sides.
 fn Tally.follow(edit self, request: Request, evening: Evening) {
   match request {
     :sign_up(name) => @entrants.push(Entrant { name })
@@ -133,27 +153,33 @@ fn Tally.follow(edit self, request: Request, evening: Evening) {
     :seat(judge) => if not @panel.has(judge) { @panel.push(judge) }
     :unseat(judge) => @panel.retain(it => it != judge)
     :draw => {
-      (placing, pattern) = (evening.placing(), evening.board().duels[0].pattern)
-      bout = Bout { left: placing.left, right: placing.right, pattern: pattern.lower_ascii() }
+      drawn = evening.board().duels[@bouts.size]
+      [left, right] = drawn.baristas.map(row => row.name) else never
+      bout = Bout { left, right, pattern: drawn.pattern.lower_ascii() }
       @expect_fair(bout)
-      @bout = bout
+      @bouts.push(bout)
       for edit entrant in @entrants {
         if entrant.name == bout.left or entrant.name == bout.right {
           entrant.owns.push(entrant.name)
         }
       }
     }
-    :open_voting => if edit @bout is some(bout) { bout.is_open = true }
+    :open_voting => @bouts[0].is_open = true
     :vote(judge, cup) => {
-      var bout = copy @bout else never
-      bout.votes[judge] = cup
-      @bout = bout
+      @bouts[0].votes[judge] = cup
+      bout = copy @bouts[0]
       for_left = bout.votes.count((_, chosen) => chosen is :left)
       if bout.votes.size == 3 {
         @end_bout(if for_left >= 2 { bout.right } else { bout.left })
       }
     }
     :forfeit(name) => @end_bout(name)
+  }
+
+  if @bouts.first()?.is_placed == false {
+    Placing { left, right } = evening.placing()
+    expect left != right and @bouts[0].has(left) and @bouts[0].has(right)
+    @bouts[0] = Bout { ..@bouts[0], left, right, is_placed: true }
   }
 }
 
@@ -171,9 +197,9 @@ fn Tally.rename(edit self, name: Str, new_name: Str) {
 }
 
 fn Tally.expect_fair(self, bout: Bout) {
-  pair = @still_in().filter(it => it.name == bout.left or it.name == bout.right)
+  pair = @waiting().filter(it => bout.has(it.name))
   expect pair.map(it => it.poured.size).sorted()
-    == @still_in().map(it => it.poured.size).sorted()[..2]
+    == @waiting().map(it => it.poured.size).sorted()[..2]
 
   poured = pair.flat_map(it => it.poured)
   fewest = @patterns.map(pattern => poured.count(it => it == pattern)).min()
@@ -181,7 +207,7 @@ fn Tally.expect_fair(self, bout: Bout) {
 }
 
 fn Tally.end_bout(edit self, loser: Str) {
-  bout = @bout.take() else never
+  bout = @bouts.remove(0)
   winner = if loser == bout.left { bout.right } else { bout.left }
   @results.push(Win { winner, loser, pattern: bout.pattern })
   last_place = @still_in().size
@@ -201,10 +227,18 @@ fn Tally.expect_shown(self, evening: Evening) {
   expect shown.standings.any(row => row.status is :champion) == @is_won()
   expect shown.judges.map(judge => (judge.id, judge.has_voted))
     == @panel.map(judge => (evening.judge_ids[judge], @has_voted(judge)))
-  expect shown.duels.first().map(duel => duel.phase is :with_judges) == @bout?.is_open
-  if @bout is some(bout) {
-    expect evening.placing().left == bout.left and evening.placing().right == bout.right
+  expect shown.duels.size == @bouts.size
+  for i, bout in @bouts {
+    duel = shown.duels[i]
+    expect (duel.number, duel.pattern.lower_ascii()) == (@results.size + 1 + i, bout.pattern)
+    expect duel.phase.label == @label(i) and duel.baristas.size == 2
+    expect duel.baristas.all(row => bout.has(row.name) and row.status == :dueling(duel.phase))
   }
+
+  desk = evening.host.send(Server.duels.desk(evening.id))
+  expect desk.placing == @bouts.first().map(bout => Placing { left: bout.left, right: bout.right })
+  expect (desk.missing + desk.reasons_to_wait).is_empty() == @allows(:draw)
+  expect @owed().all(name => desk.reasons_to_wait.any(reason => reason.contains(name)))
 
   // The harm to avoid: someone who is out drops below the place that they earned.
   for row in shown.standings {
@@ -294,22 +328,19 @@ fn any_request(edit rng: random.Rng, tally: Tally) -> Request {
   }
 }
 
-test "the server agrees with a plain tally, whatever it's asked and when" (seed: Int)
-    with scenarios {
-  set_time_limit(5m)
+fn compare_with_tally(names: [Str], seed: Int, steps: Int) {
   play(() => {
-    names: [Str] = ["Ada", "Ben", "Cy"]
     var evening = Evening.prepare(names), rng = random.new(seed)
     (substitute, substitute_id) = invited("max")
     evening.judges.push(substitute)
     evening.judge_ids.push(substitute_id)
 
     var tally = Tally { entrants: names.map(name => Entrant { name }) }
-    for step in 1..=600 {
+    for step in 1..=steps {
       request = any_request(edit rng, tally)
-      number = tally.results.size + 1
+      number = tally.results.size + 1 + if request is :draw { tally.bouts.size } else { 0 }
       if request is :draw | :open_voting | :vote(_, _) | :forfeit(_) and rng.chance(0.1) {
-        expect not goes_through(evening, request, number + [-1, 1][rng.below(2)])
+        expect not goes_through(evening, request, number + [-1, 1, 2][rng.below(3)])
       } else {
         is_allowed = tally.allows(request)
         expect (request, goes_through(evening, request, number)) == (request, is_allowed)
@@ -324,4 +355,15 @@ test "the server agrees with a plain tally, whatever it's asked and when" (seed:
       tally.expect_shown(evening)
     }
   })
+}
+
+test "the server agrees with a plain tally, whatever it's asked and when" (seed: Int)
+    with scenarios {
+  set_time_limit(5m)
+  compare_with_tally(["Ada", "Ben", "Cy"], seed, 600)
+}
+
+test "it agrees too with enough baristas for three duels at once" (seed: Int) with scenarios {
+  set_time_limit(5m)
+  compare_with_tally(["Ada", "Ben", "Cy", "Hal", "Ivy", "Jay"], seed, 400)
 }

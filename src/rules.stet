@@ -55,8 +55,8 @@ pub fn draws_fairly(was: Throwdown?, now: Throwdown?) -> Bool {
 }
 
 fn is_fair(throwdown: Throwdown, duel: Duel) -> Bool {
-  throwdown.is_standing(duel.first)
-    and throwdown.is_standing(duel.second)
+  throwdown.is_free(duel.first)
+    and throwdown.is_free(duel.second)
     and skips_nobody(throwdown, duel)
     and has_freshest_pattern(throwdown, duel)
 }

@@ -169,6 +169,82 @@ test "every draw is fair, and is final" {
   expect not may_become(fair, drawing(played, "ada", "cy", "Rosetta"))
 }
 
+// Ada and Ben are in duel 1, and Cy and Di in duel 2. Ed and Flo are free.
+fn drawn_ahead() -> Throwdown {
+  six = Throwdown {
+    ..march(),
+    baristas: contest_of(["ada", "ben", "cy", "di", "ed", "flo"]).baristas,
+  }
+
+  drawing(drawing(six, "ada", "ben", "Heart"), "cy", "di", "Tulip")
+}
+
+test "a duel that's drawn ahead is a host's, is drawn by itself, and is final" {
+  (ahead, rule) = (drawn_ahead(), "every draw is fair, and is final")
+  [one, two] = ahead.duels else never
+  expect may_become(ahead, drawing(ahead, "ed", "flo", "Heart"))
+  expect rule_against(Throwdown { ..ahead, duels: [] }, ahead) == rule
+
+  redrawn = each(
+    Duel { ..two, first: "ed" },
+    Duel { ..two, second: "ed" },
+    Duel { ..two, pattern: "Heart" },
+  )
+  expect rule_against(ahead, Throwdown { ..ahead, duels: [one, redrawn] }) == rule
+  expect rule_against(ahead, Throwdown { ..ahead, duels: [two, one] }) == rule
+
+  voting = Throwdown { ..ahead, duels: [Duel { ..one, is_voting_open: true }, two] }
+  expect rule_against(voting, drawing(voting, "ed", "flo", "Heart"), "jo")
+    == "only its hosts can run a throwdown"
+}
+
+test "nobody is drawn ahead of someone who is owed a turn" {
+  pours = each(1, 2)
+  var saved = drawn_ahead()
+  for _ in 0..pours { beat(edit saved, "ed", "flo") }
+  expect rule_against(saved, drawing(saved, "ed", "flo", "Tulip"))
+    == if pours == 1 { none } else { some("every draw is fair, and is final") }
+}
+
+test "duels finish in the order that they were drawn" {
+  ahead = drawn_ahead()
+  [one, two] = ahead.duels else never
+  over = Throwdown {
+    ..ahead,
+    duels: [two],
+    results: [Result { winner: "ada", loser: "ben", pattern: "Heart" }],
+  }
+
+  expect may_become(ahead, over)
+
+  rule = "duels finish in order, and each costs exactly one life"
+  expect rule_against(ahead, Throwdown { ..ahead, duels: [one] }) == rule
+  expect rule_against(ahead, Throwdown { ..over, duels: [] }) == rule
+
+  early = Result { winner: "cy", loser: "di", pattern: "Heart" }
+  expect rule_against(ahead, Throwdown { ..over, results: [early] }) == rule
+  expect not may_become(ahead, Throwdown { ..over, duels: [one], results: [early] })
+
+  // The next duel's vote waits for the host.
+  expect rule_against(ahead, Throwdown { ..over, duels: [Duel { ..two, is_voting_open: true }] })
+    == "a vote that has opened is left to the judges"
+  expect rule_against(ahead, Throwdown {
+    ..over,
+    duels: [Duel { ..two, votes: [Vote { judge: "jo", cup: :left }] }],
+  }) == "a judge can only add their own vote"
+}
+
+test "a barista who is up next isn't renamed, withdrawn or removed" {
+  (ahead, id) = (drawn_ahead(), each("cy", "di"))
+  expect rule_against(ahead, renamed(ahead, id, "X", [id])) == "nobody is renamed in a duel"
+  expect rule_against(ahead, with_barista(ahead, id, id, is_withdrawn: true))
+    == "nobody is taken out of a duel"
+
+  var without = copy ahead
+  without.baristas.retain((other, _) => other != id)
+  expect rule_against(ahead, without) == "a barista who has been drawn is never removed"
+}
+
 test "a barista who has been drawn is never removed" {
   var played = march()
   beat(edit played, "ada", "ben")
@@ -371,6 +447,18 @@ test "a duel has sides, and the winning cup's barista wins" {
     db.throwdowns.put("march", drawing(march(), "ada", "ben", "Heart"))
     db.clear_cups("march")
   })
+}
+
+test "a duel is decided by its own sides, and not the next one's" {
+  (winner, loser) = each(("ben", "ada"), ("ada", "ben"))
+  two = drawn_ahead().duels[1]
+  voting = Throwdown { ..drawn_ahead(), duels: during(2).duels + [two] }
+  over = Throwdown { ..voting, duels: [two], results: [left_cup_wins(winner, loser)] }
+  expect rules.follows_sides(voting, over, number => if number == 1 { :right } else { :left })
+    == (winner == "ben")
+
+  third = drawing(voting, "ed", "flo", "Heart")
+  expect not rules.follows_sides(voting, third, number => if number < 3 { :left } else { none })
 }
 
 test "only the third judge can end a duel that's being judged" {

@@ -146,6 +146,20 @@ pub fn Throwdown.is_standing(self, id: Str) -> Bool {
 
 pub fn Throwdown.is_in_duel(self, id: Str) -> Bool { @duels.any(duel => duel.has(id)) }
 
+pub fn Throwdown.is_free(self, id: Str) -> Bool {
+  claim result == (@is_standing(id) and @duels.all(duel => duel.first != id and duel.second != id))
+
+  @is_standing(id) and not @is_in_duel(id)
+}
+
+// For the draw alone, an unfinished duel counts as a pour.
+pub fn Throwdown.turns(self, id: Str) -> Int {
+  claim result
+    == @pours(id) + if @duels.any(duel => duel.first == id or duel.second == id) { 1 } else { 0 }
+
+  @pours(id) + if @is_in_duel(id) { 1 } else { 0 }
+}
+
 // The phase of the unfinished duel that's at this position in the queue.
 pub fn Throwdown.phase_at(self, position: Int) -> Phase {
   require 0 <= position < @duels.size
@@ -177,12 +191,20 @@ pub fn Throwdown.name_of(self, id: Str) -> Text {
   @baristas.get(id)?.profile.name else panic("a barista who has been drawn is never removed")
 }
 
-// The ids of the baristas who can still be drawn.
+// The ids of the baristas who are still competing.
 pub fn Throwdown.standing(self) -> List<Text> {
   claim every id: Text { result.has(id) == @is_standing(id) }
   claim result.size < 2 or result[0] != result[1]  // So two on this list make a pair.
 
   @baristas.keys().filter(id => @is_standing(id))
+}
+
+// The ids of the baristas who can be drawn now.
+pub fn Throwdown.free(self) -> List<Text> {
+  claim every id: Text { result.has(id) == @is_free(id) }
+  claim result.size < 2 or result[0] != result[1]  // So two on this list make a pair.
+
+  @baristas.keys().filter(id => @is_free(id))
 }
 
 pub fn Throwdown.champion(self) -> Text? {
