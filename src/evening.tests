@@ -12,6 +12,8 @@ import ./standings { Standing }
 import ./throwdown { Profile }
 import ./throwdowns { details_of }
 
+pub const eight: [Str] = ["Ada", "Ben", "Cy", "Di", "Ed", "Flo", "Gus", "Hal"]
+
 pub data Evening { id: Text, host: TestClient, judges: List<TestClient>, judge_ids: List<Text> }
 
 pub fn Evening.prepare(names: [Str], judge_names: [Str] = ["jo", "kit", "lou"]) -> Evening {
@@ -35,15 +37,28 @@ fn set_up(host: TestClient, names: [Str], judge_ids: [Text]) -> Text {
 
 pub fn Evening.address(self, screen: Str) -> Text { "/throwdowns/{@id}/{screen}" }
 
+pub fn Evening.draw(self, number: Int) { @host.send(Server.duels.draw(@id, number)) }
+pub fn Evening.open(self, number: Int) { @host.send(Server.duels.open_voting(@id, number)) }
+
 pub fn Evening.draw_and_open(self, number: Int = 1) {
-  @host.send(Server.duels.draw(@id, number))
-  @host.send(Server.duels.open_voting(@id, number))
+  @draw(number)
+  @open(number)
+}
+
+pub fn Evening.forfeit(self, number: Int, name: Str) {
+  @host.send(Server.duels.forfeit(@id, number, @row_of(name).id))
 }
 
 pub fn Evening.board(self) -> Board { anonymous().send(Server.board.now(@id)) }
 
 pub fn Evening.row_of(self, name: Str) -> Standing {
   @board().standings.first_where(row => row.name == name) else panic("nobody has that name")
+}
+
+// The names in an unfinished duel, in alphabetical order.
+pub fn Evening.pair(self, number: Int) -> List<Text> {
+  duel = @board().duels.first_where(it => it.number == number) else panic("that duel isn't on")
+  duel.baristas.map(row => row.name).sorted()
 }
 
 pub fn Evening.placing(self) -> Placing {

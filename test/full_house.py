@@ -1,8 +1,8 @@
 #!/usr/bin/env python3
 """Plays a 64-barista throwdown to its end on the built server, while a crowd watches.
 
-Every judge sends each vote twice, all at once. The script keeps its own tally, and checks each
-draw and each result against that.
+The host draws as far ahead as they may, and every judge sends each vote twice, all at once. The
+script keeps its own tally, and checks each draw and each result against that.
 """
 import json
 import os
@@ -74,19 +74,34 @@ def vote(judge, throwdown, number, cup):
         return False
 
 
+def draw_ahead(host, throwdown, number, queue, standing, pours, attempts):
+    """Adds to the queue of pairs and patterns, whose first is duel `number`, until it has to wait."""
+    while True:
+        busy = {name for pair, _ in queue for name in pair}
+        fewest = sorted(pours[name] for name in standing if name not in busy)[:2]
+        may_draw = len(queue) < 3 and len(fewest) == 2 and all(pours[name] + 1 >= fewest[1] for name in busy)
+        assert (host.call("duels/desk", id=throwdown)["reasons_to_wait"] == []) == may_draw
+        if not may_draw:
+            return
+
+        host.call("duels/draw", id=throwdown, number=number + len(queue))
+        duel = host.call("board/now", id=throwdown)["duels"][len(queue)]
+        pair = {row["name"] for row in duel["baristas"]}
+        assert len(pair) == 2 and pair <= set(standing) - busy
+        assert sorted(pours[name] for name in pair) == fewest
+        tried = {it: sum(attempts[name, it] for name in pair) for it in PATTERNS}
+        assert tried[duel["pattern"]] == min(tried.values())
+        queue.append((pair, duel["pattern"]))
+
+
 def play(host, throwdown, judges, pool):
     lives, pours, attempts = dict.fromkeys(BARISTAS, 3), Counter(), Counter()
-    number, cups_from = 0, random.Random(1)
+    number, queue, cups_from = 0, [], random.Random(1)
     while len(standing := [name for name in BARISTAS if lives[name] > 0]) > 1:
         number += 1
-        host.call("duels/draw", id=throwdown, number=number)
-        desk = host.call("duels/desk", id=throwdown)
-        placing, pattern = desk["placing"], desk["board"]["duels"][0]["pattern"]
-        pair = set(placing.values())
-        assert len(pair) == 2 and pair <= set(standing)
-        assert sorted(pours[name] for name in pair) == sorted(pours[name] for name in standing)[:2]
-        tried = {it: sum(attempts[name, it] for name in pair) for it in PATTERNS}
-        assert tried[pattern] == min(tried.values())
+        draw_ahead(host, throwdown, number, queue, standing, pours, attempts)
+        (pair, pattern), placing = queue.pop(0), host.call("duels/desk", id=throwdown)["placing"]
+        assert set(placing.values()) == pair
 
         host.call("duels/open_voting", id=throwdown, number=number)
         cups = [cups_from.choice(["left", "right"]) for _ in judges]

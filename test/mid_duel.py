@@ -22,9 +22,15 @@ def lives(board):
 
 with running_server():
     host = Person("admin")
-    first, second = throwdowns = [listing["id"] for listing in host.call("throwdowns/list")]
+    throwdowns = [listing["id"] for listing in host.call("throwdowns/list")]
+    assert len(throwdowns) == 2
     for throwdown in throwdowns:
-        assert host.call("duels/desk", id=throwdown)["placing"] == {"left": "Ada", "right": "Ben"}
+        host.call("duels/draw", id=throwdown, number=5)
+        desk = host.call("duels/desk", id=throwdown)
+        assert desk["placing"] == {"left": "Ada", "right": "Ben"}
+        four, five = desk["board"]["duels"]
+        assert (four["number"], four["phase"], five["number"]) == (4, "with_judges", 5)
+        assert len({row["name"] for row in five["baristas"]} & {"Cy", "Di", "Ed", "Flo"}) == 2
 
 with running_server():
     host, jo, kit, lou = (Person(name) for name in ["admin", "jo", "kit", "lou"])
