@@ -3,7 +3,7 @@ import server/scenarios { anonymous }
 import server/two_worlds
 import ../share/contest { Side }
 import ./account { joined, signed_in }
-import ./evening { Evening }
+import ./evening { Evening, eight }
 import ./main { play }
 import ./people { invited }
 import ./ballot
@@ -64,6 +64,29 @@ test "nobody else can tell how a judge voted while the duel is on, not even the 
       _ = outsider.post_call(Server.baristas.withdraw(evening.id, ada, false))
       _ = outsider.post_call(Server.people.withdraw(evening.judge_ids[0]))
     }
+  })
+}
+
+test "nor do the duels that are drawn meanwhile give a vote away" with scenarios {
+  set_time_limit(5m)
+  two_worlds.run(play, worlds => {
+    evening = Evening.prepare(eight)
+    (host, jo) = (evening.host, evening.judges[0])
+    evening.draw_and_open()
+    _ = worlds.secretly_either(
+      owner: jo,
+      outsiders: [host, anonymous()],
+      () => jo.post_call(Server.ballot.vote(evening.id, 1, :left)),
+      () => jo.post_call(Server.ballot.vote(evening.id, 1, :right)),
+    )
+
+    for number in 2..=4 {
+      expect (host.post_call(Server.duels.draw(evening.id, number)).status() == 200) == (number < 4)
+      _ = host.post_call(Server.duels.desk(evening.id))
+    }
+
+    _ = host.post_call(Server.duels.forfeit(evening.id, 2, evening.board().duels[1].baristas[0].id))
+    _ = host.post_call(Server.people.withdraw(evening.judge_ids[0]))
   })
 }
 

@@ -1,10 +1,11 @@
 // A host draws duels ahead, so that one pair pours while another is judged.
 import calls { Edit }
 import tasks
-import server/scenarios { kill, start }
+import server/scenarios { anonymous, kill, start }
 import ./ballot
 import ./baristas
-import ./duels
+import ./board
+import ./duels { Placing }
 import ./evening { Evening, eight }
 import ./main { play }
 import ./panel
@@ -193,5 +194,53 @@ test "with four on their last lives, places go by the order of the duels" {
     winner = evening.placing().right
     evening.vote(11, [:right, :left, :right])
     expect evening.row_of(winner).status is :champion and evening.board().duels.is_empty()
+  })
+}
+
+// All that the judges and spectators are sent, but for the ids that differ between throwdowns.
+fn public_view(evening: Evening) -> Text {
+  id = evening.id
+  var sent = ""
+  for person in evening.judges + [anonymous()] {
+    sent.add(person.post_call(Server.board.now(id)).body)
+    sent.add(person.post_call(Server.board.results(id)).body)
+    sent.add(person.post_call(Server.ballot.mine(id)).body)
+  }
+
+  for row in evening.board().standings { sent = sent.replace(row.id, row.name) }
+  sent
+}
+
+test "throwdowns that differ only in duel 2's sides look the same until its third vote" {
+  set_time_limit(2m)
+  play(() => {
+    first_evening = Evening.prepare([])
+    var seen = Map<Text, (Text, List<Text>)>()
+
+    // Duel 1 can be placed in only twelve ways, so two soon have all else in common.
+    for _ in 0..100 {
+      evening = first_evening.another(eight[..4])
+      for pattern in ["Tulip", "Rosetta"] {
+        evening.host.send(Server.patterns.remove(evening.id, pattern))
+      }
+
+      for number in 1..=2 { evening.draw(number) }
+      var views: List<Text> = [public_view(evening)], placings = List<Placing>()
+      for number in 1..=2 {
+        placings.push(evening.placing())
+        evening.open(number)
+        for judge in evening.judges[..4 - number] {
+          judge.send(Server.ballot.vote(evening.id, number, :left))
+          views.push(public_view(evening))
+        }
+      }
+
+      (on_left, earlier_views) =
+        copy seen.get_or_insert("{placings[0].left} {placings[0].right}", (placings[1].left, views))
+      expect views == earlier_views
+      if on_left != placings[1].left { return }
+    }
+
+    panic("duel 2's sides never differed")
   })
 }
