@@ -2,7 +2,7 @@
 import test_tabs { css }
 import server/scenarios { wait }
 import ./baristas
-import ./evening { Evening }
+import ./evening { Evening, eight }
 import ./main { play }
 import ./throwdown { Profile }
 
@@ -53,6 +53,72 @@ test "the desk says what's missing, and offers the draw once it's there" {
     evening.host.send(Server.baristas.sign_up(evening.id, Profile { name: "Ben" }))
     wait(3s)
     expect tab.is_enabled("Draw duel 1")
+  })
+}
+
+test "the desk draws ahead, shows just the oldest duel's sides, and hides them for the next" {
+  play(() => {
+    evening = Evening.prepare(eight)
+    tab = evening.host.open_tab(evening.address("desk"))
+    for number in 1..=3 {
+      tab.click("Draw duel {number}")
+      wait(1s)
+    }
+
+    expect tab.texts(css(".missing li")) == ["Three duels are already unfinished."]
+    expect tab.is_visible("Duel 4 has to wait") and not tab.is_visible("Draw duel 4")
+
+    for number in 1..=3 {
+      expect tab.count(css(".sides")) == 0 and tab.has_text(css(".controls"), "Duel {number} · ")
+      tab.click("Forfeit")
+      expect tab.texts(css("[role=menuitem]")).sorted()
+        == evening.pair(number).map(name => "{name} has no cup")
+      tab.press("escape")
+      tab.click("Show the sides")
+      sides = tab.texts(css(".sides dd"))
+      expect sides.sorted() == evening.pair(number)
+      tab.click("Cups are down, open the vote")
+      tab.click("Show the sides")
+      evening.vote(number, [:left, :right, :left])
+      wait(3s)
+      expect evening.board().latest?.winner == sides[0] and tab.is_enabled("Draw duel 4")
+    }
+  })
+}
+
+test "the desk names a latecomer who is owed a turn, in place of the draw" {
+  play(() => {
+    evening = Evening.prepare(eight[..4])
+    for number in 1..=4 { evening.play_duel(number) }
+    evening.host.send(Server.baristas.sign_up(evening.id, Profile { name: "Eve" }))
+    tab = evening.host.open_tab(evening.address("desk"))
+    tab.click("Draw duel 5")
+    expect tab.texts(css(".missing li")) == ["Eve is owed a turn, having poured less."]
+    expect not tab.is_visible("Draw duel 6")
+  })
+}
+
+test "one press draws one duel, even if it's a double click, is sent twice or comes late" {
+  play(() => {
+    evening = Evening.prepare(eight)
+    evening.draw(1)
+    tab = evening.host.open_tab(evening.address("desk"))
+    if each(false, true) {
+      tab.double_click("Draw duel 2")
+    } else {
+      tab.set_network(each(:lost_reply(1), :repeat(5s)))
+      tab.click("Draw duel 2")
+    }
+
+    wait(45s)
+    expect evening.board().duels.size == 2
+
+    tab.set_network(:late_request(2s))
+    tab.click("Draw duel 3")
+    evening.draw(3)
+    evening.forfeit(1, evening.pair(1)[0])
+    wait(10s)
+    expect evening.board().duels.map(duel => duel.number) == [2, 3]
   })
 }
 

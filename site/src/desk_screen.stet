@@ -3,7 +3,7 @@ import icons { Icon }
 import widgets/dialog
 import widgets/menus
 import ../../src/board { LiveDuel }
-import ../../src/duels { Placing }
+import ../../src/duels { Desk, Placing }
 import ../../src/standings { Standing }
 import ./lives { LivesWall }
 import ./stage { Stage }
@@ -14,36 +14,51 @@ view DeskScreen(id: Text) at "/throwdowns/{id}/desk" in ThrowdownLayout {
   live now = @desk.board
 
   <div class="desk">
-    <div class="card stack controls">
+    <div class="stack controls">
       if @now.duels.first() is some(duel) and @desk.placing is some(placing) {
-        <RunDuel id={id} duel={duel} placing={placing} key={duel.number}/>
-      } else if @now.standings.any(row => row.status is :champion) {
-        <h2>"That's the throwdown"</h2>
-        <p class="muted">"One barista is left standing. Hand over the trophy!"</p>
-      } else {
-        <DrawNext id={id} number={(@now.latest?.number else 0) + 1} missing={@desk.missing}/>
+        <div class="card stack">
+          <RunDuel id={id} duel={duel} placing={placing} key={duel.number}/>
+        </div>
       }
+      <div class="card stack">
+        if @now.standings.any(row => row.status is :champion) {
+          <h2>"That's the throwdown"</h2>
+          <p class="muted">"One barista is left standing. Hand over the trophy!"</p>
+        } else {
+          <DrawNext id={id} desk={@desk}/>
+        }
+      </div>
     </div>
     <Stage now={@now}/>
   </div>
   <LivesWall standings={@now.standings}/>
 }
 
-view DrawNext(id: Text, number: Int, missing: List<Text>) {
-  if missing.is_empty() {
-    <h2>"Ready for duel {number}"</h2>
+view DrawNext(id: Text, desk: Desk) {
+  live number = (desk.board.latest?.number else 0) + desk.board.duels.size + 1
+  live is_idle = desk.board.duels.is_empty()
+
+  if not desk.reasons_to_wait.is_empty() {
+    <h2>"Duel {@number} has to wait"</h2>
+    <ul class="missing">
+      for reason in desk.reasons_to_wait + desk.missing { <li>{reason}</li> }
+    </ul>
+  } else if not desk.missing.is_empty() {
+    <h2>"Before you can draw"</h2>
+    <ul class="missing">
+      for task in desk.missing { <li>{task}</li> }
+    </ul>
+    <a class="button step" class.primary={@is_idle} href="/throwdowns/{id}/lineup">
+      "Go to the line-up"
+    </a>
+  } else {
+    <h2>"Ready for duel {@number}"</h2>
     <p class="muted">
       "The draw takes two of those who have poured least, and a pattern that they've attempted least. It can't be undone."
     </p>
-    <button class="primary step" on.click={await Server.duels.draw(id, number)}>
-      <Icon name={icons.dices}/>"Draw duel {number}"
+    <button class="step" class.primary={@is_idle} on.click={await Server.duels.draw(id, @number)}>
+      <Icon name={icons.dices}/>"Draw duel {@number}"
     </button>
-  } else {
-    <h2>"Before you can draw"</h2>
-    <ul class="missing">
-      for task in missing { <li>{task}</li> }
-    </ul>
-    <a class="button primary step" href="/throwdowns/{id}/lineup">"Go to the line-up"</a>
   }
 }
 
@@ -59,6 +74,7 @@ view RunDuel(id: Text, duel: LiveDuel, placing: Placing) {
     await Server.duels.open_voting(id, duel.number)
   }
 
+  <p class="muted">"Duel {duel.number} · {duel.pattern}"</p>
   if @is_voting_open {
     <h2>"The judges are voting"</h2>
     <p class="muted">
