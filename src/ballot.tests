@@ -2,7 +2,7 @@
 import test_tabs { css }
 import server/scenarios { wait }
 import ./duels
-import ./evening { Evening }
+import ./evening { Evening, eight }
 import ./main { play }
 import ./patterns
 
@@ -38,6 +38,30 @@ test "a judge votes blind, and is shown the names once all three have" {
     evening.judges[1].send(Server.ballot.vote(evening.id, 1, :right))
     wait(3s)
     expect tab.texts(css(".won h2")) == [placing.right]
+  })
+}
+
+test "a judge sees the reveal until the next vote opens, and then has a fresh ballot" {
+  play(() => {
+    evening = Evening.prepare(eight)
+    evening.draw_and_open()
+    evening.draw(2)
+    placing = evening.placing()
+    evening.vote(1, [:left, :right])
+    tab = evening.judges[2].open_tab(evening.address("ballot"))
+    expect tab.has_text(css(".ballot"), "Duel 1")
+    tab.click("Right cup")
+    tab.click("Vote for the right cup")
+    evening.draw(3)
+    wait(3s)
+    expect tab.texts(css(".revealed h2")) == [placing.left, placing.right]
+    expect tab.texts(css(".on-right.won li")) == ["kit", "lou"]
+    expect tab.has_text(css(".ballot"), "Duel 2") and tab.is_visible("They're pouring. No peeking!")
+    expect evening.pair(2).all(name => not tab.screen().contains(name))
+
+    evening.open(2)
+    wait(3s)
+    expect tab.count(css(".verdict")) == 0 and tab.is_disabled("Choose a cup")
   })
 }
 

@@ -33,7 +33,16 @@ test "no screen is wider than a phone, even if every name is one long word" {
     renaming = Edit.of(details_of("March Throwdown"), details_of("W".repeat(60)))
     _ = host.send(Server.throwdowns.update(id, renaming))
     evening.play_duel(1)
-    if each(false, true) { evening.draw_and_open(2) }
+    for letter in ["N", "O", "Q", "U"] {
+      host.send(Server.baristas.sign_up(id, Profile {
+        name: letter.repeat(40),
+        cafe: "W".repeat(40),
+      }))
+    }
+
+    (drawn, is_open) = each((1, false), (2, true), (4, false), (4, true))
+    for number in 2..=drawn { evening.draw(number) }
+    if is_open { evening.open(2) }
 
     screens = ["desk", "board", "results", "lineup"].map(screen => evening.address(screen))
     expect_to_fit(host, screens + ["/", "/people", "/screen/{id}"])

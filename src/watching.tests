@@ -3,7 +3,7 @@ import test_tabs { BrowserTab, css, open_tab }
 import server/scenarios { wait }
 import ./baristas
 import ./duels
-import ./evening { Evening }
+import ./evening { Evening, eight }
 import ./main { play }
 import ./throwdown { Profile }
 import ../share/contest { Side }
@@ -44,6 +44,46 @@ test "a spectator follows a duel from the draw to the reveal, without reloading"
     expect tab.texts(css(".doing")) == ["Won 1 of 1", "Won 0 of 1"]
     expect [1, 2].map(n => tab.count(css(".tile:nth-child({n}) .life:not(.lost)"))) == [3, 2]
   })
+}
+
+test "each screen shows every unfinished duel in order, and a result until the next vote opens" {
+  play(() => {
+    evening = Evening.prepare(eight)
+    address = each(evening.address("board"), evening.address("desk"), "/screen/{evening.id}")
+    tab = evening.host.open_tab(address)
+    for number in 1..=3 { evening.draw(number) }
+    expect_duels(tab, evening, 1, ["At the machine", "Up next", "Up next"])
+    evening.open(1)
+    expect_duels(tab, evening, 1, ["With the judges", "At the machine", "Up next"])
+
+    placing = evening.placing()
+    evening.vote(1, [:left, :right, :left])
+    evening.draw(4)
+    expect_duels(tab, evening, 2, ["At the machine", "Up next", "Up next"])
+    expect tab.texts(css(".revealed h2")) == [placing.left, placing.right]
+    expect tab.texts(css(".on-left.won li")) == ["jo", "lou"]
+
+    [leaver, stayer] = evening.pair(2) else never
+    evening.forfeit(2, leaver)
+    expect_duels(tab, evening, 3, ["At the machine", "Up next"])
+    expect tab.texts(css(".verdict h2")) == ["{stayer} wins by forfeit"]
+
+    evening.open(3)
+    expect_duels(tab, evening, 3, ["With the judges", "At the machine"])
+    expect tab.count(css(".verdict")) == 0
+  })
+}
+
+fn expect_duels(tab: BrowserTab, evening: Evening, oldest: Int, labels: [Str]) {
+  wait(3s)
+  expect tab.count(css(".duel")) == labels.size
+  for i, label in labels {
+    (duel, pair) = (".duel:nth-child({i + 1})", evening.pair(oldest + i))
+    expect tab.texts(css("{duel} .eyebrow")) == ["Duel {oldest + i} · {label}"]
+    expect tab.texts(css("{duel} h2")).sorted() == pair
+    expect tab.texts(css("{duel} figcaption")) == [evening.board().duels[i].pattern]
+    for name in pair { expect tab.has_text(css(".tile", showing: name), label) }
+  }
 }
 
 test "the board shows a forfeit, who has withdrawn, who is out and who has won" {

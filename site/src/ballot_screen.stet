@@ -4,7 +4,7 @@ import ../../share/contest { Side }
 import ../../src/ballot { Ballot }
 import ../../src/board
 import ./latte { Latte }
-import ./stage { Stage }
+import ./stage { LatestResult, Stage }
 import ./throwdown_layout { ThrowdownLayout }
 
 view BallotScreen(id: Text) at "/throwdowns/{id}/ballot" in ThrowdownLayout {
@@ -12,6 +12,7 @@ view BallotScreen(id: Text) at "/throwdowns/{id}/ballot" in ThrowdownLayout {
   live now = await Server.board.now(id)
 
   if @mine is some(paper) {
+    if not paper.is_open { <LatestResult now={@now}/> }
     <div class="card ballot">
       <p class="muted">"Duel {paper.number} · {paper.pattern}"</p>
       if paper.my_cup is some(cup) {

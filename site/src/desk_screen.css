@@ -1,5 +1,5 @@
 .desk { display: grid; gap: 1rem }
-.controls { align-content: start }
+.controls { align-content: start; overflow-wrap: anywhere }
 .controls h2 { font: 700 1.5rem/1.15 var(--font-heading) }
 .step { min-height: 3.25rem; width: 100%; font-size: 1.05rem }
 .missing { margin: 0; padding-inline-start: 1.25rem }

@@ -25,6 +25,20 @@ h2 { color: inherit; font: 700 2.4em/1.1 var(--font-heading) }
 .duelist .aside { display: flex; align-items: center; gap: 0.6em }
 .versus { color: var(--crema); font: italic 1.2em/1 var(--font-heading) }
 
+.queue { display: grid; grid-template-columns: repeat(auto-fit, minmax(min(100%, 20em), 1fr)); gap: 0.6em }
+.queue .scene { grid-column: 1 / -1 }
+.queue .scene:not(:last-child) { --latte-size: 8em; margin-block-end: 0.9em }
+.brief { --latte-size: 3.4em; display: grid; grid-template-columns: 5em minmax(0, 1fr); align-items: center; gap: 0.8em; padding: 0.6em 0.8em; border-radius: 0.8em; background: var(--espresso-raised); animation: arrive 0.5s }
+.brief:not(.up-next) { box-shadow: inset 0 0 0 0.1em var(--crema) }
+.brief figure { display: grid; justify-items: center; margin: 0 }
+.brief figcaption { color: inherit; font: italic 1em/1.2 var(--font-heading); text-align: center }
+.brief .words { gap: 0.1em }
+.brief .duelist { display: flex; flex-wrap: wrap; align-items: center; gap: 0 0.6em }
+.brief .eyebrow { letter-spacing: 0.04em }
+.brief h2 { font-size: 1.4em }
+.brief .aside { font-size: 0.85em }
+.brief .versus { font-size: 0.8em }
+
 .chips { display: flex; flex-wrap: wrap; gap: 0.4em; margin: 0.3em 0 0; padding: 0; list-style: none }
 .chips li { display: flex; align-items: center; gap: 0.3em; margin: 0; padding: 0.2em 0.8em; border-radius: 1em; background: var(--espresso-raised); color: var(--milk-muted); font-size: 0.9em }
 .chips .done { background: var(--crema); color: var(--espresso); font-weight: 600 }
@@ -48,7 +62,7 @@ h2 { color: inherit; font: 700 2.4em/1.1 var(--font-heading) }
 @container (width < 38em) {
   .scene { --latte-size: 9em; flex-direction: column; text-align: center }
   .scene h2 { font-size: 1.9em }
-  .duelist .aside, .chips { justify-content: center }
+  .scene .aside, .chips { justify-content: center }
   .revealed { --latte-size: 7em }
   .revealed .aside { font-size: 0.85em }
   .revealed h2 { font-size: 1.4em }
@@ -56,4 +70,4 @@ h2 { color: inherit; font: 700 2.4em/1.1 var(--font-heading) }
 }
 
 @keyframes arrive { from { opacity: 0; translate: 0 0.5em } }
-@media (prefers-reduced-motion) { .scene, .champion, .revealed h2 { animation: none } }
+@media (prefers-reduced-motion) { .scene, .brief, .champion, .revealed h2 { animation: none } }

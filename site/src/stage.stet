@@ -9,17 +9,34 @@ import ./lives { Lives, lives_text }
 
 pub view Stage(now: Board) {
   live champion = now.standings.first_where(row => row.status is :champion)
+  live result = result_to_show(now)
 
   <div class="stage" aria-live="polite">
+    if @champion is some(champion) { <Champion champion={champion}/> }
+    if @result is some(latest) { <Verdict outcome={latest} key={latest.number}/> }
     if not now.duels.is_empty() {
-      for duel in now.duels { <DuelOn duel={duel} judges={now.judges}/> }
-    } else if now.latest is some(latest) {
-      if @champion is some(champion) { <Champion champion={champion}/> }
-      <Verdict outcome={latest} key={latest.number}/>
-    } else {
+      // Only what's at the top of the stage is large.
+      <div class="queue">
+        for i, duel in now.duels {
+          <DuelOn duel={duel} judges={now.judges} is_brief={i > 0 or @result is not none}/>
+        }
+      </div>
+    } else if now.latest is none {
       <WarmingUp entrants={now.standings.size}/>
     }
   </div>
+}
+
+// The latest result alone, for a judge who has the next ballot.
+pub view LatestResult(now: Board) {
+  if result_to_show(now) is some(latest) {
+    <div class="stage" aria-live="polite"><Verdict outcome={latest} key={latest.number}/></div>
+  }
+}
+
+// There may be no gap between duels, so a result stays until the next vote opens.
+fn result_to_show(now: Board) -> Outcome? {
+  if now.duels.any(duel => duel.phase is :with_judges) { none } else { now.latest }
 }
 
 view WarmingUp(entrants: Int) {
@@ -36,8 +53,11 @@ view WarmingUp(entrants: Int) {
 }
 
 // The names are one above the other, so that the layout can't be taken for the cups' sides.
-view DuelOn(duel: LiveDuel, judges: List<Judge>) {
-  <div class="scene">
+view DuelOn(duel: LiveDuel, judges: List<Judge>, is_brief: Bool) {
+  <div
+    class="duel {if is_brief { "brief" } else { "scene" }}"
+    class.up-next={duel.phase is :up_next}
+  >
     <figure><Latte pattern={duel.pattern}/><figcaption>{duel.pattern}</figcaption></figure>
     <div class="words">
       <p class="eyebrow">"Duel {duel.number} · {duel.phase.label}"</p>
