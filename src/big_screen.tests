@@ -1,9 +1,14 @@
 // Nobody can scroll a projector, so all that's on the big screen has to fit. These need Chromium.
+import calls { Edit }
 import test_tabs { BrowserTab, css, open_tab }
 import server/scenarios
 import ../share/contest { Side }
+import ./baristas
 import ./evening { Evening }
 import ./main { play }
+import ./patterns
+import ./throwdown { Profile }
+import ./throwdowns { details_of }
 
 with scenarios, test_tabs
 
@@ -26,9 +31,12 @@ fn expect_to_fit(tab: BrowserTab, baristas: Int) {
     tab.resize(width, height)
     tiles = tab.bounding_boxes(css(".tile"))
     expect tiles.size == baristas
-    for box in tiles + [tab.bounding_box(css(".stage"))] {
+    for box in tiles + tab.bounding_boxes(css(".stage, .duel, .verdict, .follow")) {
       expect box.x + box.width <= F64(width) and box.y + box.height <= F64(height)
     }
+
+    banner = tab.bounding_box(css("header"))
+    expect tiles.all(tile => not tile.overlaps(banner))
 
     // Shrinking it all to nothing would fit too.
     expect tiles.all(tile => tile.width >= F64(width) / 24.0)
@@ -44,6 +52,10 @@ test "the stage and every barista's lives fit, whatever the field, the names and
     evening = Evening.prepare(names.map(it => it[..]))
     for number in 1..=2 { evening.play_duel(number) }
     evening.draw_and_open(3)
+    if size > 2 {
+      for number in 4..=5 { evening.draw(number) }
+    }
+
     tab = open_big_screen(evening, 1920, 1080)
     expect_to_fit(tab, size)
 
@@ -55,7 +67,63 @@ test "the stage and every barista's lives fit, whatever the field, the names and
     }
 
     evening.vote(3, [winning_cup, winning_cup, winning_cup])
-    expect scenarios.becomes_true(5s, () => tab.count(css(".verdict")) == 1)
+    if size > 2 { evening.draw(6) }
+    scenarios.wait(3s)
+    expect tab.count(css(".verdict")) == 1
+      and tab.count(css(".duel")) == if size > 2 { 3 } else { 0 }
     expect_to_fit(tab, size)
+  })
+}
+
+test "it all fits when every word is as long and as wide as it can be" {
+  set_time_limit(2m)
+  play(() => {
+    evening =
+      Evening.prepare([], ["m", "w", "o"].map(letter => letter.repeat(60)).map(name => name[..]))
+    (host, id, widest) = (evening.host, evening.id, "W".repeat(60))
+    for i in 0..100 {
+      host.send(Server.baristas.sign_up(id, Profile {
+        name: "{widest[..38]}{i}",
+        cafe: widest[..40],
+      }))
+    }
+
+    for pattern in ["Heart", "Tulip", "Rosetta"] { host.send(Server.patterns.remove(id, pattern)) }
+    host.send(Server.patterns.add(id, widest[..30]))
+    _ = host.send(
+      Server.throwdowns.update(id, Edit.of(details_of("March Throwdown"), details_of(widest)))
+    )
+    evening.play_duel(1)
+    for number in 2..=4 { evening.draw(number) }
+    if each(false, true) { evening.open(2) }
+    expect_to_fit(open_big_screen(evening, 1920, 1080), 100)
+  })
+}
+
+test "24 names of up to twelve letters are at least 18 pixels, and fill the screen" {
+  set_time_limit(2m)
+  stem = each("Al", "Maximilianu", "Anna Maria Le", "WWWWWWWWWWW")
+  play(() => {
+    names = List.filled_by(24, i => Text("{stem}{"ABCDEFGHIJKLMNOPQRSTUVWX"[i..i + 1]}"))
+    evening = Evening.prepare(names.map(it => it[..]))
+    evening.play_duel(1)
+    for number in 2..=4 { evening.draw(number) }
+    tab = open_big_screen(evening, 1280, 720)
+
+    // A heart is 1.15 of a tile's em, and a name 1.3. A line of the name is 1.1 times its size.
+    expect tab.bounding_boxes(css(".tile svg")).all(heart => heart.height / 1.15 * 1.3 >= 18.0)
+    expect tab.bounding_boxes(css(".tile strong")).all(name => name.height >= 18.0 * 1.1)
+    last = tab.bounding_boxes(css(".tile"))[23]
+    expect 680.0 <= last.y + last.height <= 720.0
+  })
+}
+
+test "the big screen gives an address from which a phone can find the board" {
+  play(() => {
+    evening = Evening.prepare(["Ada", "Ben"])
+    expect open_big_screen(evening, 1280, 720).texts(css(".follow strong")) == ["https://page.test"]
+    phone = open_tab("/", browser: "phone")
+    phone.click("March Throwdown")
+    expect phone.address() == evening.address("board")
   })
 }

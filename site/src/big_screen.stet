@@ -1,61 +1,34 @@
 // The board alone, for a projector or a television. It shows nothing that a visitor can't see, even
 // if a host is signed in.
-import unicode/wrapping
+import browser
 import ../../src/board
-import ../../src/standings { Standing }
 import ../../src/throwdowns
+import ./fitted { Fitted }
 import ./layout { Layout }
 import ./lives { LivesWall }
 import ./stage { Stage }
 
+// With more baristas than this, the tiles get more of the width than the stage does.
+const most_in_two_columns = 16
+
 view BigScreen(id: Text) at "/screen/{id}" in Layout {
   live heading = await Server.throwdowns.heading(id)
   live now = await Server.board.now(id)
+  var home_page = ""
 
-  // Nobody can scroll a projector, so the style sheet shrinks the tiles until this much fits.
-  live wall = best_wall(@now.standings)
+  task find_address { @home_page = window.location.origin }
 
   <title>{@heading.details.title}</title>
-  <main class="dark big-screen" class.crowded={@wall.columns > 2}>
-    <h1><a href="/throwdowns/{id}/board">{@heading.details.title}</a></h1>
-    <div class="spotlight"><Stage now={@now}/></div>
-    <div class="field">
-      <div class="fitted" style.--wall-width={@wall.width} style.--wall-height={@wall.height}>
-        <LivesWall standings={@now.standings}/>
-      </div>
+  <main class="dark big-screen" class.crowded={@now.standings.size > most_in_two_columns}>
+    <div class="banner">
+      <Fitted>
+        <header>
+          <h1><a href="/throwdowns/{id}/board">{@heading.details.title}</a></h1>
+          <p class="follow">"Follow on your phone at " <strong>{@home_page}</strong></p>
+        </header>
+      </Fitted>
     </div>
+    <div class="spotlight"><Fitted><Stage now={@now}/></Fitted></div>
+    <div class="field"><Fitted><LivesWall standings={@now.standings}/></Fitted></div>
   </main>
-}
-
-// The room that the tiles need, in ems. These sizes follow lives.css, and include the gaps.
-data Wall { columns: Int, width: F64, height: F64 }
-
-const tile_width = 15.7
-const heading_height = 3.5
-const height_without_name = 3.6
-const line_height = 1.32
-const letters_per_line = 12
-
-// The room that it gets is about square, so the best wall is the one whose longer side is shortest.
-fn best_wall(standings: [Standing]) -> Wall {
-  lines = standings.map(row => lines_for(row.name)).sorted().reversed()
-  walls = List.filled_by(20, i => wall_of(lines, i + 2))
-  walls.min_by(wall => max(wall.width, wall.height)) else panic("there are twenty to choose from")
-}
-
-// The tiles change places as lives are lost, so this supposes that each row has one of the longest
-// names. `lines` has the longest first.
-fn wall_of(lines: [Int], columns: Int) -> Wall {
-  rows = lines[..lines.size.ceil_div(columns)]
-  Wall {
-    columns,
-    width: F64(columns) * tile_width,
-    height: heading_height + rows.sum(count => height_without_name + F64(count) * line_height),
-  }
-}
-
-fn lines_for(name: Str) -> Int {
-  wrapping
-    .at_spaces(name, F64(letters_per_line), word => F64(word.char_count()))
-    .sum(line => line.char_count().ceil_div(letters_per_line))
 }

@@ -1,5 +1,4 @@
-/* Sizes are in ems, so that the big screen can scale everything at once.
-   big_screen.stet works out the scale from a tile's size, so change the two together. */
+/* Sizes are in ems, so that the big screen can scale everything at once. */
 .lives { display: inline-flex; gap: 0.1em; color: var(--life) }
 .life { display: flex }
 .life :global(svg) { width: 1.15em; height: 1.15em; fill: currentColor; transition: fill 0.8s, opacity 0.8s }

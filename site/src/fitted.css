@@ -1,0 +1,1 @@
+.fitted { display: grid; height: 100% }
