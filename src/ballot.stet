@@ -13,7 +13,7 @@ export query mine(user: User, db: State, id: Text) -> Ballot? {
   claim succeeds == (db.throwdowns.row(id)?.judges.has(user.id) == true)
   claim if succeeds and db.throwdowns.row(id) is some(throwdown) {
     result?.pattern == throwdown.duels.first()?.pattern
-      and result?.is_open == throwdown.duels.first()?.is_voting_open
+      and (result?.is_open == true) == (throwdown.votes is not none)
       and (result is none or result?.number == throwdown.results.size + 1)
   }
 
@@ -22,9 +22,9 @@ export query mine(user: User, db: State, id: Text) -> Ballot? {
   Ballot {
     number: throwdown.duel_number(),
     pattern: duel.pattern,
-    is_open: duel.is_voting_open,
-    my_cup: duel.votes.first_where(vote => vote.judge == user.id)?.cup,
-    votes_to_come: panel_size - duel.votes.size,
+    is_open: throwdown.votes is not none,
+    my_cup: throwdown.votes?.first_where(vote => vote.judge == user.id)?.cup,
+    votes_to_come: panel_size - (throwdown.votes?.size else 0),
   }
 }
 
@@ -34,18 +34,15 @@ export mutation vote(edit db: State, edit tx: Tx, id: Text, number: Int, cup: Si
   claim succeeds
     == ((old db).throwdowns.row(id) is some(throwdown)
       and throwdown.judges.has((old tx).user_id)
-      and throwdown.duels.first() is some(duel)
       and number == throwdown.results.size + 1
-      and duel.is_voting_open
-      and duel.votes.all(earlier => earlier.judge != (old tx).user_id)
+      and throwdown.votes is some(cast)
+      and cast.all(earlier => earlier.judge != (old tx).user_id)
       and (old db).first_cup(id, number) is not none)
 
   // It's saved for the cup that they chose.
   claim if succeeds {
     db.throwdowns.row(id) is some(throwdown)
-      and (throwdown.unfinished(number)?.votes
-          else throwdown.results.get(number - 1)?.scorecard?.votes)
-        is some(votes)
+      and (throwdown.votes else throwdown.results.get(number - 1)?.scorecard?.votes) is some(votes)
       and votes.last() == Vote { judge: (old tx).user_id, cup }
   }
 

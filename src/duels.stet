@@ -186,7 +186,7 @@ fn reasons_to_wait(throwdown: Throwdown) -> List<Text> {
 
 export mutation open_voting(staff: Staff, edit db: State, edit tx: Tx, id: Text, number: Int) {
   claim succeeds == (hosted_duel(old db, (old tx).user_id, id, number) is not none)
-  claim if succeeds { db.throwdowns.row(id)?.duels.first()?.is_voting_open == true }
+  claim if succeeds { db.throwdowns.row(id)?.votes is not none }
 
   access.change_as_host(
     edit db,
@@ -208,7 +208,7 @@ export mutation forfeit(
   claim succeeds
     == (hosted_duel(old db, (old tx).user_id, id, number) is some(duel)
       and (barista_id == duel.first or barista_id == duel.second)
-      and not duel.is_voting_open)
+      and (old db).throwdowns.row(id)?.votes is none)
 
   claim if succeeds { db.throwdowns.row(id)?.results.last()?.loser == barista_id }
 

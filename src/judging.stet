@@ -19,46 +19,45 @@ pub fn open_voting(edit throwdown: Throwdown, number: Int) {
   claim succeeds == (old throwdown.duels.size > 0 and number == old throwdown.duel_number())
 
   // It leaves the vote open and the rest as it was, so a second press does nothing.
-  claim if succeeds and (old throwdown).duels.first() is some(duel) {
-    identical(throwdown, Throwdown { ..old throwdown, duels: throwdown.duels })
-      and throwdown.duels.first() == Duel { ..duel, is_voting_open: true }
-      and throwdown.duels[1..] == (old throwdown).duels[1..]
+  claim if succeeds {
+    identical(throwdown, Throwdown { ..old throwdown, votes: (old throwdown).votes else [] })
   }
 
-  duel = oldest_duel(throwdown, number)
-  throwdown.duels[0] = Duel { ..duel, is_voting_open: true }
+  _ = oldest_duel(throwdown, number)
+  if throwdown.votes is none { throwdown.votes = some([]) }
 }
 
 // `first_cup` is the side that the duel's first barista's cup is on.
 pub fn cast_vote(edit throwdown: Throwdown, number: Int, vote: Vote, first_cup: Side) {
   // A judge can vote just once, and is never turned away while the vote is open.
   claim succeeds
-    == ((old throwdown).duels.first() is some(duel)
-      and number == old throwdown.duel_number()
-      and duel.is_voting_open
-      and not duel.has_vote_by(vote.judge))
+    == (number == old throwdown.duel_number()
+      and old throwdown.votes is some(cast)
+      and cast.all(earlier => earlier.judge != vote.judge))
 
   // The first two votes cost nobody anything. The third takes one life, from the barista whose cup
   // got fewer than two, and none from anyone else.
-  claim if succeeds and (old throwdown).duels.first() is some(duel) {
-    votes_for_first = duel.votes.count(earlier => earlier.cup == first_cup)
+  claim if succeeds
+      and (old throwdown).duels.first() is some(duel)
+      and old throwdown.votes is some(cast) {
+    votes_for_first = cast.count(earlier => earlier.cup == first_cup)
       + if vote.cup == first_cup { 1 } else { 0 }
     loser = if votes_for_first >= 2 { duel.second } else { duel.first }
     every id: Text {
       throwdown.lives(id)
-        == (old throwdown).lives(id) - if duel.votes.size == 2 and id == loser { 1 } else { 0 }
+        == (old throwdown).lives(id) - if cast.size == 2 and id == loser { 1 } else { 0 }
     }
   }
 
   duel = oldest_duel(throwdown, number)
-  if not duel.is_voting_open { fail calls.invalid("The cups aren't on the table yet.") }
-  if duel.has_vote_by(vote.judge) { fail calls.invalid("You've already voted in this duel.") }
+  cast = throwdown.votes else fail calls.invalid("The cups aren't on the table yet.")
+  if throwdown.has_vote_by(vote.judge) { fail calls.invalid("You've already voted in this duel.") }
 
-  var votes = copy duel.votes
+  var votes: List<Vote> = copy cast
   votes.push(vote)
   if votes.size < panel_size {
     // allow(slow-guard): there are at most three votes.
-    throwdown.duels[0] = Duel { ..duel, votes }
+    throwdown.votes = votes
     return
   }
 
@@ -80,7 +79,7 @@ pub fn forfeit(edit throwdown: Throwdown, number: Int, barista: Str) {
     == ((old throwdown).duels.first() is some(duel)
       and number == old throwdown.duel_number()
       and (barista == duel.first or barista == duel.second)
-      and not duel.is_voting_open)
+      and old throwdown.votes is none)
 
   claim if succeeds {
     every id: Text {
@@ -90,7 +89,7 @@ pub fn forfeit(edit throwdown: Throwdown, number: Int, barista: Str) {
 
   duel = oldest_duel(throwdown, number)
   if not duel.has(barista) { fail calls.invalid("That barista isn't in this duel.") }
-  if duel.is_voting_open {
+  if throwdown.votes is not none {
     fail calls.invalid("The judges are already voting, so it's up to them.")
   }
 
@@ -104,6 +103,7 @@ fn finish(edit throwdown: Throwdown, duel: Duel, loser: Str, scorecard: Scorecar
     is_knockout and throwdown.baristas[id].is_withdrawn and not throwdown.has_missed_knockout(id)
   })
 
+  throwdown.votes = none
   throwdown.duels.remove(0)
   throwdown.results.push(Result { winner, loser, pattern: duel.pattern, scorecard, missed_by })
 }

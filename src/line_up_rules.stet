@@ -75,13 +75,11 @@ pub fn bars_late_comebacks(was: Throwdown?, now: Throwdown?) -> Bool {
 // No barista is withdrawn from an unfinished duel, and nor is a judge who has voted in one.
 pub fn keeps_duel_whole(was: Throwdown?, now: Throwdown?) -> Bool {
   (some(earlier), some(later)) = (was, now) else return true
-  earlier.duels.all(duel => {
-    stays = [duel.first[..], duel.second].all(id => {
-      later.baristas.get(id)?.is_withdrawn != true or earlier.baristas.get(id)?.is_withdrawn == true
-    })
+  stays = earlier.duels.all(duel => [duel.first[..], duel.second].all(id => {
+    later.baristas.get(id)?.is_withdrawn != true or earlier.baristas.get(id)?.is_withdrawn == true
+  }))
 
-    stays and earlier.judges.all(judge => later.judges.has(judge) or not duel.has_vote_by(judge))
-  })
+  stays and earlier.judges.all(judge => later.judges.has(judge) or not earlier.has_vote_by(judge))
 }
 
 // Once there's a champion, nobody joins, leaves or comes back, and there are no more duels.

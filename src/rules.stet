@@ -11,8 +11,9 @@ pub fn is_by_its_host(was: Throwdown?, now: Throwdown?, user_id: Str, is_host: B
   // All that a judge can do is vote, and all that another host can do is join in.
   later = now else return false
   if earlier.judges.has(user_id) {
-    return earlier.duels.first()?.is_voting_open == true
-      and later == Throwdown { ..earlier, duels: later.duels, results: later.results }
+    return earlier.votes is not none
+      and later
+        == Throwdown { ..earlier, duels: later.duels, votes: later.votes, results: later.results }
       and later.duels_drawn() == earlier.duels_drawn()
   }
 
@@ -47,7 +48,7 @@ pub fn draws_fairly(was: Throwdown?, now: Throwdown?) -> Bool {
   every i in 0..later.duels.size {
     (duel, number) = (later.duels[i], later.duel_number() + i)
     if earlier.unfinished(number) is some(drawn) {
-      duel.first == drawn.first and duel.second == drawn.second and duel.pattern == drawn.pattern
+      duel == drawn
     } else {
       number == earlier.duels_drawn() + 1 and is_fair(earlier, duel)
     }
@@ -68,49 +69,33 @@ pub fn keeps_drawn_baristas(was: Throwdown?, now: Throwdown?) -> Bool {
   })
 }
 
-// Only the oldest duel can have votes, so these rules are about the one that was oldest, and any
-// that takes its place.
-
 fn ends_duel(earlier: Throwdown, later: Throwdown) -> Bool {
   later.results.size > earlier.results.size
 }
 
-fn has_new_oldest(earlier: Throwdown, later: Throwdown) -> Bool {
-  earlier.duels.is_empty() or ends_duel(earlier, later)
-}
-
 pub fn adds_only_own_vote(was: Throwdown?, now: Throwdown?, user_id: Str) -> Bool {
   (some(earlier), some(later)) = (was, now) else return true
-  if has_new_oldest(earlier, later) and later.duels.first()?.votes.is_empty() == false {
-    return false
-  }
-
-  duel = earlier.duels.first() else return true
-  votes = votes_in_oldest(earlier, later) else return not duel.is_voting_open  // It was forfeited.
-  votes == duel.votes
+  cast = earlier.votes else return later.votes?.is_empty() != false
+  votes = votes_in_oldest(earlier, later) else return false
+  votes == cast
     or (earlier.judges.has(user_id)
       and votes.last()?.judge == user_id
-      and votes[..votes.size - 1] == duel.votes)
+      and votes[..votes.size - 1] == cast)
 }
 
 fn votes_in_oldest(earlier: Throwdown, later: Throwdown) -> List<Vote>? {
   if ends_duel(earlier, later) { return later.results.last()?.scorecard?.votes }
-  later.duels.first()?.votes
+  later.votes
 }
 
 // The vote opens once, when the duel is already the oldest, and only a scorecard closes it. So no
 // judge votes before the cups are down, and no forfeit overrules one who has.
 pub fn opens_vote_once(was: Throwdown?, now: Throwdown?) -> Bool {
   (some(earlier), some(later)) = (was, now) else return true
-  if has_new_oldest(earlier, later) and later.duels.first()?.is_voting_open == true { return false }
-  duel = earlier.duels.first() else return true
-  if ends_duel(earlier, later) {
-    is_judged = later.results.last()?.scorecard is not none
-    return is_judged == duel.is_voting_open
-  }
-
-  still_on = later.duels.first() else return false
-  if duel.is_voting_open { still_on.is_voting_open } else { still_on.votes == duel.votes }
+  if earlier.duels.is_empty() { return later.votes is none }
+  if not ends_duel(earlier, later) { return earlier.votes is none or later.votes is not none }
+  is_judged = later.results.last()?.scorecard is not none
+  is_judged == (earlier.votes is not none) and later.votes is none
 }
 
 // Attempts are counted from the results, so each has to have the pattern that was poured.

@@ -75,9 +75,9 @@ pub fn is_deciding(db: State, user_id: Str, id: Str, number: Int) -> Bool {
   db.throwdowns.get(id) is some(throwdown)
     and throwdown.judges.has(user_id)
     and number == throwdown.results.size + 1
-    and throwdown.duels.first() is some(duel)
-    and duel.votes.size == 2
-    and duel.votes.all(vote => vote.judge != user_id)
+    and throwdown.votes is some(cast)
+    and cast.size == 2
+    and cast.all(vote => vote.judge != user_id)
 }
 
 // Until its third vote, a duel's sides change neither a vote's answer nor any throwdown that it

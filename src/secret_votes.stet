@@ -14,19 +14,16 @@ import ./patterns
 import ./secrecy { answer, is_deciding }
 import ./standings
 import ./state { State }
-import ./throwdown { Details, Duel, Pattern, Profile, Throwdown, Vote }
+import ./throwdown { Details, Pattern, Profile, Throwdown, Vote }
 import ./throwdowns { Summary }
 
 // Any saved data, and one vote to suppose otherwise: this judge's, in the throwdown `id`.
 pub data WhatIf { db: State, id: Text, judge: Text, cup: Side }
 
 fn WhatIf.recast(self, throwdown: Throwdown) -> Throwdown {
-  duel = throwdown.duels.first() else return throwdown
-  votes =
-    duel.votes.map(vote => if vote.judge == @judge { Vote { ..vote, cup: @cup } } else { vote })
-  var supposed = copy throwdown
-  supposed.duels[0] = Duel { ..duel, votes }
-  supposed
+  cast = throwdown.votes else return throwdown
+  votes = cast.map(vote => if vote.judge == @judge { Vote { ..vote, cup: @cup } } else { vote })
+  Throwdown { ..throwdown, votes }
 }
 
 fn WhatIf.suppose(self, db: State) -> State {

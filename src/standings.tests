@@ -47,11 +47,12 @@ test "the first duel whose vote isn't open is at the machine, and none counts un
   is_voting_open = each(false, true)
   var throwdown = contest_of(["ada", "ben", "cy", "di", "ed", "flo", "gus"])
   throwdown.duels = [
-    Duel { first: "flo", second: "ada", pattern: "Heart", is_voting_open },
+    Duel { first: "flo", second: "ada", pattern: "Heart" },
     Duel { first: "ben", second: "ed", pattern: "Heart" },
     Duel { first: "cy", second: "di", pattern: "Heart" },
   ]
 
+  if is_voting_open { throwdown.votes = some([]) }
   (one, two) = if is_voting_open {
     ("with_judges", "at_machine")
   } else {

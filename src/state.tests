@@ -11,12 +11,7 @@ fn march() -> Throwdown {
 // Ada and Ben's cups are down, and this many judges have voted for the left one.
 fn during(votes: Size) -> Throwdown {
   cast = ["jo", "kit"][..votes].map(judge => Vote { judge, cup: :left })
-  Throwdown {
-    ..march(),
-    duels: [
-      Duel { first: "ada", second: "ben", pattern: "Heart", is_voting_open: true, votes: cast },
-    ],
-  }
+  Throwdown { ..drawing(march(), "ada", "ben", "Heart"), votes: cast }
 }
 
 fn is_allowed(
@@ -193,7 +188,7 @@ test "a duel that's drawn ahead is a host's, is drawn by itself, and is final" {
   expect rule_against(ahead, Throwdown { ..ahead, duels: [one, redrawn] }) == rule
   expect rule_against(ahead, Throwdown { ..ahead, duels: [two, one] }) == rule
 
-  voting = Throwdown { ..ahead, duels: [Duel { ..one, is_voting_open: true }, two] }
+  voting = Throwdown { ..ahead, votes: some([]) }
   expect rule_against(voting, drawing(voting, "ed", "flo", "Heart"), "jo")
     == "only its hosts can run a throwdown"
 }
@@ -226,12 +221,10 @@ test "duels finish in the order that they were drawn" {
   expect not may_become(ahead, Throwdown { ..over, duels: [one], results: [early] })
 
   // The next duel's vote waits for the host.
-  expect rule_against(ahead, Throwdown { ..over, duels: [Duel { ..two, is_voting_open: true }] })
+  expect rule_against(ahead, Throwdown { ..over, votes: some([]) })
     == "a vote that has opened is left to the judges"
-  expect rule_against(ahead, Throwdown {
-    ..over,
-    duels: [Duel { ..two, votes: [Vote { judge: "jo", cup: :left }] }],
-  }) == "a judge can only add their own vote"
+  expect rule_against(ahead, Throwdown { ..over, votes: during(1).votes })
+    == "a judge can only add their own vote"
 }
 
 test "a barista who is up next isn't renamed, withdrawn or removed" {
@@ -398,8 +391,7 @@ test "a vote opens after the draw, and then stays open" {
     results: [left_cup_wins("ben", "ada")],
   })
 
-  early = Duel { ..during(1).duels[0], is_voting_open: false }
-  expect not rules.opens_vote_once(pouring, Throwdown { ..march(), duels: [early] })
+  expect not rules.adds_only_own_vote(pouring, during(1), "jo")
 }
 
 test "a result has the pattern that was drawn" {
@@ -452,8 +444,8 @@ test "a duel has sides, and the winning cup's barista wins" {
 test "a duel is decided by its own sides, and not the next one's" {
   (winner, loser) = each(("ben", "ada"), ("ada", "ben"))
   two = drawn_ahead().duels[1]
-  voting = Throwdown { ..drawn_ahead(), duels: during(2).duels + [two] }
-  over = Throwdown { ..voting, duels: [two], results: [left_cup_wins(winner, loser)] }
+  voting = Throwdown { ..drawn_ahead(), votes: during(2).votes }
+  over = Throwdown { ..voting, duels: [two], votes: none, results: [left_cup_wins(winner, loser)] }
   expect rules.follows_sides(voting, over, number => if number == 1 { :right } else { :left })
     == (winner == "ben")
 

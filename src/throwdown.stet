@@ -28,21 +28,16 @@ pub data Barista {
 pub data Vote { judge: Text, cup: Side }
 
 // An unfinished duel. `first` and `second` are baristas' ids, and say nothing about the sides.
-pub data Duel {
-  first: Text,
-  second: Text,
-  pattern: Pattern,
-  is_voting_open: Bool = false,
-  votes: List<Vote> = [],
-} where first != second and votes.size < panel_size and are_by_different_judges(votes)
+pub data Duel { first: Text, second: Text, pattern: Pattern } where first != second
 
-// Unfinished duels, oldest first. Nobody is in two, and only the oldest can be with the judges.
+// Unfinished duels, oldest first. Nobody is in two.
 pub type Queue = List<Duel>
   where it.size <= max_unfinished_duels and every i in 1..it.size {
-    not it[i].is_voting_open
-      and it[i].votes.is_empty()
-      and every j in 0..i { not it[j].has(it[i].first) and not it[j].has(it[i].second) }
+    every j in 0..i { not it[j].has(it[i].first) and not it[j].has(it[i].second) }
   }
+
+// The votes so far, in a duel that isn't decided.
+pub type EarlyVotes = List<Vote> where it.size < panel_size and are_by_different_judges(it)
 
 // How the judges decided a duel.
 pub data Scorecard { winning_cup: Side, votes: List<Vote> }
@@ -68,16 +63,22 @@ pub data Throwdown {
   baristas: Map<Text, Barista> = Map(),  // by id, in the order that they signed up
   patterns: List<Pattern> = ["Heart", "Tulip", "Rosetta"],
   duels: Queue = [],
+  votes: EarlyVotes? = none,   // in the oldest unfinished duel, once its vote has opened
   results: List<Result> = [],  // oldest first
-}
+} where votes is none or not duels.is_empty()
 
 pub Throwdown is store.Row {
   version = 2
 
   fn upgrade(take old: ThrowdownV1) -> Throwdown {
     ThrowdownV1 { details, hosts, judges, baristas, patterns, duel, results } = take old
-    duels: Queue = if duel is some(on) { [on] } else { [] }
-    Throwdown { details, hosts, judges, baristas, patterns, duels, results }
+    idle = Throwdown { details, hosts, judges, baristas, patterns, results }
+    DuelV1 { first, second, pattern, is_voting_open, votes } = duel else return idle
+    Throwdown {
+      ..idle,
+      duels: [Duel { first, second, pattern }],
+      votes: if is_voting_open { votes } else { none },
+    }
   }
 }
 
@@ -88,11 +89,19 @@ data ThrowdownV1 {
   judges: List<Text> where it.size <= panel_size = [],
   baristas: Map<Text, Barista> = Map(),
   patterns: List<Pattern> = ["Heart", "Tulip", "Rosetta"],
-  duel: Duel? = none,
+  duel: DuelV1? = none,
   results: List<Result> = [],
 }
 
 pub ThrowdownV1 is store.Row
+
+data DuelV1 {
+  first: Text,
+  second: Text,
+  pattern: Pattern,
+  is_voting_open: Bool = false,
+  votes: List<Vote> = [],
+} where first != second and votes.size < panel_size and are_by_different_judges(votes)
 
 pub fn votes_for(votes: [Vote], cup: Side) -> Int { votes.count(vote => vote.cup == cup) }
 
@@ -100,7 +109,6 @@ fn are_by_different_judges(votes: [Vote]) -> Bool {
   votes.all(vote => votes.count(other => other.judge == vote.judge) == 1)
 }
 
-pub fn Duel.has_vote_by(self, judge: Str) -> Bool { @votes.any(vote => vote.judge == judge) }
 pub fn Duel.has(self, barista: Str) -> Bool { @first == barista or @second == barista }
 pub fn Result.has(self, barista: Str) -> Bool { @winner == barista or @loser == barista }
 
@@ -162,12 +170,17 @@ pub fn Throwdown.turns(self, id: Str) -> Int {
 
 // The phase of the unfinished duel that's at this position in the queue.
 pub fn Throwdown.phase_at(self, position: Int) -> Phase {
-  require 0 <= position < @duels.size
-  claim (result is :with_judges) == @duels[position].is_voting_open
-  claim (result is :at_machine) == (@duels.find_where(duel => not duel.is_voting_open) == position)
+  claim if position >= 0 {
+    result == match (position, @votes is not none) {
+      (0, true) => :with_judges
+      (0, false) | (1, true) => :at_machine
+      else => :up_next
+    }
+  }
 
-  if @duels[position].is_voting_open { return :with_judges }
-  if position == 0 or @duels[position - 1].is_voting_open { :at_machine } else { :up_next }
+  at_machine = if @votes is none { 0 } else { 1 }
+  if position < at_machine { return :with_judges }
+  if position == at_machine { :at_machine } else { :up_next }
 }
 
 // This is none if the barista has no unfinished duel.
@@ -183,7 +196,7 @@ pub fn Throwdown.has_missed_knockout(self, id: Str) -> Bool {
 
 // Whether this judge has voted in the oldest unfinished duel.
 pub fn Throwdown.has_vote_by(self, judge: Str) -> Bool {
-  @duels.first() is some(duel) and duel.has_vote_by(judge)
+  @votes is some(votes) and votes.any(vote => vote.judge == judge)
 }
 
 // Only a barista who has never been drawn can be removed, so any id in a duel or a result is here.

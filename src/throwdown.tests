@@ -39,18 +39,16 @@ test "the champion is the last one standing, once there has been a duel" {
   expect throwdown.champion() == "ben"
 }
 
-test "at most three duels are unfinished, with nobody in two and only the oldest being judged" {
+test "at most three duels are unfinished, with nobody in two" {
   [a, b, c, d] = ["a", "b", "c", "d"].map(it => Duel {
     first: "{it}1",
     second: "{it}2",
     pattern: "Heart",
   }) else never
 
-  expect Queue.of([Duel { ..a, is_voting_open: true }, b, c]) is not none
+  expect Queue.of([a, b, c]) is not none
   expect Queue.of([a, b, c, d]) is none
 
   again = each("a1", "a2", "b1", "b2")
   expect Queue.of([a, b, each(Duel { ..c, first: again }, Duel { ..c, second: again })]) is none
-  expect Queue.of([a, Duel { ..b, is_voting_open: true }]) is none
-  expect Queue.of([a, Duel { ..b, votes: [Vote { judge: "jo", cup: :left }] }]) is none
 }

@@ -47,8 +47,7 @@ pub fn follows_placing(
   claim result
 
   earlier = db.throwdowns.get(id) else return proof_only(true)
-  duel = earlier.duels.first() else return proof_only(true)
-  [first_vote, second_vote] = duel.votes else return proof_only(true)
+  some([first_vote, second_vote]) = earlier.votes else return proof_only(true)
   desk = duels.desk(host, db, id) catch _ { return proof_only(true) }
   placing = desk.placing else return proof_only(false)
 
