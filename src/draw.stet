@@ -8,9 +8,17 @@ pub fn next_duel(throwdown: Throwdown, seed: Int) -> Duel? {
     duel.first != duel.second and throwdown.is_free(duel.first) and throwdown.is_free(duel.second)
   }
 
-  // Whatever the seed, the pair is fair just when nobody is owed a turn.
+  // Whatever the seed, those who'd be passed over are just the ones who are said to be owed a turn.
   claim if result is some(duel) {
-    skips_nobody(throwdown, duel) == owed_a_turn(throwdown).is_empty()
+    most_pours = max(throwdown.pours(duel.first), throwdown.pours(duel.second))
+    every id: Text {
+      owed_a_turn(throwdown).has(id)
+        == (throwdown.is_standing(id) and not duel.has(id) and throwdown.turns(id) < most_pours)
+    }
+  }
+
+  claim if result is some(duel) and owed_a_turn(throwdown).is_empty() {
+    skips_nobody(throwdown, duel)
   }
 
   claim if result is some(duel) { has_freshest_pattern(throwdown, duel) }
@@ -42,8 +50,9 @@ pub fn next_duel(throwdown: Throwdown, seed: Int) -> Duel? {
   var rng = random.new(seed)
   var baristas = throwdown.free()
   rng.shuffle(edit baristas)
-  prove every id: Text { baristas.has(id) == throwdown.is_free(id) }
   (first, second) = try choose_pair(throwdown, baristas)
+  prove choose_pair(throwdown, throwdown.free()) is some((_, other))
+    and throwdown.pours(other) == throwdown.pours(second)
   var patterns = copy throwdown.patterns
   rng.shuffle(edit patterns)
   pattern =
@@ -51,8 +60,20 @@ pub fn next_duel(throwdown: Throwdown, seed: Int) -> Duel? {
   Duel { first, second, pattern }
 }
 
-// Ties go to whoever is earlier in `baristas`.
+// `baristas` are those who are free, and a tie goes to whoever is earlier among them.
 fn choose_pair(throwdown: Throwdown, baristas: [Text]) -> (Text, Text)? {
+  proved require every id: Text { baristas.has(id) == throwdown.is_free(id) }
+
+  claim if result is some((one, other)) {
+    one != other
+      and throwdown.is_free(one)
+      and throwdown.is_free(other)
+      and throwdown.pours(one) <= throwdown.pours(other)
+      and every id: Text {
+        if id != one and throwdown.is_free(id) { throwdown.pours(id) >= throwdown.pours(other) }
+      }
+  }
+
   first = try baristas.min_by(id => throwdown.pours(id))
   opponents = baristas.filter(id => id != first)
   prove every id: Text { opponents.has(id) == (id != first and baristas.has(id)) }
@@ -64,29 +85,18 @@ fn choose_pair(throwdown: Throwdown, baristas: [Text]) -> (Text, Text)? {
 // The ids of those in unfinished duels whom the next pair would be drawn ahead of. Chance only
 // chooses between baristas who have poured alike, so it makes no difference to this.
 pub fn owed_a_turn(throwdown: Throwdown) -> List<Text> {
-  claim every id: Text {
-    result.has(id)
-      == (throwdown.is_standing(id)
-        and throwdown.is_in_duel(id)
-        and throwdown.free().size >= 2
-        and not has_pair_within(throwdown, throwdown.turns(id)))
+  claim if choose_pair(throwdown, throwdown.free()) is some((_, other)) {
+    every id: Text {
+      result.has(id)
+        == (throwdown.is_in_duel(id)
+          and throwdown.is_standing(id)
+          and throwdown.turns(id) < throwdown.pours(other))
+    }
   }
 
   (_, second) = choose_pair(throwdown, throwdown.free()) else return []
   most_pours = throwdown.pours(second)
-  throwdown.baristas.keys().filter(id => {
-    throwdown.is_in_duel(id) and throwdown.is_standing(id) and throwdown.turns(id) < most_pours
-  })
-}
-
-// Whether two baristas are free who have each poured no more than this.
-spec fn has_pair_within(throwdown: Throwdown, pours: Int) -> Bool {
-  any a: Text, b: Text {
-    a != b
-      and throwdown.is_free(a)
-      and throwdown.is_free(b)
-      and max(throwdown.pours(a), throwdown.pours(b)) <= pours
-  }
+  throwdown.standing().filter(id => throwdown.is_in_duel(id) and throwdown.turns(id) < most_pours)
 }
 
 // Whether everyone else who is still competing has had as many turns as both who were drawn.

@@ -162,6 +162,11 @@ fn missing_for_draw(throwdown: Throwdown) -> List<Text> {
 }
 
 fn reasons_to_wait(throwdown: Throwdown) -> List<Text> {
+  claim result.is_empty()
+    == ((throwdown.duels.is_empty() or throwdown.free().size >= 2)
+      and throwdown.duels.size < 3
+      and owed_a_turn(throwdown).is_empty())
+
   var reasons = List<Text>()
   if throwdown.duels.is_empty() { return reasons }
   if throwdown.duels.size >= max_unfinished_duels {

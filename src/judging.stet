@@ -49,6 +49,12 @@ pub fn cast_vote(edit throwdown: Throwdown, number: Int, vote: Vote, first_cup: 
     }
   }
 
+  // Whoever is waiting for a later duel goes into it with the lives that they were drawn with.
+  claim every later in throwdown.duels {
+    throwdown.lives(later.first) == (old throwdown).lives(later.first)
+      and throwdown.lives(later.second) == (old throwdown).lives(later.second)
+  }
+
   duel = oldest_duel(throwdown, number)
   cast = throwdown.votes else fail calls.invalid("The cups aren't on the table yet.")
   if throwdown.has_vote_by(vote.judge) { fail calls.invalid("You've already voted in this duel.") }
