@@ -17,3 +17,11 @@ pub table Phase | label: Str {
   at_machine    | "At the machine"
   up_next       | "Up next"
 }
+
+// `position` is the duel's place among the unfinished ones, with the oldest at 0.
+pub table Phase.at(position: Int, is_voting_open: Bool) -> Phase {
+  0 | true  => :with_judges
+  0 | false => :at_machine
+  1 | true  => :at_machine
+  _ | _     => :up_next
+}

@@ -20,6 +20,14 @@ pub data Standing {
 pub fn of(throwdown: Throwdown) -> List<Standing> {
   claim is_true_of(result, throwdown)
 
+  rank(throwdown, is_voting_open: throwdown.votes is not none)
+}
+
+// This never reads the votes, which is how the board is proved not to give one away.
+fn rank(throwdown: Throwdown, is_voting_open: Bool) -> List<Standing> {
+  proved require is_voting_open == (throwdown.votes is not none)
+  claim is_true_of(result, throwdown)
+
   (knocked_out, still_in, champion) =
     (knockouts(throwdown), throwdown.standing().size, throwdown.champion())
   rows = throwdown.baristas.map((id, barista) => Standing {
@@ -29,7 +37,7 @@ pub fn of(throwdown: Throwdown) -> List<Standing> {
     lives: throwdown.lives(id),
     pours: throwdown.pours(id),
     wins: throwdown.results.count(past => past.winner == id),
-    status: status_of(throwdown, id, is_champion: champion == id),
+    status: status_of(throwdown, id, is_champion: champion == id, is_voting_open: is_voting_open),
     place: if champion == id { 1 } else { knocked_out.find(id).map(later => still_in + later + 1) },
   })
 
@@ -54,10 +62,13 @@ fn knockouts(throwdown: Throwdown) -> List<Text> {
   ids
 }
 
-fn status_of(throwdown: Throwdown, id: Str, is_champion: Bool) -> Status {
+fn status_of(throwdown: Throwdown, id: Str, is_champion: Bool, is_voting_open: Bool) -> Status {
   if is_champion { return :champion }
   if throwdown.lives(id) <= 0 { return :out }
-  if throwdown.phase_of(id) is some(phase) { return :dueling(phase) }
+  if throwdown.duels.find_where(duel => duel.has(id)) is some(position) {
+    return :dueling(Phase.at(position, is_voting_open))
+  }
+
   if throwdown.is_standing(id) { :waiting } else { :withdrawn }
 }
 

@@ -170,17 +170,14 @@ pub fn Throwdown.turns(self, id: Str) -> Int {
 
 // The phase of the unfinished duel that's at this position in the queue.
 pub fn Throwdown.phase_at(self, position: Int) -> Phase {
+  // The machine has the first duel whose vote isn't open.
+  spec with_judges = if @votes is none { 0 } else { 1 }
   claim if position >= 0 {
-    result == match (position, @votes is not none) {
-      (0, true) => :with_judges
-      (0, false) | (1, true) => :at_machine
-      else => :up_next
-    }
+    (result is :with_judges) == (position < with_judges)
+      and (result is :at_machine) == (position == with_judges)
   }
 
-  at_machine = if @votes is none { 0 } else { 1 }
-  if position < at_machine { return :with_judges }
-  if position == at_machine { :at_machine } else { :up_next }
+  Phase.at(position, @votes is not none)
 }
 
 // This is none if the barista has no unfinished duel.
