@@ -1,5 +1,8 @@
 # Notes
 
+## Open question
+- **Is it enough for the totals to climb at each duel's third vote?** They were asked to keep up as the judges vote. But everyone sees which judge has just voted, so a total that rose then would show how they voted (rule 3), and would tell that judge whose cup is on which side (rule 1). So a duel's three votes are added together, with its result. The second number waits too. It gives nothing away, but "0 of 2 votes" on both tiles would say that neither cup had a vote.
+
 ## Rules that must always hold
 
 ### Who may see and do what
@@ -23,6 +26,8 @@ These hold for each duel, however many are unfinished.
 10. Duels finish in the order that they were drawn, and nobody is in two unfinished ones. A duel's draw and its result are never changed.
 11. The barista named on the desk for the winning cup is the one announced as the winner, and a drawn barista's name never passes to another.
 12. Nobody comes back after missing a knockout.
+13. In the totals, a vote counts once, and only for the barista whose cup it chose.
+14. The totals are just for show. They never change anyone's lives or place, the board's order, or the draw.
 
 ## Other rules
 
@@ -43,11 +48,17 @@ These hold for each duel, however many are unfinished.
 - A late or repeated request never acts on another duel.
 
 ### What people see
-- The board, the big screen and the desk show every unfinished duel in order, with its number, pair and pattern. One whose vote is open is "With the judges". The first whose vote isn't open is "At the machine", and any after it are "Up next". Their baristas' tiles say the same.
-- The board's lives, wins and pours count only finished duels.
+- The board, the big screen and the desk show every unfinished duel in order, with its number, pair and pattern. One whose vote is open is "With the judges". The first whose vote isn't open is "At the machine", and any after it are "Up next". Their baristas' tiles say the same, and those at the machine look clearly different from those with the judges.
+- The board's lives, wins, pours and totals count only finished duels.
 - The latest result, with its cups and votes, stays on those screens and the judges' until the next vote opens or another result replaces it. A judge's ballot doesn't name the pair who are pouring.
 - The big screen shrinks what it shows so that all of it fits at 1280 by 720 without scrolling, for up to 100 baristas. With 24, their names are at least 18 pixels if none is over twelve letters.
 - The big screen shows the home page's address, for following on a phone. It's the one that the big screen was opened by, so that has to be one that phones can reach.
+
+### Totals
+- On the board, the desk and the big screen, each barista's tile has their total beside what else it says, such as "7 of 12 votes". So does the champion's panel. The first number is the votes for their cup in this throwdown, whether it won or lost, and the second is all the votes in their duels.
+- A forfeit adds to neither number. While the second is nought, no total is shown, even for a champion.
+- A total stays with its barista through a renaming, a withdrawal or a comeback, and a vote still counts once its judge has left the panel. Throwdowns that were saved before this rule have their totals too.
+- With more than 40 baristas, counting any who are out or withdrawn, the big screen's tiles leave the totals off. The champion's panel still has theirs.
 
 ### Judges
 - Hosts are trusted with the panel. Though they know the sides, they can replace a judge at any time, unless that judge has voted in the oldest unfinished duel. Each duel is judged by whoever is on the panel at the time.
