@@ -69,6 +69,13 @@ pub fn Evening.vote(self, number: Int, cups: [Side]) {
   for i, cup in cups { @judges[i].send(Server.ballot.vote(@id, number, cup)) }
 }
 
+// Opens the vote. Each judge then chooses the cup of the barista who is named for them.
+pub fn Evening.judge(self, number: Int, choices: [Str]) {
+  @open(number)
+  left = @placing().left
+  @vote(number, choices.map(name => if name == left { Side.left } else { Side.right }))
+}
+
 // Plays a duel, which the name that's earlier in the alphabet wins. The second judge disagrees.
 pub fn Evening.play_duel(self, number: Int) {
   @draw_and_open(number)

@@ -37,6 +37,8 @@ data Entrant {
   owns: List<Text> = [],  // every name that they've had since they were first drawn
   lives: Int = 3,
   poured: List<Text> = [],
+  votes_for: Int = 0,
+  votes_against: Int = 0,
   is_withdrawn: Bool = false,
   knockouts_seen: Int = 0,  // how many there had been when they withdrew
   place: Int? = none,       // the one that they were given as they were knocked out
@@ -213,6 +215,12 @@ fn Tally.end_bout(edit self, loser: Str) {
   last_place = @still_in().size
   for edit entrant in @entrants {
     if entrant.name == winner or entrant.name == loser { entrant.poured.push(bout.pattern) }
+    for _, cup in bout.votes {
+      chosen = if cup is :left { bout.left } else { bout.right }
+      if entrant.name == chosen { entrant.votes_for += 1 }
+      if entrant.name != chosen and bout.has(entrant.name) { entrant.votes_against += 1 }
+    }
+
     if entrant.name == loser { entrant.lives -= 1 }
     if entrant.name == loser and entrant.lives == 0 { entrant.place = last_place }
   }
@@ -224,6 +232,8 @@ fn Tally.expect_shown(self, evening: Evening) {
       .map(row => (row.name, row.lives, row.pours, row.status is :withdrawn))
       .sorted()
     == @entrants.map(it => (it.name, it.lives, it.poured.size, it.is_withdrawn)).sorted()
+  expect shown.standings.map(row => (row.name, row.total.received, row.total.cast)).sorted()
+    == @entrants.map(it => (it.name, it.votes_for, it.votes_for + it.votes_against)).sorted()
   expect shown.standings.any(row => row.status is :champion) == @is_won()
   expect shown.judges.map(judge => (judge.id, judge.has_voted))
     == @panel.map(judge => (evening.judge_ids[judge], @has_voted(judge)))

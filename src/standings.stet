@@ -1,8 +1,11 @@
 // How each barista is doing, as spectators see it.
 import ../share/contest { Phase }
-import ./throwdown { Throwdown }
+import ./throwdown { Result, Throwdown, votes_for }
 
 pub type Status = waiting | dueling(Phase) | champion | withdrawn | out
+
+// The judges' votes for a barista's cup, out of all that were cast in their duels.
+pub data VoteTotal { received: Int, cast: Int }
 
 pub data Standing {
   key id: Text,
@@ -11,6 +14,7 @@ pub data Standing {
   lives: Int,
   pours: Int,
   wins: Int,
+  total: VoteTotal,
   status: Status,
   place: Int?,  // for the champion, and those who are out
 }
@@ -23,7 +27,8 @@ pub fn of(throwdown: Throwdown) -> List<Standing> {
   rank(throwdown, is_voting_open: throwdown.votes is not none)
 }
 
-// This never reads the votes, which is how the board is proved not to give one away.
+// This never reads an unfinished duel's votes, which is how the board is proved not to give one
+// away.
 fn rank(throwdown: Throwdown, is_voting_open: Bool) -> List<Standing> {
   proved require is_voting_open == (throwdown.votes is not none)
   claim is_true_of(result, throwdown)
@@ -37,6 +42,7 @@ fn rank(throwdown: Throwdown, is_voting_open: Bool) -> List<Standing> {
     lives: throwdown.lives(id),
     pours: throwdown.pours(id),
     wins: throwdown.results.count(past => past.winner == id),
+    total: total_of(throwdown.results, id),
     status: status_of(throwdown, id, is_champion: champion == id, is_voting_open: is_voting_open),
     place: if champion == id { 1 } else { knocked_out.find(id).map(later => still_in + later + 1) },
   })
@@ -50,6 +56,20 @@ fn rank(throwdown: Throwdown, is_voting_open: Bool) -> List<Standing> {
 
   proof permutation_map(ranked, unranked, row => row.id)
   ranked
+}
+
+// Only a finished duel counts. A total that rose any sooner would give away a vote, and the sides.
+fn total_of(results: [Result], id: Str) -> VoteTotal {
+  var received = 0, cast = 0
+  for past in results {
+    card = past.scorecard else continue
+    if not past.has(id) { continue }
+    cup = if past.winner == id { card.winning_cup } else { card.winning_cup.other() }
+    received += votes_for(card.votes, cup)
+    cast += card.votes.size
+  }
+
+  VoteTotal { received, cast }
 }
 
 // The ids of those who are out, with the latest first.

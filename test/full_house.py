@@ -96,7 +96,7 @@ def draw_ahead(host, throwdown, number, queue, standing, pours, attempts):
 
 def play(host, throwdown, judges, pool):
     lives, pours, attempts = dict.fromkeys(BARISTAS, 3), Counter(), Counter()
-    number, queue, cups_from = 0, [], random.Random(1)
+    received, number, queue, cups_from = Counter(), 0, [], random.Random(1)
     while len(standing := [name for name in BARISTAS if lives[name] > 0]) > 1:
         number += 1
         draw_ahead(host, throwdown, number, queue, standing, pours, attempts)
@@ -110,7 +110,10 @@ def play(host, throwdown, judges, pool):
         lives[placing["right" if cups.count("left") >= 2 else "left"]] -= 1
         pours.update(pair)
         attempts.update((name, pattern) for name in pair)
-        assert {row["name"]: row["lives"] for row in host.call("board/now", id=throwdown)["standings"]} == lives
+        received.update(placing[cup] for cup in cups)
+        rows = host.call("board/now", id=throwdown)["standings"]
+        assert {row["name"]: row["lives"] for row in rows} == lives
+        assert all(row["total"] == {"received": received[row["name"]], "cast": 3 * pours[row["name"]]} for row in rows)
 
     top = host.call("board/now", id=throwdown)["standings"][0]
     assert [top["name"]] == standing and top["status"] == "champion"

@@ -20,6 +20,21 @@ def lives(board):
     return {row["name"]: row["lives"] for row in board["standings"]}
 
 
+def totals(board):
+    return {row["name"]: (row["total"]["received"], row["total"]["cast"]) for row in board["standings"]}
+
+
+def added_up(results):
+    """Works out the totals by hand, from the results page."""
+    sums = dict.fromkeys(["Ada", "Ben", "Cy", "Di", "Ed", "Flo"], (0, 0))
+    for result in results:
+        if reveal := result.get("reveal"):
+            majority = sum(vote["cup"] == reveal["winning_cup"] for vote in reveal["votes"])
+            for name, votes in [(result["winner"], majority), (result["loser"], 3 - majority)]:
+                sums[name] = (sums[name][0] + votes, sums[name][1] + 3)
+    return sums
+
+
 with running_server():
     host = Person("admin")
     throwdowns = [listing["id"] for listing in host.call("throwdowns/list")]
@@ -28,6 +43,8 @@ with running_server():
         host.call("duels/draw", id=throwdown, number=5)
         desk = host.call("duels/desk", id=throwdown)
         assert desk["placing"] == {"left": "Ada", "right": "Ben"}
+        assert totals(desk["board"]) == added_up(host.call("board/results", id=throwdown))
+        assert sum(cast for _, cast in totals(desk["board"]).values()) == 18
         four, five = desk["board"]["duels"]
         assert (four["number"], four["phase"], five["number"]) == (4, "with_judges", 5)
         assert len({row["name"] for row in five["baristas"]} & {"Cy", "Di", "Ed", "Flo"}) == 2
@@ -38,8 +55,13 @@ with running_server():
         ballot = jo.call("ballot/mine", id=throwdown)
         assert (ballot["number"], ballot["my_cup"], ballot["votes_to_come"]) == (4, "left", 2)
 
-        before = lives(host.call("board/now", id=throwdown))
+        board = host.call("board/now", id=throwdown)
+        before, earlier = lives(board), totals(board)
         kit.call("ballot/vote", id=throwdown, number=4, cup="right")
         lou.call("ballot/vote", id=throwdown, number=4, cup="left")
         assert sum(before.values()) == 15
         assert lives(host.call("board/now", id=throwdown)) == before | {"Ben": before["Ben"] - 1}
+        assert totals(host.call("board/now", id=throwdown)) == earlier | {
+            "Ada": (earlier["Ada"][0] + 2, earlier["Ada"][1] + 3),
+            "Ben": (earlier["Ben"][0] + 1, earlier["Ben"][1] + 3),
+        }
