@@ -108,13 +108,58 @@ test "24 names of up to twelve letters are at least 18 pixels, and fill the scre
     evening = Evening.prepare(names.map(it => it[..]))
     evening.play_duel(1)
     for number in 2..=4 { evening.draw(number) }
-    tab = open_big_screen(evening, 1280, 720)
+    expect_24_large_names(open_big_screen(evening, 1280, 720))
+  })
+}
 
-    // A heart is 1.15 of a tile's em, and a name 1.3. A line of the name is 1.1 times its size.
-    expect tab.bounding_boxes(css(".tile svg")).all(heart => heart.height / 1.15 * 1.3 >= 18.0)
-    expect tab.bounding_boxes(css(".tile strong")).all(name => name.height >= 18.0 * 1.1)
-    last = tab.bounding_boxes(css(".tile"))[23]
-    expect 680.0 <= last.y + last.height <= 720.0
+fn expect_24_large_names(tab: BrowserTab) {
+  // A heart is 1.15 of a tile's em, and a name 1.3. A line of the name is 1.1 times its size.
+  expect tab.bounding_boxes(css(".tile svg")).all(heart => heart.height / 1.15 * 1.3 >= 18.0)
+  expect tab.bounding_boxes(css(".tile strong")).all(name => name.height >= 18.0 * 1.1)
+  last = tab.bounding_boxes(css(".tile"))[23]
+  expect 680.0 <= last.y + last.height <= 720.0
+}
+
+// Everyone has a café and a total, and the next three duels are drawn.
+fn after_40_duels(stem: Str, baristas: Int) -> Evening {
+  evening = Evening.prepare([])
+  for i in 0..baristas {
+    profile = Profile {
+      name: "{stem}{"ABCDEFGHIJKLMNOPQRSTUVWXYZ0123456789+&#!"[i..i + 1]}",
+      cafe: "Kiln Coffee Roasters",
+    }
+
+    evening.host.send(Server.baristas.sign_up(evening.id, profile))
+  }
+
+  for number in 1..=40 { evening.play_duel(number) }
+  for number in 41..=43 { evening.draw(number) }
+  evening
+}
+
+test "24 totals fit beside the cafés, with three duels and a reveal, and the names stay large" {
+  set_time_limit(5m)
+  stem = each("Al", "Maximilianu", "Anna Maria Le", "WWWWWWWWWWW")
+  play(() => {
+    evening = after_40_duels(stem, 24)
+    scenarios.kill()
+    scenarios.start([])
+    tab = open_big_screen(evening, 1280, 720)
+    totals = tab.texts(css(".tile .total"))
+      .map(total => total.words().list().filter_map(word => word.to_int()))
+    expect totals.size == 24 and totals.sum(it => it[0]) == 120 and totals.sum(it => it[1]) == 240
+    expect tab.count(css(".verdict")) == 1 and tab.count(css(".duel")) == 3
+    expect_24_large_names(tab)
+    expect_to_fit(tab, 24)
+  })
+}
+
+test "40 totals fit too" {
+  set_time_limit(5m)
+  play(() => {
+    tab = open_big_screen(after_40_duels("Maximilianu", 40), 1280, 720)
+    expect tab.count(css(".tile .total")) == 40
+    expect_to_fit(tab, 40)
   })
 }
 

@@ -26,4 +26,8 @@ h1 a { color: var(--milk); text-decoration: none }
   .field :global(.tile) { align-content: center; gap: 0 0.4em; padding: 0.25em 0.6em }
   .field :global(.tile strong) { font-size: 1.3em; line-height: 1.1 }
   .field :global(.tile small) { line-height: 1.25 }
+
+  /* A total can add a line, and the names mustn't shrink for it. */
+  .field :global(.tile:has(.total)) { padding-block: 0.1em }
+  .field :global(.tile:has(.total) small) { line-height: 1.15 }
 }

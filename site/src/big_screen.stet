@@ -11,9 +11,13 @@ import ./stage { Stage }
 // With more baristas than this, the tiles get more of the width than the stage does.
 const most_in_two_columns = 16
 
+// With more than this, the tiles are too small for their totals of votes.
+const most_with_totals = 40
+
 view BigScreen(id: Text) at "/screen/{id}" in Layout {
   live heading = await Server.throwdowns.heading(id)
   live now = await Server.board.now(id)
+  live has_room_for_totals = @now.standings.size <= most_with_totals
   var home_page = ""
 
   task find_address { @home_page = window.location.origin }
@@ -29,6 +33,8 @@ view BigScreen(id: Text) at "/screen/{id}" in Layout {
       </Fitted>
     </div>
     <div class="spotlight"><Fitted><Stage now={@now}/></Fitted></div>
-    <div class="field"><Fitted><LivesWall standings={@now.standings}/></Fitted></div>
+    <div class="field">
+      <Fitted><LivesWall standings={@now.standings} shows_totals={@has_room_for_totals}/></Fitted>
+    </div>
   </main>
 }

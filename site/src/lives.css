@@ -15,6 +15,8 @@
 .tile .lives, .doing { justify-self: end }
 .doing { grid-column: span 2 }
 .cafe { overflow: hidden; text-overflow: ellipsis; white-space: nowrap }
+.cafe:has(+ .total) { grid-column: 1 / -1 }
+.tile .total { color: inherit }
 .is-up_next { border-color: var(--life) }
 .is-with_judges, .is-at_machine, .is-champion { border-color: var(--life); background: var(--selected); box-shadow: 0 0 0 1px var(--life) }
 :is(.is-with_judges, .is-at_machine, .is-up_next, .is-champion) .doing { color: var(--primary-text); font-weight: 700 }

@@ -1,9 +1,14 @@
 // The lives that each barista has left.
 import icons { Icon }
 import ../../share/contest { starting_lives }
-import ../../src/standings { Standing, Status }
+import ../../src/standings { Standing, Status, VoteTotal }
 
 pub fn lives_text(lives: Int) -> Text { "{lives.with_noun("life", "lives")} left" }
+
+// This is none until one of the barista's duels has been judged.
+pub fn total_text(total: VoteTotal) -> Text? {
+  if total.cast == 0 { none } else { "{total.received} of {total.cast} votes" }
+}
 
 pub view Lives(left: Int) {
   <span class="lives" role="img" aria-label={lives_text(left)}>
@@ -13,24 +18,25 @@ pub view Lives(left: Int) {
   </span>
 }
 
-pub view LivesWall(standings: List<Standing>) {
+pub view LivesWall(standings: List<Standing>, shows_totals: Bool = true) {
   live still_in = standings.count(row => row.status is not :out and row.status is not :withdrawn)
 
   if not standings.is_empty() {
     <div class="wall">
       <h2>"Lives remaining " <small>"{@still_in} of {standings.size} still in"</small></h2>
       <ol>
-        for row in standings { <BaristaTile row={row}/> }
+        for row in standings { <BaristaTile row={row} shows_total={shows_totals}/> }
       </ol>
     </div>
   }
 }
 
-view BaristaTile(row: Standing) {
+view BaristaTile(row: Standing, shows_total: Bool) {
   <li class="tile is-{class_of(row.status)}">
     <strong>{row.name}</strong>
     <Lives left={row.lives}/>
     <small class="cafe">{row.cafe}</small>
+    if shows_total and total_text(row.total) is some(total) { <small class="total">{total}</small> }
     <small class="doing">
       match row.status {
         :waiting => if row.pours == 0 { "Yet to pour" } else { "Won {row.wins} of {row.pours}" }

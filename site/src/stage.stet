@@ -5,7 +5,7 @@ import ../../src/board { Board, LiveDuel, Outcome, Reveal }
 import ../../src/panel { Judge }
 import ../../src/standings { Standing }
 import ./latte { Latte }
-import ./lives { Lives, lives_text }
+import ./lives { Lives, lives_text, total_text }
 
 pub view Stage(now: Board) {
   live champion = now.standings.first_where(row => row.status is :champion)
@@ -95,6 +95,7 @@ view Champion(champion: Standing) {
     <p class="aside">
       "Won {champion.wins} of {champion.pours}, with {lives_text(champion.lives)}"
     </p>
+    if total_text(champion.total) is some(total) { <p class="aside total">{total}</p> }
   </div>
 }
 
