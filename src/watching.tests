@@ -83,6 +83,10 @@ fn expect_duels(tab: BrowserTab, evening: Evening, oldest: Int, labels: [Str]) {
     expect tab.texts(css("{duel} h2")).sorted() == pair
     expect tab.texts(css("{duel} figcaption")) == [evening.board().duels[i].pattern]
     for name in pair { expect tab.has_text(css(".tile", showing: name), label) }
+
+    // The class gives a tile its color.
+    class = ".is-{label.lower_ascii().replace(" the", "").replace(" ", "_")}"
+    for name in pair { expect tab.count(css(".tile{class}", showing: name)) == 1 }
   }
 }
 

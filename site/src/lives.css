@@ -18,6 +18,10 @@
 .cafe:has(+ .total) { grid-column: 1 / -1 }
 .tile .total { color: inherit }
 .is-up_next { border-color: var(--life) }
-.is-with_judges, .is-at_machine, .is-champion { border-color: var(--life); background: var(--selected); box-shadow: 0 0 0 1px var(--life) }
+.is-champion { border-color: var(--life); background: var(--selected); box-shadow: 0 0 0 1px var(--life) }
 :is(.is-with_judges, .is-at_machine, .is-up_next, .is-champion) .doing { color: var(--primary-text); font-weight: 700 }
+
+/* Only those who should be pouring are filled in, so they stand out to someone who can't tell the colors apart. */
+.is-at_machine { --life: var(--espresso); --muted-foreground: var(--espresso); --primary-text: var(--espresso); border-color: var(--crema); background: var(--crema); box-shadow: 0 0 0 1px var(--crema); color: var(--espresso) }
+.is-with_judges { --primary-text: light-dark(#1d5a96, #8ec5f5); border-color: var(--primary-text); background: light-dark(#eef5fc, #12202e); box-shadow: 0 0 0 1px var(--primary-text) }
 .is-out, .is-withdrawn { --life: var(--muted-foreground); border-style: dashed; background: none; color: var(--muted-foreground) }
