@@ -1,11 +1,11 @@
 // How each barista is doing, as spectators see it.
-import ../share/contest { Phase }
-import ./throwdown { Result, Throwdown, votes_for }
+import ../share/contest { Phase, Side }
+import ./throwdown { Result, Throwdown, Vote, votes_for }
 
 pub type Status = waiting | dueling(Phase) | champion | withdrawn | out
 
 // The judges' votes for a barista's cup, out of all that were cast in their duels.
-pub data VoteTotal { received: Int, cast: Int }
+pub data VoteTotal { received: Int = 0, cast: Int = 0 }
 
 pub data Standing {
   key id: Text,
@@ -35,6 +35,7 @@ fn rank(throwdown: Throwdown, is_voting_open: Bool) -> List<Standing> {
 
   (knocked_out, still_in, champion) =
     (knockouts(throwdown), throwdown.standing().size, throwdown.champion())
+  totals = vote_totals(throwdown.results)
   rows = throwdown.baristas.map((id, barista) => Standing {
     id,
     name: barista.profile.name,
@@ -42,7 +43,7 @@ fn rank(throwdown: Throwdown, is_voting_open: Bool) -> List<Standing> {
     lives: throwdown.lives(id),
     pours: throwdown.pours(id),
     wins: throwdown.results.count(past => past.winner == id),
-    total: total_of(throwdown.results, id),
+    total: totals.get(id) else VoteTotal {},
     status: status_of(throwdown, id, is_champion: champion == id, is_voting_open: is_voting_open),
     place: if champion == id { 1 } else { knocked_out.find(id).map(later => still_in + later + 1) },
   })
@@ -59,17 +60,20 @@ fn rank(throwdown: Throwdown, is_voting_open: Bool) -> List<Standing> {
 }
 
 // Only a finished duel counts. A total that rose any sooner would give away a vote, and the sides.
-fn total_of(results: [Result], id: Str) -> VoteTotal {
-  var received = 0, cast = 0
+fn vote_totals(results: [Result]) -> Map<Text, VoteTotal> {
+  var totals = Map<Text, VoteTotal>()
   for past in results {
     card = past.scorecard else continue
-    if not past.has(id) { continue }
-    cup = if past.winner == id { card.winning_cup } else { card.winning_cup.other() }
-    received += votes_for(card.votes, cup)
-    cast += card.votes.size
+    totals.get_or_insert(past.winner, VoteTotal {}).add(card.votes, card.winning_cup)
+    totals.get_or_insert(past.loser, VoteTotal {}).add(card.votes, card.winning_cup.other())
   }
 
-  VoteTotal { received, cast }
+  totals
+}
+
+fn VoteTotal.add(edit self, votes: [Vote], own_cup: Side) {
+  @received += votes_for(votes, own_cup)
+  @cast += votes.size
 }
 
 // The ids of those who are out, with the latest first.
