@@ -61,8 +61,14 @@ fn rank(throwdown: Throwdown, is_voting_open: Bool) -> List<Standing> {
 
 // Only a finished duel counts. A total that rose any sooner would give away a vote, and the sides.
 fn vote_totals(results: [Result]) -> Map<Text, VoteTotal> {
+  claim every id: Text { is_true_total(result.get(id) else VoteTotal {}, results, id) }
+
   var totals = Map<Text, VoteTotal>()
-  for past in results {
+  for at, past in results {
+    invariant every id: Text {
+      is_true_total(totals.get(id) else VoteTotal {}, results[..at], id)
+    }
+
     card = past.scorecard else continue
     totals.get_or_insert(past.winner, VoteTotal {}).add(card.votes, card.winning_cup)
     totals.get_or_insert(past.loser, VoteTotal {}).add(card.votes, card.winning_cup.other())
@@ -96,8 +102,8 @@ fn status_of(throwdown: Throwdown, id: Str, is_champion: Bool, is_voting_open: B
   if throwdown.is_standing(id) { :waiting } else { :withdrawn }
 }
 
-// Every barista has one row, with their own name and lives, and it says if they're out or in a
-// duel.
+// Every barista has one row, with their own name, lives and total, and it says if they're out or in
+// a duel.
 pub spec fn is_true_of(rows: [Standing], throwdown: Throwdown) -> Bool {
   is_permutation(rows.map(row => row.id), throwdown.baristas.keys())
     and every row in rows { is_true_row(row, throwdown) }
@@ -108,6 +114,7 @@ spec fn is_true_row(row: Standing, throwdown: Throwdown) -> Bool {
   is_in_duel = throwdown.duels.any(duel => row.id == duel.first or row.id == duel.second)
   throwdown.baristas.get(row.id)?.profile.name == row.name
     and row.lives == 3 - losses
+    and is_true_total(row.total, throwdown.results, row.id)
     and (row.status is :out) == (losses >= 3)
     and (row.status is :champion) == (throwdown.champion() == row.id)
     and (row.status is :dueling(_)) == (is_in_duel and losses < 3 and row.status is not :champion)
@@ -117,4 +124,51 @@ spec fn is_true_row(row: Standing, throwdown: Throwdown) -> Bool {
         phase == throwdown.phase_at(i)
       }
     }
+}
+
+pub spec fn is_true_total(total: VoteTotal, results: [Result], id: Str) -> Bool {
+  total.received == results.sum(past => votes_received(past, id))
+    and total.cast == results.sum(past => votes_cast(past, id))
+}
+
+// A vote for the winning cup is the winner's, and any other is the loser's.
+spec fn votes_received(past: Result, id: Str) -> Int {
+  card = past.scorecard else return 0
+  if id == past.winner {
+    return card.votes.count(vote => vote.cup == card.winning_cup)
+  }
+
+  if id == past.loser { card.votes.count(vote => vote.cup != card.winning_cup) } else { 0 }
+}
+
+spec fn votes_cast(past: Result, id: Str) -> Int {
+  if past.scorecard is not none and (id == past.winner or id == past.loser) { 3 } else { 0 }
+}
+
+// What a judged duel adds to the total of a barista, whose cup was on `own_cup` if they were in it.
+pub proof fn one_more_result(
+  results: [Result],
+  added: Result,
+  id: Str,
+  own_cup: Side,
+  was: VoteTotal,
+  now: VoteTotal,
+) {
+  require is_true_total(was, results, id) and is_true_total(now, results + [added], id)
+  claim if not added.has(id) { now == was }
+  claim if added.has(id)
+      and added.scorecard is some(card)
+      and (added.winner == id) == (card.winning_cup == own_cup) {
+    now.received
+        == was.received
+          + [card.votes[0].cup, card.votes[1].cup, card.votes[2].cup].count(side => side == own_cup)
+      and now.cast == was.cast + 3
+  }
+}
+
+pub proof fn finds_row(rows: [Standing], throwdown: Throwdown, id: Text) {
+  require is_true_of(rows, throwdown) and throwdown.baristas.has(id)
+  claim rows.first_where(row => row.id == id) is not none
+
+  prove rows.map(row => row.id).has(id)
 }
