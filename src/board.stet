@@ -91,6 +91,7 @@ fn outcome(db: State, throwdown: Throwdown, number: Int) -> Outcome {
 
 spec fn shows(board: Board, throwdown: Throwdown) -> Bool {
   standings.is_true_of(board.standings, throwdown)
+    and standings.is_in_order(board.standings, throwdown)
     and has_duels(board, throwdown)
     and has_latest(board, throwdown)
 }

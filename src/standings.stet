@@ -23,6 +23,7 @@ pub data Standing {
 // withdrawn, and then those who are out, by how long they lasted.
 pub fn of(throwdown: Throwdown) -> List<Standing> {
   claim is_true_of(result, throwdown)
+  claim is_in_order(result, throwdown)
 
   rank(throwdown, is_voting_open: throwdown.votes is not none)
 }
@@ -32,6 +33,7 @@ pub fn of(throwdown: Throwdown) -> List<Standing> {
 fn rank(throwdown: Throwdown, is_voting_open: Bool) -> List<Standing> {
   proved require is_voting_open == (throwdown.votes is not none)
   claim is_true_of(result, throwdown)
+  claim is_in_order(result, throwdown)
 
   (knocked_out, still_in, champion) =
     (knockouts(throwdown), throwdown.standing().size, throwdown.champion())
@@ -124,6 +126,30 @@ spec fn is_true_row(row: Standing, throwdown: Throwdown) -> Bool {
         phase == throwdown.phase_at(i)
       }
     }
+}
+
+// The harm to avoid: a total, or anything else that's just for show, breaks a tie.
+pub spec fn is_in_order(rows: [Standing], throwdown: Throwdown) -> Bool {
+  every i in 1..rows.size {
+    (above, below) = (rows[i - 1], rows[i])
+    if group_of(above) != group_of(below) {
+      group_of(above) < group_of(below)
+    } else if above.lives != below.lives {
+      above.lives > below.lives
+    } else if (above.place else 0) != (below.place else 0) {
+      (above.place else 0) < (below.place else 0)
+    } else {
+      appears_before(throwdown.baristas.keys(), above.id, below.id)
+    }
+  }
+}
+
+spec fn group_of(row: Standing) -> Int {
+  match row.status {
+    :out => 2
+    :withdrawn => 1
+    else => 0
+  }
 }
 
 pub spec fn is_true_total(total: VoteTotal, results: [Result], id: Str) -> Bool {

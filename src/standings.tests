@@ -1,4 +1,7 @@
-import ./throwdown { Duel, beat, contest_of }
+import random
+import ../share/contest { Side }
+import ./draw { next_duel, owed_a_turn }
+import ./throwdown { Duel, Scorecard, beat, contest_of }
 
 fn summary(throwdown: Throwdown) -> List<Text> {
   of(throwdown).map(
@@ -68,4 +71,35 @@ test "the first duel whose vote isn't open is at the machine, and none counts un
     "flo {one} 3 0/0 #0",
     "gus waiting 3 0/0 #0",
   ]
+}
+
+test "the votes change no lives, place, order or draw, once it's known who won" (seed: Int) {
+  var rng = random.new(seed)
+  var forfeited = contest_of(["ada", "ben", "cy", "di", "ed", "flo", "gus"])
+  var judged = copy forfeited
+  while next_duel(forfeited, rng.below(1 << 30)) is some(duel) {
+    beat(edit forfeited, duel.first, duel.second, duel.pattern)
+    cups = List.filled_by(3, _ => if rng.chance(0.5) { Side.left } else { Side.right })
+    scorecard = Scorecard {
+      winning_cup: if cups.count(cup => cup is :left) >= 2 { :left } else { :right },
+      votes: List.filled_by(3, i => Vote { judge: "judge {i}", cup: cups[i] }),
+    }
+
+    judged.results.push(Result {
+      winner: duel.first,
+      loser: duel.second,
+      pattern: duel.pattern,
+      scorecard,
+    })
+
+    expect of(judged).map(row => Standing { ..row, total: VoteTotal {} }) == of(forfeited)
+
+    ties = rng.below(1 << 30)
+    expect next_duel(judged, ties) == next_duel(forfeited, ties)
+    ahead = next_duel(judged, ties) else continue
+    expect owed_a_turn(Throwdown { ..judged, duels: [ahead] })
+      == owed_a_turn(Throwdown { ..forfeited, duels: [ahead] })
+  }
+
+  expect judged.champion() is not none
 }
