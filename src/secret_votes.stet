@@ -8,6 +8,7 @@ import ../share/contest { Side }
 import ./ballot
 import ./baristas
 import ./board
+import ./draw { owed_a_turn }
 import ./duels { Draw }
 import ./panel
 import ./patterns
@@ -72,6 +73,14 @@ pub fn on_desk(what_if: WhatIf, host: Staff, asked: Text) -> ProofOnly<Bool> fai
   claim result
 
   _ = on_board(what_if, none, asked)  // The desk includes the board.
+  if what_if.db.throwdowns.get(what_if.id) is some(real) {
+    supposed = what_if.recast(real)
+    prove identical(standings.of(real), standings.of(supposed))
+    prove identical(real.free(), supposed.free())
+      and identical(real.standing(), supposed.standing())
+    prove identical(owed_a_turn(real), owed_a_turn(supposed))
+  }
+
   what_if.reads_alike(db => duels.desk(host, db, asked))
 }
 
