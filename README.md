@@ -19,7 +19,7 @@ The server also starts with no settings, but has no host until it's given those 
 - **A duel can always go ahead.** Its host's draw goes through whenever it's the next one, fewer than three are unfinished, nobody is owed a turn, and there are two baristas free, a pattern and three judges whose accounts haven't been disabled or deleted, and never otherwise. Once it's the oldest unfinished duel, and only then, the host can open the vote, or record a forfeit until it's open. While it's open, each judge on the panel gets a ballot and one vote, which is saved for the cup that they chose.
 - **Rules on every mutation** (src/rules.stet). None draws a barista who is out, has withdrawn or has an unfinished duel, skips one who has poured less, counting unfinished duels, or picks a pattern that the pair has attempted more than another. None redraws a duel, moves its cups, or closes its vote without three votes. None ends any duel but the oldest, or ends that with other than one result, between its two baristas, with its pattern, and won by the winning cup's barista, by that duel's own sides, if it was judged. None changes an earlier result or takes a fourth life. None adds a vote but the caller's own, as a judge on the panel while the vote is open, or changes one. Only a throwdown's hosts change its line-up or draw, and none of them can be put on its panel. None deletes a throwdown, unless the caller is one of its hosts, and either started it or is an admin.
 - **Nor does any upset the line-up** (src/line_up_rules.stet). None gives a barista a name that share/names.stet counts as another's, or as one that another has had since their first draw. None signs one up after a knockout, removes one who has been drawn, renames or withdraws one who is in an unfinished duel, or unseats a judge who has voted in the oldest. None brings back someone who was withdrawn when a barista was knocked out. A host can bring back anyone else who has withdrawn, until there's a champion. From then on, nobody joins, leaves or comes back, and no duel is drawn.
-- **The board is true** (src/board.stet, src/standings.stet). It lists each barista once, with their own name and lives, and says who is out and who is champion. Those who are still in come first, then the withdrawn and then those who are out, each by lives, then by place and then by who signed up first. It lists the unfinished duels in order, each with its number, pair and pattern, and says of it and its baristas whether they're with the judges, at the machine or up next. Each result has its duel's winner, loser, pattern and winning cup, and the lives that were left.
+- **The board is true** (src/board.stet, src/standings.stet). It lists each barista once, with their own name and lives, and says who is out and who is champion. Those whom it shows as withdrawn come after the rest, and those who are out come last. Each group goes by lives, then by the place shown, and then by who signed up first. It lists the unfinished duels in order, each with its number, pair and pattern, and says of it and its baristas whether they're with the judges, at the machine or up next. Each result has its duel's winner, loser, pattern and winning cup, and the lives that were left.
 - **The totals are true** (src/standings.stet, src/verdict.stet). Each barista's on the board is the votes for their cup in finished duels, out of three for each of those that was judged. A duel's third vote adds each of its three votes once, for the barista whom the host's desk put on the side that it chose, and changes nobody else's total. That's given that the pair have different names.
 - **Judging is blind** (src/secrecy.stet). The ballot, the board and the results are the same whichever sides an unfinished duel's cups are on. So is the host's desk, for anyone who isn't one of that throwdown's hosts, and so is all that a vote answers or saves in a throwdown, unless it decides that very duel. The compiler checks that only the desk, a vote and the rules on each save can read the sides.
 - **Votes are secret until the third** (src/secret_votes.stet). Every query about a throwdown gives the same reply or refusal whichever cup a judge chose, except for that judge's own ballot. So does any vote but the deciding one, and so do a draw, opening the vote, a forfeit, every change to the baristas, the judges, the patterns or the details, joining the hosts, and deleting a throwdown. None of those copies the choice elsewhere in a throwdown. A draw can't give it away by panicking either.
