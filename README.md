@@ -11,26 +11,60 @@ Open the address that it prints, sign in, and press **New throwdown**. On **Line
 The server also starts with no settings, but has no host until it's given those two. An admin makes other people hosts at /people, and can demote or disable any other admin.
 
 ## What's proved
-`stet prove` shows these for every input.
+`stet prove` shows these for every input. A barista is *free* if they have lives left, haven't withdrawn and have no unfinished duel. For the draw, an unfinished duel counts as a pour.
 
-- **The draw** (src/draw.stet). It's of two different baristas who have lives left, haven't withdrawn and have no unfinished duel. Nobody who is still competing has poured less, counting unfinished duels, and those who are found to be owed a turn are just the ones who'd be passed over. No free opponent who has poured as little has met the first barista less often, and the pair hasn't attempted any listed pattern less. Lives, pours, attempts and meetings are counted rightly from the results (src/throwdown.stet).
-- **Chance** (src/duels.stet). The sides are a coin toss and nothing else, and the draw's ties are settled from a second random number. What those two give is what's saved, as that duel's own.
-- **The vote** (src/judging.stet, src/verdict.stet). The first two votes cost nothing. The third takes one life from the barista whom the host's desk put on the side that got fewer, and none from anyone else, and the board names them. No renaming changes whom the desk puts on each side. A forfeit takes one from the barista who forfeits, and none from anyone else.
-- **A duel can always go ahead.** Its host's draw goes through whenever it's the next one, fewer than three are unfinished, nobody is owed a turn, and there are two baristas free, a pattern and three judges whose accounts haven't been disabled or deleted, and never otherwise. Once it's the oldest unfinished duel, and only then, the host can open the vote, or record a forfeit until it's open. While it's open, each judge on the panel gets a ballot and one vote, which is saved for the cup that they chose.
-- **Rules on every mutation** (src/rules.stet). None draws a barista who is out, has withdrawn or has an unfinished duel, skips one who has poured less, counting unfinished duels, or picks a pattern that the pair has attempted more than another. None redraws a duel, moves its cups, or closes its vote without three votes. None ends any duel but the oldest, or ends that with other than one result, between its two baristas, with its pattern, and won by the winning cup's barista, by that duel's own sides, if it was judged. None changes an earlier result or takes a fourth life. None adds a vote but the caller's own, as a judge on the panel while the vote is open, or changes one. Only a throwdown's hosts change its line-up or draw, and none of them can be put on its panel. None deletes a throwdown, unless the caller is one of its hosts, and either started it or is an admin.
-- **Nor does any upset the line-up** (src/line_up_rules.stet). None gives a barista a name that share/names.stet counts as another's, or as one that another has had since their first draw. None signs one up after a knockout, removes one who has been drawn, renames or withdraws one who is in an unfinished duel, or unseats a judge who has voted in the oldest. None brings back someone who was withdrawn when a barista was knocked out. A host can bring back anyone else who has withdrawn, until there's a champion. From then on, nobody joins, leaves or comes back, and no duel is drawn.
-- **The board is true** (src/board.stet, src/standings.stet). It lists each barista once, with their own name and lives, and says who is out and who is champion. Those whom it shows as withdrawn come after the rest, and those who are out come last. Each group goes by lives, then by the place shown, and then by who signed up first. It lists the unfinished duels in order, each with its number, pair and pattern, and says of it and its baristas whether they're with the judges, at the machine or up next. Each result has its duel's winner, loser, pattern and winning cup, and the lives that were left.
-- **The totals are true** (src/standings.stet, src/verdict.stet). Each barista's on the board is the votes for their cup in finished duels, out of three for each of those that was judged. A duel's third vote adds each of its three votes once, for the barista whom the host's desk put on the side that it chose, and changes nobody else's total. That's given that the pair have different names.
-- **Judging is blind** (src/secrecy.stet). The ballot, the board and the results are the same whichever sides an unfinished duel's cups are on. So is the host's desk, for anyone who isn't one of that throwdown's hosts, and so is all that a vote answers or saves in a throwdown, unless it decides that very duel. The compiler checks that only the desk, a vote and the rules on each save can read the sides.
-- **Votes are secret until the third** (src/secret_votes.stet). Every query about a throwdown gives the same reply or refusal whichever cup a judge chose, except for that judge's own ballot. So does any vote but the deciding one, and so do a draw, opening the vote, a forfeit, every change to the baristas, the judges, the patterns or the details, joining the hosts, and deleting a throwdown. None of those copies the choice elsewhere in a throwdown. A draw can't give it away by panicking either.
+**The draw** (src/draw.stet, src/duels.stet, src/throwdown.stet)
+- Each duel is between two different baristas who are free.
+- Nobody else who is still competing has poured less than either. If someone in an unfinished duel would be passed over, they're *owed a turn*, and the draw waits.
+- Of the free opponents who have poured equally little, the barista who is picked first gets one whom they've met least. That can still be a rematch every time, if only one pair is free.
+- The pattern is one on the list that the pair has attempted least.
+- The sides are a coin toss and nothing else. The draw's ties get a random number of their own.
+- Lives, pours, attempts and meetings are counted rightly from the results.
+- A host can draw the next duel just when fewer than three are unfinished, nobody is owed a turn, and there are two baristas free, a pattern, and three judges whose accounts haven't been disabled or deleted.
+
+**The vote** (src/judging.stet, src/ballot.stet, src/verdict.stet)
+- A host can open the vote of the oldest unfinished duel, and of no other. Until it's open, they can record a forfeit instead.
+- While it's open, each judge on the panel gets a ballot and one vote, which is saved for the cup that they chose.
+- The first two votes cost nothing. The third takes one life, from the barista whom the host's desk put on the side that got fewer, and the board names them.
+- A forfeit takes one life, from the barista who forfeits.
+- No renaming changes whom the desk puts on each side.
+
+**The secrets** (src/secrecy.stet, src/secret_votes.stet)
+- Until a duel's third vote, its sides make no difference to the ballot, the board or the results, or to what any earlier vote answers or saves in a throwdown.
+- The desk gives the sides only to that throwdown's hosts. Any host who isn't judging it can join those unasked.
+- The compiler checks that only the desk, a vote and the rules on each save can read the sides.
+- Until the third vote, the cup that a judge chose makes no difference to any screen's data about a throwdown, except their own ballot.
+- Nor, until then, does any request that changes or deletes a throwdown give that choice away, by its answer or by what it saves in one. A draw can't give it away by panicking either.
+
+**The board** (src/board.stet, src/standings.stet, src/verdict.stet)
+- It lists each barista once, with their own name and lives, and says who is out and who is champion.
+- Each barista's total is the votes for their cup, out of three for each of their duels that was judged and is finished.
+- A duel's third vote adds each of its three votes once, for the barista whom the desk put on the side that it chose. Nobody else's total changes.
+- Those shown as withdrawn come after the rest, and those who are out come last. Each group goes by lives, then by the place shown, and then by who signed up first.
+- It lists the unfinished duels in order, each with its number, pair and pattern, and says whether they're with the judges, at the machine or up next.
+- Each result has its duel's winner, loser, pattern and winning cup, and the lives that the loser had left.
+
+**What no request can do** (src/rules.stet, src/line_up_rules.stet). These also hold for any that's added later.
+- Draw a barista who isn't free, pass over one who has poured less, or pick a pattern that the pair has attempted more than another.
+- Redraw a duel, move its cups, or close its vote without three votes.
+- End any duel but the oldest. That gets one result, with its own pair and pattern, and if it was judged, the winning cup's barista wins.
+- Change an earlier result, or take a fourth life.
+- Change a vote, or add any but the caller's own, as a judge on the panel while the vote is open.
+- Let anyone but a throwdown's hosts change its line-up or draw, or put one of its hosts on its panel.
+- Delete a throwdown, unless the caller is one of its hosts, and either started it or is an admin.
+- Give a barista another's name, or one that another has had since their first draw.
+- Sign a barista up after a knockout, remove one who has been drawn, or rename or withdraw one who is in an unfinished duel.
+- Take a judge off the panel once they've voted in the oldest unfinished duel.
+- Bring back someone who was withdrawn when a barista was knocked out. Anyone else who has withdrawn can be brought back until there's a champion (src/baristas.stet).
+- Let a barista join, leave, come back or be drawn once there's a champion.
 
 ### Where the proofs stop
+- They're about accounts, and not people. A host knows the sides, and could invite a second account of their own and judge with that. Nor can the app stop a judge from watching the pour.
+- The desk gives the sides by name, so what's proved about the desk needs the pair's names to differ. Deciding which names count as the same (share/names.stet) is only tested, and it misses some that read alike, which REVIEWS.md lists.
+- They end at what the server answers, so say nothing of the page, the log or how long a reply takes. Nor do they cover a call that panics, which saves nothing. Only saving a draw is proved never to.
 - They take the store's word that it saves one change at a time, the sign-in code's word for who is calling, and the system's that its random numbers are fair.
-- They end at what a query or a mutation returns, so say nothing of the page, the log or how long a reply takes. Nor do they cover a call that panics, which saves nothing. Only saving a draw is proved never to.
-- The rules are about this program's changes, and not rows that came from a backup or another release.
-- In a throwdown from a release that didn't save them, earlier names and missed knockouts aren't known, so don't count.
-- A fresh coin toss, ties that go by meetings and chance, and a panel that can vote are proved of today's draw. The rules wouldn't hold a second way of drawing to them.
-- The proofs that votes are secret cover the exports that they name. One that's added later needs its own.
+- They're about this program's changes, and not data that came from a backup or another release. If that release didn't save earlier names or missed knockouts, those don't count.
+- The coin toss, the ties and the check of the judges' accounts are proved of today's draw, and the secrets of today's requests. One that's added later needs its own proofs.
 
 ## What's checked as it runs
 Each save tests the rules above on how a throwdown may change, and is refused if it breaks one. These are checked there too, but aren't proved:
@@ -45,12 +79,12 @@ Each save tests the rules above on how a throwdown may change, and is refused if
 - That names which read alike count as the same, and the other rules for patterns' names.
 - That a host's other valid changes to the line-up are accepted, and a delete by its starter or an admin. That nobody has two seats on a panel, the warning before a withdrawal that leaves a champion, and the refusal of a delete from a stale screen.
 - The words of the desk's reasons to wait, including the names in them.
-- The board's places and counts of wins and pours, and which judge is shown with which vote.
+- The board's places, its counts of wins and pours, and whom it shows as withdrawn. Which judges it says have voted, and a result's score and who cast each of its votes.
 - That the totals change no place, and settle none of the draw's ties (src/standings.tests).
 - Requests that arrive together, twice or late, lost replies, crashes and restarts, and opening data from before former names and missed knockouts were saved (test/old_save.py), or before duels could be drawn ahead (test/mid_duel.py).
-- Who may call what, accounts and roles, and all that the page shows. That includes where a total is shown, how long a result stays up, fitting a phone, and fitting three duels, a result and up to 100 baristas on the big screen. The tiles' colors were only checked by eye.
+- Who may call what, accounts and roles, and all that the page shows. That includes where a total is shown, how long a result stays up, fitting a phone, and fitting three duels, a result and up to 100 baristas on the big screen, though REVIEWS.md has a case that doesn't fit. The tiles' colors were only checked by eye.
 
-The app can't stop a judge from watching the pour, or a host from judging under a second account. Nor can it tell a typo from a substitute: between a barista's duels, a host can give their entry any name that's free, and its lives and results go with it.
+The app can't tell a typo from a substitute: between a barista's duels, a host can give their entry any name that's free, and its lives and results go with it.
 
 ## Finding your way
 - src/throwdown.stet is the saved contest, with its queue of unfinished duels, src/state.stet lists the rules on every save, and src/access.stet says who may see and do what. Only src/sides.stet and those rules can reach the table of sides.
