@@ -39,3 +39,40 @@ Each of these was seen. The rules allow it, but it could hurt someone.
 - **A renaming can be a substitution.** Ada wins duel 1 and is renamed Zed. Zed has her lives and votes, and is shown as duel 1's winner.
 - **Names that look the same can both be signed up** if they use different alphabets, as `Ben` and `Вen` (a Cyrillic В) do, or different hyphens, as `Jo-Ann` and `Jo‑Ann` (U+2011) do.
 - **The totals climb at a duel's third vote,** and not at each vote. That's NOTES.md's open question. Any sooner would break SPEC.md's blind judging, so this review agrees with it.
+
+## 2027-01-09, a second review, of commit eb8628b
+
+This looked where the review above didn't, and saw three more bugs in the built program. Only the first can change a result. The code hasn't changed since that review, so its four weren't tried again.
+
+### What was tried
+- Accounts: joining, invitations that are repeated or deleted, reset links, odd passwords, and a host's calls on other people's accounts. Sessions that end with the desk or the big screen open, Back after signing out, and a judge signing in over a host's desk.
+- Typing ahead on a slow network, two hosts renaming one barista, a held Enter key, double clicks on People, and jumping between two throwdowns' desks or ballots.
+- The Results table's search, filter and order by duel. Markup in names, the pages that the server draws, three time zones, and phones of 320 by 568 and 667 by 375.
+- Seven whole evenings of 24 baristas on the big screen, whose names never fell below 19 pixels.
+- Plain HTTP under a local network's name, eight tabs in one browser, no mail relay and a dead one, and restarts mid-vote. With 150 saved throwdowns and 300 simulated spectators, each duel reached the big screen within half a second.
+- Not tried: `stet deploy docker`, out/backup and a release's verification, whose tools this copy of Stet lacks, or mail through a working relay.
+
+### Bugs, worst first
+1. **A stranger can pass for a judge in the host's picker, and be given their seat.**
+   - Input: a stranger creates an account as stranger@example.org. Their name is `Nia (nia@example.com)`, then 78 em spaces (U+2003), then a full stop. Nia then creates hers, as Nia at nia@example.com. On the line-up, the host types `nia@example.com` in "Add a judge", and presses Enter.
+   - Right: Nia is seated, or the host can see which account is hers. Anyone can join under any name, so the address is all that the host has to go by, and a stranger mustn't get a judge's vote.
+   - Seen: the picker has two rows that both read "Nia (nia@example.com)", at 1280 by 720 and on a phone. The stranger's is first and is highlighted, and their real address is out of sight unless the list is scrolled sideways. They're seated, and the panel too says "Nia (nia@example.com)", with a gap and a stray dot. Their vote decided duel 1 by two to one, and Nia was told that she isn't on the panel.
+2. **Searching the results misses a duel by its label, and finds duels that a barista wasn't in.**
+   - Input: sign up Ada, Ben, Cy, Di, Ed, Flo, Gus and Hal, and judge twelve duels, each two to one. On Results, search for `Duel 12`, and then for `Ed` or `Di`.
+   - Right: the row that reads "Duel 12", and then that barista's three duels, as a search for `Ada` gives hers.
+   - Seen: `Duel 12` gives "No results", though `12` finds it. `Ed` and `Di` each give all twelve duels, since every split vote says "disagreed".
+3. **A pattern can be shown with another's drawing.**
+   - Input: add the pattern `Monk’s head`, with the curled apostrophe (U+2019) that a phone types. Or add `Swan with a heart`, or `Bearded man`.
+   - Right: the first has the monk's head, since NOTES.md makes it the same name as `Monk's head`. The others aren't shown as a plain heart and a bear, which are patterns of their own.
+   - Seen: the first is a swirl on the line-up, the big screen and both cups of the ballot. The built-in `Monk's head` is then no longer offered, and is refused as "on the list already". The line-up draws the others as the heart and the bear.
+
+### For the owner to decide
+Each of these was seen too.
+- **Typing a judge's whole address can seat someone else, with no trickery.** With two Sams, `sam@example.com` and Enter seated isam@example.com, who had joined first. The picker did list both addresses, but the panel then says only "Sam". Should an exact address come first, and the panel show it?
+- **Nothing on the line-up or the desk says that a judge hasn't accepted their invitation.** Max was invited at a mistyped address, and seated. The draw went through, and once the cups were down the desk said "Max is deciding". Another host then deleted the invitation, and it said "Someone who has left is deciding".
+- **With no mail relay, there can be no duel.** Joining and inviting are both refused, so there are no judges. `SMTP=log` is refused too once the server is set up for a local network. README.md describes running on one, and doesn't say that it needs a relay.
+- **Nobody can correct an account's name once it's in use,** not even its owner or an admin. A judge's typo, or a rude name, is on the big screen whenever they judge. The first admin is always "Admin".
+- **A host can enable a member whom an admin has disabled.** That member can then sign in again.
+- **Sending an invitation again replaces its name and role.** Pia was invited as an admin. Inviting her again as a member, which is the form's default, made her one.
+- **A latecomer pours back to back, and can be out within three duels.** One who joined 16 baristas after duel 24 was drawn for duels 25, 26 and 27 with no break, and lost all three lives in them.
+- **More names get past the test for sameness.** `Mary Ann` and `MaryAnn` are both accepted, though NOTES.md says that spacing makes no difference. `Aenn`, and `nneA` after a right-to-left override (U+202E), make two tiles that look the same. A name of just U+2800 makes a blank one.
