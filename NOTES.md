@@ -1,8 +1,5 @@
 # Notes
 
-## Open question
-- **Is it enough for the totals to climb at each duel's third vote?** They were asked to keep up as the judges vote. But everyone sees which judge has just voted, so a total that rose then would show how they voted (rule 3), and would tell that judge whose cup is on which side (rule 1). So a duel's three votes are added together, with its result. The second number waits too. It gives nothing away, but "0 of 2 votes" on both tiles would say that neither cup had a vote.
-
 ## Rules that must always hold
 
 ### Who may see and do what
@@ -28,6 +25,7 @@ These hold for each duel, however many are unfinished.
 12. Nobody comes back after missing a knockout.
 13. In the totals, a vote counts once, and only for the barista whose cup it chose.
 14. The totals are just for show. They never change anyone's lives or place, the board's order, or the draw.
+15. The totals climb only at a duel's third vote, both numbers together. Any sooner would give away a side or a vote.
 
 ## Other rules
 
@@ -85,4 +83,4 @@ These hold for each duel, however many are unfinished.
 - The results show everyone how each judge voted, by name.
 - A throwdown's date is only a label, so it can be run on any day.
 - Any host who isn't judging a throwdown can join its hosts unasked, so that a colleague can take over. They can't be taken off.
-- A delete takes the whole throwdown for good, even mid-duel or once it's won. A host who may not delete it isn't offered that. If someone else has just changed its details or its baristas, or drawn a duel, the host is told and has to ask again.
+- A delete takes the whole throwdown for good, even mid-duel or once it's won. A host who may not delete it isn't offered that. If someone else has just changed its details or its baristas, or drawn a duel, the host is told and has to ask again. A withdrawal or a comeback doesn't count as such a change.
