@@ -1,18 +1,12 @@
 // The panel of judges on the line-up screen.
 import avatar { Avatar }
-import text_search
 import widgets/combobox
 import ../../share/contest { panel_size }
 import ../../src/panel { Seating }
 import ../../src/people { Person }
+import ./candidates
 
 pub view JudgeList(id: Text, seating: Seating, everyone: List<Person>) {
-  live candidates = everyone.filter(person => {
-    not person.is_disabled
-      and not seating.hosts.has(person.id)
-      and not seating.judges.any(judge => judge.id == person.id)
-  })
-
   <section class="card stack" aria-label="Judges">
     <h2>"Judges " <span class="badge">"{seating.judges.size} of {panel_size}"</span></h2>
     if not seating.judges.is_empty() {
@@ -37,7 +31,7 @@ pub view JudgeList(id: Text, seating: Seating, everyone: List<Person>) {
       </ul>
     }
     if seating.judges.size < panel_size {
-      <JudgePicker id={id} candidates={@candidates}/>
+      <JudgePicker id={id} seating={seating} everyone={everyone}/>
       <p class="muted">
         "Each judge votes on their own phone, so needs an account. They can create one, or you can "
         <a href="/people">"invite them"</a>
@@ -48,10 +42,9 @@ pub view JudgeList(id: Text, seating: Seating, everyone: List<Person>) {
 }
 
 // Anyone can call themselves anything, so each person's address is shown too.
-view JudgePicker(id: Text, candidates: List<Person>) {
+view JudgePicker(id: Text, seating: Seating, everyone: List<Person>) {
   var typed = ""
-  live matches =
-    candidates.filter(person => text_search.contains("{person.name} {person.email}", @typed))
+  live matches = candidates.offered(everyone, seating, @typed)
 
   <combobox.Combobox
     aria-label="Add a judge"
