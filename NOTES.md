@@ -8,6 +8,8 @@
 - **A host** can start a throwdown, or join the hosts of one that they aren't judging. Only its hosts can change its line-up, draw its duels and see whose cup goes where.
 - **An admin** is a host who can also give out roles.
 - Only the host who started a throwdown, or an admin who has joined its hosts, can delete it.
+- Only hosts see other people's addresses.
+- Typing an account's whole address never seats another account.
 
 ### The contest
 These hold for each duel, however many are unfinished.
@@ -59,6 +61,8 @@ These hold for each duel, however many are unfinished.
 - With more than 40 baristas, counting any who are out or withdrawn, the big screen's tiles leave the totals off. The champion's panel still has theirs.
 
 ### Judges
+- In the picker, text with an @ matches only the start of an address, whatever its case, and ignoring spaces around it. An account's whole address offers that account alone, or nobody if it can't be seated. Other text matches any part of a name or an address.
+- The picker, the line-up's panel and the list of people show each address in full, on its own line under the name, on a phone too. A name that's too long for one line is cut short there.
 - Hosts are trusted with the panel. Though they know the sides, they can replace a judge at any time, unless that judge has voted in the oldest unfinished duel. Each duel is judged by whoever is on the panel at the time.
 - Hosts are trusted with members' accounts. Every host sees each account's address and can disable any member, even a judge of someone else's throwdown. That holds it up until the judge is replaced or enabled.
 - Baristas are names on a list, and have no accounts, so it's up to the host whether one may also judge.

@@ -18,14 +18,14 @@ test "a host picks three judges, and can swap one" with scenarios, test_tabs {
 
     for name in ["lou", "jo", "kit"] {
       tab.type("Add a judge", name)
-      tab.click("{name} ({name}@example.com)")
+      tab.click(css("[role=option]", showing: "{name}@example.com"))
     }
 
     expect tab.is_visible("Judges 3 of 3") and not tab.is_visible("Add a judge")
     tab.click("Take jo off the panel")
     tab.type("Add a judge", "max")
     tab.press("enter")
-    expect tab.texts(css(".judge")) == ["lou", "kit", "max"]
+    expect tab.texts(css("[aria-label=Judges] .name")) == ["lou", "kit", "max"]
   })
 }
 

@@ -56,6 +56,7 @@ test "a stranger whose name imitates Nia's row isn't offered for her address" {
     add_account(evening, "Nia (nia@example.com){"\u{2003}".repeat(78)}.", "stranger@example.org")
     tab = evening.host.open_tab(evening.address("lineup"))
     expect count_offered(tab, "nia@example.com") == 0
+    expect count_offered(tab, "nia\u{ff20}example.com") == 0
 
     add_account(evening, "Nia", "nia@example.com")
     wait(3s)

@@ -21,9 +21,15 @@ pub fn offered(everyone: [Person], seating: Seating, typed: Str) -> List<Person>
     every person in result { unicode.fold_simple(person.email).starts_with(address) }
   }
 
-  everyone.filter(person => {
-    can_be_seated(person, seating) and text_search.contains("{person.name} {person.email}", typed)
-  })
+  seatable = everyone.filter(person => can_be_seated(person, seating))
+  start = unicode.fold_simple(unicode.trim(typed))
+  if everyone.any(person => unicode.fold_simple(person.email) == start) {
+    seatable.filter(person => unicode.fold_simple(person.email) == start)
+  } else if typed.has('@') or typed.contains("＠") {  // The search below reads that as an @ too.
+    seatable.filter(person => unicode.fold_simple(person.email).starts_with(start))
+  } else {
+    seatable.filter(person => text_search.contains("{person.name} {person.email}", typed))
+  }
 }
 
 fn can_be_seated(person: Person, seating: Seating) -> Bool {

@@ -4,6 +4,7 @@ import widgets/combobox
 import ../../share/contest { panel_size }
 import ../../src/panel { Seating }
 import ../../src/people { Person }
+import ./account_label { AccountLabel }
 import ./candidates
 
 pub view JudgeList(id: Text, seating: Seating, everyone: List<Person>) {
@@ -14,7 +15,7 @@ pub view JudgeList(id: Text, seating: Seating, everyone: List<Person>) {
         for judge in seating.judges {
           <li>
             <Avatar name={judge.name}/>
-            <div><span class="judge">{judge.name}</span></div>
+            <AccountLabel name={judge.name} email={everyone.first_where(it => it.id == judge.id)?.email}/>
             if judge.has_voted {
               <span class="badge success">"Has voted"</span>
             } else {
@@ -41,7 +42,6 @@ pub view JudgeList(id: Text, seating: Seating, everyone: List<Person>) {
   </section>
 }
 
-// Anyone can call themselves anything, so each person's address is shown too.
 view JudgePicker(id: Text, seating: Seating, everyone: List<Person>) {
   var typed = ""
   live matches = candidates.offered(everyone, seating, @typed)
@@ -59,6 +59,6 @@ view JudgePicker(id: Text, seating: Seating, everyone: List<Person>) {
       await Server.panel.seat(id, value.id)
     }
   >
-    view row(person) { "{person.name} ({person.email})" }
+    view row(person) { <AccountLabel name={person.name} email={person.email}/> }
   </combobox.Combobox>
 }

@@ -2,6 +2,7 @@
 import ../../src/account
 import ../../src/people { Person }
 import ../../src/roles { Role }
+import ./account_label { AccountLabel }
 import ./layout { Field, Narrow }
 
 view PeopleScreen() at "/people" in Narrow {
@@ -44,7 +45,7 @@ view PeopleScreen() at "/people" in Narrow {
 view PersonRow(person: Person, is_admin: Bool) {
   <li tabindex="-1">
     <div>
-      "{person.name} ({person.email})"
+      <AccountLabel name={person.name} email={person.email}/>
       <small>
         {person.role.name}
         if person.is_invited { ", invited" }
