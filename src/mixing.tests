@@ -1,0 +1,70 @@
+// A host who draws whenever the desk offers it mustn't keep the same pairs together.
+import test_tabs { css }
+import server/scenarios { wait }
+import ./baristas
+import ./duels
+import ./evening { Evening, eight }
+import ./main { play }
+
+with scenarios, test_tabs
+
+const mixing = "The draw is waiting to mix the pairs."
+
+fn finish(evening: Evening, number: Int) {
+  evening.open(number)
+  evening.vote(number, [:left, :right, :left])
+}
+
+test "six baristas finish a round before the next is drawn" {
+  play(() => {
+    evening = Evening.prepare(eight[..6])
+    tab = evening.host.open_tab(evening.address("desk"))
+    for number in 1..=3 { evening.draw(number) }
+    first_round = [1, 2, 3].map(number => evening.pair(number))
+    expect evening.draw(4) fails e and e.message == "Three duels are already unfinished."
+    for number in 1..=2 {
+      finish(evening, number)
+      expect evening.draw(4) fails e and e.message == mixing
+      wait(3s)
+      expect tab.is_visible("Duel 4 has to wait") and tab.texts(css(".missing li")) == [mixing]
+    }
+
+    finish(evening, 3)
+    for number in 4..=6 { evening.draw(number) }
+    expect not first_round.has(evening.pair(4)) and not first_round.has(evening.pair(5))
+  })
+}
+
+test "four baristas have six different pairs in their first six duels" {
+  play(() => {
+    evening = Evening.prepare(eight[..4])
+    var pairs = List<List<Text>>()
+    for number in 1..=6 {
+      while evening.host.send(Server.duels.desk(evening.id)).reasons_to_wait.is_empty() {
+        evening.draw(pairs.size + 1)
+        pairs.push(evening.pair(pairs.size + 1))
+      }
+
+      expect pairs.size == number + number % 2
+      finish(evening, number)
+    }
+
+    expect Set.of(pairs).size == 6
+  })
+}
+
+test "five baristas don't wait to mix, unless one of them has withdrawn" {
+  play(() => {
+    evening = Evening.prepare(eight[..5])
+    for number in 1..=2 { evening.draw(number) }
+    ed = evening.board().standings.first_where(row => row.status is :waiting)?.id else never
+    finish(evening, 1)
+    if each(false, true) {
+      evening.host.send(Server.baristas.withdraw(evening.id, ed, false))
+      expect evening.draw(3) fails e and e.message == mixing
+      evening.host.send(Server.baristas.bring_back(evening.id, ed))
+    }
+
+    evening.draw(3)
+  })
+}
