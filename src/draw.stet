@@ -107,6 +107,15 @@ pub fn skips_nobody(throwdown: Throwdown, duel: Duel) -> Bool {
   })
 }
 
+// With four or six still competing, whether everyone in an unfinished duel has had more turns than
+// both who were drawn, and so couldn't have been an opponent for either.
+pub fn lets_pairs_mix(throwdown: Throwdown, first: Str, second: Str) -> Bool {
+  most_pours = max(throwdown.pours(first), throwdown.pours(second))
+  throwdown.standing().size is not 4 | 6 or throwdown.duels.all(other => {
+    throwdown.turns(other.first) > most_pours and throwdown.turns(other.second) > most_pours
+  })
+}
+
 // Whether the pattern is on the list, and the pair hasn't attempted any other less often.
 pub fn has_freshest_pattern(throwdown: Throwdown, duel: Duel) -> Bool {
   throwdown.patterns.has(duel.pattern)

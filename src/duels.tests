@@ -1,3 +1,4 @@
+import random
 import tasks
 import server/scenarios { anonymous }
 import ../share/contest { Side }
@@ -44,6 +45,26 @@ test "every reason to wait is given, with all who are owed a turn" {
 
   expect reasons_to_wait(throwdown)
     == ["Three duels are already unfinished.", "Cy, Di and Ed are owed a turn, having poured less."]
+}
+
+test "a host who always draws ahead mixes any number of baristas, and gets a champion" (seed: Int) {
+  var rng = random.new(seed)
+  for size in 4..=12 {
+    var throwdown = contest_of(["a", "b", "c", "d", "e", "f", "g", "h", "i", "j", "k", "l"][..size])
+    while throwdown.champion() is none {
+      while reasons_to_wait(throwdown).is_empty() {
+        throwdown.duels.push(next_duel(throwdown, rng.below(1 << 40)) else never)
+      }
+
+      duel = copy (throwdown.duels.first() else panic("the draw waits, with no duel to wait for"))
+      loser = if rng.chance(0.5) { duel.first } else { duel.second }
+      judging.forfeit(edit throwdown, throwdown.duel_number(), loser)
+    }
+
+    // Everyone pours twice in these, and most of them against two opponents.
+    pairs = throwdown.results[..size].map(past => [copy past.winner, copy past.loser].sorted())
+    expect (size, Set.of(pairs).size >= size * 3 / 4) == (size, true)
+  }
 }
 
 test "of two hosts who draw at once, just one succeeds" {

@@ -83,6 +83,13 @@ fn Tally.owed(self) -> List<Text> {
     .map(it => it.name)
 }
 
+fn Tally.has_to_mix(self) -> Bool {
+  new_pair = @waiting().map(it => it.poured.size).sorted()
+  [4, 6].has(@still_in().size) and new_pair.size >= 2 and @entrants.any(it => {
+    @is_pouring(it.name) and new_pair[..2].any(poured => it.poured.size + 1 <= poured)
+  })
+}
+
 fn Tally.label(self, position: Int) -> Str {
   if @bouts[position].is_open { return "With the judges" }
   if @bouts[..position].all(bout => bout.is_open) { "At the machine" } else { "Up next" }
@@ -126,6 +133,7 @@ fn Tally.allows(self, request: Request) -> Bool {
     :draw => @bouts.size < 3
       and @waiting().size >= 2
       and @owed().is_empty()
+      and not @has_to_mix()
       and @patterns.size >= 1
       and @panel.size == 3
     :open_voting => not @bouts.is_empty()
@@ -249,6 +257,8 @@ fn Tally.expect_shown(self, evening: Evening) {
   expect desk.placing == @bouts.first().map(bout => Placing { left: bout.left, right: bout.right })
   expect (desk.missing + desk.reasons_to_wait).is_empty() == @allows(:draw)
   expect @owed().all(name => desk.reasons_to_wait.any(reason => reason.contains(name)))
+  expect desk.reasons_to_wait.any(reason => reason.contains("mix the pairs"))
+    == (@has_to_mix() and @bouts.size < 3 and @owed().is_empty())
 
   // The harm to avoid: someone who is out drops below the place that they earned.
   for row in shown.standings {

@@ -1,7 +1,7 @@
 // The tests that `State.rules` makes of each throwdown that changes. `was` is none for one that's
 // being started, and `now` for one that's being deleted.
 import ../share/contest { Side }
-import ./draw { has_freshest_pattern, skips_nobody }
+import ./draw { has_freshest_pattern, lets_pairs_mix, skips_nobody }
 import ./throwdown { Duel, Throwdown, Vote }
 
 pub fn is_by_its_host(was: Throwdown?, now: Throwdown?, user_id: Str, is_host: Bool) -> Bool {
@@ -59,6 +59,7 @@ fn is_fair(throwdown: Throwdown, duel: Duel) -> Bool {
   throwdown.is_free(duel.first)
     and throwdown.is_free(duel.second)
     and skips_nobody(throwdown, duel)
+    and lets_pairs_mix(throwdown, duel.first, duel.second)
     and has_freshest_pattern(throwdown, duel)
 }
 

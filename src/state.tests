@@ -195,10 +195,24 @@ test "a duel that's drawn ahead is a host's, is drawn by itself, and is final" {
 
 test "nobody is drawn ahead of someone who is owed a turn" {
   pours = each(1, 2)
-  var saved = drawn_ahead()
+
+  // With eight baristas, the pairs needn't wait to mix.
+  var saved = with_barista(with_barista(drawn_ahead(), "gus", "gus"), "hal", "hal")
   for _ in 0..pours { beat(edit saved, "ed", "flo") }
+  for _ in 0..2 { beat(edit saved, "gus", "hal") }
   expect rule_against(saved, drawing(saved, "ed", "flo", "Tulip"))
     == if pours == 1 { none } else { some("every draw is fair, and is final") }
+}
+
+test "of six, no pair is drawn while someone who has poured as little is in a duel" {
+  var saved = drawn_ahead()
+  beat(edit saved, "ed", "flo")
+  expect rule_against(saved, drawing(saved, "ed", "flo", "Tulip"))
+    == "every draw is fair, and is final"
+
+  beat(edit saved, "ada", "ben")
+  beat(edit saved, "cy", "di")
+  expect may_become(saved, drawing(saved, "ed", "flo", "Tulip"))
 }
 
 test "duels finish in the order that they were drawn" {
