@@ -28,6 +28,7 @@ These hold for each duel, however many are unfinished.
 13. In the totals, a vote counts once, and only for the barista whose cup it chose.
 14. The totals are just for show. They never change anyone's lives or place, the board's order, or the draw.
 15. The totals climb only at a duel's third vote, both numbers together. Any sooner would give away a side or a vote.
+16. The draw never waits while no duel is unfinished. Whether it waits gives away no side and no vote.
 
 ## Other rules
 
@@ -37,8 +38,9 @@ These hold for each duel, however many are unfinished.
 - The draw takes one barista by chance from those who have poured least. If nobody else has poured as little, their opponent is one of those who have poured next least. Ties for their opponent go first to whoever has met them least, and then to chance. So a rematch can come up while two others who tie haven't met. The sides are a separate coin toss.
 - The pattern that a pair has attempted least is the one for which their own attempts add up to the least, whoever they poured against.
 - For the draw alone, an unfinished duel counts as a pour for both its baristas. If either would still have poured less than one of the new pair, they're owed that turn, and the draw is refused. That's so even if they're on their last life.
+- With exactly four or six still competing, the draw also waits if anyone in an unfinished duel, counting that as a pour, has poured no more than one of the new pair. That mixes the pairs. Duels that are already drawn stand when the number changes.
 - A draw needs two baristas who are free, a pattern and three judges, none of whose accounts has been disabled or deleted. A judge who has yet to accept their invitation counts.
-- When the draw has to wait, the desk gives the reason in its place, and names anyone who's owed a turn. A judge who can't sign in is only named when the host presses it.
+- When the draw has to wait, the desk gives the reason in its place, and names anyone who's owed a turn. It says that it's waiting to mix the pairs only if there's no other reason to wait. Anything that's missing from the line-up is listed too. A judge who can't sign in is only named when the host presses it.
 - Sign-ups, comebacks and changes to the patterns affect only later draws.
 
 ### Duels

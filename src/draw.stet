@@ -21,6 +21,14 @@ pub fn next_duel(throwdown: Throwdown, seed: Int) -> Duel? {
     skips_nobody(throwdown, duel)
   }
 
+  // Nor does the seed decide whether the draw waits to mix the pairs.
+  claim if result is some(duel) {
+    most_pours = max(throwdown.pours(duel.first), throwdown.pours(duel.second))
+    waits_to_mix(throwdown)
+      == ((throwdown.standing().size == 4 or throwdown.standing().size == 6)
+        and any id: Text { throwdown.is_in_duel(id) and throwdown.pours(id) + 1 <= most_pours })
+  }
+
   claim if result is some(duel) { has_freshest_pattern(throwdown, duel) }
 
   // Of the opponents who have poured as little, none has met the first barista less often.
@@ -99,6 +107,15 @@ pub fn owed_a_turn(throwdown: Throwdown) -> List<Text> {
   throwdown.standing().filter(id => throwdown.is_in_duel(id) and throwdown.turns(id) < most_pours)
 }
 
+// With four or six still competing, a result can free only the pair who have just met.
+fn needs_mixing(throwdown: Throwdown) -> Bool { throwdown.standing().size is 4 | 6 }
+
+pub fn waits_to_mix(throwdown: Throwdown) -> Bool {
+  if not needs_mixing(throwdown) { return false }  // which spares a large field the search
+  (first, second) = choose_pair(throwdown, throwdown.free()) else return false
+  not lets_pairs_mix(throwdown, first, second)
+}
+
 // Whether everyone else who is still competing has had as many turns as both who were drawn.
 pub fn skips_nobody(throwdown: Throwdown, duel: Duel) -> Bool {
   most_pours = max(throwdown.pours(duel.first), throwdown.pours(duel.second))
@@ -111,7 +128,7 @@ pub fn skips_nobody(throwdown: Throwdown, duel: Duel) -> Bool {
 // both who were drawn, and so couldn't have been an opponent for either.
 pub fn lets_pairs_mix(throwdown: Throwdown, first: Str, second: Str) -> Bool {
   most_pours = max(throwdown.pours(first), throwdown.pours(second))
-  throwdown.standing().size is not 4 | 6 or throwdown.duels.all(other => {
+  not needs_mixing(throwdown) or throwdown.duels.all(other => {
     throwdown.turns(other.first) > most_pours and throwdown.turns(other.second) > most_pours
   })
 }

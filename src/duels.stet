@@ -6,7 +6,7 @@ import server/saved_state
 import ../share/contest { Side, max_unfinished_duels, panel_size }
 import ./access
 import ./board { Board }
-import ./draw { next_duel, owed_a_turn }
+import ./draw { next_duel, owed_a_turn, waits_to_mix }
 import ./judging
 import ./panel
 import ./state { State }
@@ -103,6 +103,7 @@ pub Draw is backend.Change {
         and @number == earlier.results.size + earlier.duels.size + 1
         and earlier.free().size >= 2
         and owed_a_turn(earlier).is_empty()
+        and not waits_to_mix(earlier)
         and earlier.patterns.size >= 1
         and earlier.judges.size == 3
         and earlier.judges.all(judge => (old tx).members.get(judge)?.disabled == false))
@@ -165,7 +166,11 @@ fn reasons_to_wait(throwdown: Throwdown) -> List<Text> {
   claim result.is_empty()
     == ((throwdown.duels.is_empty() or throwdown.free().size >= 2)
       and throwdown.duels.size < 3
-      and owed_a_turn(throwdown).is_empty())
+      and owed_a_turn(throwdown).is_empty()
+      and not waits_to_mix(throwdown))
+
+  // The harm to avoid: the evening stalls, with the draw waiting for a duel that isn't there.
+  claim if throwdown.duels.is_empty() { result.is_empty() }
 
   var reasons = List<Text>()
   if throwdown.duels.is_empty() { return reasons }
@@ -184,6 +189,10 @@ fn reasons_to_wait(throwdown: Throwdown) -> List<Text> {
     others = owed[..owed.size - 1].join(", ")
     who = if owed.size == 1 { "{last} is" } else { "{others} and {last} are" }
     reasons.push("{who} owed a turn, having poured less.")
+  }
+
+  if reasons.is_empty() and waits_to_mix(throwdown) {
+    reasons.push("The draw is waiting to mix the pairs.")
   }
 
   reasons

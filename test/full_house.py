@@ -80,6 +80,8 @@ def draw_ahead(host, throwdown, number, queue, standing, pours, attempts):
         busy = {name for pair, _ in queue for name in pair}
         fewest = sorted(pours[name] for name in standing if name not in busy)[:2]
         may_draw = len(queue) < 3 and len(fewest) == 2 and all(pours[name] + 1 >= fewest[1] for name in busy)
+        if may_draw and len(standing) in (4, 6):
+            may_draw = all(pours[name] + 1 > fewest[1] for name in busy)
         assert (host.call("duels/desk", id=throwdown)["reasons_to_wait"] == []) == may_draw
         if not may_draw:
             return
