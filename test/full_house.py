@@ -52,17 +52,25 @@ def prepare(host):
     for name in BARISTAS:
         host.call("baristas/sign_up", id=throwdown, profile={"name": name, "cafe": ""})
 
+    judges = invite_judges(host)
+    seat_judges(host, throwdown)
+    return throwdown, judges
+
+
+def invite_judges(host):
     judges = []
     for name in ["jo", "kit", "lou"]:
         host.call("people/invite", name=name, email=f"{name}@example.com", role="member")
         code = wait_for_log(r"/reset#([\w-]+)", len(judges) + 1)
         Person().call("reset/set_password", code=code, password=PASSWORD)
         judges.append(Person(name))
+    return judges
 
+
+def seat_judges(host, throwdown):
     for person in host.call("people/list"):
         if person["role"] == "member":
             host.call("panel/seat", id=throwdown, judge_id=person["id"])
-    return throwdown, judges
 
 
 def vote(judge, throwdown, number, cup):

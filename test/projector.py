@@ -1,0 +1,131 @@
+#!/usr/bin/env python3
+"""Watches the big screen at 1280 by 720, in a Chromium whose scroll bars take up room.
+
+The page tests' Chromium hides its scroll bars, so they can't see what one does to the layout.
+"""
+import json
+import os
+import shutil
+import subprocess
+import time
+from contextlib import contextmanager
+
+from full_house import URL, Person, invite_judges, running_server, seat_judges
+
+WIDTH, HEIGHT = 1280, 720
+
+
+class Projector:
+    """Speaks Chromium's debugging protocol, over the pipes that it has as files 3 and 4."""
+
+    def __init__(self, chromium):
+        self.chromium, self.session, self.last_id, self.unread = chromium, {}, 0, b""
+        target = self.send("Target.createTarget", url="about:blank")
+        self.session = self.send("Target.attachToTarget", flatten=True, **target)
+        self.send("Emulation.setDeviceMetricsOverride", width=WIDTH, height=HEIGHT, deviceScaleFactor=1, mobile=False)
+
+        self.send("Page.navigate", url="data:text/html,<!doctype html><div style='height: 200vh'></div>")
+        self.wait_for(f"document.documentElement.clientWidth < {WIDTH}")
+
+    def send(self, method, **params):
+        self.last_id += 1
+        request = {"id": self.last_id, "method": method, "params": params} | self.session
+        self.chromium.stdin.write(json.dumps(request).encode() + b"\0")
+        self.chromium.stdin.flush()
+        while True:
+            while b"\0" not in self.unread:
+                more = self.chromium.stdout.read1()
+                assert more, "Chromium has stopped"
+                self.unread += more
+            message, self.unread = self.unread.split(b"\0", 1)
+            if (reply := json.loads(message)).get("id") == self.last_id:
+                return reply["result"]
+
+    def evaluate(self, script):
+        return self.send("Runtime.evaluate", expression=script, awaitPromise=True, returnByValue=True)["result"].get("value")
+
+    def wait_for(self, condition):
+        deadline = time.monotonic() + 30
+        while self.evaluate(condition) is not True:
+            assert time.monotonic() < deadline, f"the page never had {condition}"
+            time.sleep(0.02)
+
+    def open(self, throwdown):
+        self.evaluate("document.body.remove()")  # so that the old page isn't taken for the new one
+        self.send("Page.navigate", url=f"{URL}/screen/{throwdown}")
+        self.wait_for("document.querySelector('.follow strong')?.textContent.length > 0")
+
+    def expect_to_fit(self, board):
+        """Waits until the page shows this board, and returns the size of its smallest name."""
+        duels = [f"Duel {duel['number']} · {PHASES[duel['phase']]}" for duel in board["duels"]]
+        lives = sum(row["lives"] for row in board["standings"])
+        self.wait_for(f"""
+            [...document.querySelectorAll('.duel .eyebrow')].map(it => it.textContent).join() == `{",".join(duels)}`
+                && document.querySelectorAll('.tile .life:not(.lost)').length == {lives}
+        """)
+        seen = self.evaluate(MEASURE)
+        assert seen["page"] == [WIDTH, HEIGHT, WIDTH, HEIGHT] and seen["out_of_sight"] == [], (duels, seen)
+        return seen["smallest_name"]
+
+
+PHASES = {"with_judges": "With the judges", "at_machine": "At the machine", "up_next": "Up next"}
+
+MEASURE = """(async () => {
+    for (let frame = 0; frame < 3; frame++) await new Promise(requestAnimationFrame);
+    for (const animation of document.getAnimations()) animation.finish();
+    const page = document.documentElement, all = selector => [...document.querySelectorAll(selector)];
+    const is_in_sight = ({ top, left, bottom, right }) =>
+        top >= 0 && left >= 0 && bottom <= innerHeight && right <= innerWidth;
+    return {
+        page: [page.clientWidth, page.clientHeight, page.scrollWidth, page.scrollHeight],
+        out_of_sight: all('header, .stage, .stage :is(h2, p, li, figcaption), .tile')
+            .filter(it => !is_in_sight(it.getBoundingClientRect())).map(it => it.textContent),
+        smallest_name: Math.min(...all('.tile strong').map(it => parseFloat(getComputedStyle(it).fontSize))),
+    };
+})()"""
+
+
+@contextmanager
+def running_projector():
+    program = os.environ.get("CHROME_PATH") or shutil.which("chromium") or shutil.which("google-chrome")
+    flags = ["--headless", "--remote-debugging-pipe", "--disable-gpu", "--user-data-dir=chromium"]
+    if os.geteuid() == 0:
+        flags.append("--no-sandbox")  # which root can't have
+    with subprocess.Popen(
+        ["sh", "-c", 'exec "$@" 3<&0 4>&1 </dev/null >chromium.log 2>&1', "sh", program, *flags],
+        stdin=subprocess.PIPE,
+        stdout=subprocess.PIPE,
+    ) as chromium:
+        try:
+            yield Projector(chromium)
+        finally:
+            chromium.terminate()
+
+
+def set_up(host, profiles):
+    throwdown = host.call("throwdowns/create", details={"title": "March Throwdown", "date": "2027-03-01"})
+    for name, cafe in profiles:
+        host.call("baristas/sign_up", id=throwdown, profile={"name": name, "cafe": cafe})
+    seat_judges(host, throwdown)
+    return throwdown
+
+
+def eight_with_a_vote_open(projector, host):
+    throwdown = set_up(host, [(name, "") for name in "Ada Ben Cy Di Ed Flo Gus Hal".split()])
+    projector.open(throwdown)
+    for export, number in [("draw", 1), ("draw", 2), ("draw", 3), ("open_voting", 1)]:
+        host.call(f"duels/{export}", id=throwdown, number=number)
+        projector.expect_to_fit(host.call("board/now", id=throwdown))
+    projector.open(throwdown)
+    projector.expect_to_fit(host.call("board/now", id=throwdown))
+
+
+def main():
+    with running_server(), running_projector() as projector:
+        host = Person("admin")
+        invite_judges(host)
+        eight_with_a_vote_open(projector, host)
+
+
+if __name__ == "__main__":
+    main()
