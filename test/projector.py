@@ -5,6 +5,7 @@ The page tests' Chromium hides its scroll bars, so they can't see what one does 
 """
 import json
 import os
+import random
 import shutil
 import subprocess
 import time
@@ -13,6 +14,9 @@ from contextlib import contextmanager
 from full_house import URL, Person, invite_judges, running_server, seat_judges
 
 WIDTH, HEIGHT = 1280, 720
+FIRST_NAMES = ["Alexandra", "Ben", "Mariana", "Yusuf"]
+LAST_NAMES = ["Delgado", "Li", "Montgomery", "Okonkwo"]
+CAFES = ["Kiln Coffee Roasters", "Little Owl", "The Daily Grind"]
 
 
 class Projector:
@@ -120,11 +124,37 @@ def eight_with_a_vote_open(projector, host):
     projector.expect_to_fit(host.call("board/now", id=throwdown))
 
 
+def whole_evening(projector, host, judges, names):
+    """Looks after every draw, opening and result, and returns the size of the smallest name."""
+    throwdown = set_up(host, [(name, CAFES[i % len(CAFES)]) for i, name in enumerate(names)])
+    projector.open(throwdown)
+    sizes, cups = [], random.Random(1)
+
+    def look():
+        desk = host.call("duels/desk", id=throwdown)
+        sizes.append(projector.expect_to_fit(desk["board"]))
+        return desk
+
+    desk, number = look(), 1
+    while desk["board"]["standings"][0]["status"] != "champion":
+        while not desk["reasons_to_wait"]:
+            host.call("duels/draw", id=throwdown, number=number + len(desk["board"]["duels"]))
+            desk = look()
+        host.call("duels/open_voting", id=throwdown, number=number)
+        look()
+        for judge in judges:
+            judge.call("ballot/vote", id=throwdown, number=number, cup=cups.choice(["left", "right"]))
+        desk, number = look(), number + 1
+    return min(sizes)
+
+
 def main():
     with running_server(), running_projector() as projector:
         host = Person("admin")
-        invite_judges(host)
+        judges = invite_judges(host)
         eight_with_a_vote_open(projector, host)
+        whole_evening(projector, host, judges, [f"{first} {last}" for first in FIRST_NAMES for last in LAST_NAMES])
+        assert whole_evening(projector, host, judges, [f"Maximilianu{chr(ord('a') + i)}" for i in range(24)]) >= 18
 
 
 if __name__ == "__main__":
