@@ -53,7 +53,7 @@ These hold for each duel, however many are unfinished.
 - The board, the big screen and the desk show every unfinished duel in order, with its number, pair and pattern. One whose vote is open is "With the judges". The first whose vote isn't open is "At the machine", and any after it are "Up next". Their baristas' tiles say the same, and are solid gold at the machine, and outlined in blue with the judges.
 - The board's lives, wins, pours and totals count only finished duels.
 - The latest result, with its cups and votes, stays on those screens and the judges' until the next vote opens or another result replaces it. A judge's ballot doesn't name the pair who are pouring.
-- The big screen shrinks what it shows so that all of it fits at 1280 by 720 without scrolling, for up to 100 baristas. With 24, their names are at least 18 pixels if none is over twelve letters.
+- The big screen shrinks what it shows so that all of it fits at 1280 by 720 without scrolling, for up to 100 baristas, whichever kind of scroll bar the browser has. With 24, their names are at least 18 pixels if none is over twelve letters.
 - The big screen shows the home page's address, for following on a phone. It's the one that the big screen was opened by, so that has to be one that phones can reach.
 
 ### Totals

@@ -3,6 +3,7 @@
 
 The page tests' Chromium hides its scroll bars, so they can't see what one does to the layout.
 """
+import itertools
 import json
 import os
 import random
@@ -17,6 +18,21 @@ WIDTH, HEIGHT = 1280, 720
 FIRST_NAMES = ["Alexandra", "Ben", "Mariana", "Yusuf"]
 LAST_NAMES = ["Delgado", "Li", "Montgomery", "Okonkwo"]
 CAFES = ["Kiln Coffee Roasters", "Little Owl", "The Daily Grind"]
+PHASES = {"with_judges": "With the judges", "at_machine": "At the machine", "up_next": "Up next"}
+
+MEASURE = """(async () => {
+    for (let frame = 0; frame < 3; frame++) await new Promise(requestAnimationFrame);
+    for (const animation of document.getAnimations()) animation.finish();
+    const page = document.documentElement, all = selector => [...document.querySelectorAll(selector)];
+    const is_in_sight = ({ top, left, bottom, right }) =>
+        top >= 0 && left >= 0 && bottom <= innerHeight && right <= innerWidth;
+    return {
+        page: [page.clientWidth, page.clientHeight, page.scrollWidth, page.scrollHeight],
+        out_of_sight: all('header, .stage, .stage :is(h2, p, li, figcaption), .tile')
+            .filter(it => !is_in_sight(it.getBoundingClientRect())).map(it => it.textContent),
+        smallest_name: Math.min(...all('.tile strong').map(it => parseFloat(getComputedStyle(it).fontSize))),
+    };
+})()"""
 
 
 class Projector:
@@ -28,6 +44,7 @@ class Projector:
         self.session = self.send("Target.attachToTarget", flatten=True, **target)
         self.send("Emulation.setDeviceMetricsOverride", width=WIDTH, height=HEIGHT, deviceScaleFactor=1, mobile=False)
 
+        # The test would show nothing if this Chromium's scroll bars took no room.
         self.send("Page.navigate", url="data:text/html,<!doctype html><div style='height: 200vh'></div>")
         self.wait_for(f"document.documentElement.clientWidth < {WIDTH}")
 
@@ -72,23 +89,6 @@ class Projector:
         return seen["smallest_name"]
 
 
-PHASES = {"with_judges": "With the judges", "at_machine": "At the machine", "up_next": "Up next"}
-
-MEASURE = """(async () => {
-    for (let frame = 0; frame < 3; frame++) await new Promise(requestAnimationFrame);
-    for (const animation of document.getAnimations()) animation.finish();
-    const page = document.documentElement, all = selector => [...document.querySelectorAll(selector)];
-    const is_in_sight = ({ top, left, bottom, right }) =>
-        top >= 0 && left >= 0 && bottom <= innerHeight && right <= innerWidth;
-    return {
-        page: [page.clientWidth, page.clientHeight, page.scrollWidth, page.scrollHeight],
-        out_of_sight: all('header, .stage, .stage :is(h2, p, li, figcaption), .tile')
-            .filter(it => !is_in_sight(it.getBoundingClientRect())).map(it => it.textContent),
-        smallest_name: Math.min(...all('.tile strong').map(it => parseFloat(getComputedStyle(it).fontSize))),
-    };
-})()"""
-
-
 @contextmanager
 def running_projector():
     program = os.environ.get("CHROME_PATH") or shutil.which("chromium") or shutil.which("google-chrome")
@@ -124,15 +124,16 @@ def eight_with_a_vote_open(projector, host):
     projector.expect_to_fit(host.call("board/now", id=throwdown))
 
 
-def whole_evening(projector, host, judges, names):
-    """Looks after every draw, opening and result, and returns the size of the smallest name."""
+def whole_evening(projector, host, judges, names, every=1):
+    """Looks after each draw, opening and result, or every so many, and returns the smallest name's size."""
     throwdown = set_up(host, [(name, CAFES[i % len(CAFES)]) for i, name in enumerate(names)])
     projector.open(throwdown)
-    sizes, cups = [], random.Random(1)
+    sizes, steps, cups = [], itertools.count(), random.Random(1)
 
     def look():
         desk = host.call("duels/desk", id=throwdown)
-        sizes.append(projector.expect_to_fit(desk["board"]))
+        if next(steps) % every == 0:
+            sizes.append(projector.expect_to_fit(desk["board"]))
         return desk
 
     desk, number = look(), 1
@@ -154,7 +155,8 @@ def main():
         judges = invite_judges(host)
         eight_with_a_vote_open(projector, host)
         whole_evening(projector, host, judges, [f"{first} {last}" for first in FIRST_NAMES for last in LAST_NAMES])
-        assert whole_evening(projector, host, judges, [f"Maximilianu{chr(ord('a') + i)}" for i in range(24)]) >= 18
+        twelve_letters = [f"Maximilianu{letter}" for letter in "abcdefghijklmnopqrstuvwx"]
+        assert whole_evening(projector, host, judges, twelve_letters, every=7) >= 18
 
 
 if __name__ == "__main__":

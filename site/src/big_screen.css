@@ -16,6 +16,9 @@ h1 a { color: var(--milk); text-decoration: none }
   .big-screen { grid-template-columns: minmax(0, 4fr) minmax(0, 3fr); font-size: min(1.2vw, 2.2dvh) }
   .big-screen.crowded { grid-template-columns: minmax(0, 2fr) minmax(0, 3fr) }
   .banner, .spotlight, .field { contain: size }
+
+  /* A size that Fitted is only trying mustn't bring a scroll bar, which would narrow what it's measuring. */
+  .big-screen { overflow: clip }
   .banner { height: 3em }
   .spotlight { font-size: 1.25em }
   .spotlight :global(.stage) { gap: 1em; padding: 1.25em }

@@ -1,7 +1,8 @@
 // Nobody can scroll a projector, so this shrinks what's inside it until that fits.
 import browser
 
-// Its parent sets its height, and what's inside has to be sized in ems.
+// Its parent sets its height, and what's inside has to be sized in ems. Something around it has to
+// clip what overflows, or a scroll bar could change its width after it has been measured.
 pub view Fitted(children: view()) {
   <div class="fitted" on.mount={keep_fitted(element)}>children()</div>
 }
