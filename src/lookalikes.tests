@@ -1,9 +1,9 @@
 // A host tells baristas and patterns apart by reading their names, so no two may read the same.
 import calls { Edit }
 import random
-import test_tabs
+import test_tabs { css }
 import server/scenarios
-import ./baristas
+import ./baristas { sign_up_by_form }
 import ./evening { Evening }
 import ./line_up_rules
 import ./main { play }
@@ -117,5 +117,28 @@ test "names that read differently are all accepted" with scenarios {
       "Jo Ann", "Joann", "Jo-Ann", "Zoé", "Zoe", "O'Neil", "ONeil", "李娜", "李安",
     ]
     expect Evening.prepare(different, []).board().standings.size == different.size
+  })
+}
+
+test "a name that's another's, blank or reversed is refused, with the reason beside it"
+    with scenarios, test_tabs {
+  taken = "Someone has that name already."
+  (name, reason) = each(
+    ("O\u{2bc}Neil", taken),
+    ("O\u{b4}Neil", taken),
+    ("ŞAHİN YILDIZ", taken),
+    ("Jo\u{2011}Ann", taken),
+    ("Jo\u{2013}Ann", taken),
+    ("\u{2800}", "That would show as a blank."),
+    ("\u{202e}nneA", "That has a hidden character that changes its direction."),
+  )
+  play(() => {
+    evening = Evening.prepare(["O\u{2019}Neil", "Şahin Yıldız", "Jo-Ann"], [])
+    tab = evening.host.open_tab(evening.address("lineup"))
+    sign_up_by_form(tab, name)
+    expect evening.board().standings.size == 3 and tab.has_text(css("#new-barista + *"), reason)
+
+    for different in ["ONeil", "Jo Ann"] { sign_up_by_form(tab, different) }
+    expect evening.board().standings.size == 5
   })
 }
