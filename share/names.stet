@@ -14,3 +14,14 @@ fn key(name: Str) -> Text {
 }
 
 pub fn are_same(a: Str, b: Str) -> Bool { key(a) == key(b) }
+
+// Why nothing may be given this name. It isn't a rule of the names' types, since earlier releases
+// saved such names, and those throwdowns still have to open.
+pub fn refusal(name: Str) -> Text? {
+  if name.contains("\u{202d}") or name.contains("\u{202e}") {
+    return "That has a hidden character that changes its direction. Type it in afresh."
+  }
+
+  if key(name).is_empty() { return "That would show as a blank. Enter a name that can be read." }
+  none
+}

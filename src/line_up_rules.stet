@@ -14,6 +14,15 @@ pub fn keeps_names_apart(was: Throwdown?, now: Throwdown?) -> Bool {
   })
 }
 
+// A name that's blank can't be called out, and one that's reversed can read as another's.
+pub fn keeps_names_readable(was: Throwdown?, now: Throwdown?) -> Bool {
+  later = now else return true
+  later.baristas.all((id, barista) => {
+    name = barista.profile.name
+    was?.baristas.get(id)?.profile.name == name or names.refusal(name) is none
+  })
+}
+
 // The host is told the sides by name, and the winner is announced by name.
 pub fn keeps_names_in_duels(was: Throwdown?, now: Throwdown?) -> Bool {
   (some(earlier), some(later)) = (was, now) else return true

@@ -2,6 +2,7 @@
 import calls { Edit }
 import random
 import test_tabs { css }
+import unicode
 import server/scenarios
 import ./baristas { sign_up_by_form }
 import ./evening { Evening }
@@ -10,7 +11,18 @@ import ./main { play }
 import ./patterns
 import ./throwdown { Barista, Profile, contest_of }
 
-const names: List<Text> = ["Ada Lee", "Zoé O'Neil", "Li Na Wu"]
+const names: List<Text> = ["Ada Lee", "Zoé O'Neil", "Li Na Wu", "Irmak Ki-ho"]
+
+// Every character that Unicode calls a dash, and two more that it names as a hyphen and a minus.
+fn dashes() -> List<Text> {
+  ranges = unicode.property_ranges("Dash") else never
+  var found: List<Text> = ["\u{2043}", "\u{2d7}"]
+  for range in ranges.chunks(2) {
+    for code in range[0]..=range[1] { found.push("{Char(code)}") }
+  }
+
+  found
+}
 
 // Another way that a keyboard or a paste could give the same name.
 fn retyped(name: Str, edit rng: random.Rng) -> Text {
@@ -18,8 +30,10 @@ fn retyped(name: Str, edit rng: random.Rng) -> Text {
   var typed = ""
   for c in name.chars {
     ways: List<Text> = match c {
-      ' ' => [" ", "  ", "\t", "\u{a0}", " \u{200b} ", "\u{3000}"]
-      '\'' => ["'", "\u{2018}", "\u{2019}"]
+      ' ' => [" ", "  ", "\t", "\u{a0}", " \u{200b} ", "\u{3000}", "\u{2800}"]
+      '\'' => ["'", "\u{2018}", "\u{2019}", "\u{2bc}", "\u{b4}", "`"]
+      '-' => dashes()
+      'i' | 'I' => ["i", "I", "ı", "İ", "I\u{307}"]
       'é' => ["é", "É", "e\u{301}"]
       else => ["{c}", "{c}".upper_ascii()]
     }
@@ -28,7 +42,7 @@ fn retyped(name: Str, edit rng: random.Rng) -> Text {
     if rng.chance(0.1) { typed.add(unseen[rng.below(unseen.size)]) }
   }
 
-  if rng.chance(0.2) { typed.add(" ") }
+  if rng.chance(0.2) { typed.add([" ", "\u{2800}"][rng.below(2)]) }
   typed
 }
 
@@ -114,7 +128,8 @@ test "the page doesn't suggest a pattern that's listed, however it's typed"
 test "names that read differently are all accepted" with scenarios {
   play(() => {
     different: [Str] = [
-      "Jo Ann", "Joann", "Jo-Ann", "Zoé", "Zoe", "O'Neil", "ONeil", "李娜", "李安",
+      "Jo Ann", "Joann", "Jo-Ann", "Zoé", "Zoe", "O'Neil", "ONeil", "李娜", "李安", "Mary Ann",
+      "MaryAnn", "Ben", "\u{412}en", "Ines", "Ínes", "Zak", "Żak",
     ]
     expect Evening.prepare(different, []).board().standings.size == different.size
   })
@@ -140,5 +155,23 @@ test "a name that's another's, blank or reversed is refused, with the reason bes
 
     for different in ["ONeil", "Jo Ann"] { sign_up_by_form(tab, different) }
     expect evening.board().standings.size == 5
+  })
+}
+
+test "no barista or pattern gets a name that's blank, or has an override anywhere" (seed: Int)
+    with scenarios {
+  set_time_limit(2m)
+  play(() => {
+    var rng = random.new(seed)
+    evening = Evening.prepare(["Ben"], [])
+    (host, id, ben) = (evening.host, evening.id, evening.board().standings[0].id)
+    at = rng.below(4)
+    overridden = ["\u{202d}", "\u{202e}"].map(it => Text("{"Ada"[..at]}{it}{"Ada"[at..]}"))
+    for name in overridden + ["{retyped(" ", edit rng)}\u{2800}", "\u{3164}"] {
+      renaming = Edit.of(Profile { name: "Ben" }, Profile { name })
+      expect host.send(Server.baristas.sign_up(id, Profile { name })) fails e and e.kind is :invalid
+      expect host.send(Server.baristas.rename(id, ben, renaming)) fails e and e.kind is :invalid
+      expect host.send(Server.patterns.add(id, name)) fails e and e.kind is :invalid
+    }
   })
 }

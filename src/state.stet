@@ -100,6 +100,13 @@ pub State is saved_state.Stored {
     kept_apart = tx.keeps_rule("no two baristas have the same name", apart)
     proved require kept_apart
 
+    readable = throwdowns.all_changes(
+      before.throwdowns,
+      (_, was, now) => line_up_rules.keeps_names_readable(was, now),
+    )
+    kept_readable = tx.keeps_rule("a barista's new name can be read", readable)
+    proved require kept_readable
+
     pouring = throwdowns.all_changes(
       before.throwdowns,
       (_, was, now) => line_up_rules.keeps_names_in_duels(was, now),

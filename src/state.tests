@@ -281,6 +281,13 @@ test "no two baristas have the same name" {
   expect may_become(saved, with_barista(saved, "ada", "ADA"))
 }
 
+test "a barista's new name can be read" {
+  (name, id) = (each("\u{2800}", "\u{202e}adA"), each("ben", "di"))
+  saved = with_barista(march(), id, name)
+  expect rule_against(march(), saved) == "a barista's new name can be read"
+  expect may_become(saved, with_barista(saved, id, name, is_withdrawn: true))
+}
+
 fn renamed(throwdown: Throwdown, id: Str, name: Str, former_names: List<BaristaName>) -> Throwdown {
   var changed = copy throwdown
   changed.baristas[id] = Barista { profile: Profile { name }, former_names }
