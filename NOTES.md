@@ -80,7 +80,10 @@ These hold for each duel, however many are unfinished.
 - A barista's name can't be changed while they're in an unfinished duel, even in its case. Their café can be changed at any time. Earlier results show their latest name.
 - Every name that a barista has had since they were first drawn stays theirs, even once they're out or withdrawn. Nobody else in that throwdown can sign up with it or be renamed to it, but they can take it back. In a throwdown that was saved before this rule, only the names that it had then are known.
 - A name that's refused has the reason beside it.
-- Two baristas, or two patterns, can't have the same name, whatever its case, its spacing, the style of its apostrophes, or any invisible characters in it. Letters from different alphabets count as different, even if they look alike.
+- Two baristas, or two patterns, can't have the same name, whatever its case, the kind or number of spaces between its words, or any invisible characters in it. The apostrophes ' ‘ ’ ʼ ´ and ` count as one. So do all hyphens, dashes and minus signs, and so do I, İ, ı and i. The blank U+2800 counts as a space. Former names are compared in the same way.
+- Mary Ann and MaryAnn are different names. So are those with letters from different alphabets, even if they look alike.
+- A new name for a barista or a pattern is refused if it has a direction override (U+202D or U+202E), or has only spaces and invisible characters.
+- A throwdown that was saved with names that would now be refused keeps them, and can be played to its end. Those baristas can be renamed as usual. But once one gives such a name up, they can't take it back if it's blank, has an override, or counts as one that another barista has or keeps as a former name.
 
 ### The throwdown
 - A pattern that's taken off the list and put back keeps its count of attempts.

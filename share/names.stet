@@ -2,15 +2,32 @@
 import unicode
 
 // Two names have the same key if they read the same on a screen. A browser shows any run of spaces
-// as one, a pasted name may bring invisible characters, and a phone curls its apostrophes.
+// as one, a pasted name may bring invisible characters, and U+2800 is drawn as a space.
 fn key(name: Str) -> Text {
   var visible = ""
   for c in name.chars {
     if unicode.is_default_ignorable(c) { continue }
-    visible.push_char(if c is '‘' | '’' { '\'' } else { c })
+    visible.push_char(if c == '\u{2800}' { ' ' } else { c })
   }
 
-  unicode.name_key(unicode.words(visible).join(" "))
+  var plain = ""
+  for c in unicode.nfd(unicode.name_key(unicode.words(visible).join(" "))).chars {
+    plain.push_char(plain_form(c))
+  }
+
+  plain.replace("i\u{307}", "i")  // which is what İ has become in lower case
+}
+
+// Keyboards differ in their apostrophes and dashes, and Turkish pairs I with ı, and İ with i.
+fn plain_form(c: Char) -> Char {
+  match c {
+    '‘' | '’' | '\u{2bc}' | '´' | '`' => '\''
+    'ı' => 'i'
+
+    // These hyphens, dashes and minus signs aren't in Unicode's category for them.
+    '\u{2d7}' | '\u{2043}' | '\u{2053}' | '\u{207b}' | '\u{208b}' | '\u{2212}' => '-'
+    else => if unicode.category(c) is :dash_punctuation { '-' } else { c }
+  }
 }
 
 pub fn are_same(a: Str, b: Str) -> Bool { key(a) == key(b) }

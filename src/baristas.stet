@@ -42,7 +42,7 @@ export mutation sign_up(staff: Staff, edit db: State, edit tx: Tx, id: Text, pro
   barista_id = tx.new_id()
   access.change_as_host(edit db, staff, tx, id, throwdown => {
     if sign_up_refusal(throwdown) is some(reason) { fail calls.invalid(reason) }
-    check_name_is_free(throwdown, barista_id, profile.name)
+    check_new_name(throwdown, barista_id, profile.name)
     if throwdown.baristas.has(barista_id) { panic("a new id is nobody's yet") }
     throwdown.baristas[barista_id] = Barista { profile }
   })
@@ -149,10 +149,12 @@ fn check_can_rename(throwdown: Throwdown, barista_id: Str, name: Str) {
     )
   }
 
-  check_name_is_free(throwdown, barista_id, name)
+  check_new_name(throwdown, barista_id, name)
 }
 
-fn check_name_is_free(throwdown: Throwdown, barista_id: Str, name: Str) {
+fn check_new_name(throwdown: Throwdown, barista_id: Str, name: Str) {
+  if names.refusal(name) is some(reason) { fail calls.invalid(reason, field: "name") }
+
   is_taken = throwdown.baristas.any((other_id, other) => {
     other_id != barista_id and names.are_same(other.profile.name, name)
   })

@@ -12,6 +12,7 @@ export query list(staff: Staff, db: State, id: Text) -> List<Pattern> {
 
 export mutation add(staff: Staff, edit db: State, edit tx: Tx, id: Text, pattern: Pattern) {
   access.change_as_host(edit db, staff, tx, id, throwdown => {
+    if names.refusal(pattern) is some(reason) { fail calls.invalid(reason, field: "pattern") }
     if throwdown.patterns.any(listed => names.are_same(listed, pattern)) {
       fail calls.invalid("That's on the list already.", field: "pattern")
     }
@@ -29,6 +30,8 @@ export mutation remove(staff: Staff, edit db: State, edit tx: Tx, id: Text, patt
 
 // Attempts are counted by a pattern's name, so one that's put back has to be spelled as it was.
 fn earlier_spelling(throwdown: Throwdown, pattern: Str) -> Pattern? {
-  throwdown.duels.first_where(duel => names.are_same(duel.pattern, pattern))?.pattern
-    else throwdown.results.first_where(past => names.are_same(past.pattern, pattern))?.pattern
+  drawn = throwdown.duels.map(duel => duel.pattern) + throwdown.results.map(past => past.pattern)
+
+  // An earlier release may have drawn two spellings, each with attempts of its own.
+  drawn.first_where(it => it == pattern) else drawn.first_where(it => names.are_same(it, pattern))
 }

@@ -282,7 +282,7 @@ test "no two baristas have the same name" {
 }
 
 test "a barista's new name can be read" {
-  (name, id) = (each("\u{2800}", "\u{202e}adA"), each("ben", "di"))
+  (name, id) = (each("\u{2800}", "\u{202e}nneA"), each("ben", "di"))
   saved = with_barista(march(), id, name)
   expect rule_against(march(), saved) == "a barista's new name can be read"
   expect may_become(saved, with_barista(saved, id, name, is_withdrawn: true))
