@@ -1,6 +1,7 @@
 // The results show everyone how each judge voted, by name.
 import test_tabs { BrowserTab, css, open_tab }
 import server/scenarios
+import ../share/contest { Side }
 import ./ballot
 import ./evening { Evening, eight }
 import ./main { play }
@@ -33,6 +34,41 @@ test "each result names its own three judges, with their cups, and a forfeit nam
         "3–0 The left cup Left: max, kit, lou",
         "2–1 The left cup Left: jo, lou Right: kit",
       ]
+    }
+  })
+}
+
+test "however the judges vote, each is named once, under their own cup, and can be read" {
+  set_time_limit(2m)
+  length = each(2, 60)
+  play(() => {
+    names = ["m", "w", "o"].map(letter => letter.repeat(length))
+    evening = Evening.prepare(eight, names.map(name => name[..]))
+    ways = List.filled_by(8, way => [1, 2, 4].map(bit => Side.all[way / bit % 2]))
+    for i, cups in ways {
+      evening.draw_and_open(i + 1)
+      evening.vote(i + 1, cups)
+    }
+
+    tab = open_tab(evening.address("results"), browser: "spectator")
+    for i, cups in ways {
+      row = "tbody tr:nth-child({8 - i})"
+      for side in Side.all {
+        expect tab.texts(css("{row} .for-{side.name} bdi"))
+          == [0, 1, 2].filter(judge => cups[judge] == side).map(judge => names[judge])
+      }
+
+      for_left = cups.count(cup => cup is :left)
+      expect tab.has_text(
+        css(row),
+        ["3–0 The right", "2–1 The right", "2–1 The left", "3–0 The left"][for_left],
+      )
+    }
+
+    for (width, height) in [(1280, 720), (390, 800), (320, 568)] {
+      tab.resize(width, height)
+      expect not tab.overflows_horizontally(css("td:nth-child(5)"))
+      expect tab.bounding_boxes(css("td bdi")).count(box => box.x + box.width <= F64(width)) == 24
     }
   })
 }
