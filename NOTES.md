@@ -89,7 +89,7 @@ These hold for each duel, however many are unfinished.
 - A pattern that's taken off the list and put back keeps its count of attempts.
 - A new throwdown starts with a heart, a tulip and a rosetta.
 - Baristas are placed by how long they lasted. One who has withdrawn gets no place.
-- The results show everyone how each judge voted, by name.
+- The results show everyone how each judge voted. A judged duel's row has its score and winning cup, and all three judges' names under the cups that they chose, on a phone too. A forfeit's names no judge.
 - A throwdown's date is only a label, so it can be run on any day.
 - Any host who isn't judging a throwdown can join its hosts unasked, so that a colleague can take over. They can't be taken off.
 - A delete takes the whole throwdown for good, even mid-duel or once it's won. A host who may not delete it isn't offered that. If someone else has just changed its details or its baristas, or drawn a duel, the host is told and has to ask again. A withdrawal or a comeback doesn't count as such a change.

@@ -35,6 +35,10 @@ test "each result names its own three judges, with their cups, and a forfeit nam
         "2–1 The left cup Left: jo, lou Right: kit",
       ]
     }
+
+    tab.type(css("input[type=search]"), "max")
+    scenarios.wait(1s)
+    expect tab.texts(css("td:nth-child(1) .cell")) == ["Duel 2"]
   })
 }
 
@@ -59,10 +63,8 @@ test "however the judges vote, each is named once, under their own cup, and can 
       }
 
       for_left = cups.count(cup => cup is :left)
-      expect tab.has_text(
-        css(row),
-        ["3–0 The right", "2–1 The right", "2–1 The left", "3–0 The left"][for_left],
-      )
+      verdict = ["3–0 The right", "2–1 The right", "2–1 The left", "3–0 The left"][for_left]
+      expect judges_cells(tab)[7 - i].starts_with(verdict)
     }
 
     for (width, height) in [(1280, 720), (390, 800), (320, 568)] {

@@ -129,9 +129,8 @@ test "the results list each duel, latest first, with the lives that were left at
     expect column(tab, 2).sorted() == ["Heart", "Rosetta", "Tulip"]
     expect column(tab, 3) == ["Ada", "Ada", "Ben"] and column(tab, 4) == ["Ben", "Ben", "Ada"]
     expect tab.texts(css("td:nth-child(5) strong")) == ["3–0", "2–1", "Forfeit"]
-    details = tab.texts(css("td small"))
-    expect details[0] == "The {adas_cup.name} cup, unanimous"
-      and details[1].ends_with("kit disagreed")
+    expect tab.texts(css("td small"))[0] == "The {adas_cup.name} cup"
+    expect tab.texts(css("td bdi")).sorted() == ["jo", "jo", "kit", "kit", "lou", "lou"]
     expect [1, 2, 3].map(n => tab.count(css("tr:nth-child({n}) .life:not(.lost)"))) == [1, 2, 2]
   })
 }
