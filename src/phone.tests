@@ -33,7 +33,7 @@ test "no screen is wider than a phone, even if every name is one long word" {
     renaming = Edit.of(details_of("March Throwdown"), details_of("W".repeat(60)))
     _ = host.send(Server.throwdowns.update(id, renaming))
     evening.play_duel(1)
-    for letter in ["N", "O", "Q", "U"] {
+    for letter in ["H", "N", "O", "Q", "U"] {
       host.send(Server.baristas.sign_up(id, Profile {
         name: letter.repeat(40),
         cafe: "W".repeat(40),
