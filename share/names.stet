@@ -39,6 +39,9 @@ pub fn refusal(name: Str) -> Text? {
     return "That has a hidden character that changes its direction. Type it in afresh."
   }
 
-  if key(name).is_empty() { return "That would show as a blank. Enter a name that can be read." }
+  if key(name).is_empty() {
+    return "That would show as a blank. Enter a name that can be read."
+  }
+
   none
 }

@@ -25,8 +25,9 @@ pub fn next_duel(throwdown: Throwdown, seed: Int) -> Duel? {
   claim if result is some(duel) {
     most_pours = max(throwdown.pours(duel.first), throwdown.pours(duel.second))
     waits_to_mix(throwdown)
-      == ((throwdown.standing().size == 4 or throwdown.standing().size == 6)
-        and any id: Text { throwdown.is_in_duel(id) and throwdown.pours(id) + 1 <= most_pours })
+      == ((throwdown.standing().size == 4 or throwdown.standing().size == 6) and any id: Text {
+        throwdown.is_in_duel(id) and throwdown.pours(id) + 1 <= most_pours
+      })
   }
 
   claim if result is some(duel) { has_freshest_pattern(throwdown, duel) }

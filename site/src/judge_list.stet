@@ -15,7 +15,10 @@ pub view JudgeList(id: Text, seating: Seating, everyone: List<Person>) {
         for judge in seating.judges {
           <li>
             <Avatar name={judge.name}/>
-            <AccountLabel name={judge.name} email={everyone.first_where(it => it.id == judge.id)?.email}/>
+            <AccountLabel
+              name={judge.name}
+              email={everyone.first_where(it => it.id == judge.id)?.email}
+            />
             if judge.has_voted {
               <span class="badge success">"Has voted"</span>
             } else {

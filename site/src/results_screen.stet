@@ -42,7 +42,9 @@ view ResultsScreen(id: Text) at "/throwdowns/{id}/results" in ThrowdownLayout {
     data_table.column("pattern", "Pattern", filter: true),
     data_table.column("winner", "Winner"),
     data_table.column("loser", "Lost a life"),
-    data_table.column("score", "Judges", cell_class: "wrap", also_shows: ["verdict", "for_left", "for_right"]),
+    data_table.column("score", "Judges", cell_class: "wrap", also_shows: [
+      "verdict", "for_left", "for_right",
+    ]),
   ]
   live table = data_table.table(
     @outcomes.map(outcome => ResultRow(outcome)),
@@ -76,7 +78,9 @@ view ResultCell(row: ResultRow, field: Str) {
 view Voters(cup: Side, judges: List<Text>) {
   if not judges.is_empty() {
     <div class="for-{cup.name}">
-      <span class="muted">if cup is :left { "Left: " } else { "Right: " }</span>
+      <span class="muted">
+        if cup is :left { "Left: " } else { "Right: " }
+      </span>
       for i, judge in judges key i {
         if i > 0 { ", " }
         <bdi>{judge}</bdi>
