@@ -26,7 +26,7 @@ def totals(board):
 
 def added_up(results):
     """Works out the totals by hand, from the results page."""
-    sums = dict.fromkeys(["Ada", "Ben", "Cy", "Di", "Ed", "Flo"], (0, 0))
+    sums = dict.fromkeys(["Ada", "Ben", "Cy", "Di", "Ed", "Flo", "Gus"], (0, 0))
     for result in results:
         if reveal := result.get("reveal"):
             majority = sum(vote["cup"] == reveal["winning_cup"] for vote in reveal["votes"])
@@ -40,6 +40,9 @@ with running_server():
     throwdowns = [listing["id"] for listing in host.call("throwdowns/list")]
     assert len(throwdowns) == 2
     for throwdown in throwdowns:
+        # Duel 4 is Ada's or Ben's first, so duel 5 can only be drawn ahead with a seventh barista.
+        assert host.call("duels/desk", id=throwdown)["reasons_to_wait"] == ["The draw is waiting to mix the pairs."]
+        host.call("baristas/sign_up", id=throwdown, profile={"name": "Gus", "cafe": ""})
         host.call("duels/draw", id=throwdown, number=5)
         desk = host.call("duels/desk", id=throwdown)
         assert desk["placing"] == {"left": "Ada", "right": "Ben"}
@@ -47,7 +50,7 @@ with running_server():
         assert sum(cast for _, cast in totals(desk["board"]).values()) == 18
         four, five = desk["board"]["duels"]
         assert (four["number"], four["phase"], five["number"]) == (4, "with_judges", 5)
-        assert len({row["name"] for row in five["baristas"]} & {"Cy", "Di", "Ed", "Flo"}) == 2
+        assert {row["name"] for row in five["baristas"]} in [{"Gus", name} for name in ["Cy", "Di", "Ed", "Flo"]]
 
 with running_server():
     host, jo, kit, lou = (Person(name) for name in ["admin", "jo", "kit", "lou"])
@@ -59,7 +62,7 @@ with running_server():
         before, earlier = lives(board), totals(board)
         kit.call("ballot/vote", id=throwdown, number=4, cup="right")
         lou.call("ballot/vote", id=throwdown, number=4, cup="left")
-        assert sum(before.values()) == 15
+        assert sum(before.values()) == 18
         assert lives(host.call("board/now", id=throwdown)) == before | {"Ben": before["Ben"] - 1}
         assert totals(host.call("board/now", id=throwdown)) == earlier | {
             "Ada": (earlier["Ada"][0] + 2, earlier["Ada"][1] + 3),
