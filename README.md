@@ -16,11 +16,16 @@ The server also starts with no settings, but has no host until it's given those 
 **The draw** (src/draw.stet, src/duels.stet, src/throwdown.stet)
 - Each duel is between two different baristas who are free.
 - Nobody else who is still competing has poured less than either. If someone in an unfinished duel would be passed over, they're *owed a turn*, and the draw waits.
+- With exactly four or six still competing, the draw also waits *to mix the pairs* if anyone in an unfinished duel has poured no more than one of the new pair. It never waits while no duel is unfinished.
 - Of the free opponents who have poured equally little, the barista who is picked first gets one whom they've met least. That can still be a rematch every time, if only one pair is free.
 - The pattern is one on the list that the pair has attempted least.
 - The sides are a coin toss and nothing else. The draw's ties get a random number of their own.
 - Lives, pours, attempts and meetings are counted rightly from the results.
-- A host can draw the next duel just when fewer than three are unfinished, nobody is owed a turn, and there are two baristas free, a pattern, and three judges whose accounts haven't been disabled or deleted.
+- A host can draw the next duel just when fewer than three are unfinished, nobody is owed a turn, it isn't waiting to mix the pairs, and there are two baristas free, a pattern, and three judges whose accounts haven't been disabled or deleted.
+
+**Picking a judge** (site/src/candidates.stet)
+- For an account's whole address, in any case, the picker offers nobody who has another address.
+- For any text with an @, it offers only accounts whose addresses start with that, whatever their names are.
 
 **The vote** (src/judging.stet, src/ballot.stet, src/verdict.stet)
 - A host can open the vote of the oldest unfinished duel, and of no other. Until it's open, they can record a forfeit instead.
@@ -45,14 +50,14 @@ The server also starts with no settings, but has no host until it's given those 
 - Each result has its duel's winner, loser, pattern and winning cup, and the lives that the loser had left.
 
 **What no request can do** (src/rules.stet, src/line_up_rules.stet). These also hold for any that's added later.
-- Draw a barista who isn't free, pass over one who has poured less, or pick a pattern that the pair has attempted more than another.
+- Draw a barista who isn't free, pass over one who has poured less, draw when it has to wait to mix the pairs, or pick a pattern that the pair has attempted more than another.
 - Redraw a duel, move its cups, or close its vote without three votes.
 - End any duel but the oldest. That gets one result, with its own pair and pattern, and if it was judged, the winning cup's barista wins.
 - Change an earlier result, or take a fourth life.
 - Change a vote, or add any but the caller's own, as a judge on the panel while the vote is open.
 - Let anyone but a throwdown's hosts change its line-up or draw, or put one of its hosts on its panel.
 - Delete a throwdown, unless the caller is one of its hosts, and either started it or is an admin.
-- Give a barista another's name, or one that another has had since their first draw.
+- Give a barista another's name, or one that another has had since their first draw, or a new name that's blank or has a direction override.
 - Sign a barista up after a knockout, remove one who has been drawn, or rename or withdraw one who is in an unfinished duel.
 - Take a judge off the panel once they've voted in the oldest unfinished duel.
 - Bring back someone who was withdrawn when a barista was knocked out. Anyone else who has withdrawn can be brought back until there's a champion (src/baristas.stet).
@@ -60,8 +65,10 @@ The server also starts with no settings, but has no host until it's given those 
 
 ### Where the proofs stop
 - They're about accounts, and not people. A host knows the sides, and could invite a second account of their own and judge with that. Nor can the app stop a judge from watching the pour.
-- The desk gives the sides by name, so what's proved about the desk needs the pair's names to differ. Deciding which names count as the same (share/names.stet) is only tested, and it misses some that read alike, which REVIEWS.md lists.
-- They end at what the server answers, so say nothing of the page, the log or how long a reply takes. Nor do they cover a call that panics, which saves nothing. Only saving a draw is proved never to.
+- The desk gives the sides by name, so what's proved about the desk needs the pair's names to differ. Deciding which names count as the same, are blank or have an override (share/names.stet) is only tested.
+- No rule catches every lookalike. Mary Ann and MaryAnn can both sign up, and so can Ben and Вen, whose В is Cyrillic. A throwdown that an earlier release saved keeps any names that now count as one, until a host renames them.
+- The picker's are about the accounts that the page has loaded, which can be a moment behind. The start of an address offers any account that begins so, such as nia@example.com.au while Nia has yet to join, so read the row.
+- The rest end at what the server answers, so say nothing of the page, the log or how long a reply takes. Nor do they cover a call that panics, which saves nothing. Only saving a draw is proved never to.
 - They take the store's word that it saves one change at a time, the sign-in code's word for who is calling, and the system's that its random numbers are fair.
 - They're about this program's changes, and not data that came from a backup or another release. If that release didn't save earlier names or missed knockouts, those don't count.
 - The coin toss, the ties and the check of the judges' accounts are proved of today's draw, and the secrets of today's requests. One that's added later needs its own proofs.
@@ -76,13 +83,15 @@ Each save tests the rules above on how a throwdown may change, and is refused if
 
 - That the random number really does mix up the ties, so that any of the tied pairs and patterns can come out.
 - That the other exports, which are starting a throwdown and those for accounts, give no vote away.
+- Which accounts the picker leaves out because they can't be seated, that it seats the one that's picked, and that each address is in sight.
+- That the waiting does give four or six baristas new opponents.
 - That names which read alike count as the same, and the other rules for patterns' names.
 - That a host's other valid changes to the line-up are accepted, and a delete by its starter or an admin. That nobody has two seats on a panel, the warning before a withdrawal that leaves a champion, and the refusal of a delete from a stale screen.
 - The words of the desk's reasons to wait, including the names in them.
 - The board's places, its counts of wins and pours, and whom it shows as withdrawn. Which judges it says have voted, and a result's score and who cast each of its votes.
 - That the totals change no place, and settle none of the draw's ties (src/standings.tests).
-- Requests that arrive together, twice or late, lost replies, crashes and restarts, and opening data from before former names and missed knockouts were saved (test/old_save.py), or before duels could be drawn ahead (test/mid_duel.py).
-- Who may call what, accounts and roles, and all that the page shows. That includes where a total is shown, how long a result stays up, fitting a phone, and fitting three duels, a result and up to 100 baristas on the big screen, though REVIEWS.md has a case that doesn't fit. The tiles' colors were only checked by eye.
+- Requests that arrive together, twice or late, lost replies, crashes and restarts, and opening data from before former names and missed knockouts were saved (test/old_save.py), before duels could be drawn ahead (test/mid_duel.py), or with names that would now be refused (test/old_names.py).
+- Who may call what, accounts and roles, and all that the page shows. That includes where a total is shown, how long a result stays up, fitting a phone, and fitting three duels, a result and up to 100 baristas on the big screen (src/big_screen.tests). The page tests' Chromium hides its scroll bars, so test/projector.py checks the fit in one that has them. The tiles' colors were only checked by eye.
 
 The app can't tell a typo from a substitute: between a barista's duels, a host can give their entry any name that's free, and its lives and results go with it.
 
