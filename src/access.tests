@@ -54,7 +54,7 @@ test "nobody else can tell how a judge voted while the duel is on, not even the 
       () => jo.post_call(Server.ballot.vote(evening.id, 1, :left)),
       () => jo.post_call(Server.ballot.vote(evening.id, 1, :right)),
     )
-    kit.send(Server.ballot.vote(evening.id, 1, kits_cup))
+    evening.vote_as(kit, 1, kits_cup)
 
     // The test can't work out these calls' arguments by itself.
     ada = evening.board().standings[0].id
@@ -112,9 +112,10 @@ fn set_up_users(name: Str) -> Customer {
     Evening.prepare(["Ada {name}", "Ben {name}", "Cy {name}"], ["{name}-1", "{name}-2", "{name}-3"])
 
   // The board names the judges, and the test only has them try what's sent after its last reading.
+  // So these calls go by id, since an Evening would read the board again to look up each name.
   [ada, ben, _] = evening.board().standings.map(row => row.id) else never
   evening.host.send(Server.baristas.withdraw(evening.id, ada, false))
-  evening.host.send(Server.duels.draw(evening.id, 1))
+  evening.draw(1)
   evening.host.send(Server.duels.forfeit(evening.id, 1, ben))
   evening.host.send(Server.baristas.bring_back(evening.id, ada))
   evening.draw_and_open(2)

@@ -1,7 +1,6 @@
 // What a judge reads and presses on their phone.
 import test_tabs { css }
 import server/scenarios { wait }
-import ./duels
 import ./evening { Evening, eight }
 import ./main { play }
 import ./patterns
@@ -15,11 +14,11 @@ test "a judge votes blind, and is shown the names once all three have" {
     tab.click("Your ballot")
     expect tab.has_text(css("main"), "Your ballot appears when a duel is drawn.")
 
-    evening.host.send(Server.duels.draw(evening.id, 1))
+    evening.draw(1)
     wait(3s)
     expect tab.is_visible("They're pouring. No peeking!") and not tab.is_visible("Left cup")
 
-    evening.host.send(Server.duels.open_voting(evening.id, 1))
+    evening.open(1)
     placing = evening.placing()
     wait(3s)
     expect tab.is_disabled("Choose a cup") and tab.texts(css(".pick")) == ["Left cup", "Right cup"]
@@ -35,7 +34,7 @@ test "a judge votes blind, and is shown the names once all three have" {
       and tab.is_visible("Waiting for 1 more judge.")
     expect not tab.screen().contains("Adaeze") and not tab.screen().contains("Benedikt")
 
-    evening.judges[1].send(Server.ballot.vote(evening.id, 1, :right))
+    evening.vote_as(evening.judges[1], 1, :right)
     wait(3s)
     expect tab.texts(css(".won h2")) == [placing.right]
   })

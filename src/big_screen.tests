@@ -2,7 +2,6 @@
 import calls { Edit }
 import test_tabs { BrowserTab, css, open_tab }
 import server/scenarios
-import ../share/contest { Side }
 import ./baristas
 import ./evening { Evening }
 import ./main { play }
@@ -60,13 +59,8 @@ test "the stage and every barista's lives fit, whatever the field, the names and
     expect_to_fit(tab, size)
 
     // With two baristas, this crowns a champion.
-    winning_cup: Side = if evening.placing().left < evening.placing().right {
-      :left
-    } else {
-      :right
-    }
-
-    evening.vote(3, [winning_cup, winning_cup, winning_cup])
+    winner = evening.pair(3)[0]
+    evening.vote_for(3, [winner, winner, winner])
     if size > 2 { evening.draw(6) }
     scenarios.wait(3s)
     expect tab.count(css(".verdict")) == 1

@@ -7,12 +7,6 @@ import ./main { play }
 
 with scenarios
 
-fn lives_of(evening: Evening, name: Str) -> Int? {
-  evening.board().standings.first_where(row => row.name == name)?.lives
-}
-
-fn total_lives(evening: Evening) -> Int { evening.board().standings.sum(row => row.lives) }
-
 test "a duel costs one life when every judge presses twice at the same moment" {
   play(() => {
     evening = Evening.prepare(["Ada", "Ben", "Cy"])
@@ -27,7 +21,7 @@ test "a duel costs one life when every judge presses twice at the same moment" {
       expect replies.count(reply => reply.status() == 200) == 3
     })
 
-    expect total_lives(evening) == 8 and lives_of(evening, placing.left) == 2
+    expect evening.total_lives() == 8 and evening.row_of(placing.left).lives == 2
   })
 }
 
@@ -43,7 +37,7 @@ test "the deciding vote counts once, even if the server crashes or its disk fail
     )
     _ = simulate(() => same_call.post_call(vote))
     same_call.send(vote)
-    expect lives_of(evening, placing.left) == 3 and lives_of(evening, placing.right) == 2
+    expect evening.row_of(placing.left).lives == 3 and evening.row_of(placing.right).lives == 2
   })
 }
 
@@ -59,8 +53,8 @@ test "a duel carries on after a restart, with the same sides and votes" {
     expect evening.board().judges.map(judge => judge.has_voted) == [true, true, false]
 
     // Two votes are a majority, but nothing is revealed until the third.
-    expect total_lives(evening) == 6 and evening.board().latest is none
-    evening.judges[2].send(Server.ballot.vote(evening.id, 1, :left))
+    expect evening.total_lives() == 6 and evening.board().latest is none
+    evening.vote_as(evening.judges[2], 1, :left)
     expect evening.board().latest?.winner == placing.right
   })
 }
@@ -81,13 +75,13 @@ test "a whole throwdown takes one life a duel, and the sides don't follow the bo
     var first_on_left = 0
     for number in 1..=18 {
       evening.draw_and_open(number)
-      (pair, placing) = (evening.board().duels[0].baristas, evening.placing())
+      pair = evening.board().duels[0].baristas
       expect pair.size == 2 and pair.all(barista => barista.lives > 0)
-      if pair[0].name == placing.left { first_on_left += 1 }
+      if evening.cup_of(pair[0].name) is :left { first_on_left += 1 }
 
-      winning_cup: Side = if placing.left < placing.right { :left } else { :right }
-      evening.vote(number, [winning_cup, winning_cup, winning_cup])
-      expect total_lives(evening) == 21 - number
+      winner = evening.pair(number)[0]
+      evening.vote_for(number, [winner, winner, winner])
+      expect evening.total_lives() == 21 - number
     }
 
     top = evening.board().standings[0]

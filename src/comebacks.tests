@@ -2,10 +2,8 @@
 import tasks
 import test_tabs { css }
 import server/scenarios { kill, start, wait }
-import ../share/contest { Side }
 import ./ballot
 import ./baristas
-import ./duels
 import ./evening { Evening }
 import ./main { play }
 import ./throwdown { Profile }
@@ -22,30 +20,11 @@ fn bring_back(evening: Evening, name: Str) {
   evening.host.send(Server.baristas.bring_back(evening.id, evening.row_of(name).id))
 }
 
-// `name` loses the next duel if they're drawn, and otherwise whoever has more lives does.
-fn play_against(evening: Evening, name: Str, is_judged: Bool = false) {
-  (host, id, number) = (evening.host, evening.id, (evening.board().latest?.number else 0) + 1)
-  host.send(Server.duels.draw(id, number))
-  pair = evening.board().duels[0].baristas
-  loser = pair.max_by(row => (row.name == name, row.lives)) else never
-  if is_judged {
-    host.send(Server.duels.open_voting(id, number))
-    cup: Side = if evening.placing().left == loser.name { :right } else { :left }
-    evening.vote(number, [cup, cup, cup])
-  } else {
-    host.send(Server.duels.forfeit(id, number, loser.id))
-  }
-}
-
-pub fn knock_out(evening: Evening, name: Str, is_judged: Bool = false) {
-  while evening.row_of(name).lives > 0 { play_against(evening, name, is_judged) }
-}
-
 test "someone who sat out a knockout stays out, and takes nobody's place" {
   play(() => {
     evening = Evening.prepare(["Ada", "Ben", "Cy", "Di"])
     withdraw(evening, "Di")
-    knock_out(evening, "Ada", is_judged: each(false, true))
+    evening.knock_out("Ada", is_judged: each(false, true))
     expect evening.row_of("Ada").place == 3
     expect bring_back(evening, "Di") fails e and e.message == too_late
 
@@ -61,10 +40,10 @@ test "someone who sat out a knockout stays out, and takes nobody's place" {
 test "a withdrawal late in the evening can be undone until the next knockout" {
   play(() => {
     evening = Evening.prepare(["Ada", "Ben", "Cy", "Di", "Ed"])
-    knock_out(evening, "Ada")
+    evening.knock_out("Ada")
     lives = evening.row_of("Di").lives
     withdraw(evening, "Di")
-    play_against(evening, "nobody")
+    evening.play_against("nobody")
     expect evening.board().standings.count(row => row.status is :out) == 1
 
     bring_back(evening, "Di")
@@ -72,7 +51,7 @@ test "a withdrawal late in the evening can be undone until the next knockout" {
     expect evening.row_of("Ada").place == 5
 
     withdraw(evening, "Di")
-    knock_out(evening, "Ben")
+    evening.knock_out("Ben")
     expect bring_back(evening, "Di") fails e and e.message == too_late
   })
 }
@@ -83,7 +62,7 @@ test "a comeback that races the last vote of a knockout is either in time or ref
     (host, id) = (evening.host, evening.id)
     for number in 1..=2 { evening.play_duel(number) }
     evening.draw_and_open(3)
-    cup: Side = if evening.placing().left == "Ada" { :left } else { :right }
+    cup = evening.cup_of("Ada")
     evening.vote(3, [cup, cup])
     for name in ["Cy", "Di"] { host.send(Server.baristas.sign_up(id, Profile { name })) }
     withdraw(evening, "Di")
@@ -119,7 +98,7 @@ test "the host is told of the limit, and the line-up says when it has passed" {
     expect tab.is_visible("Bring back") and not tab.is_visible(too_late)
     tab.press("escape")
 
-    knock_out(evening, "Ada")
+    evening.knock_out("Ada")
     wait(3s)
     expect tab.has_text(css("li", showing: "Di"), too_late)
     expect tab.count(css("li"), showing: too_late) == 1

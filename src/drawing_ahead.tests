@@ -16,8 +16,6 @@ import ./throwdowns
 
 with scenarios
 
-fn total_lives(evening: Evening) -> Int { evening.board().standings.sum(row => row.lives) }
-
 test "three duels are drawn ahead, and a fourth once the first is over" {
   play(() => {
     evening = Evening.prepare(eight)
@@ -29,7 +27,7 @@ test "three duels are drawn ahead, and a fourth once the first is over" {
 
     evening.open(1)
     evening.vote(1, [:left, :right, :left])
-    expect total_lives(evening) == 23
+    expect evening.total_lives() == 23
     evening.draw(4)
     expect evening.pair(4) == eight.filter(name => not drawn.has(name)).map(name => Text(name))
   })
@@ -59,7 +57,7 @@ test "a duel that's drawn ahead waits its turn, and keeps its own sides and vote
       expect votes.count(reply => reply.status() == 200) == 3
     })
 
-    expect total_lives(evening) == 23 and evening.board().duels[0].phase is :at_machine
+    expect evening.total_lives() == 23 and evening.board().duels[0].phase is :at_machine
     placing = evening.placing()
     expect [placing.left, placing.right].sorted() == evening.pair(2)
     evening.open(2)
@@ -155,7 +153,7 @@ test "the line-up can change around a barista who is up next, but they stay unti
     evening.open(1)
     evening.vote(1, [:left])
     expect host.send(Server.panel.unseat(id, jo_id)) fails e and e.message.contains("They've voted")
-    for judge in evening.judges[1..] { judge.send(Server.ballot.vote(id, 1, :left)) }
+    for judge in evening.judges[1..] { evening.vote_as(judge, 1, :left) }
     host.send(Server.panel.unseat(id, jo_id))
     host.send(Server.panel.seat(id, max_id))
 
@@ -163,7 +161,7 @@ test "the line-up can change around a barista who is up next, but they stay unti
     host.send(Server.baristas.withdraw(id, cy.id, false))
     expect evening.row_of(cy.name).lives == 2 and evening.row_of(cy.name).status is :withdrawn
     evening.open(3)
-    max.send(Server.ballot.vote(id, 3, :left))
+    evening.vote_as(max, 3, :left)
     expect evening.vote(3, [:left]) fails e and e.kind is :forbidden
   })
 }
@@ -230,7 +228,7 @@ test "throwdowns that differ only in duel 2's sides look the same until its thir
         placings.push(evening.placing())
         evening.open(number)
         for judge in evening.judges[..4 - number] {
-          judge.send(Server.ballot.vote(evening.id, number, :left))
+          evening.vote_as(judge, number, :left)
           views.push(public_view(evening))
         }
       }

@@ -22,13 +22,12 @@ test "a draw says what it still needs" {
       evening.host.send(Server.patterns.remove(evening.id, pattern))
     }
 
-    expect evening.host.send(Server.duels.desk(evening.id)).missing == [
+    expect evening.desk().missing == [
       "Sign up at least two baristas.",
       "List at least one pattern.",
       "Put three judges on the panel.",
     ]
-    expect evening.host.send(Server.duels.draw(evening.id, 1)) fails e
-      and e.message == "Sign up at least two baristas."
+    expect evening.draw(1) fails e and e.message == "Sign up at least two baristas."
   })
 }
 
@@ -81,8 +80,8 @@ test "of two hosts who draw at once, just one succeeds" {
 test "of a forfeit and a vote that race, the duel gets just one" {
   play(() => {
     evening = Evening.prepare(["Ada", "Ben"])
-    (host, id, ada) = (evening.host, evening.id, evening.board().standings[0].id)
-    host.send(Server.duels.draw(id, 1))
+    (host, id, ada) = (evening.host, evening.id, evening.row_of("Ada").id)
+    evening.draw(1)
     calls = [
       host.new_call(Server.duels.forfeit(id, 1, ada)),
       host.new_call(Server.duels.open_voting(id, 1)),
@@ -92,10 +91,9 @@ test "of a forfeit and a vote that race, the duel gets just one" {
     simulate(only: [], () => {
       [forfeited, opened, voted] =
         tasks.map_index(3, i => calls[i].send().status() == 200) else never
-      shown = evening.board()
       expect forfeited != opened and (opened or not voted)
-      expect shown.standings.sum(row => row.lives) == if forfeited { 5 } else { 6 }
-      expect shown.judges[0].has_voted == voted
+      expect evening.total_lives() == if forfeited { 5 } else { 6 }
+      expect evening.board().judges[0].has_voted == voted
     })
   })
 }
@@ -120,9 +118,8 @@ test "of two judges who swap seats as the third vote is cast, just one decides t
         sub.post_call(Server.ballot.vote(id, 1, :right)).status() == 200
       })
 
-      shown = evening.board()
-      expect counted[0] != counted[1] and shown.standings.sum(row => row.lives) == 5
-      expect shown.latest?.winner == if counted[0] { placing.left } else { placing.right }
+      expect counted[0] != counted[1] and evening.total_lives() == 5
+      expect evening.board().latest?.winner == if counted[0] { placing.left } else { placing.right }
     })
   })
 }
@@ -130,15 +127,11 @@ test "of two judges who swap seats as the third vote is cast, just one decides t
 test "a press from a screen that's a duel behind does nothing, and a champion ends the draws" {
   play(() => {
     evening = Evening.prepare(["Ada", "Ben"])
-    (host, id) = (evening.host, evening.id)
     evening.play_duel(1)
-    expect host.send(Server.duels.draw(id, 1)) fails e
-      and e.message == "That duel has already been drawn."
+    expect evening.draw(1) fails e and e.message == "That duel has already been drawn."
     for number in 2..=3 { evening.play_duel(number) }
-    expect host.send(Server.duels.open_voting(id, 3)) fails e
-      and e.message == "That duel is already over."
-    expect host.send(Server.duels.draw(id, 4)) fails e
-      and e.message == "There's already a champion."
+    expect evening.open(3) fails e and e.message == "That duel is already over."
+    expect evening.draw(4) fails e and e.message == "There's already a champion."
   })
 }
 
@@ -157,7 +150,7 @@ test "a draw is refused in the same words whichever cups the judges have chosen 
       evening = first_evening.another(["Ada", "Ben", "Cy", "Di"])
       evening.draw_and_open()
       evening.vote(1, cups)
-      evening.host.send(Server.duels.draw(evening.id, 2))
+      evening.draw(2)
       for number in 0..=4 {
         reason = match number {
           3 => "Nobody is free."
@@ -165,9 +158,7 @@ test "a draw is refused in the same words whichever cups the judges have chosen 
           else => "That duel has already been drawn."
         }
 
-        expect evening.host.send(Server.duels.draw(evening.id, number)) fails e
-          and e.kind is :invalid
-          and e.message == reason
+        expect evening.draw(number) fails e and e.kind is :invalid and e.message == reason
       }
     }
   })
@@ -176,14 +167,12 @@ test "a draw is refused in the same words whichever cups the judges have chosen 
 test "a second press leaves the vote open, and its votes beyond a forfeit's reach" {
   play(() => {
     evening = Evening.prepare(["Ada", "Ben"])
-    (host, id, ada) = (evening.host, evening.id, evening.board().standings[0].id)
     evening.draw_and_open()
     evening.vote(1, [:left, :left])
-    host.send(Server.duels.open_voting(id, 1))
-    expect host.send(Server.duels.forfeit(id, 1, ada)) fails e
-      and e.message.contains("already voting")
+    evening.open(1)
+    expect evening.forfeit(1, "Ada") fails e and e.message.contains("already voting")
 
-    evening.judges[2].send(Server.ballot.vote(id, 1, :right))
+    evening.vote_as(evening.judges[2], 1, :right)
     expect evening.board().latest?.reveal?.votes.map(vote => vote.cup) == [:left, :left, :right]
   })
 }
@@ -192,7 +181,7 @@ test "only the throwdown's hosts can see the sides or run the duel" {
   play(() => {
     evening = Evening.prepare(["Ada", "Ben"])
     id = evening.id
-    evening.host.send(Server.duels.draw(id, 1))
+    evening.draw(1)
 
     // Making a judge an admin doesn't make them one of this throwdown's hosts.
     evening.host.send(Server.people.set_role(evening.judge_ids[0], :admin))
@@ -213,17 +202,16 @@ test "only a judge on the panel can vote, and one who hasn't yet can be replaced
     (host, id) = (evening.host, evening.id)
     evening.draw_and_open()
     evening.vote(1, [:left, :right])
-    last_vote = Server.ballot.vote(id, 1, :left)
     for outsider in [copy host, copy sub] {
-      expect outsider.send(last_vote) fails e and e.kind is :forbidden
+      expect evening.vote_as(outsider, 1, :left) fails e and e.kind is :forbidden
     }
 
     expect host.send(Server.panel.unseat(id, evening.judge_ids[0])) fails e
       and e.message.contains("They've voted")
     host.send(Server.panel.unseat(id, evening.judge_ids[2]))
     host.send(Server.panel.seat(id, sub_id))
-    expect evening.judges[2].send(last_vote) fails e and e.kind is :forbidden
-    sub.send(last_vote)
+    expect evening.vote_as(evening.judges[2], 1, :left) fails e and e.kind is :forbidden
+    evening.vote_as(sub, 1, :left)
     expect sub.send(Server.ballot.mine(id)) is none
   })
 }
@@ -238,11 +226,9 @@ test "being picked first says nothing about a barista's side" {
     for number in 2..26 {
       name: Text = "Latecomer {number}"
       host.send(Server.baristas.sign_up(id, Profile { name }))
-      host.send(Server.duels.draw(id, number))
-      if evening.placing().left == name { on_left += 1 }
-
-      latecomer = evening.board().standings.first_where(row => row.name == name) else never
-      host.send(Server.duels.forfeit(id, number, latecomer.id))
+      evening.draw(number)
+      if evening.cup_of(name) is :left { on_left += 1 }
+      evening.forfeit(number, name)
     }
 
     expect 0 < on_left < 24
@@ -260,12 +246,12 @@ test "throwdowns that have gone alike get different opponents, patterns and side
       evening = first_evening.another(["Ada", "Ben"])
       (host, id) = (evening.host, evening.id)
       for pattern in ["Tulip", "Rosetta"] { host.send(Server.patterns.remove(id, pattern)) }
-      host.send(Server.duels.draw(id, 1))
-      host.send(Server.duels.forfeit(id, 1, evening.board().standings[0].id))
+      evening.draw(1)
+      evening.forfeit(1, "Ada")
       for pattern in ["Tulip", "Rosetta"] { host.send(Server.patterns.add(id, pattern)) }
       host.send(Server.baristas.sign_up(id, Profile { name: "Cy" }))
 
-      host.send(Server.duels.draw(id, 2))
+      evening.draw(2)
       (placing, pattern) = (evening.placing(), evening.board().duels[0].pattern)
       draws.add("{placing.left} {placing.right} {pattern}")
     }

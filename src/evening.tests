@@ -1,11 +1,13 @@
-// A throwdown that's ready for its first draw, for scenes to play through.
+// A throwdown that's ready for its first draw, and the steps by which every scene plays it. A scene
+// writes a call out only if these can't make it: someone else sends it, it races another, or its
+// whole reply is needed. Any other has a comment that says why.
 import server/scenarios { TestClient, anonymous }
 import ../share/contest { Side }
 import ./account { signed_in }
 import ./ballot
 import ./baristas
 import ./board { Board }
-import ./duels { Placing }
+import ./duels { Desk, Placing }
 import ./panel
 import ./people { invited }
 import ./standings { Standing }
@@ -37,6 +39,34 @@ fn set_up(host: TestClient, names: [Str], judge_ids: [Text]) -> Text {
 
 pub fn Evening.address(self, screen: Str) -> Text { "/throwdowns/{@id}/{screen}" }
 
+// ## Looking
+
+pub fn Evening.board(self) -> Board { anonymous().send(Server.board.now(@id)) }
+pub fn Evening.desk(self) -> Desk { @host.send(Server.duels.desk(@id)) }
+
+pub fn Evening.row_of(self, name: Str) -> Standing {
+  @board().standings.first_where(row => row.name == name) else panic("nobody has that name")
+}
+
+pub fn Evening.total_lives(self) -> Int { @board().standings.sum(row => row.lives) }
+
+// The names in an unfinished duel, in alphabetical order.
+pub fn Evening.pair(self, number: Int) -> List<Text> {
+  duel = @board().duels.first_where(it => it.number == number) else panic("that duel isn't on")
+  duel.baristas.map(row => row.name).sorted()
+}
+
+pub fn Evening.placing(self) -> Placing { @desk().placing else panic("no duel is on") }
+
+// The side on which the desk tells the host to put this barista's cup.
+pub fn Evening.cup_of(self, name: Str) -> Side {
+  placing = @placing()
+  expect name == placing.left or name == placing.right
+  if name == placing.left { :left } else { :right }
+}
+
+// ## Duels
+
 pub fn Evening.draw(self, number: Int) { @host.send(Server.duels.draw(@id, number)) }
 pub fn Evening.open(self, number: Int) { @host.send(Server.duels.open_voting(@id, number)) }
 
@@ -49,37 +79,46 @@ pub fn Evening.forfeit(self, number: Int, name: Str) {
   @host.send(Server.duels.forfeit(@id, number, @row_of(name).id))
 }
 
-pub fn Evening.board(self) -> Board { anonymous().send(Server.board.now(@id)) }
-
-pub fn Evening.row_of(self, name: Str) -> Standing {
-  @board().standings.first_where(row => row.name == name) else panic("nobody has that name")
+pub fn Evening.vote_as(self, judge: TestClient, number: Int, cup: Side) {
+  judge.send(Server.ballot.vote(@id, number, cup))
 }
 
-// The names in an unfinished duel, in alphabetical order.
-pub fn Evening.pair(self, number: Int) -> List<Text> {
-  duel = @board().duels.first_where(it => it.number == number) else panic("that duel isn't on")
-  duel.baristas.map(row => row.name).sorted()
-}
-
-pub fn Evening.placing(self) -> Placing {
-  @host.send(Server.duels.desk(@id)).placing else panic("no duel is on")
-}
-
+// The first judge chooses the first of these cups, and so on.
 pub fn Evening.vote(self, number: Int, cups: [Side]) {
-  for i, cup in cups { @judges[i].send(Server.ballot.vote(@id, number, cup)) }
+  for i, cup in cups { @vote_as(@judges[i], number, cup) }
 }
 
-// Opens the vote. Each judge then chooses the cup of the barista who is named for them.
+// Each judge chooses the cup of the barista who is named for them.
+pub fn Evening.vote_for(self, number: Int, choices: [Str]) {
+  @vote(number, choices.map(name => @cup_of(name)))
+}
+
 pub fn Evening.judge(self, number: Int, choices: [Str]) {
   @open(number)
-  left = @placing().left
-  @vote(number, choices.map(name => if name == left { Side.left } else { Side.right }))
+  @vote_for(number, choices)
 }
 
 // Plays a duel, which the name that's earlier in the alphabet wins. The second judge disagrees.
 pub fn Evening.play_duel(self, number: Int) {
   @draw_and_open(number)
-  placing = @placing()
-  winning_cup: Side = if placing.left < placing.right { :left } else { :right }
+  winning_cup = @cup_of(@pair(number)[0])
   @vote(number, [winning_cup, winning_cup.other(), winning_cup])
+}
+
+// Plays the next duel. `name` loses it if they're drawn, and otherwise whoever has more lives does.
+pub fn Evening.play_against(self, name: Str, is_judged: Bool = false) {
+  number = (@board().latest?.number else 0) + 1
+  @draw(number)
+  loser = @board().duels[0].baristas.max_by(row => (row.name == name, row.lives))?.name else never
+  if is_judged {
+    @open(number)
+    winning_cup = @cup_of(loser).other()
+    @vote(number, [winning_cup, winning_cup, winning_cup])
+  } else {
+    @forfeit(number, loser)
+  }
+}
+
+pub fn Evening.knock_out(self, name: Str, is_judged: Bool = false) {
+  while @row_of(name).lives > 0 { @play_against(name, is_judged) }
 }

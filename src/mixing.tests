@@ -2,7 +2,6 @@
 import test_tabs { css }
 import server/scenarios { wait }
 import ./baristas
-import ./duels
 import ./evening { Evening, eight }
 import ./main { play }
 
@@ -40,7 +39,7 @@ test "four baristas have six different pairs in their first six duels" {
     evening = Evening.prepare(eight[..4])
     var pairs = List<List<Text>>()
     for number in 1..=6 {
-      while evening.host.send(Server.duels.desk(evening.id)).reasons_to_wait.is_empty() {
+      while evening.desk().reasons_to_wait.is_empty() {
         evening.draw(pairs.size + 1)
         pairs.push(evening.pair(pairs.size + 1))
       }

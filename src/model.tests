@@ -1,5 +1,6 @@
-// A plain tally of one throwdown, written from NOTES.md alone. The server is sent random requests,
-// most of them at the wrong moment, and has to refuse just the ones that the tally does.
+// A plain tally of one throwdown, written from README.md and NOTES.md alone. The server is sent
+// random requests, most of them at the wrong moment, and has to refuse just the ones that the tally
+// does.
 import calls { Edit }
 import random
 import server/scenarios { anonymous, kill, start }
@@ -253,7 +254,7 @@ fn Tally.expect_shown(self, evening: Evening) {
     expect duel.baristas.all(row => bout.has(row.name) and row.status == :dueling(duel.phase))
   }
 
-  desk = evening.host.send(Server.duels.desk(evening.id))
+  desk = evening.desk()
   expect desk.placing == @bouts.first().map(bout => Placing { left: bout.left, right: bout.right })
   expect (desk.missing + desk.reasons_to_wait).is_empty() == @allows(:draw)
   expect @owed().all(name => desk.reasons_to_wait.any(reason => reason.contains(name)))
@@ -275,7 +276,8 @@ fn Tally.expect_shown(self, evening: Evening) {
   }) == @results
 }
 
-// `number` is that of the duel on the sender's screen.
+// `number` is that of the duel on the sender's screen. The calls are written out, since they may
+// name a barista who isn't there, which an Evening's steps don't allow.
 fn send(evening: Evening, request: Request, number: Int) {
   (host, id) = (evening.host, evening.id)
   match request {

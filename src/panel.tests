@@ -1,7 +1,6 @@
 import test_tabs { css }
 import server/scenarios
 import ./account { signed_in }
-import ./duels
 import ./evening { Evening }
 import ./main { play }
 import ./people { invited }
@@ -58,7 +57,7 @@ test "no duel is drawn for a panel whose third judge's invitation has been delet
     lou = host.send(Server.people.list()).first_where(it => it.is_invited)?.id else never
     host.send(Server.panel.seat(id, lou))
     host.send(Server.people.withdraw(lou))
-    expect host.send(Server.duels.draw(id, 1)) fails e and e.message.contains("can't sign in")
+    expect evening.draw(1) fails e and e.message.contains("can't sign in")
   })
 }
 

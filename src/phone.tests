@@ -3,7 +3,7 @@ import calls { Edit }
 import test_tabs { css }
 import server/scenarios { TestClient }
 import ./baristas
-import ./comebacks { knock_out, withdraw }
+import ./comebacks { withdraw }
 import ./evening { Evening }
 import ./main { play }
 import ./patterns
@@ -55,7 +55,7 @@ test "the line-up's reasons aren't cut off on a phone" {
   play(() => {
     evening = Evening.prepare(["Ada", "Ben", "Cy", "Di"])
     withdraw(evening, "Di")
-    knock_out(evening, "Ada")
+    evening.knock_out("Ada")
     evening.draw_and_open((evening.board().latest?.number else 0) + 1)
     tab = evening.host.open_tab(evening.address("lineup"))
     tab.resize(390, 800)

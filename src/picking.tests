@@ -3,7 +3,6 @@ import test_tabs { BrowserTab, css, open_tab }
 import server/scenarios { wait }
 import ./evening { Evening }
 import ./main { play }
-import ./panel
 import ./people { invited }
 
 with scenarios, test_tabs

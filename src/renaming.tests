@@ -4,10 +4,8 @@ import calls { Edit }
 import tasks
 import test_tabs { css }
 import server/scenarios { anonymous, kill, start }
-import ../share/contest { Side }
 import ./baristas { sign_up_by_form }
 import ./board
-import ./duels
 import ./evening { Evening }
 import ./main { play }
 import ./throwdown { Profile }
@@ -38,10 +36,10 @@ fn kept_by(owner: Str) -> Text {
 test "a barista at the machine keeps their name, and wins if their cup does" {
   play(() => {
     evening = Evening.prepare(["Ada", "Ben"])
-    evening.host.send(Server.duels.draw(evening.id, 1))
-    adas_cup: Side = if evening.placing().left == "Ada" { :left } else { :right }
+    evening.draw(1)
+    adas_cup = evening.cup_of("Ada")
     for is_open in [false, true] {
-      if is_open { evening.host.send(Server.duels.open_voting(evening.id, 1)) }
+      if is_open { evening.open(1) }
       reason = if is_open { with_judges } else { at_machine }
       for name in ["Ada", "Ben"] {
         expect rename(evening, name, "X") fails e and e.message == reason
@@ -82,8 +80,7 @@ test "the name of someone who is out or has withdrawn isn't drawn again" {
     if each(false, true) {
       evening.draw_and_open(3)
       sign_up(evening, "Cy")
-      adas_cup: Side = if evening.placing().left == "Ada" { :left } else { :right }
-      evening.vote(3, [adas_cup, adas_cup, adas_cup])
+      evening.vote_for(3, ["Ada", "Ada", "Ada"])
       expect evening.row_of("Ben").status is :out
     } else {
       sign_up(evening, "Cy")
@@ -128,7 +125,7 @@ test "of a renaming and a draw that race, the winner is whom the desk named" {
         if placing.left == "Ben" { placing.right } else { placing.left }
       })
 
-      cup: Side = if evening.placing().left == "Ben" { :right } else { :left }
+      cup = evening.cup_of("Ben").other()
       evening.vote(1, [cup, cup, cup])
       expect told[0] == told[1] and evening.board().latest?.winner == told[1]
     })

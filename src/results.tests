@@ -2,7 +2,6 @@
 import test_tabs { BrowserTab, css, open_tab }
 import server/scenarios
 import ../share/contest { Side }
-import ./ballot
 import ./evening { Evening, eight }
 import ./main { play }
 import ./panel
@@ -20,9 +19,7 @@ test "each result names its own three judges, with their cups, and a forfeit nam
     evening.host.send(Server.panel.unseat(evening.id, evening.judge_ids[0]))
     evening.host.send(Server.panel.seat(evening.id, max_id))
     evening.draw_and_open(2)
-    for judge in [max] + evening.judges[1..] {
-      judge.send(Server.ballot.vote(evening.id, 2, :left))
-    }
+    for judge in [max] + evening.judges[1..] { evening.vote_as(judge, 2, :left) }
 
     evening.draw(3)
     evening.forfeit(3, evening.pair(3)[0])

@@ -102,7 +102,7 @@ test "the standings don't move at a duel's first or second vote" {
     evening.draw_and_open(2)
     earlier = evening.board().standings
     for i, cup in cups {
-      evening.judges[i].send(Server.ballot.vote(evening.id, 2, cup))
+      evening.vote_as(evening.judges[i], 2, cup)
       expect evening.board().standings == earlier
     }
   })
@@ -130,7 +130,7 @@ test "each screen that's open gains the pair's totals at the third vote, and not
         expect tab.count(css(".tile")) == 4 and tab.count(css(".total")) == 0
       }
 
-      evening.judges[i].send(Server.ballot.vote(evening.id, 1, cup))
+      evening.vote_as(evening.judges[i], 1, cup)
       wait(3s)
     }
 

@@ -2,12 +2,9 @@
 import test_tabs { BrowserTab, css, open_tab }
 import server/scenarios { wait }
 import ./baristas
-import ./duels
 import ./evening { Evening, eight }
 import ./main { play }
 import ./throwdown { Profile }
-import ../share/contest { Side }
-import ./ballot
 
 with scenarios, test_tabs
 
@@ -18,7 +15,7 @@ test "a spectator follows a duel from the draw to the reveal, without reloading"
     tab.click("March Throwdown")
     expect tab.has_text(css(".stage"), "2 baristas have signed up.")
 
-    evening.host.send(Server.duels.draw(evening.id, 1))
+    evening.draw(1)
     wait(3s)
     expect tab.is_visible("Duel 1 · At the machine")
       and tab.texts(css(".duelist h2")) == ["Ben", "Ada"]
@@ -26,13 +23,13 @@ test "a spectator follows a duel from the draw to the reveal, without reloading"
     expect tab.texts(css("figcaption")) == [pattern]
       and tab.count(css(".stage .art-{pattern.lower_ascii()}")) == 1
 
-    evening.host.send(Server.duels.open_voting(evening.id, 1))
+    evening.open(1)
     placing = evening.placing()
     evening.vote(1, [:right, :left])
     wait(3s)
     expect tab.texts(css(".chips li")) == ["jo has voted", "kit has voted", "lou is deciding"]
 
-    evening.judges[2].send(Server.ballot.vote(evening.id, 1, :right))
+    evening.vote_as(evening.judges[2], 1, :right)
     wait(3s)
     expect tab.texts(css(".revealed h2")) == [placing.left, placing.right]
     expect tab.texts(css(".revealed .aside"))
@@ -96,8 +93,8 @@ test "the board shows a forfeit, who has withdrawn, who is out and who has won" 
     (host, id) = (evening.host, evening.id)
     ids = evening.board().standings.map(row => row.id)
     host.send(Server.baristas.withdraw(id, ids[0], false))
-    host.send(Server.duels.draw(id, 1))
-    host.send(Server.duels.forfeit(id, 1, ids[2]))
+    evening.draw(1)
+    evening.forfeit(1, "Ada")
     tab = open_tab(evening.address("board"))
     expect tab.is_visible("Ben wins by forfeit") and tab.is_visible("2 of 3 still in")
 
@@ -117,11 +114,11 @@ test "the results list each duel, latest first, with the lives that were left at
     tab = open_tab(evening.address("results"))
     expect tab.is_visible("No duel has been decided yet.")
 
-    evening.host.send(Server.duels.draw(evening.id, 1))
-    evening.host.send(Server.duels.forfeit(evening.id, 1, evening.board().standings[0].id))
+    evening.draw(1)
+    evening.forfeit(1, "Ada")
     evening.play_duel(2)
     evening.draw_and_open(3)
-    adas_cup = if evening.placing().left == "Ada" { Side.left } else { Side.right }
+    adas_cup = evening.cup_of("Ada")
     evening.vote(3, [adas_cup, adas_cup, adas_cup])
     wait(3s)
 
