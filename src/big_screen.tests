@@ -2,11 +2,9 @@
 import calls { Edit }
 import test_tabs { BrowserTab, css, open_tab }
 import server/scenarios
-import ./baristas
 import ./evening { Evening }
 import ./main { play }
 import ./patterns
-import ./throwdown { Profile }
 import ./throwdowns { details_of }
 
 with scenarios, test_tabs
@@ -75,12 +73,7 @@ test "it all fits when every word is as long and as wide as it can be" {
     evening =
       Evening.prepare([], ["m", "w", "o"].map(letter => letter.repeat(60)).map(name => name[..]))
     (host, id, widest) = (evening.host, evening.id, "W".repeat(60))
-    for i in 0..100 {
-      host.send(Server.baristas.sign_up(id, Profile {
-        name: "{widest[..38]}{i}",
-        cafe: widest[..40],
-      }))
-    }
+    for i in 0..100 { evening.sign_up("{widest[..38]}{i}", cafe: widest[..40]) }
 
     for pattern in ["Heart", "Tulip", "Rosetta"] { host.send(Server.patterns.remove(id, pattern)) }
     host.send(Server.patterns.add(id, widest[..30]))
@@ -118,12 +111,8 @@ fn expect_24_large_names(tab: BrowserTab) {
 fn after_40_duels(stem: Str, baristas: Int) -> Evening {
   evening = Evening.prepare([])
   for i in 0..baristas {
-    profile = Profile {
-      name: "{stem}{"ABCDEFGHIJKLMNOPQRSTUVWXYZ0123456789+&#!"[i..i + 1]}",
-      cafe: "Kiln Coffee Roasters",
-    }
-
-    evening.host.send(Server.baristas.sign_up(evening.id, profile))
+    letter = "ABCDEFGHIJKLMNOPQRSTUVWXYZ0123456789+&#!"[i..i + 1]
+    evening.sign_up("{stem}{letter}", cafe: "Kiln Coffee Roasters")
   }
 
   for number in 1..=40 { evening.play_duel(number) }

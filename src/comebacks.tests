@@ -6,33 +6,24 @@ import ./ballot
 import ./baristas
 import ./evening { Evening }
 import ./main { play }
-import ./throwdown { Profile }
 
 with scenarios, test_tabs
 
 const too_late = "They missed a knockout, so they can't come back."
 
-pub fn withdraw(evening: Evening, name: Str) {
-  evening.host.send(Server.baristas.withdraw(evening.id, evening.row_of(name).id, false))
-}
-
-fn bring_back(evening: Evening, name: Str) {
-  evening.host.send(Server.baristas.bring_back(evening.id, evening.row_of(name).id))
-}
-
 test "someone who sat out a knockout stays out, and takes nobody's place" {
   play(() => {
     evening = Evening.prepare(["Ada", "Ben", "Cy", "Di"])
-    withdraw(evening, "Di")
+    evening.withdraw("Di")
     evening.knock_out("Ada", is_judged: each(false, true))
     expect evening.row_of("Ada").place == 3
-    expect bring_back(evening, "Di") fails e and e.message == too_late
+    expect evening.bring_back("Di") fails e and e.message == too_late
 
-    withdraw(evening, "Di")
-    expect bring_back(evening, "Di") fails e and e.message == too_late
+    evening.withdraw("Di")
+    expect evening.bring_back("Di") fails e and e.message == too_late
     kill()
     start([])
-    expect bring_back(evening, "Di") fails e and e.message == too_late
+    expect evening.bring_back("Di") fails e and e.message == too_late
     expect evening.row_of("Ada").place == 3 and evening.row_of("Di").place is none
   })
 }
@@ -42,17 +33,17 @@ test "a withdrawal late in the evening can be undone until the next knockout" {
     evening = Evening.prepare(["Ada", "Ben", "Cy", "Di", "Ed"])
     evening.knock_out("Ada")
     lives = evening.row_of("Di").lives
-    withdraw(evening, "Di")
+    evening.withdraw("Di")
     evening.play_against("nobody")
     expect evening.board().standings.count(row => row.status is :out) == 1
 
-    bring_back(evening, "Di")
+    evening.bring_back("Di")
     expect evening.row_of("Di").lives == lives and evening.row_of("Di").status is :waiting
     expect evening.row_of("Ada").place == 5
 
-    withdraw(evening, "Di")
+    evening.withdraw("Di")
     evening.knock_out("Ben")
-    expect bring_back(evening, "Di") fails e and e.message == too_late
+    expect evening.bring_back("Di") fails e and e.message == too_late
   })
 }
 
@@ -64,8 +55,8 @@ test "a comeback that races the last vote of a knockout is either in time or ref
     evening.draw_and_open(3)
     cup = evening.cup_of("Ada")
     evening.vote(3, [cup, cup])
-    for name in ["Cy", "Di"] { host.send(Server.baristas.sign_up(id, Profile { name })) }
-    withdraw(evening, "Di")
+    for name in ["Cy", "Di"] { evening.sign_up(name) }
+    evening.withdraw("Di")
     calls = [
       host.new_call(Server.baristas.bring_back(id, evening.row_of("Di").id)),
       evening.judges[2].new_call(Server.ballot.vote(id, 3, cup)),

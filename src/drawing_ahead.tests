@@ -3,7 +3,6 @@ import calls { Edit }
 import tasks
 import server/scenarios { anonymous, kill, start }
 import ./ballot
-import ./baristas
 import ./board
 import ./duels { Placing }
 import ./evening { Evening, eight }
@@ -110,7 +109,7 @@ test "nobody is drawn ahead of a latecomer who is owed a turn" {
   play(() => {
     evening = Evening.prepare(eight[..4])
     for number in 1..=4 { evening.play_duel(number) }
-    evening.host.send(Server.baristas.sign_up(evening.id, Profile { name: "Eve" }))
+    evening.sign_up("Eve")
     evening.draw(5)
     [ada, "Eve"] = evening.pair(5) else never
     expect evening.draw(6) fails e and e.message == "Eve is owed a turn, having poured less."
@@ -130,19 +129,13 @@ test "the line-up can change around a barista who is up next, but they stay unti
     (host, id, jo_id) = (evening.host, evening.id, evening.judge_ids[0])
     for number in 1..=2 { evening.draw(number) }
     up_next = evening.board().duels[1]
-    (cy, profile) = (up_next.baristas[0], Profile { name: up_next.baristas[0].name })
-    expect host.send(Server.baristas.rename(id, cy.id, Edit.of(profile, Profile {
-      name: "X",
-    }))) fails e and e.message == "They're up next. Change their name once that duel is over."
+    cy = up_next.baristas[0].name
+    expect evening.rename(cy, "X") fails e
+      and e.message == "They're up next. Change their name once that duel is over."
 
-    expect host.send(Server.baristas.withdraw(id, cy.id, false)) fails e
-      and e.message.contains("up next")
-    expect host.send(Server.baristas.remove(id, cy.id)) fails e
-      and e.message.contains("already been drawn")
-    _ = host.send(Server.baristas.rename(id, cy.id, Edit.of(profile, Profile {
-      ..profile,
-      cafe: "Kiln",
-    })))
+    expect evening.withdraw(cy) fails e and e.message.contains("up next")
+    expect evening.remove(cy) fails e and e.message.contains("already been drawn")
+    evening.change_profile(cy, Profile { name: cy, cafe: "Kiln" })
 
     host.send(Server.patterns.remove(id, up_next.pattern))
     evening.draw(3)
@@ -157,9 +150,9 @@ test "the line-up can change around a barista who is up next, but they stay unti
     host.send(Server.panel.unseat(id, jo_id))
     host.send(Server.panel.seat(id, max_id))
 
-    evening.forfeit(2, cy.name)
-    host.send(Server.baristas.withdraw(id, cy.id, false))
-    expect evening.row_of(cy.name).lives == 2 and evening.row_of(cy.name).status is :withdrawn
+    evening.forfeit(2, cy)
+    evening.withdraw(cy)
+    expect evening.row_of(cy).lives == 2 and evening.row_of(cy).status is :withdrawn
     evening.open(3)
     evening.vote_as(max, 3, :left)
     expect evening.vote(3, [:left]) fails e and e.kind is :forbidden

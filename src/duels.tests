@@ -11,7 +11,6 @@ import ./throwdown { Profile, beat, contest_of }
 import ./throwdowns
 import ./ballot
 import ./panel
-import ./baristas
 
 with scenarios
 
@@ -220,12 +219,11 @@ test "only a judge on the panel can vote, and one who hasn't yet can be replaced
 test "being picked first says nothing about a barista's side" {
   play(() => {
     evening = Evening.prepare(["Ada", "Ben"])
-    (host, id) = (evening.host, evening.id)
     evening.play_duel(1)
     var on_left = 0
     for number in 2..26 {
       name: Text = "Latecomer {number}"
-      host.send(Server.baristas.sign_up(id, Profile { name }))
+      evening.sign_up(name)
       evening.draw(number)
       if evening.cup_of(name) is :left { on_left += 1 }
       evening.forfeit(number, name)
@@ -249,7 +247,7 @@ test "throwdowns that have gone alike get different opponents, patterns and side
       evening.draw(1)
       evening.forfeit(1, "Ada")
       for pattern in ["Tulip", "Rosetta"] { host.send(Server.patterns.add(id, pattern)) }
-      host.send(Server.baristas.sign_up(id, Profile { name: "Cy" }))
+      evening.sign_up("Cy")
 
       evening.draw(2)
       (placing, pattern) = (evening.placing(), evening.board().duels[0].pattern)

@@ -1,6 +1,7 @@
 // A throwdown that's ready for its first draw, and the steps by which every scene plays it. A scene
 // writes a call out only if these can't make it: someone else sends it, it races another, or its
 // whole reply is needed. Any other has a comment that says why.
+import calls { Edit }
 import server/scenarios { TestClient, anonymous }
 import ../share/contest { Side }
 import ./account { signed_in }
@@ -63,6 +64,34 @@ pub fn Evening.cup_of(self, name: Str) -> Side {
   placing = @placing()
   expect name == placing.left or name == placing.right
   if name == placing.left { :left } else { :right }
+}
+
+// ## Baristas
+
+pub fn Evening.sign_up(self, name: Str, cafe: Str = "") {
+  @host.send(Server.baristas.sign_up(@id, Profile { name, cafe }))
+}
+
+pub fn Evening.change_profile(self, name: Str, profile: Profile) {
+  row = @row_of(name)
+  change = Edit.of(Profile { name, cafe: row.cafe }, profile)
+  saved = @host.send(Server.baristas.rename(@id, row.id, change))
+  expect saved == profile
+}
+
+pub fn Evening.rename(self, name: Str, new_name: Str) {
+  @change_profile(name, Profile { name: new_name, cafe: @row_of(name).cafe })
+}
+
+pub fn Evening.remove(self, name: Str) { @host.send(Server.baristas.remove(@id, @row_of(name).id)) }
+
+// The host hasn't been warned that this would leave a champion.
+pub fn Evening.withdraw(self, name: Str) {
+  @host.send(Server.baristas.withdraw(@id, @row_of(name).id, false))
+}
+
+pub fn Evening.bring_back(self, name: Str) {
+  @host.send(Server.baristas.bring_back(@id, @row_of(name).id))
 }
 
 // ## Duels

@@ -1,10 +1,8 @@
 // What a host reads and presses while running the evening.
 import test_tabs { css }
 import server/scenarios { wait }
-import ./baristas
 import ./evening { Evening, eight }
 import ./main { play }
-import ./throwdown { Profile }
 
 with scenarios, test_tabs
 
@@ -50,7 +48,7 @@ test "the desk says what's missing, and offers the draw once it's there" {
     evening = Evening.prepare(["Ada"])
     tab = evening.host.open_tab(evening.address("desk"))
     expect tab.texts(css(".missing li")) == ["Sign up at least two baristas."]
-    evening.host.send(Server.baristas.sign_up(evening.id, Profile { name: "Ben" }))
+    evening.sign_up("Ben")
     wait(3s)
     expect tab.is_enabled("Draw duel 1")
   })
@@ -90,7 +88,7 @@ test "the desk names a latecomer who is owed a turn, in place of the draw" {
   play(() => {
     evening = Evening.prepare(eight[..4])
     for number in 1..=4 { evening.play_duel(number) }
-    evening.host.send(Server.baristas.sign_up(evening.id, Profile { name: "Eve" }))
+    evening.sign_up("Eve")
     tab = evening.host.open_tab(evening.address("desk"))
     tab.click("Draw duel 5")
     expect tab.texts(css(".missing li")) == ["Eve is owed a turn, having poured less."]
@@ -142,12 +140,9 @@ test "a draw whose reply is lost isn't made again, and a forfeit costs a life" {
 test "a barista in a duel can't be withdrawn or removed" {
   play(() => {
     evening = Evening.prepare(["Ada", "Ben"])
-    (host, id, ada) = (evening.host, evening.id, evening.board().standings[0].id)
     evening.draw_and_open()
-    expect host.send(Server.baristas.withdraw(id, ada, false)) fails e
-      and e.message.contains("with the judges")
-    expect host.send(Server.baristas.remove(id, ada)) fails e
-      and e.message.contains("already been drawn")
+    expect evening.withdraw("Ada") fails e and e.message.contains("with the judges")
+    expect evening.remove("Ada") fails e and e.message.contains("already been drawn")
   })
 }
 
@@ -161,8 +156,7 @@ test "a host is warned that the last withdrawal crowns a champion" {
     expect tab.has_text(css("dialog"), "becomes the champion")
     tab.click("Withdraw")
     expect not tab.is_visible("Sign up")
-    expect evening.host.send(Server.baristas.sign_up(evening.id, Profile { name: "Cy" })) fails e
-      and e.message.contains("final")
+    expect evening.sign_up("Cy") fails e and e.message.contains("final")
 
     tab.click("Run")
     expect tab.is_visible("That's the throwdown") and tab.texts(css(".champion h2")) == ["Ben"]
@@ -172,20 +166,16 @@ test "a host is warned that the last withdrawal crowns a champion" {
 test "nobody is crowned by a removal, or from a screen that didn't warn of it" {
   play(() => {
     evening = Evening.prepare(["Ada", "Ben"])
-    (host, id) = (evening.host, evening.id)
     evening.play_duel(1)
-    host.send(Server.baristas.sign_up(id, Profile { name: "Cy" }))
-    [_, cy, ben] = evening.board().standings.map(row => row.id) else never
-    host.send(Server.baristas.withdraw(id, ben, false))
-    expect host.send(Server.baristas.withdraw(id, cy, false)) fails e
-      and e.message.contains("end the throwdown")
-    expect host.send(Server.baristas.remove(id, cy)) fails e
-      and e.message.contains("end the throwdown")
+    evening.sign_up("Cy")
+    evening.withdraw("Ben")
+    expect evening.withdraw("Cy") fails e and e.message.contains("end the throwdown")
+    expect evening.remove("Cy") fails e and e.message.contains("end the throwdown")
 
     // The latecomer hasn't poured, so they're in the next duel.
-    host.send(Server.baristas.bring_back(id, ben))
+    evening.bring_back("Ben")
     evening.draw_and_open(2)
-    expect evening.board().duels[0].baristas.any(barista => barista.id == cy)
+    expect evening.board().duels[0].baristas.any(barista => barista.name == "Cy")
   })
 }
 

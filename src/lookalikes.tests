@@ -61,17 +61,14 @@ test "a host is told when a name is taken, however it's typed" (seed: Int) with 
   play(() => {
     var rng = random.new(seed)
     evening = Evening.prepare(["Ben"], [])
-    (host, id, ben) = (evening.host, evening.id, evening.board().standings[0].id)
+    (host, id) = (evening.host, evening.id)
     for name in names {
-      host.send(Server.baristas.sign_up(id, Profile { name: retyped(name, edit rng) }))
+      evening.sign_up(retyped(name, edit rng))
       host.send(Server.patterns.add(id, retyped(name, edit rng)))
 
       again = retyped(name, edit rng)
-      renaming = Edit.of(Profile { name: "Ben" }, Profile { name: again })
-      expect host.send(Server.baristas.sign_up(id, Profile { name: again })) fails e
-        and e.message.contains("has that name already")
-      expect host.send(Server.baristas.rename(id, ben, renaming)) fails e
-        and e.message.contains("has that name already")
+      expect evening.sign_up(again) fails e and e.message.contains("has that name already")
+      expect evening.rename("Ben", again) fails e and e.message.contains("has that name already")
       expect host.send(Server.patterns.add(id, again)) fails e
         and e.message.contains("on the list already")
     }
@@ -83,17 +80,16 @@ test "a former name stays taken, however it's typed" (seed: Int) with scenarios 
   play(() => {
     var rng = random.new(seed)
     evening = Evening.prepare(["Ada", "Ben"])
-    (host, id, ada) = (evening.host, evening.id, evening.row_of("Ada").id)
     evening.play_duel(1)
-    var profile = Profile { name: "Ada" }
+    var latest: Text = "Ada"
     for name in names.map(it => retyped(it, edit rng)) + ["Adah"] {
-      profile = host.send(Server.baristas.rename(id, ada, Edit.of(profile, Profile { name })))
+      evening.rename(latest, name)
+      latest = name
     }
 
     for name in names {
-      expect host.send(Server.baristas.sign_up(id, Profile {
-        name: retyped(name, edit rng),
-      })) fails e and e.message.contains("Adah has gone by that name")
+      expect evening.sign_up(retyped(name, edit rng)) fails e
+        and e.message.contains("Adah has gone by that name")
     }
   })
 }
@@ -164,13 +160,12 @@ test "no barista or pattern gets a name that's blank, or has an override anywher
   play(() => {
     var rng = random.new(seed)
     evening = Evening.prepare(["Ben"], [])
-    (host, id, ben) = (evening.host, evening.id, evening.board().standings[0].id)
+    (host, id) = (evening.host, evening.id)
     at = rng.below(4)
     overridden = ["\u{202d}", "\u{202e}"].map(it => Text("{"Ada"[..at]}{it}{"Ada"[at..]}"))
     for name in overridden + ["{retyped(" ", edit rng)}\u{2800}", "\u{3164}"] {
-      renaming = Edit.of(Profile { name: "Ben" }, Profile { name })
-      expect host.send(Server.baristas.sign_up(id, Profile { name })) fails e and e.kind is :invalid
-      expect host.send(Server.baristas.rename(id, ben, renaming)) fails e and e.kind is :invalid
+      expect evening.sign_up(name) fails e and e.kind is :invalid
+      expect evening.rename("Ben", name) fails e and e.kind is :invalid
       expect host.send(Server.patterns.add(id, name)) fails e and e.kind is :invalid
     }
   })

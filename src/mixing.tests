@@ -1,7 +1,6 @@
 // A host who draws whenever the desk offers it mustn't keep the same pairs together.
 import test_tabs { css }
 import server/scenarios { wait }
-import ./baristas
 import ./evening { Evening, eight }
 import ./main { play }
 
@@ -56,12 +55,12 @@ test "five baristas don't wait to mix, unless one of them has withdrawn" {
   play(() => {
     evening = Evening.prepare(eight[..5])
     for number in 1..=2 { evening.draw(number) }
-    ed = evening.board().standings.first_where(row => row.status is :waiting)?.id else never
+    ed = evening.board().standings.first_where(row => row.status is :waiting)?.name else never
     finish(evening, 1)
     if each(false, true) {
-      evening.host.send(Server.baristas.withdraw(evening.id, ed, false))
+      evening.withdraw(ed)
       expect evening.draw(3) fails e and e.message == mixing
-      evening.host.send(Server.baristas.bring_back(evening.id, ed))
+      evening.bring_back(ed)
     }
 
     evening.draw(3)

@@ -2,12 +2,9 @@
 import calls { Edit }
 import test_tabs { css }
 import server/scenarios { TestClient }
-import ./baristas
-import ./comebacks { withdraw }
 import ./evening { Evening }
 import ./main { play }
 import ./patterns
-import ./throwdown { Profile }
 import ./throwdowns { details_of }
 
 with scenarios, test_tabs
@@ -27,17 +24,14 @@ test "no screen is wider than a phone, even if every name is one long word" {
   play(() => {
     evening = Evening.prepare(["M".repeat(40)], ["w".repeat(60), "kit", "lou"])
     (host, id) = (evening.host, evening.id)
-    host.send(Server.baristas.sign_up(id, Profile { name: "W".repeat(40), cafe: "W".repeat(40) }))
+    evening.sign_up("W".repeat(40), cafe: "W".repeat(40))
     for pattern in ["Heart", "Tulip", "Rosetta"] { host.send(Server.patterns.remove(id, pattern)) }
     host.send(Server.patterns.add(id, "W".repeat(30)))
     renaming = Edit.of(details_of("March Throwdown"), details_of("W".repeat(60)))
     _ = host.send(Server.throwdowns.update(id, renaming))
     evening.play_duel(1)
     for letter in ["H", "N", "O", "Q", "U"] {
-      host.send(Server.baristas.sign_up(id, Profile {
-        name: letter.repeat(40),
-        cafe: "W".repeat(40),
-      }))
+      evening.sign_up(letter.repeat(40), cafe: "W".repeat(40))
     }
 
     (drawn, is_open) = each((1, false), (2, true), (4, false), (4, true))
@@ -54,7 +48,7 @@ test "the line-up's reasons aren't cut off on a phone" {
   set_time_limit(2m)
   play(() => {
     evening = Evening.prepare(["Ada", "Ben", "Cy", "Di"])
-    withdraw(evening, "Di")
+    evening.withdraw("Di")
     evening.knock_out("Ada")
     evening.draw_and_open((evening.board().latest?.number else 0) + 1)
     tab = evening.host.open_tab(evening.address("lineup"))

@@ -15,20 +15,6 @@ with scenarios, test_tabs
 const at_machine = "They're at the machine. Change their name once that duel is over."
 const with_judges = "They're with the judges. Change their name once that duel is over."
 
-fn change_profile(evening: Evening, name: Str, profile: Profile) {
-  row = evening.row_of(name)
-  change = Edit.of(Profile { name, cafe: row.cafe }, profile)
-  _ = evening.host.send(Server.baristas.rename(evening.id, row.id, change))
-}
-
-fn rename(evening: Evening, name: Str, new_name: Str) {
-  change_profile(evening, name, Profile { name: new_name })
-}
-
-fn sign_up(evening: Evening, name: Str) {
-  evening.host.send(Server.baristas.sign_up(evening.id, Profile { name }))
-}
-
 fn kept_by(owner: Str) -> Text {
   "{owner} has gone by that name, so it stays theirs. Add an initial."
 }
@@ -42,12 +28,12 @@ test "a barista at the machine keeps their name, and wins if their cup does" {
       if is_open { evening.open(1) }
       reason = if is_open { with_judges } else { at_machine }
       for name in ["Ada", "Ben"] {
-        expect rename(evening, name, "X") fails e and e.message == reason
-        expect rename(evening, name, name.upper_ascii()) fails e and e.message == reason
+        expect evening.rename(name, "X") fails e and e.message == reason
+        expect evening.rename(name, name.upper_ascii()) fails e and e.message == reason
       }
     }
 
-    change_profile(evening, "Ada", Profile { name: "Ada", cafe: "Kiln" })
+    evening.change_profile("Ada", Profile { name: "Ada", cafe: "Kiln" })
     evening.vote(1, [adas_cup, adas_cup, adas_cup])
     expect evening.board().latest?.winner == "Ada"
     expect evening.board().standings.map(row => (row.name, row.cafe, row.lives))
@@ -59,16 +45,16 @@ test "a name that a barista has had since their first draw stays theirs" {
   play(() => {
     evening = Evening.prepare(["Ada", "Ben"])
     evening.play_duel(1)
-    rename(evening, "Ada", "Adah")
+    evening.rename("Ada", "Adah")
     expect evening.row_of("Adah").lives == 3
     expect anonymous().send(Server.board.results(evening.id)).map(it => it.winner) == ["Adah"]
-    expect rename(evening, "Ben", "ada") fails e and e.message == kept_by("Adah")
-    expect sign_up(evening, "ADA") fails e and e.message == kept_by("Adah")
+    expect evening.rename("Ben", "ada") fails e and e.message == kept_by("Adah")
+    expect evening.sign_up("ADA") fails e and e.message == kept_by("Adah")
 
-    rename(evening, "Adah", "Ada")
+    evening.rename("Adah", "Ada")
     kill()
     start([])
-    expect rename(evening, "Ben", "Adah") fails e and e.message == kept_by("Ada")
+    expect evening.rename("Ben", "Adah") fails e and e.message == kept_by("Ada")
     expect evening.another(["Ada", "Adah"]).board().standings.size == 2
   })
 }
@@ -79,16 +65,16 @@ test "the name of someone who is out or has withdrawn isn't drawn again" {
     for number in 1..=2 { evening.play_duel(number) }
     if each(false, true) {
       evening.draw_and_open(3)
-      sign_up(evening, "Cy")
+      evening.sign_up("Cy")
       evening.vote_for(3, ["Ada", "Ada", "Ada"])
       expect evening.row_of("Ben").status is :out
     } else {
-      sign_up(evening, "Cy")
-      evening.host.send(Server.baristas.withdraw(evening.id, evening.row_of("Ben").id, false))
+      evening.sign_up("Cy")
+      evening.withdraw("Ben")
     }
 
-    rename(evening, "Ben", "X")
-    expect rename(evening, "Cy", "Ben") fails e and e.message == kept_by("X")
+    evening.rename("Ben", "X")
+    expect evening.rename("Cy", "Ben") fails e and e.message == kept_by("X")
   })
 }
 
@@ -96,12 +82,12 @@ test "baristas who have never been drawn can swap names, and keep none" {
   play(() => {
     evening = Evening.prepare(["Ada", "Ben"])
     evening.draw_and_open()
-    for name in ["Cy", "Di"] { sign_up(evening, name) }
+    for name in ["Cy", "Di"] { evening.sign_up(name) }
     cy = evening.row_of("Cy").id
-    rename(evening, "Cy", "X")
-    rename(evening, "Di", "Cy")
-    rename(evening, "X", "Di")
-    sign_up(evening, "X")
+    evening.rename("Cy", "X")
+    evening.rename("Di", "Cy")
+    evening.rename("X", "Di")
+    evening.sign_up("X")
     expect evening.row_of("Di").id == cy and evening.board().standings.size == 5
   })
 }
@@ -136,7 +122,7 @@ test "a name that's refused has the reason beside it" {
   play(() => {
     evening = Evening.prepare(["Ada", "Ben"])
     evening.play_duel(1)
-    rename(evening, "Ada", "Adah")
+    evening.rename("Ada", "Adah")
     tab = evening.host.open_tab(evening.address("lineup"))
     sign_up_by_form(tab, "Ada")
     expect tab.has_text(css("#new-barista + *"), kept_by("Adah"))

@@ -138,18 +138,10 @@ test "a delete is refused just when the baristas aren't the ones that were shown
   play(() => {
     evening = Evening.prepare(["Ada", "Ben"], [])
     (host, id) = (evening.host, evening.id)
-    [ada, ben] = evening.board().standings.map(row => row.id) else never
     deleting = Server.throwdowns.delete(Seen.of(host.send(Server.throwdowns.summary(id))))
-    if removes { host.send(Server.baristas.remove(id, ada)) }
-    if signs_up {
-      host.send(Server.baristas.sign_up(id, Profile { name: "Cy" }))
-    }
-
-    if renames {
-      renaming = Edit.of(Profile { name: "Ben" }, Profile { name: "Di" })
-      _ = host.send(Server.baristas.rename(id, ben, renaming))
-    }
-
+    if removes { evening.remove("Ada") }
+    if signs_up { evening.sign_up("Cy") }
+    if renames { evening.rename("Ben", "Di") }
     expect (host.post_call(deleting).status() != 200) == (removes or signs_up or renames)
   })
 }

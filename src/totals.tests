@@ -5,13 +5,10 @@ import test_tabs { BrowserTab, css, open_tab }
 import server/scenarios { kill, start, wait }
 import ../share/contest { Side }
 import ./ballot
-import ./baristas
-import ./comebacks { withdraw }
 import ./evening { Evening, eight }
 import ./main { play }
 import ./panel
 import ./people { invited }
-import ./throwdown { Profile }
 
 with scenarios, test_tabs
 
@@ -56,17 +53,16 @@ test "a total outlasts its judge, a renaming, a withdrawal, a comeback and a res
     (evening, (_, max_id)) = (Evening.prepare(eight[..4]), invited("max"))
     (host, id) = (evening.host, evening.id)
     evening.draw_and_open()
-    ben = evening.row_of(evening.placing().right)
+    ben = evening.placing().right
     evening.vote(1, [:left, :right, :left])
 
     host.send(Server.panel.unseat(id, evening.judge_ids[1]))
     host.send(Server.panel.seat(id, max_id))
-    renaming = Edit.of(Profile { name: ben.name }, Profile { name: "Benji" })
-    _ = host.send(Server.baristas.rename(id, ben.id, renaming))
-    withdraw(evening, "Benji")
+    evening.rename(ben, "Benji")
+    evening.withdraw("Benji")
     expect total_of(evening, "Benji") == (1, 3)
 
-    host.send(Server.baristas.bring_back(id, ben.id))
+    evening.bring_back("Benji")
     kill()
     start([])
     expect total_of(evening, "Benji") == (1, 3)
@@ -173,7 +169,7 @@ test "someone who has withdrawn shows their total, even of no votes" {
     evening.draw(1)
     [cy, di] = evening.pair(1) else never
     evening.judge(1, [cy, cy, cy])
-    withdraw(evening, di)
+    evening.withdraw(di)
     expect tile_of(open_tab(evening.address("board")), di) == ["0 of 3 votes", "Withdrawn"]
   })
 }
@@ -201,7 +197,7 @@ test "a 41st barista takes the totals off the big screen's tiles, but not off th
     both: List<Text> = ["2 of 3 votes", "1 of 3 votes"]
     expect big_screen.texts(css(".total")) == both
 
-    evening.host.send(Server.baristas.sign_up(evening.id, Profile { name: "Zed" }))
+    evening.sign_up("Zed")
     wait(3s)
     expect big_screen.count(css(".tile")) == 41 and big_screen.count(css(".total")) == 0
     for screen in ["board", "desk"] {

@@ -1,10 +1,8 @@
 // What a spectator, who hasn't signed in, reads off the page.
 import test_tabs { BrowserTab, css, open_tab }
 import server/scenarios { wait }
-import ./baristas
 import ./evening { Evening, eight }
 import ./main { play }
-import ./throwdown { Profile }
 
 with scenarios, test_tabs
 
@@ -90,9 +88,7 @@ fn expect_duels(tab: BrowserTab, evening: Evening, oldest: Int, labels: [Str]) {
 test "the board shows a forfeit, who has withdrawn, who is out and who has won" {
   play(() => {
     evening = Evening.prepare(["Cy", "Ben", "Ada"])
-    (host, id) = (evening.host, evening.id)
-    ids = evening.board().standings.map(row => row.id)
-    host.send(Server.baristas.withdraw(id, ids[0], false))
+    evening.withdraw("Cy")
     evening.draw(1)
     evening.forfeit(1, "Ada")
     tab = open_tab(evening.address("board"))
@@ -104,7 +100,7 @@ test "the board shows a forfeit, who has withdrawn, who is out and who has won" 
       and tab.is_visible("Won 3 of 4, with 2 lives left")
     expect tab.is_visible("Ben is out.")
     expect tab.texts(css(".doing")) == ["Champion", "Withdrawn", "Out, 2nd place"]
-    expect host.send(Server.baristas.bring_back(id, ids[0])) fails e and e.message.contains("final")
+    expect evening.bring_back("Cy") fails e and e.message.contains("final")
   })
 }
 
@@ -142,7 +138,7 @@ test "the first screen says how far a throwdown has got, and takes each person t
     tab = open_tab("/")
     expect tab.is_visible("Mar 1, 2027 · 3 baristas") and tab.is_visible("Signing up")
 
-    evening.host.send(Server.baristas.withdraw(evening.id, evening.board().standings[2].id, false))
+    evening.withdraw("Cy")
     evening.play_duel(1)
     wait(3s)
     expect tab.is_visible("Under way, 2 still in") and not tab.is_visible("You're judging")
@@ -175,7 +171,7 @@ test "the big screen follows the duel, and keeps the sides off a host's projecto
 test "the stage shows each barista's own lives, and their café" {
   play(() => {
     evening = Evening.prepare(["Ben"])
-    evening.host.send(Server.baristas.sign_up(evening.id, Profile { name: "Ada", cafe: "Kiln" }))
+    evening.sign_up("Ada", cafe: "Kiln")
     for number in 1..=2 { evening.play_duel(number) }
     tab = open_tab(evening.address("board"))
     expect tab.count(css(".cost .life:not(.lost)")) == 1 and tab.texts(css(".cafe"))[0] == "Kiln"
