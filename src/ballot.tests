@@ -3,7 +3,6 @@ import test_tabs { css }
 import server/scenarios { wait }
 import ./evening { Evening, eight }
 import ./main { play }
-import ./patterns
 
 with scenarios, test_tabs
 
@@ -112,9 +111,7 @@ test "a choice that wasn't locked in doesn't carry over to the next duel" {
 test "both cups are on a phone's screen, even with the widest name that a pattern can have" {
   play(() => {
     evening = Evening.prepare(["Ada", "Ben"])
-    (host, id) = (evening.host, evening.id)
-    for pattern in ["Heart", "Tulip", "Rosetta"] { host.send(Server.patterns.remove(id, pattern)) }
-    host.send(Server.patterns.add(id, "W".repeat(30)))
+    evening.set_patterns(["W".repeat(30)])
     evening.draw_and_open()
     tab = evening.judges[0].open_tab(evening.address("ballot"))
     tab.resize(390, 800)

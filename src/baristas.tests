@@ -1,11 +1,10 @@
 import test_tabs { BrowserTab, css }
 import server/scenarios
-import ./account { joined, signed_in }
+import ./account { joined }
 import ./evening { Evening }
 import ./main { play }
 import ./people { invited }
 import ./throwdown { beat, contest_of }
-import ./throwdowns { details_of }
 
 pub fn sign_up_by_form(tab: BrowserTab, name: Str, cafe: Str = "") {
   tab.type("Barista's name", name)
@@ -15,10 +14,8 @@ pub fn sign_up_by_form(tab: BrowserTab, name: Str, cafe: Str = "") {
 
 test "a host signs baristas up, and renames, withdraws and removes them" with scenarios, test_tabs {
   play(() => {
-    host = signed_in("admin")
-    tab = host.open_tab(
-      "/throwdowns/{host.send(Server.throwdowns.create(details_of("March")))}/lineup"
-    )
+    evening = Evening.prepare([], [])
+    tab = evening.host.open_tab(evening.address("lineup"))
     expect tab.has_text(css(".empty"), "Nobody has signed up yet")
     for name in ["Cy", "Ada", "Ben"] { sign_up_by_form(tab, name, "Kiln") }
     sign_up_by_form(tab, "ada ")
@@ -58,7 +55,7 @@ test "a slip of the space bar doesn't make a second Ada Lee" with scenarios, tes
 
 test "only a throwdown's own hosts can sign someone up" with scenarios {
   play(() => {
-    id = signed_in("admin").send(Server.throwdowns.create(details_of("March")))
+    id = Evening.prepare([], []).id
     for outsider in [joined("ann"), invited("bo", :host).0] {
       expect outsider.send(Server.baristas.sign_up(id, Profile { name: "Me" })) fails e
         and e.kind is :forbidden

@@ -1,11 +1,8 @@
 // Nobody can scroll a projector, so all that's on the big screen has to fit. These need Chromium.
-import calls { Edit }
 import test_tabs { BrowserTab, css, open_tab }
 import server/scenarios
 import ./evening { Evening }
 import ./main { play }
-import ./patterns
-import ./throwdowns { details_of }
 
 with scenarios, test_tabs
 
@@ -72,14 +69,10 @@ test "it all fits when every word is as long and as wide as it can be" {
   play(() => {
     evening =
       Evening.prepare([], ["m", "w", "o"].map(letter => letter.repeat(60)).map(name => name[..]))
-    (host, id, widest) = (evening.host, evening.id, "W".repeat(60))
+    widest = "W".repeat(60)
     for i in 0..100 { evening.sign_up("{widest[..38]}{i}", cafe: widest[..40]) }
-
-    for pattern in ["Heart", "Tulip", "Rosetta"] { host.send(Server.patterns.remove(id, pattern)) }
-    host.send(Server.patterns.add(id, widest[..30]))
-    _ = host.send(
-      Server.throwdowns.update(id, Edit.of(details_of("March Throwdown"), details_of(widest)))
-    )
+    evening.set_patterns([widest[..30]])
+    evening.retitle(widest)
     evening.play_duel(1)
     for number in 2..=4 { evening.draw(number) }
     if each(false, true) { evening.open(2) }

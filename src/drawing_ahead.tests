@@ -1,5 +1,4 @@
 // A host draws duels ahead, so that one pair pours while another is judged.
-import calls { Edit }
 import tasks
 import server/scenarios { anonymous, kill, start }
 import ./ballot
@@ -7,8 +6,6 @@ import ./board
 import ./duels { Placing }
 import ./evening { Evening, eight }
 import ./main { play }
-import ./panel
-import ./patterns
 import ./people { invited }
 import ./throwdown { Profile }
 import ./throwdowns
@@ -126,7 +123,7 @@ test "nobody is drawn ahead of a latecomer who is owed a turn" {
 test "the line-up can change around a barista who is up next, but they stay until they forfeit" {
   play(() => {
     (evening, (max, max_id)) = (Evening.prepare(eight), invited("max"))
-    (host, id, jo_id) = (evening.host, evening.id, evening.judge_ids[0])
+    jo_id = evening.judge_ids[0]
     for number in 1..=2 { evening.draw(number) }
     up_next = evening.board().duels[1]
     cy = up_next.baristas[0].name
@@ -137,18 +134,18 @@ test "the line-up can change around a barista who is up next, but they stay unti
     expect evening.remove(cy) fails e and e.message.contains("already been drawn")
     evening.change_profile(cy, Profile { name: cy, cafe: "Kiln" })
 
-    host.send(Server.patterns.remove(id, up_next.pattern))
+    evening.remove_pattern(up_next.pattern)
     evening.draw(3)
     expect evening.board().duels[1..].map(duel => duel.pattern == up_next.pattern) == [true, false]
-    host.send(Server.patterns.add(id, up_next.pattern.upper_ascii()))
-    expect host.send(Server.patterns.list(id)).last() == up_next.pattern
+    evening.add_pattern(up_next.pattern.upper_ascii())
+    expect evening.patterns().last() == up_next.pattern
 
     evening.open(1)
     evening.vote(1, [:left])
-    expect host.send(Server.panel.unseat(id, jo_id)) fails e and e.message.contains("They've voted")
+    expect evening.unseat(jo_id) fails e and e.message.contains("They've voted")
     for judge in evening.judges[1..] { evening.vote_as(judge, 1, :left) }
-    host.send(Server.panel.unseat(id, jo_id))
-    host.send(Server.panel.seat(id, max_id))
+    evening.unseat(jo_id)
+    evening.seat(max_id)
 
     evening.forfeit(2, cy)
     evening.withdraw(cy)
@@ -211,10 +208,7 @@ test "throwdowns that differ only in duel 2's sides look the same until its thir
     // Duel 1 can be placed in only twelve ways, so two soon have all else in common.
     for _ in 0..100 {
       evening = first_evening.another(eight[..4])
-      for pattern in ["Tulip", "Rosetta"] {
-        evening.host.send(Server.patterns.remove(evening.id, pattern))
-      }
-
+      evening.set_patterns(["Heart"])
       for number in 1..=2 { evening.draw(number) }
       var views: List<Text> = [public_view(evening)], placings = List<Placing>()
       for number in 1..=2 {

@@ -6,8 +6,7 @@ import ./account { joined }
 import ./evening { Evening }
 import ./main { play }
 import ./people { invited }
-import ./patterns
-import ./throwdown { Profile, beat, contest_of }
+import ./throwdown { beat, contest_of }
 import ./throwdowns
 import ./ballot
 import ./panel
@@ -17,10 +16,7 @@ with scenarios
 test "a draw says what it still needs" {
   play(() => {
     evening = Evening.prepare(["Ada"], ["jo", "kit"])
-    for pattern in ["Heart", "Tulip", "Rosetta"] {
-      evening.host.send(Server.patterns.remove(evening.id, pattern))
-    }
-
+    evening.set_patterns([])
     expect evening.desk().missing == [
       "Sign up at least two baristas.",
       "List at least one pattern.",
@@ -205,10 +201,9 @@ test "only a judge on the panel can vote, and one who hasn't yet can be replaced
       expect evening.vote_as(outsider, 1, :left) fails e and e.kind is :forbidden
     }
 
-    expect host.send(Server.panel.unseat(id, evening.judge_ids[0])) fails e
-      and e.message.contains("They've voted")
-    host.send(Server.panel.unseat(id, evening.judge_ids[2]))
-    host.send(Server.panel.seat(id, sub_id))
+    expect evening.unseat(evening.judge_ids[0]) fails e and e.message.contains("They've voted")
+    evening.unseat(evening.judge_ids[2])
+    evening.seat(sub_id)
     expect evening.vote_as(evening.judges[2], 1, :left) fails e and e.kind is :forbidden
     evening.vote_as(sub, 1, :left)
     expect sub.send(Server.ballot.mine(id)) is none
@@ -242,11 +237,10 @@ test "throwdowns that have gone alike get different opponents, patterns and side
     for _ in 0..200 {
       if draws.size >= 8 { break }
       evening = first_evening.another(["Ada", "Ben"])
-      (host, id) = (evening.host, evening.id)
-      for pattern in ["Tulip", "Rosetta"] { host.send(Server.patterns.remove(id, pattern)) }
+      evening.set_patterns(["Heart"])
       evening.draw(1)
       evening.forfeit(1, "Ada")
-      for pattern in ["Tulip", "Rosetta"] { host.send(Server.patterns.add(id, pattern)) }
+      for pattern in ["Tulip", "Rosetta"] { evening.add_pattern(pattern) }
       evening.sign_up("Cy")
 
       evening.draw(2)

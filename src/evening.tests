@@ -1,6 +1,6 @@
 // A throwdown that's ready for its first draw, and the steps by which every scene plays it. A scene
-// writes a call out only if these can't make it: someone else sends it, it races another, or its
-// whole reply is needed. Any other has a comment that says why.
+// writes out a call that has a step here only if someone else sends it, if it races another, if its
+// whole reply is needed, or with a comment that says why.
 import calls { Edit }
 import server/scenarios { TestClient, anonymous }
 import ../share/contest { Side }
@@ -10,11 +10,13 @@ import ./baristas
 import ./board { Board }
 import ./duels { Desk, Placing }
 import ./panel
+import ./patterns
 import ./people { invited }
 import ./standings { Standing }
-import ./throwdown { Profile }
+import ./throwdown { Pattern, Profile }
 import ./throwdowns { details_of }
 
+const title = "March Throwdown"
 pub const eight: [Str] = ["Ada", "Ben", "Cy", "Di", "Ed", "Flo", "Gus", "Hal"]
 
 pub data Evening { id: Text, host: TestClient, judges: List<TestClient>, judge_ids: List<Text> }
@@ -23,19 +25,20 @@ pub fn Evening.prepare(names: [Str], judge_names: [Str] = ["jo", "kit", "lou"]) 
   host = signed_in("admin")
   judges = judge_names.map(name => invited(name))
   judge_ids = judges.map(it => it.1)
-  Evening { id: set_up(host, names, judge_ids), host, judges: judges.map(it => it.0), judge_ids }
+  Evening { id: create(host), host, judges: judges.map(it => it.0), judge_ids }.lined_up(names)
 }
 
 // A new throwdown, with the same host and judges.
 pub fn Evening.another(self, names: [Str]) -> Evening {
-  Evening { ..self, id: set_up(@host, names, @judge_ids) }
+  Evening { ..self, id: create(@host) }.lined_up(names)
 }
 
-fn set_up(host: TestClient, names: [Str], judge_ids: [Text]) -> Text {
-  id = host.send(Server.throwdowns.create(details_of("March Throwdown")))
-  for name in names { host.send(Server.baristas.sign_up(id, Profile { name })) }
-  for judge_id in judge_ids { host.send(Server.panel.seat(id, judge_id)) }
-  id
+fn create(host: TestClient) -> Text { host.send(Server.throwdowns.create(details_of(title))) }
+
+fn Evening.lined_up(take self, names: [Str]) -> Evening {
+  for name in names { @sign_up(name) }
+  for judge_id in @judge_ids { @seat(judge_id) }
+  self
 }
 
 pub fn Evening.address(self, screen: Str) -> Text { "/throwdowns/{@id}/{screen}" }
@@ -92,6 +95,28 @@ pub fn Evening.withdraw(self, name: Str) {
 
 pub fn Evening.bring_back(self, name: Str) {
   @host.send(Server.baristas.bring_back(@id, @row_of(name).id))
+}
+
+// ## The rest of the line-up
+
+pub fn Evening.retitle(self, new_title: Str) {
+  _ = @host.send(Server.throwdowns.update(@id, Edit.of(details_of(title), details_of(new_title))))
+}
+
+pub fn Evening.seat(self, judge_id: Str) { @host.send(Server.panel.seat(@id, judge_id)) }
+pub fn Evening.unseat(self, judge_id: Str) { @host.send(Server.panel.unseat(@id, judge_id)) }
+
+pub fn Evening.patterns(self) -> List<Pattern> { @host.send(Server.patterns.list(@id)) }
+pub fn Evening.add_pattern(self, pattern: Str) { @host.send(Server.patterns.add(@id, pattern)) }
+
+pub fn Evening.remove_pattern(self, pattern: Str) {
+  @host.send(Server.patterns.remove(@id, pattern))
+}
+
+// Leaves just these on the list.
+pub fn Evening.set_patterns(self, wanted: [Str]) {
+  for pattern in @patterns() { @remove_pattern(pattern) }
+  for pattern in wanted { @add_pattern(pattern) }
 }
 
 // ## Duels

@@ -1,5 +1,4 @@
 // A host tells baristas and patterns apart by reading their names, so no two may read the same.
-import calls { Edit }
 import random
 import test_tabs { css }
 import unicode
@@ -8,7 +7,6 @@ import ./baristas { sign_up_by_form }
 import ./evening { Evening }
 import ./line_up_rules
 import ./main { play }
-import ./patterns
 import ./throwdown { Barista, Profile, contest_of }
 
 const names: List<Text> = ["Ada Lee", "Zoé O'Neil", "Li Na Wu", "Irmak Ki-ho"]
@@ -61,16 +59,14 @@ test "a host is told when a name is taken, however it's typed" (seed: Int) with 
   play(() => {
     var rng = random.new(seed)
     evening = Evening.prepare(["Ben"], [])
-    (host, id) = (evening.host, evening.id)
     for name in names {
       evening.sign_up(retyped(name, edit rng))
-      host.send(Server.patterns.add(id, retyped(name, edit rng)))
+      evening.add_pattern(retyped(name, edit rng))
 
       again = retyped(name, edit rng)
       expect evening.sign_up(again) fails e and e.message.contains("has that name already")
       expect evening.rename("Ben", again) fails e and e.message.contains("has that name already")
-      expect host.send(Server.patterns.add(id, again)) fails e
-        and e.message.contains("on the list already")
+      expect evening.add_pattern(again) fails e and e.message.contains("on the list already")
     }
   })
 }
@@ -99,13 +95,11 @@ test "a pattern that's put back keeps its attempts, however it's typed" (seed: I
   play(() => {
     var rng = random.new(seed)
     evening = Evening.prepare(["Ada", "Ben"])
-    (host, id) = (evening.host, evening.id)
-    for pattern in ["Heart", "Tulip", "Rosetta"] { host.send(Server.patterns.remove(id, pattern)) }
-    host.send(Server.patterns.add(id, "Monk's head"))
+    evening.set_patterns(["Monk's head"])
     evening.play_duel(1)
-    host.send(Server.patterns.remove(id, "Monk's head"))
-    host.send(Server.patterns.add(id, retyped("Monk's head", edit rng)))
-    expect host.send(Server.patterns.list(id)) == ["Monk's head"]
+    evening.remove_pattern("Monk's head")
+    evening.add_pattern(retyped("Monk's head", edit rng))
+    expect evening.patterns() == ["Monk's head"]
   })
 }
 
@@ -160,13 +154,12 @@ test "no barista or pattern gets a name that's blank, or has an override anywher
   play(() => {
     var rng = random.new(seed)
     evening = Evening.prepare(["Ben"], [])
-    (host, id) = (evening.host, evening.id)
     at = rng.below(4)
     overridden = ["\u{202d}", "\u{202e}"].map(it => Text("{"Ada"[..at]}{it}{"Ada"[at..]}"))
     for name in overridden + ["{retyped(" ", edit rng)}\u{2800}", "\u{3164}"] {
       expect evening.sign_up(name) fails e and e.kind is :invalid
       expect evening.rename("Ben", name) fails e and e.kind is :invalid
-      expect host.send(Server.patterns.add(id, name)) fails e and e.kind is :invalid
+      expect evening.add_pattern(name) fails e and e.kind is :invalid
     }
   })
 }

@@ -1,17 +1,15 @@
 import test_tabs { css }
 import server/scenarios
-import ./account { signed_in }
 import ./evening { Evening }
 import ./main { play }
 import ./people { invited }
-import ./throwdowns { details_of }
+import ./throwdowns
 
 test "a host picks three judges, and can swap one" with scenarios, test_tabs {
   play(() => {
     for name in ["jo", "kit", "lou", "max"] { _ = invited(name) }
-    host = signed_in("admin")
-    id = host.send(Server.throwdowns.create(details_of("March")))
-    tab = host.open_tab("/throwdowns/{id}/lineup")
+    evening = Evening.prepare([], [])
+    tab = evening.host.open_tab(evening.address("lineup"))
     tab.type("Add a judge", "example")
     expect tab.count(css("[role=option]")) == 4
 
@@ -31,19 +29,16 @@ test "a host picks three judges, and can swap one" with scenarios, test_tabs {
 test "a panel has no fourth judge, nobody twice, and nobody who can't sign in" with scenarios {
   play(() => {
     ids = ["jo", "kit", "lou", "max"].map(name => invited(name).1)
-    host = signed_in("admin")
-    id = host.send(Server.throwdowns.create(details_of("March")))
-    expect host.send(Server.panel.seat(id, "nobody")) fails e
-      and e.message == "That person can no longer sign in."
+    evening = Evening.prepare([], [])
+    (host, id) = (evening.host, evening.id)
+    expect evening.seat("nobody") fails e and e.message == "That person can no longer sign in."
 
     leaver = invited("ned").1
     host.send(Server.people.set_disabled(leaver, true))
-    expect host.send(Server.panel.seat(id, leaver)) fails e
-      and e.message == "That person can no longer sign in."
+    expect evening.seat(leaver) fails e and e.message == "That person can no longer sign in."
 
-    for i in [0, 0, 1, 1, 2] { host.send(Server.panel.seat(id, ids[i])) }
-    expect host.send(Server.panel.seat(id, ids[3])) fails e
-      and e.message.contains("already has three")
+    for i in [0, 0, 1, 1, 2] { evening.seat(ids[i]) }
+    expect evening.seat(ids[3]) fails e and e.message.contains("already has three")
     expect host.send(Server.panel.seating(id)).judges.map(judge => judge.name)
       == ["jo", "kit", "lou"]
   })
@@ -52,10 +47,10 @@ test "a panel has no fourth judge, nobody twice, and nobody who can't sign in" w
 test "no duel is drawn for a panel whose third judge's invitation has been deleted" with scenarios {
   play(() => {
     evening = Evening.prepare(["Ada", "Ben"], ["jo", "kit"])
-    (host, id) = (evening.host, evening.id)
+    host = evening.host
     host.send(Server.people.invite("lou", "mistyped@example.com", :member))
     lou = host.send(Server.people.list()).first_where(it => it.is_invited)?.id else never
-    host.send(Server.panel.seat(id, lou))
+    evening.seat(lou)
     host.send(Server.people.withdraw(lou))
     expect evening.draw(1) fails e and e.message.contains("can't sign in")
   })
@@ -65,14 +60,14 @@ test "the desk names a judge who has been disabled, and draws once they're repla
     with scenarios, test_tabs {
   play(() => {
     (evening, (_, max_id)) = (Evening.prepare(["Ada", "Ben"]), invited("max"))
-    (host, id, kit_id) = (evening.host, evening.id, evening.judge_ids[1])
+    (host, kit_id) = (evening.host, evening.judge_ids[1])
     host.send(Server.people.set_disabled(kit_id, true))
     tab = host.open_tab(evening.address("desk"))
     tab.click("Draw duel 1")
     expect tab.is_visible("kit can't sign in to vote. Put another judge in their place.")
 
-    host.send(Server.panel.unseat(id, kit_id))
-    host.send(Server.panel.seat(id, max_id))
+    evening.unseat(kit_id)
+    evening.seat(max_id)
     scenarios.wait(3s)
     tab.click("Draw duel 1")
     expect tab.is_visible("Duel 1 · At the machine")
@@ -81,20 +76,19 @@ test "the desk names a judge who has been disabled, and draws once they're repla
 
 test "someone can judge a throwdown or help to host it, but never both" with scenarios, test_tabs {
   play(() => {
-    (host, (bo, bo_id)) = (signed_in("admin"), invited("bo", :host))
-    id = host.send(Server.throwdowns.create(details_of("March")))
-    host.send(Server.panel.seat(id, bo_id))
+    (evening, (bo, bo_id)) = (Evening.prepare([], []), invited("bo", :host))
+    (host, id) = (evening.host, evening.id)
+    evening.seat(bo_id)
     expect bo.send(Server.throwdowns.join_hosts(id)) fails e
       and e.message.contains("You're judging")
 
-    host.send(Server.panel.unseat(id, bo_id))
+    evening.unseat(bo_id)
     bo.send(Server.throwdowns.join_hosts(id))
-    expect bo.open_tab("/throwdowns/{id}/lineup").is_visible("Sign up")
+    expect bo.open_tab(evening.address("lineup")).is_visible("Sign up")
 
     // Losing the role doesn't make them forget what they've seen.
     host.send(Server.people.set_role(bo_id, :member))
-    expect host.send(Server.panel.seat(id, bo_id)) fails e
-      and e.message.contains("they can't judge")
+    expect evening.seat(bo_id) fails e and e.message.contains("they can't judge")
     expect bo.send(Server.panel.seating(id)) fails e and e.kind is :forbidden
   })
 }

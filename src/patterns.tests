@@ -1,16 +1,13 @@
 import test_tabs { css }
 import server/scenarios
-import ./account { signed_in }
 import ./evening { Evening }
 import ./main { play }
 import ./throwdown { beat, contest_of }
-import ./throwdowns { details_of }
 
 test "a host lists patterns, and each gets its drawing" with scenarios, test_tabs {
   play(() => {
-    host = signed_in("admin")
-    id = host.send(Server.throwdowns.create(details_of("March")))
-    tab = host.open_tab("/throwdowns/{id}/lineup")
+    evening = Evening.prepare([], [])
+    tab = evening.host.open_tab(evening.address("lineup"))
     expect tab.texts(css(".pattern")) == ["Heart", "Tulip", "Rosetta"]
 
     tab.click("Remove Heart")
@@ -39,11 +36,10 @@ test "a pattern that's put back is spelled as it was when it was poured" {
 test "a pattern that's taken off mid-duel and put back keeps its attempts" with scenarios {
   play(() => {
     evening = Evening.prepare(["Ada", "Ben"])
-    (host, id) = (evening.host, evening.id)
     evening.draw_and_open()
     poured = evening.board().duels[0].pattern
-    host.send(Server.patterns.remove(id, poured))
-    host.send(Server.patterns.add(id, poured.upper_ascii()))
-    expect host.send(Server.patterns.list(id)).last() == poured
+    evening.remove_pattern(poured)
+    evening.add_pattern(poured.upper_ascii())
+    expect evening.patterns().last() == poured
   })
 }

@@ -1,11 +1,8 @@
 // These need Chromium, since they look at the layout.
-import calls { Edit }
 import test_tabs { css }
 import server/scenarios { TestClient }
 import ./evening { Evening }
 import ./main { play }
-import ./patterns
-import ./throwdowns { details_of }
 
 with scenarios, test_tabs
 
@@ -23,12 +20,9 @@ test "no screen is wider than a phone, even if every name is one long word" {
   set_time_limit(2m)
   play(() => {
     evening = Evening.prepare(["M".repeat(40)], ["w".repeat(60), "kit", "lou"])
-    (host, id) = (evening.host, evening.id)
     evening.sign_up("W".repeat(40), cafe: "W".repeat(40))
-    for pattern in ["Heart", "Tulip", "Rosetta"] { host.send(Server.patterns.remove(id, pattern)) }
-    host.send(Server.patterns.add(id, "W".repeat(30)))
-    renaming = Edit.of(details_of("March Throwdown"), details_of("W".repeat(60)))
-    _ = host.send(Server.throwdowns.update(id, renaming))
+    evening.set_patterns(["W".repeat(30)])
+    evening.retitle("W".repeat(60))
     evening.play_duel(1)
     for letter in ["H", "N", "O", "Q", "U"] {
       evening.sign_up(letter.repeat(40), cafe: "W".repeat(40))
@@ -39,7 +33,7 @@ test "no screen is wider than a phone, even if every name is one long word" {
     if is_open { evening.open(2) }
 
     screens = ["desk", "board", "results", "lineup"].map(screen => evening.address(screen))
-    expect_to_fit(host, screens + ["/", "/people", "/screen/{id}"])
+    expect_to_fit(evening.host, screens + ["/", "/people", "/screen/{evening.id}"])
     expect_to_fit(evening.judges[0], [evening.address("ballot")])
   })
 }

@@ -4,7 +4,6 @@ import server/scenarios
 import ../share/contest { Side }
 import ./evening { Evening, eight }
 import ./main { play }
-import ./panel
 import ./people { invited }
 
 with scenarios, test_tabs
@@ -16,8 +15,8 @@ test "each result names its own three judges, with their cups, and a forfeit nam
     (evening, (max, max_id)) = (Evening.prepare(eight, ["jo", "kit", "lou"]), invited("max"))
     evening.draw_and_open(1)
     evening.vote(1, [:left, :right, :left])
-    evening.host.send(Server.panel.unseat(evening.id, evening.judge_ids[0]))
-    evening.host.send(Server.panel.seat(evening.id, max_id))
+    evening.unseat(evening.judge_ids[0])
+    evening.seat(max_id)
     evening.draw_and_open(2)
     for judge in [max] + evening.judges[1..] { evening.vote_as(judge, 2, :left) }
 

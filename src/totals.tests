@@ -1,5 +1,4 @@
 // Each barista's total of judges' votes, as the server gives it and as the screens show it.
-import calls { Edit }
 import tasks
 import test_tabs { BrowserTab, css, open_tab }
 import server/scenarios { kill, start, wait }
@@ -7,7 +6,6 @@ import ../share/contest { Side }
 import ./ballot
 import ./evening { Evening, eight }
 import ./main { play }
-import ./panel
 import ./people { invited }
 
 with scenarios, test_tabs
@@ -51,13 +49,12 @@ test "votes that arrive together count once each, though one is sent twice" {
 test "a total outlasts its judge, a renaming, a withdrawal, a comeback and a restart" {
   play(() => {
     (evening, (_, max_id)) = (Evening.prepare(eight[..4]), invited("max"))
-    (host, id) = (evening.host, evening.id)
     evening.draw_and_open()
     ben = evening.placing().right
     evening.vote(1, [:left, :right, :left])
 
-    host.send(Server.panel.unseat(id, evening.judge_ids[1]))
-    host.send(Server.panel.seat(id, max_id))
+    evening.unseat(evening.judge_ids[1])
+    evening.seat(max_id)
     evening.rename(ben, "Benji")
     evening.withdraw("Benji")
     expect total_of(evening, "Benji") == (1, 3)
