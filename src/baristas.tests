@@ -53,6 +53,26 @@ test "a slip of the space bar doesn't make a second Ada Lee" with scenarios, tes
   })
 }
 
+test "a request about someone who has been removed, or never withdrew, changes nothing"
+    with scenarios {
+  play(() => {
+    evening = Evening.prepare(["Ada", "Ben", "Cy"])
+    (host, id, cy) = (evening.host, evening.id, evening.row_of("Cy").id)
+    evening.remove("Cy")
+    shown = evening.board()
+
+    // These go by Cy's id, since the board no longer has the name.
+    renaming = Edit.of(Profile { name: "Cy" }, Profile { name: "Cyrus" })
+    removed = "That barista has been removed."
+    expect host.send(Server.baristas.rename(id, cy, renaming)) fails e and e.message == removed
+    expect host.send(Server.baristas.withdraw(id, cy, false)) fails e and e.message == removed
+    expect host.send(Server.baristas.bring_back(id, cy)) fails e and e.message == removed
+    host.send(Server.baristas.remove(id, cy))
+    evening.bring_back("Ada")
+    expect evening.board() == shown
+  })
+}
+
 test "only a throwdown's own hosts can sign someone up" with scenarios {
   play(() => {
     id = Evening.prepare([], []).id

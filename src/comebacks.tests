@@ -1,6 +1,6 @@
 // A barista who withdraws can come back, but only until someone is knocked out.
 import tasks
-import test_tabs { css }
+import test_tabs { css, open_tab }
 import server/scenarios { kill, start, wait }
 import ./ballot
 import ./baristas
@@ -95,5 +95,23 @@ test "the host is told of the limit, and the line-up says when it has passed" {
     expect tab.count(css("li"), showing: too_late) == 1
     tab.click("Change Di")
     expect tab.texts(css("[role=menuitem]")) == ["Rename", "Remove"]
+  })
+}
+
+test "someone who is out moves up a place while another is withdrawn" {
+  play(() => {
+    evening = Evening.prepare(["Ada", "Ben", "Cy", "Di"])
+    evening.knock_out("Ada")
+    tab = open_tab(evening.address("board"))
+    adas_tile = css(".tile", showing: "Ada")
+    expect tab.has_text(adas_tile, "Out, 4th place")
+
+    evening.withdraw("Di")
+    wait(3s)
+    expect tab.has_text(adas_tile, "Out, 3rd place")
+
+    evening.bring_back("Di")
+    wait(3s)
+    expect tab.has_text(adas_tile, "Out, 4th place")
   })
 }

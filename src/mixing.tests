@@ -66,3 +66,33 @@ test "five baristas don't wait to mix, unless one of them has withdrawn" {
     evening.draw(3)
   })
 }
+
+test "the desk lists a missing judge after the wait to mix, but a draw is refused for the judge" {
+  play(() => {
+    evening = Evening.prepare(eight[..6])
+    (lou_id, no_judge) = (evening.judge_ids[2], "Put three judges on the panel.")
+    for number in 1..=3 { evening.draw(number) }
+    finish(evening, 1)
+    evening.unseat(lou_id)
+    tab = evening.host.open_tab(evening.address("desk"))
+    expect tab.is_visible("Duel 4 has to wait")
+    expect tab.texts(css(".missing li")) == [mixing, no_judge]
+    expect evening.draw(4) fails e and e.message == no_judge
+
+    evening.seat(lou_id)
+    expect evening.draw(4) fails e and e.message == mixing
+  })
+}
+
+test "the desk says nothing of mixing while two latecomers are owed a turn" {
+  play(() => {
+    evening = Evening.prepare(eight[..4])
+    for number in 1..=4 { evening.play_duel(number) }
+    for name in ["Eve", "Fay"] { evening.sign_up(name) }
+    evening.draw(5)
+    expect evening.pair(5) == ["Eve", "Fay"]
+    tab = evening.host.open_tab(evening.address("desk"))
+    expect tab.is_visible("6 of 6 still in") and tab.is_visible("Duel 6 has to wait")
+    expect tab.texts(css(".missing li")) == ["Eve and Fay are owed a turn, having poured less."]
+  })
+}

@@ -38,6 +38,21 @@ test "each result names its own three judges, with their cups, and a forfeit nam
   })
 }
 
+test "a vote still counts once its judge is disabled, but the next draw waits for another" {
+  play(() => {
+    evening = Evening.prepare(["Ada", "Ben"])
+    evening.draw_and_open()
+    evening.vote(1, [:left])
+    evening.host.send(Server.people.set_disabled(evening.judge_ids[0], true))
+    evening.vote_as(evening.judges[1], 1, :right)
+    evening.vote_as(evening.judges[2], 1, :left)
+    tab = open_tab(evening.address("results"), browser: "spectator")
+    expect judges_cells(tab) == ["2–1 The left cup Left: jo, lou Right: kit"]
+    expect evening.draw(2) fails e
+      and e.message == "jo can't sign in to vote. Put another judge in their place."
+  })
+}
+
 test "however the judges vote, each is named once, under their own cup, and can be read" {
   set_time_limit(2m)
   length = each(2, 60)

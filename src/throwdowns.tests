@@ -146,6 +146,30 @@ test "a delete is refused just when the baristas aren't the ones that were shown
   })
 }
 
+test "a withdrawal doesn't stop a delete that's being asked about, but a change of café does"
+    with scenarios, test_tabs {
+  play(() => {
+    evening = Evening.prepare(["Ada", "Ben", "Cy"])
+    tab = evening.host.open_tab(evening.address("lineup"))
+    tab.click("Delete…")
+    is_withdrawn = each(true, false)
+    if is_withdrawn {
+      evening.withdraw("Ada")
+    } else {
+      evening.change_profile("Ada", Profile { name: "Ada", cafe: "Kiln" })
+    }
+
+    scenarios.wait(3s)
+    tab.click("Delete for good")
+    if is_withdrawn {
+      expect evening.board() fails e and e.kind is :not_found
+    } else {
+      expect tab.screen().contains("this has changed since you opened it")
+      expect evening.row_of("Ada").cafe == "Kiln"
+    }
+  })
+}
+
 test "another host joins in from the board" with scenarios, test_tabs {
   play(() => {
     evening = Evening.prepare(["Ada", "Ben"])
