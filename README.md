@@ -90,7 +90,7 @@ Each save tests the rules above on how a throwdown may change, and is refused if
 - The words of the desk's reasons to wait, including the names in them.
 - The board's places, its counts of wins and pours, and whom it shows as withdrawn. Which judges it says have voted, and a result's score and who cast each of its votes.
 - That the totals change no place, and settle none of the draw's ties (src/standings.tests).
-- Requests that arrive together, twice or late, lost replies, crashes and restarts, and opening data from before former names and missed knockouts were saved (test/old_save.py), before duels could be drawn ahead (test/mid_duel.py), or with names that would now be refused (test/old_names.py).
+- Requests that arrive together, twice or late, lost replies, crashes and restarts, and opening data from before former names and missed knockouts were saved (test/old_withdrawal.py), before duels could be drawn ahead (test/mid_duel.py), or with names that would now be refused (test/old_names.py).
 - Who may call what, accounts and roles, and all that the page shows. That includes where a total is shown, how long a result stays up, fitting a phone, and fitting three duels, a result and up to 100 baristas on the big screen (src/big_screen.tests). The page tests' Chromium hides its scroll bars, so test/projector.py checks the fit in one that has them. The tiles' colors were only checked by eye.
 
 The app can't tell a typo from a substitute: between a barista's duels, a host can give their entry any name that's free, and its lives and results go with it.

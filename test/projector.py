@@ -12,7 +12,7 @@ import subprocess
 import time
 from contextlib import contextmanager
 
-from full_house import URL, Person, invite_judges, running_server, seat_judges
+from evening import URL, Evening, Person, invite_judges, running_server
 
 WIDTH, HEIGHT = 1280, 720
 FIRST_NAMES = ["Alexandra", "Ben", "Mariana", "Yusuf"]
@@ -71,9 +71,9 @@ class Projector:
             assert time.monotonic() < deadline, f"the page never had {condition}"
             time.sleep(0.02)
 
-    def open(self, throwdown):
+    def open(self, evening):
         self.evaluate("document.body.remove()")  # so that the old page isn't taken for the new one
-        self.send("Page.navigate", url=f"{URL}/screen/{throwdown}")
+        self.send("Page.navigate", url=f"{URL}/screen/{evening.id}")
         self.wait_for("document.querySelector('.follow strong')?.textContent.length > 0")
 
     def expect_to_fit(self, board):
@@ -106,32 +106,24 @@ def running_projector():
             chromium.terminate()
 
 
-def set_up(host, profiles):
-    throwdown = host.call("throwdowns/create", details={"title": "March Throwdown", "date": "2027-03-01"})
-    for name, cafe in profiles:
-        host.call("baristas/sign_up", id=throwdown, profile={"name": name, "cafe": cafe})
-    seat_judges(host, throwdown)
-    return throwdown
-
-
 def eight_with_a_vote_open(projector, host):
-    throwdown = set_up(host, [(name, "") for name in "Ada Ben Cy Di Ed Flo Gus Hal".split()])
-    projector.open(throwdown)
-    for export, number in [("draw", 1), ("draw", 2), ("draw", 3), ("open_voting", 1)]:
-        host.call(f"duels/{export}", id=throwdown, number=number)
-        projector.expect_to_fit(host.call("board/now", id=throwdown))
-    projector.open(throwdown)
-    projector.expect_to_fit(host.call("board/now", id=throwdown))
+    evening = Evening.prepare(host, "Ada Ben Cy Di Ed Flo Gus Hal".split())
+    projector.open(evening)
+    for step, number in [(evening.draw, 1), (evening.draw, 2), (evening.draw, 3), (evening.open, 1)]:
+        step(number)
+        projector.expect_to_fit(evening.board())
+    projector.open(evening)
+    projector.expect_to_fit(evening.board())
 
 
 def whole_evening(projector, host, judges, names, every=1):
     """Looks after each draw, opening and result, or every so many, and returns the smallest name's size."""
-    throwdown = set_up(host, [(name, CAFES[i % len(CAFES)]) for i, name in enumerate(names)])
-    projector.open(throwdown)
+    evening = Evening.prepare(host, names, CAFES)
+    projector.open(evening)
     sizes, steps, cups = [], itertools.count(), random.Random(1)
 
     def look():
-        desk = host.call("duels/desk", id=throwdown)
+        desk = evening.desk()
         if next(steps) % every == 0:
             sizes.append(projector.expect_to_fit(desk["board"]))
         return desk
@@ -139,12 +131,12 @@ def whole_evening(projector, host, judges, names, every=1):
     desk, number = look(), 1
     while desk["board"]["standings"][0]["status"] != "champion":
         while not desk["reasons_to_wait"]:
-            host.call("duels/draw", id=throwdown, number=number + len(desk["board"]["duels"]))
+            evening.draw(number + len(desk["board"]["duels"]))
             desk = look()
-        host.call("duels/open_voting", id=throwdown, number=number)
+        evening.open(number)
         look()
         for judge in judges:
-            judge.call("ballot/vote", id=throwdown, number=number, cup=cups.choice(["left", "right"]))
+            evening.vote_as(judge, number, cups.choice(["left", "right"]))
         desk, number = look(), number + 1
     return min(sizes)
 
