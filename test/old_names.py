@@ -5,7 +5,7 @@ old_names.tar.xz is the store as commit 5765cf4 wrote it, with made-up accounts.
 nobody has been drawn. In "Patterns", a barista's name has a direction override, and two patterns
 that differ only in their dash have each been poured.
 """
-from evening import Evening, running_server, sign_in_judges, unpack
+from evening import Evening, refusal, running_server, sign_in_judges, unpack
 
 CURLED, MODIFIER, BLANK, REVERSED = "O\u2019Neil", "O\u02bcNeil", "\u2800", "\u202enneA"
 PATTERNS = ["Slow-rosetta", "Slow\u2013rosetta"]
@@ -50,6 +50,14 @@ def play_patterns(evening, judges):
     evening.rename(REVERSED, "Aenn")
 
 
+def give_names_up(evening):
+    evening.rename(MODIFIER, "Pat")
+    assert refusal(evening.rename, "Pat", MODIFIER) == "Someone has that name already. Add an initial."
+    evening.rename(BLANK, "Cy")
+    assert refusal(evening.rename, "Cy", BLANK) == "That would show as a blank. Enter a name that can be read."
+    assert list(evening.rows()) == [CURLED, "Pat", "Ada", "Cy"]
+
+
 def saved(title):
     [evening] = (it for it in Evening.saved() if it.title() == title)
     return evening
@@ -60,6 +68,9 @@ def main():
         judges = sign_in_judges()
         play_lookalikes(saved("Lookalikes"), judges)
         play_patterns(saved("Patterns"), judges)
+
+    with running_server(unpack("old_names")):
+        give_names_up(saved("Lookalikes"))
 
 
 if __name__ == "__main__":
