@@ -3,55 +3,21 @@
 import ../share/names
 import ./throwdown { Throwdown }
 
-// The host is told the sides by name, so two baristas with one name could be given the wrong cups.
-pub fn keeps_names_apart(was: Throwdown?, now: Throwdown?) -> Bool {
+// ## The line-up
+
+// A host may have seen the sides, so they're never forgotten.
+pub fn keeps_hosts_off_panel(was: Throwdown?, now: Throwdown?) -> Bool {
   later = now else return true
-  later.baristas.all((id, barista) => {
-    name = barista.profile.name
-    was?.baristas.get(id)?.profile.name == name or later.baristas.all((other_id, other) => {
-      other_id == id or not names.are_same(other.profile.name, name)
-    })
-  })
+  earlier = was else return later.judges.is_empty()
+  earlier.hosts.all(host => later.hosts.has(host))
+    and later.judges.all(judge => earlier.judges.has(judge) or not later.hosts.has(judge))
+    and later.hosts.all(host => earlier.hosts.has(host) or not later.judges.has(host))
 }
 
-// A name that's blank can't be called out, and one that's reversed can read as another's.
-pub fn keeps_names_readable(was: Throwdown?, now: Throwdown?) -> Bool {
-  later = now else return true
-  later.baristas.all((id, barista) => {
-    name = barista.profile.name
-    was?.baristas.get(id)?.profile.name == name or names.refusal(name) is none
-  })
-}
-
-// The host is told the sides by name, and the winner is announced by name.
-pub fn keeps_names_in_duels(was: Throwdown?, now: Throwdown?) -> Bool {
+pub fn keeps_drawn_baristas(was: Throwdown?, now: Throwdown?) -> Bool {
   (some(earlier), some(later)) = (was, now) else return true
-  earlier.baristas.all((id, barista) => {
-    not earlier.is_in_duel(id) or later.baristas.get(id)?.profile.name == barista.profile.name
-  })
-}
-
-// Each name that a barista has from their first draw on is either still theirs or a former one.
-pub fn remembers_names(was: Throwdown?, now: Throwdown?) -> Bool {
-  (some(earlier), some(later)) = (was, now) else return true
-  earlier.baristas.all((id, barista) => {
-    kept = later.baristas.get(id) else return true  // One who has been drawn is never removed.
-    if kept == barista { return true }
-    name = barista.profile.name
-    is_drawn = earlier.pours(id) > 0 or earlier.is_in_duel(id)
-    barista.former_names.all(former => kept.former_names.has(former))
-      and (not is_drawn or kept.profile.name == name or kept.former_names.has(name))
-  })
-}
-
-// With the rule above and `keeps_names_apart`, a drawn barista's name never passes to another.
-pub fn reserves_former_names(was: Throwdown?, now: Throwdown?) -> Bool {
-  later = now else return true
-  later.baristas.all((id, barista) => {
-    name = barista.profile.name
-    was?.baristas.get(id)?.profile.name == name or later.baristas.all((other_id, other) => {
-      other_id == id or other.former_names.all(former => not names.are_same(former, name))
-    })
+  earlier.baristas.keys().all(id => {
+    later.baristas.has(id) or (later.pours(id) == 0 and not later.is_in_duel(id))
   })
 }
 
@@ -100,4 +66,58 @@ pub fn keeps_champion(was: Throwdown?, now: Throwdown?) -> Bool {
     and earlier.baristas.all(
       (id, barista) => later.baristas.get(id)?.is_withdrawn == barista.is_withdrawn
     )
+}
+
+// ## Baristas' names
+
+// The host is told the sides by name, so two baristas with one name could be given the wrong cups.
+pub fn keeps_names_apart(was: Throwdown?, now: Throwdown?) -> Bool {
+  later = now else return true
+  all_new_names(was, later, (id, name) => later.baristas.all((other_id, other) => {
+    other_id == id or not names.are_same(other.profile.name, name)
+  }))
+}
+
+// A name that's blank can't be called out, and one that's reversed can read as another's.
+pub fn keeps_names_readable(was: Throwdown?, now: Throwdown?) -> Bool {
+  later = now else return true
+  all_new_names(was, later, (_, name) => names.refusal(name) is none)
+}
+
+// The host is told the sides by name, and the winner is announced by name.
+pub fn keeps_names_in_duels(was: Throwdown?, now: Throwdown?) -> Bool {
+  (some(earlier), some(later)) = (was, now) else return true
+  earlier.baristas.all((id, barista) => {
+    not earlier.is_in_duel(id) or later.baristas.get(id)?.profile.name == barista.profile.name
+  })
+}
+
+// Each name that a barista has from their first draw on is either still theirs or a former one.
+pub fn remembers_names(was: Throwdown?, now: Throwdown?) -> Bool {
+  (some(earlier), some(later)) = (was, now) else return true
+  earlier.baristas.all((id, barista) => {
+    kept = later.baristas.get(id) else return true  // One who has been drawn is never removed.
+    if kept == barista { return true }
+    name = barista.profile.name
+    is_drawn = earlier.pours(id) > 0 or earlier.is_in_duel(id)
+    barista.former_names.all(former => kept.former_names.has(former))
+      and (not is_drawn or kept.profile.name == name or kept.former_names.has(name))
+  })
+}
+
+// With the rule above and `keeps_names_apart`, a drawn barista's name never passes to another.
+pub fn reserves_former_names(was: Throwdown?, now: Throwdown?) -> Bool {
+  later = now else return true
+  all_new_names(was, later, (id, name) => later.baristas.all((other_id, other) => {
+    other_id == id or other.former_names.all(former => not names.are_same(former, name))
+  }))
+}
+
+// Tests the id and name of each barista who has just been signed up or renamed. A name that hasn't
+// changed is let be, since an earlier release may have saved one that would now be refused.
+fn all_new_names(was: Throwdown?, later: Throwdown, is_allowed: fn(Str, Str) -> Bool) -> Bool {
+  later.baristas.all((id, barista) => {
+    name = barista.profile.name
+    was?.baristas.get(id)?.profile.name == name or is_allowed(id, name)
+  })
 }

@@ -1,8 +1,11 @@
-// The tests that `State.rules` makes of each throwdown that changes. `was` is none for one that's
-// being started, and `now` for one that's being deleted.
+// The tests that `State.rules` makes of a throwdown's hosts and duels. line_up_rules.stet has those
+// of its baristas and judges. `was` is none for a throwdown that's being started, and `now` for one
+// that's being deleted. They're kept apart from the mutations, so that one slip can't change both.
 import ../share/contest { Side }
 import ./draw { has_freshest_pattern, lets_pairs_mix, skips_nobody }
 import ./throwdown { Duel, Throwdown, Vote }
+
+// ## Hosts
 
 pub fn is_by_its_host(was: Throwdown?, now: Throwdown?, user_id: Str, is_host: Bool) -> Bool {
   earlier = was else return is_host and now?.hosts.has(user_id) == true
@@ -32,14 +35,7 @@ pub fn limits_deleting(was: Throwdown?, now: Throwdown?, user_id: Str, is_admin:
   earlier.hosts.first() == user_id or is_admin
 }
 
-// A host may have seen the sides, so they're never forgotten.
-pub fn keeps_hosts_off_panel(was: Throwdown?, now: Throwdown?) -> Bool {
-  later = now else return true
-  earlier = was else return later.judges.is_empty()
-  earlier.hosts.all(host => later.hosts.has(host))
-    and later.judges.all(judge => earlier.judges.has(judge) or not later.hosts.has(judge))
-    and later.hosts.all(host => earlier.hosts.has(host) or not later.judges.has(host))
-}
+// ## The draw
 
 // Each unfinished duel either has the draw that its number had, or is the next, and fairly drawn.
 pub fn draws_fairly(was: Throwdown?, now: Throwdown?) -> Bool {
@@ -63,16 +59,7 @@ fn is_fair(throwdown: Throwdown, duel: Duel) -> Bool {
     and has_freshest_pattern(throwdown, duel)
 }
 
-pub fn keeps_drawn_baristas(was: Throwdown?, now: Throwdown?) -> Bool {
-  (some(earlier), some(later)) = (was, now) else return true
-  earlier.baristas.keys().all(id => {
-    later.baristas.has(id) or (later.pours(id) == 0 and not later.is_in_duel(id))
-  })
-}
-
-fn ends_duel(earlier: Throwdown, later: Throwdown) -> Bool {
-  later.results.size > earlier.results.size
-}
+// ## The vote
 
 pub fn adds_only_own_vote(was: Throwdown?, now: Throwdown?, user_id: Str) -> Bool {
   (some(earlier), some(later)) = (was, now) else return true
@@ -99,6 +86,12 @@ pub fn opens_vote_once(was: Throwdown?, now: Throwdown?) -> Bool {
   is_judged == (earlier.votes is not none) and later.votes is none
 }
 
+// ## The result
+
+fn ends_duel(earlier: Throwdown, later: Throwdown) -> Bool {
+  later.results.size > earlier.results.size
+}
+
 // Attempts are counted from the results, so each has to have the pattern that was poured.
 pub fn records_drawn_pattern(was: Throwdown?, now: Throwdown?) -> Bool {
   (some(earlier), some(later)) = (was, now) else return true
@@ -123,21 +116,6 @@ pub fn costs_one_life(was: Throwdown?, now: Throwdown?) -> Bool {
     and later.duels == earlier.duels[1..]
 }
 
-// `first_cup` gives the saved side of a duel's first barista, which is what the host is told.
-pub fn follows_sides(was: Throwdown?, now: Throwdown?, first_cup: fn(Int) -> Side?) -> Bool {
-  (some(earlier), some(later)) = (was, now) else return true
-  if later.duels_drawn() > earlier.duels_drawn() and first_cup(later.duels_drawn()) is none {
-    return false
-  }
-
-  if not ends_duel(earlier, later) { return true }
-  duel = earlier.duels.first() else return false
-  added = later.results.last() else return false
-  card = added.scorecard else return true
-  first_cup(earlier.duel_number()) is some(cup)
-    and (added.winner == duel.first) == (card.winning_cup == cup)
-}
-
 // A throwdown starts out sound, and so stays that way.
 pub fn takes_no_fourth_life(was: Throwdown?, now: Throwdown?) -> Bool {
   later = now else return true
@@ -154,4 +132,21 @@ fn is_sound(throwdown: Throwdown) -> Bool {
 
 fn losses(throwdown: Throwdown, barista: Str) -> Int {
   throwdown.results.count(past => past.loser == barista)
+}
+
+// ## The sides
+
+// `first_cup` gives the saved side of a duel's first barista, which is what the host is told.
+pub fn follows_sides(was: Throwdown?, now: Throwdown?, first_cup: fn(Int) -> Side?) -> Bool {
+  (some(earlier), some(later)) = (was, now) else return true
+  if later.duels_drawn() > earlier.duels_drawn() and first_cup(later.duels_drawn()) is none {
+    return false
+  }
+
+  if not ends_duel(earlier, later) { return true }
+  duel = earlier.duels.first() else return false
+  added = later.results.last() else return false
+  card = added.scorecard else return true
+  first_cup(earlier.duel_number()) is some(cup)
+    and (added.winner == duel.first) == (card.winning_cup == cup)
 }
