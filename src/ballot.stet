@@ -20,7 +20,7 @@ export query mine(user: User, db: State, id: Text) -> Ballot? {
   throwdown = access.to_judge(db, user.id, id)
   duel = try throwdown.duels.first()
   Ballot {
-    number: throwdown.duel_number(),
+    number: throwdown.next_to_finish(),
     pattern: duel.pattern,
     is_open: throwdown.votes is not none,
     my_cup: throwdown.votes?.first_where(vote => vote.judge == user.id)?.cup,

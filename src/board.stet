@@ -43,7 +43,7 @@ pub fn of(db: State, throwdown: Throwdown) -> Board {
 
   rows = standings.of(throwdown)
   duels = List.filled_by(throwdown.duels.size, i => LiveDuel {
-    number: throwdown.duel_number() + i,
+    number: throwdown.next_to_finish() + i,
     pattern: throwdown.duels[i].pattern,
     phase: throwdown.phase_at(i),
     baristas: rows.filter(row => throwdown.duels[i].has(row.id)),

@@ -41,7 +41,7 @@ export query desk(staff: Staff, db: State, id: Text) -> Desk {
 
   throwdown = access.to_host(db, staff, id)
   placing = throwdown.duels.first().map(duel => {
-    place(throwdown, duel, access.first_cup(db, staff, id, throwdown.duel_number()))
+    place(throwdown, duel, access.first_cup(db, staff, id, throwdown.next_to_finish()))
   })
 
   Desk {
@@ -138,6 +138,8 @@ pub Draw is backend.Change {
       }
 
       duel = next_duel(throwdown, @seed) else panic("there's a pair and a pattern")
+
+      // allow(slow-guard): there are at most three unfinished duels.
       throwdown.duels.push(duel)
     })
 

@@ -52,7 +52,7 @@ test "a host who always draws ahead mixes any number of baristas, and gets a cha
 
       duel = copy (throwdown.duels.first() else panic("the draw waits, with no duel to wait for"))
       loser = if rng.chance(0.5) { duel.first } else { duel.second }
-      judging.forfeit(edit throwdown, throwdown.duel_number(), loser)
+      judging.forfeit(edit throwdown, throwdown.next_to_finish(), loser)
     }
 
     // Everyone pours twice in these, and most of them against two opponents.

@@ -6,17 +6,17 @@ import ./throwdown { Duel, Result, Scorecard, Throwdown, Vote, votes_for }
 
 // Duels finish in order, so any other number is refused.
 fn oldest_duel(throwdown: Throwdown, number: Int) -> Duel {
-  if number < throwdown.duel_number() { fail calls.invalid("That duel is already over.") }
+  if number < throwdown.next_to_finish() { fail calls.invalid("That duel is already over.") }
   duel = throwdown.unfinished(number) else fail calls.invalid("That duel hasn't been drawn yet.")
-  if number > throwdown.duel_number() {
-    fail calls.invalid("Duel {throwdown.duel_number()} has to finish first.")
+  if number > throwdown.next_to_finish() {
+    fail calls.invalid("Duel {throwdown.next_to_finish()} has to finish first.")
   }
 
   duel
 }
 
 pub fn open_voting(edit throwdown: Throwdown, number: Int) {
-  claim succeeds == (old throwdown.duels.size > 0 and number == old throwdown.duel_number())
+  claim succeeds == (old throwdown.duels.size > 0 and number == old throwdown.next_to_finish())
 
   // It leaves the vote open and the rest as it was, so a second press does nothing.
   claim if succeeds {
@@ -31,7 +31,7 @@ pub fn open_voting(edit throwdown: Throwdown, number: Int) {
 pub fn cast_vote(edit throwdown: Throwdown, number: Int, vote: Vote, first_cup: Side) {
   // A judge can vote just once, and is never turned away while the vote is open.
   claim succeeds
-    == (number == old throwdown.duel_number()
+    == (number == old throwdown.next_to_finish()
       and old throwdown.votes is some(cast)
       and cast.all(earlier => earlier.judge != vote.judge))
 
@@ -83,7 +83,7 @@ pub fn cast_vote(edit throwdown: Throwdown, number: Int, vote: Vote, first_cup: 
 pub fn forfeit(edit throwdown: Throwdown, number: Int, barista: Str) {
   claim succeeds
     == ((old throwdown).duels.first() is some(duel)
-      and number == old throwdown.duel_number()
+      and number == old throwdown.next_to_finish()
       and (barista == duel.first or barista == duel.second)
       and old throwdown.votes is none)
 

@@ -42,7 +42,7 @@ pub fn draws_fairly(was: Throwdown?, now: Throwdown?) -> Bool {
   later = now else return true
   earlier = was else return later.duels.is_empty()
   every i in 0..later.duels.size {
-    (duel, number) = (later.duels[i], later.duel_number() + i)
+    (duel, number) = (later.duels[i], later.next_to_finish() + i)
     if earlier.unfinished(number) is some(drawn) {
       duel == drawn
     } else {
@@ -147,6 +147,6 @@ pub fn follows_sides(was: Throwdown?, now: Throwdown?, first_cup: fn(Int) -> Sid
   duel = earlier.duels.first() else return false
   added = later.results.last() else return false
   card = added.scorecard else return true
-  first_cup(earlier.duel_number()) is some(cup)
+  first_cup(earlier.next_to_finish()) is some(cup)
     and (added.winner == duel.first) == (card.winning_cup == cup)
 }

@@ -92,6 +92,8 @@ pub fn early_votes_are_blind(
 ) -> ProofOnly<Bool> fails nothing {
   claim result
 
+  // A duel that was on at the upgrade has its sides under `unnumbered` (see sides.stet), and its
+  // third vote has to read them. That key doesn't say which duel it was, so it counts for any.
   is_its_own = asked == hidden.id and (hidden.number == number or hidden.number == unnumbered)
   if is_its_own and is_deciding(db, tx.user_id, asked, number) { return proof_only(true) }
   var left = with_cups(db, hidden, :left), right = with_cups(db, hidden, :right)

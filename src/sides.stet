@@ -2,12 +2,19 @@
 // compare it with a guess. main.stet lists the functions that may reach `first_cup`.
 part of state
 
-// Earlier releases kept only the sides of a throwdown's latest duel, and not its number.
+// Releases that ran one duel at a time kept only the sides of a throwdown's latest duel, and not
+// its number. An upgrade can't look that up, since it sees just the key, so it files them under
+// this.
 pub const unnumbered = 0
 
 fn key_for_old_sides(id: Text) -> (Text, Int)? { (id, unnumbered) }
 
 // The side that this duel's first barista has.
+//
+// The unnumbered sides are for the duel that was on at the upgrade. A later duel never gets them,
+// since `Draw.save` is proved to save its own as it's drawn, and those are looked for first. A duel
+// that's over or hasn't been drawn may, but the desk doesn't ask about one, and a vote in one is
+// refused.
 pub fn State.first_cup(self, id: Str, number: Int) -> Side? {
   sealed = try (@sides.get((id, number)) else @sides.get((id, unnumbered)))
   sealed.read(private_rows.read_as(id)) else panic("a throwdown owns its sides")

@@ -489,6 +489,13 @@ test "the cups don't change sides once a duel is drawn" {
   }
 }
 
+test "a duel that has sides of its own doesn't get those that an earlier release saved" {
+  var db = State {}
+  db.place_cups("march", unnumbered, :left)
+  db.place_cups("march", 5, :right)
+  expect db.first_cup("march", 4) == :left and db.first_cup("march", 5) == :right
+}
+
 test "a delete takes all of a throwdown's sides, and no other's" {
   var db = State {}
   for id in ["march", "march 2"] {

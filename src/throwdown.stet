@@ -1,5 +1,7 @@
 // One evening's contest, as it's saved. Lives, pours and attempts aren't saved, but are counted
 // from the results, so they can't drift apart.
+part throwdown_versions
+
 import time
 import server/store
 import ../share/contest { Phase, Side, max_unfinished_duels, panel_size, starting_lives }
@@ -66,42 +68,6 @@ pub data Throwdown {
   votes: EarlyVotes? = none,   // in the oldest unfinished duel, once its vote has opened
   results: List<Result> = [],  // oldest first
 } where votes is none or not duels.is_empty()
-
-pub Throwdown is store.Row {
-  version = 2
-
-  fn upgrade(take old: ThrowdownV1) -> Throwdown {
-    ThrowdownV1 { details, hosts, judges, baristas, patterns, duel, results } = take old
-    idle = Throwdown { details, hosts, judges, baristas, patterns, results }
-    DuelV1 { first, second, pattern, is_voting_open, votes } = duel else return idle
-    Throwdown {
-      ..idle,
-      duels: [Duel { first, second, pattern }],
-      votes: if is_voting_open { votes } else { none },
-    }
-  }
-}
-
-// A throwdown as it was saved when only one duel could be on.
-data ThrowdownV1 {
-  details: Details,
-  hosts: List<Text>,
-  judges: List<Text> where it.size <= panel_size = [],
-  baristas: Map<Text, Barista> = Map(),
-  patterns: List<Pattern> = ["Heart", "Tulip", "Rosetta"],
-  duel: DuelV1? = none,
-  results: List<Result> = [],
-}
-
-pub ThrowdownV1 is store.Row
-
-data DuelV1 {
-  first: Text,
-  second: Text,
-  pattern: Pattern,
-  is_voting_open: Bool = false,
-  votes: List<Vote> = [],
-} where first != second and votes.size < panel_size and are_by_different_judges(votes)
 
 pub fn votes_for(votes: [Vote], cup: Side) -> Int { votes.count(vote => vote.cup == cup) }
 
@@ -230,13 +196,14 @@ pub fn Throwdown.champion(self) -> Text? {
   last_one
 }
 
-// The number of the oldest unfinished duel, or else of the next to be drawn.
-pub fn Throwdown.duel_number(self) -> Int { @results.size + 1 }
+// The number of the duel that will finish next. That's the oldest unfinished one, or if there's
+// none, the next to be drawn.
+pub fn Throwdown.next_to_finish(self) -> Int { @results.size + 1 }
 
 pub fn Throwdown.duels_drawn(self) -> Int { @results.size + @duels.size }
 
 // This is none if the duel is over, or hasn't been drawn.
 pub fn Throwdown.unfinished(self, number: Int) -> read Duel? {
-  if number < @duel_number() { return none }
-  @duels.get(number - @duel_number())
+  if number < @next_to_finish() { return none }
+  @duels.get(number - @next_to_finish())
 }
