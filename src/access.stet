@@ -35,16 +35,17 @@ pub fn to_watch(db: State, id: Str) -> Throwdown {
 
 pub fn to_host(db: State, staff: Staff, id: Str) -> Throwdown { hosted_by(db, staff.id, id) }
 
-pub fn change_as_host<E>(
+pub fn change_as_host<T, E>(
   edit db: State,
   _: Staff,
   tx: Tx,
   id: Str,
-  change: fn(edit Throwdown) fails E,
-) {
+  change: fn(edit Throwdown) -> T fails E,
+) -> T {
   var throwdown = hosted_by(db, tx.user_id, id)
-  change(edit throwdown)
+  reply = change(edit throwdown)
   db.throwdowns.put(id, throwdown)
+  reply
 }
 
 pub fn to_delete(db: State, _: Staff, tx: Tx, id: Str) -> Throwdown {

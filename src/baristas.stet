@@ -11,7 +11,8 @@ pub data Entrant {
   profile: Profile,
   is_withdrawn: Bool,
   may_remove: Bool,
-  may_withdraw: Bool,          // or be brought back
+  may_withdraw: Bool,
+  may_bring_back: Bool,
   would_leave_champion: Bool,  // if they withdrew
   why_too_late: Text?,         // to bring them back
 }
@@ -29,10 +30,10 @@ export query list(staff: Staff, db: State, id: Text) -> Entrants {
       profile: barista.profile,
       is_withdrawn: barista.is_withdrawn,
       may_remove: removal_refusal(throwdown, barista_id) is none,
-      may_withdraw: withdrawal_refusal(throwdown, barista_id) is none
-        and comeback_refusal(throwdown, barista_id) is none,
+      may_withdraw: not barista.is_withdrawn and withdrawal_refusal(throwdown, barista_id) is none,
+      may_bring_back: barista.is_withdrawn and comeback_refusal(throwdown, barista_id) is none,
       would_leave_champion: would_leave_champion(throwdown, barista_id),
-      why_too_late: comeback_refusal(throwdown, barista_id),
+      why_too_late: why_too_late(throwdown, barista_id),
     }),
     why_closed: sign_up_refusal(throwdown),
   }
@@ -42,7 +43,10 @@ export mutation sign_up(staff: Staff, edit db: State, edit tx: Tx, id: Text, pro
   barista_id = tx.new_id()
   access.change_as_host(edit db, staff, tx, id, throwdown => {
     if sign_up_refusal(throwdown) is some(reason) { fail calls.invalid(reason) }
-    check_new_name(throwdown, barista_id, profile.name)
+    if name_refusal(throwdown, barista_id, profile.name) is some(reason) {
+      fail calls.invalid(reason, field: "name")
+    }
+
     if throwdown.baristas.has(barista_id) { panic("a new id is nobody's yet") }
     throwdown.baristas[barista_id] = Barista { profile }
   })
@@ -56,21 +60,22 @@ export mutation rename(
   barista_id: Text,
   change: Edit<Profile>,
 ) -> Profile {
-  var barista = signed_up(access.to_host(db, staff, id), barista_id)
-  profile = change.over(barista.profile)
   access.change_as_host(edit db, staff, tx, id, throwdown => {
-    old_name = barista.profile.name
+    var barista = signed_up(throwdown, barista_id)
+    (old_name, profile) = (copy barista.profile.name, change.over(barista.profile))
     if profile.name != old_name {
-      check_can_rename(throwdown, barista_id, profile.name)
+      if renaming_refusal(throwdown, barista_id, profile.name) is some(reason) {
+        fail calls.invalid(reason, field: "name")
+      }
+
       if throwdown.has_been_drawn(barista_id) and not barista.former_names.has(old_name) {
         barista.former_names.push(old_name)
       }
     }
 
     throwdown.baristas[barista_id] = Barista { ..barista, profile }
+    profile
   })
-
-  profile
 }
 
 export mutation remove(staff: Staff, edit db: State, edit tx: Tx, id: Text, barista_id: Text) {
@@ -95,7 +100,9 @@ export mutation withdraw(
       fail calls.invalid("That would now end the throwdown. If you mean to, withdraw them again.")
     }
 
-    set_withdrawn(edit throwdown, barista_id, true)
+    barista = signed_up(throwdown, barista_id)
+    if withdrawal_refusal(throwdown, barista_id) is some(reason) { fail calls.invalid(reason) }
+    throwdown.baristas[barista_id] = Barista { ..barista, is_withdrawn: true }
   })
 }
 
@@ -112,23 +119,11 @@ export mutation bring_back(staff: Staff, edit db: State, edit tx: Tx, id: Text, 
 
   claim if succeeds { db.throwdowns.row(id)?.is_standing(barista_id) == true }
 
-  access.change_as_host(
-    edit db,
-    staff,
-    tx,
-    id,
-    throwdown => set_withdrawn(edit throwdown, barista_id, false),
-  )
-}
-
-fn set_withdrawn(edit throwdown: Throwdown, barista_id: Str, is_withdrawn: Bool) {
-  barista = signed_up(throwdown, barista_id)
-  if withdrawal_refusal(throwdown, barista_id) is some(reason) { fail calls.invalid(reason) }
-  if not is_withdrawn and comeback_refusal(throwdown, barista_id) is some(reason) {
-    fail calls.invalid(reason)
-  }
-
-  throwdown.baristas[barista_id] = Barista { ..barista, is_withdrawn }
+  access.change_as_host(edit db, staff, tx, id, throwdown => {
+    barista = signed_up(throwdown, barista_id)
+    if comeback_refusal(throwdown, barista_id) is some(reason) { fail calls.invalid(reason) }
+    throwdown.baristas[barista_id] = Barista { ..barista, is_withdrawn: false }
+  })
 }
 
 fn would_leave_champion(throwdown: Throwdown, leaver: Str) -> Bool {
@@ -141,41 +136,9 @@ fn signed_up(throwdown: Throwdown, barista_id: Str) -> Barista {
   throwdown.baristas.get(barista_id) else fail calls.not_found("That barista has been removed.")
 }
 
-fn check_can_rename(throwdown: Throwdown, barista_id: Str, name: Str) {
-  if throwdown.phase_of(barista_id) is some(phase) {
-    fail calls.invalid(
-      "They're {phase.label.lower_ascii()}. Change their name once that duel is over.",
-      field: "name",
-    )
-  }
-
-  check_new_name(throwdown, barista_id, name)
-}
-
-fn check_new_name(throwdown: Throwdown, barista_id: Str, name: Str) {
-  if names.refusal(name) is some(reason) { fail calls.invalid(reason, field: "name") }
-
-  is_taken = throwdown.baristas.any((other_id, other) => {
-    other_id != barista_id and names.are_same(other.profile.name, name)
-  })
-
-  if is_taken {
-    fail calls.invalid("Someone has that name already. Add an initial.", field: "name")
-  }
-
-  owner = throwdown.baristas.keys().first_where(other_id => {
-    other_id != barista_id
-      and throwdown.baristas[other_id].former_names.any(former => names.are_same(former, name))
-  })
-
-  if owner is some(id) {
-    reason = "{throwdown.name_of(id)} has gone by that name, so it stays theirs. Add an initial."
-    fail calls.invalid(reason, field: "name")
-  }
-}
-
 // ## Refusals
-// The list asks these too, so the page offers only what the server would allow.
+// Each returns its reason, or none, and leaves the failing to the mutation. So the list can ask
+// them too, and the page offers only what the server would allow.
 
 const is_final = "There's a champion, so the line-up is final."
 
@@ -202,19 +165,50 @@ fn removal_refusal(throwdown: Throwdown, barista_id: Str) -> Text? {
 }
 
 fn withdrawal_refusal(throwdown: Throwdown, barista_id: Str) -> Text? {
-  if throwdown.champion() is not none { return is_final }
-  if throwdown.lives(barista_id) <= 0 { return "They're already out." }
-  if throwdown.phase_of(barista_id) is some(phase) {
-    return "They're {phase.label.lower_ascii()}. Finish that duel first."
-  }
-
-  none
+  why_settled(throwdown, barista_id)
 }
 
 fn comeback_refusal(throwdown: Throwdown, barista_id: Str) -> Text? {
+  why_settled(throwdown, barista_id) else why_too_late(throwdown, barista_id)
+}
+
+// Why this barista can neither leave nor come back.
+fn why_settled(throwdown: Throwdown, barista_id: Str) -> Text? {
+  if throwdown.champion() is not none { return is_final }
+  if throwdown.lives(barista_id) <= 0 { return "They're already out." }
+  phase = try throwdown.phase_of(barista_id)
+  "They're {phase.label.lower_ascii()}. Finish that duel first."
+}
+
+fn why_too_late(throwdown: Throwdown, barista_id: Str) -> Text? {
   if throwdown.has_missed_knockout(barista_id) {
     return "They missed a knockout, so they can't come back."
   }
 
   none
+}
+
+fn renaming_refusal(throwdown: Throwdown, barista_id: Str, name: Str) -> Text? {
+  if throwdown.phase_of(barista_id) is some(phase) {
+    return "They're {phase.label.lower_ascii()}. Change their name once that duel is over."
+  }
+
+  name_refusal(throwdown, barista_id, name)
+}
+
+fn name_refusal(throwdown: Throwdown, barista_id: Str, name: Str) -> Text? {
+  if names.refusal(name) is some(reason) { return reason }
+
+  is_taken = throwdown.baristas.any((other_id, other) => {
+    other_id != barista_id and names.are_same(other.profile.name, name)
+  })
+
+  if is_taken { return "Someone has that name already. Add an initial." }
+
+  owner = try throwdown.baristas.keys().first_where(other_id => {
+    other_id != barista_id
+      and throwdown.baristas[other_id].former_names.any(former => names.are_same(former, name))
+  })
+
+  "{throwdown.name_of(owner)} has gone by that name, so it stays theirs. Add an initial."
 }

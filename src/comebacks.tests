@@ -98,6 +98,29 @@ test "the host is told of the limit, and the line-up says when it has passed" {
   })
 }
 
+test "the list offers a withdrawal or a comeback, but never both, and neither once it's too late" {
+  play(() => {
+    evening = Evening.prepare(["Ada", "Ben", "Cy", "Di", "Ed"])
+    evening.withdraw("Ben")
+    evening.knock_out("Ada")
+    evening.withdraw("Cy")
+    expect offers(evening)
+      == [(false, false), (false, false), (false, true), (true, false), (true, false)]
+
+    evening.draw((evening.board().latest?.number else 0) + 1)
+    expect offers(evening)[2..] == [(false, true), (false, false), (false, false)]
+    expect evening.bring_back("Ada") fails e and e.message == "They're already out."
+    expect evening.bring_back("Di") fails e
+      and e.message == "They're at the machine. Finish that duel first."
+  })
+}
+
+// Whether each barista may be withdrawn, and whether they may be brought back.
+fn offers(evening: Evening) -> List<(Bool, Bool)> {
+  entrants = evening.host.send(Server.baristas.list(evening.id)).all
+  entrants.map(entrant => (entrant.may_withdraw, entrant.may_bring_back))
+}
+
 test "someone who is out moves up a place while another is withdrawn" {
   play(() => {
     evening = Evening.prepare(["Ada", "Ben", "Cy", "Di"])

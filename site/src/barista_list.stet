@@ -78,11 +78,12 @@ view EntrantRow(id: Text, entrant: Entrant) {
     <menus.Menu class="ghost icon" aria-label="Change {@name}">
       view label() { <Icon name={icons.ellipsis}/> }
       <menus.MenuItem on.click={@is_editing = true}>"Rename"</menus.MenuItem>
-      if entrant.may_withdraw and entrant.is_withdrawn {
+      if entrant.may_bring_back {
         <menus.MenuItem on.click={await Server.baristas.bring_back(id, entrant.id)}>
           "Bring back"
         </menus.MenuItem>
-      } else if entrant.may_withdraw {
+      }
+      if entrant.may_withdraw {
         <menus.MenuItem on.click={withdraw()}>"Withdraw…"</menus.MenuItem>
       }
       if entrant.may_remove {
