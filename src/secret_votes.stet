@@ -201,11 +201,19 @@ pub fn from_withdrawal(
 ) -> ProofOnly<Bool> fails nothing {
   claim result
 
+  if what_if.db.throwdowns.get(what_if.id) is some(real) {
+    supposed = what_if.recast(real)
+    prove identical(real.standing(), supposed.standing())
+    prove identical(real.champion(), supposed.champion())
+    prove identical(real.phase_of(barista), supposed.phase_of(barista))
+  }
+
   Request { host, tx: caller, asked } = request
   withdraw = what_if.writes_alike(
     caller,
     (db, tx) => baristas.withdraw(host, edit db, edit tx, asked, barista, was_warned),
   )
+  prove withdraw
   bring_back = what_if.writes_alike(
     caller,
     (db, tx) => baristas.bring_back(host, edit db, edit tx, asked, barista),
@@ -216,6 +224,10 @@ pub fn from_withdrawal(
 pub fn from_removal(what_if: WhatIf, request: Request, barista: Text) -> ProofOnly<Bool>
     fails nothing {
   claim result
+
+  if what_if.db.throwdowns.get(what_if.id) is some(real) {
+    prove identical(real.standing(), what_if.recast(real).standing())
+  }
 
   Request { host, tx: caller, asked } = request
   what_if.writes_alike(caller, (db, tx) => baristas.remove(host, edit db, edit tx, asked, barista))
