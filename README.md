@@ -12,7 +12,7 @@ This example runs on one machine. Start the server from this folder, and keep it
 It builds the app first. When it says that it's listening, open http://127.0.0.1:8080.
 
 1. **Sign in as the host.** Press **Judge or host? Sign in**, and use the address and password above.
-2. **Invite three judges.** Open the menu at the top right, and choose **People**. Invite Jo at jo@example.com, Kit at kit@example.com and Lou at lou@example.com, each as a member. The terminal prints a mail for each of them, with a link in it.
+2. **Invite three judges.** Open the menu at the top right, and choose **People**. Invite Jo at jo@example.com, Kit at kit@example.com and Lou at lou@example.com, each as a member. For each of them, the terminal prints `You're invited`, with a link in quotes on the next line.
 3. **Sign each judge in.** Give each a browser or a browser profile of their own, since the tabs of one profile share an account. Open that judge's link there, choose a password such as `a-judges-password`, and press **Set password**. Then press **Sign in with it**, and sign in with their address.
 4. **Start a throwdown.** As the host, press **Three Lives** at the top left, and then **New throwdown**. Name it Practice, and press **Create**.
 5. **Fill in the line-up.** Sign up Ada and Ben as baristas. In **Add a judge**, type jo@example.com and press Enter, and do the same for Kit and Lou. Three patterns are listed already.
